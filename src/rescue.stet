@@ -1,0 +1,104 @@
+// Copies a retired file's complete lines to a rescue file.
+//
+// Lines are synced first, and the Progress that counts them is saved afterward. So a crash leaves
+// the rescue file ahead of the saved Progress, never behind. Each batch begins by cutting the
+// rescue file back to what Progress counts, which is why no line comes out twice.
+import io
+import json { Json }
+import ./held { Extent, Held }
+
+pub data Progress is Json {
+  extent: Extent,     // the retired file at the latest look
+  offset: Size,       // where its first line that hasn't been rescued begins
+  written: Size = 0,  // the size of the rescue file
+  lines: Size = 0,
+}
+
+pub type Rescue {
+  pub readonly progress: Progress,
+  target: Path,
+  // There's no newline between progress.offset and here.
+  searched: Size,
+  // Whether a run after a crash would know where to cut the rescue file. Until then, nothing is
+  // written to it.
+  is_saved: Bool = false,
+}
+
+// Starts on a file that has just been found retired. `last_live` is its extent when it was last
+// seen under the log's name. Any line that was completed after that may be stranded.
+pub fn Rescue.begin(source: Held, last_live: Extent, target: Path) -> Rescue {
+  extent = source.extent()
+  offset = held.last_line_end(source.file, 0, extent.kept_from(last_live)) else 0
+  Rescue.resume(Progress { extent, offset }, target)
+}
+
+pub fn Rescue.resume(take progress: Progress, target: Path) -> Rescue {
+  Rescue { searched: progress.offset, progress, target }
+}
+
+// Call this once `progress` has been saved.
+pub fn Rescue.note_saved(edit self) { @is_saved = true }
+
+// Takes in a new look at the retired file, which may have grown or been truncated.
+pub fn Rescue.follow(edit self, take extent: Extent) {
+  kept = extent.kept_from(@progress.extent)
+  @progress.offset = min(@progress.offset, kept)
+  @searched = min(@searched, kept)
+  @progress.extent = extent
+}
+
+// Whether every line that was complete at the latest look has been rescued.
+pub fn Rescue.is_caught_up(self) -> Bool { @searched >= @progress.extent.size }
+
+// Rescues the lines that end within the next `batch_size` bytes.
+pub fn Rescue.advance(edit self, source: Held, batch_size: Size) {
+  // A line counts as rescued only once it's on the disk.
+  claim @progress.offset == old @progress.offset or io.Appender.sync returned _
+
+  if @is_caught_up() or not @is_saved { return }
+  limit: Size = min(@searched + batch_size, @progress.extent.size)
+  if held.last_line_end(source.file, @searched, limit) is some(end) {
+    var output = io.open_appender(@target, wait: 0s)
+    if output.size < @progress.written {
+      // Someone has taken the earlier lines away, so the file starts over.
+      @progress.written = output.size
+      @is_saved = false
+      return
+    }
+
+    output.cut_to(@progress.written)
+    lines = copy_lines(source, @progress, end, edit output) catch e {
+      // Give back the space, since the likeliest cause is a full disk. The next batch would make
+      // this cut anyway.
+      output.cut_to(@progress.written) catch _ {}
+      fail e
+    }
+
+    @progress = Progress {
+      ..@progress,
+      offset: end,
+      written: output.size,
+      lines: @progress.lines + lines,
+    }
+  }
+
+  @searched = limit
+}
+
+// Returns the number of lines.
+fn copy_lines(source: Held, progress: Progress, end: Size, edit output: io.Appender) -> Size {
+  claim if succeeds { io.Appender.sync returned _ }
+
+  // A writer that doesn't append leaves a hole of zeros when its file is emptied under it.
+  start = held.skip_zeros(source.file, progress.offset, end)
+  var lines: Size = 0
+  held.each_chunk(source.file, start, end, chunk => {
+    output.add(chunk)
+    lines += chunk.count(byte => byte == '\n')
+  })
+
+  // If the file was emptied meanwhile, what was copied may be a mix of old bytes and new.
+  if source.extent().kept_from(progress.extent) < end { fail source.file.error(:changed) }
+  output.sync()
+  lines
+}

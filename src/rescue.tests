@@ -1,0 +1,114 @@
+import io
+import system { FakeDisk }
+import ./held { Held }
+
+with Fs, Disk, FileInfo, FileControl = FakeDisk.new()
+
+type Rig { writer: io.File, source: Held, rescue: Rescue }
+
+// A log that held this text when it was last seen live, and has since been deleted.
+fn Rig.new(live_text: Str) -> Rig {
+  writer = io.open_to_write("log")
+  writer.add(live_text)
+  source = Held.open("log")
+  io.remove("log")
+  rescue = Rescue.begin(source, source.extent(), "rescued")
+  Rig { writer, source, rescue }
+}
+
+// Returns the contents of the rescue file.
+fn Rig.catch_up(edit self, batch_size: Size = 1 << 20) -> Text {
+  @rescue.follow(@source.extent())
+  while not @rescue.is_caught_up() {
+    @rescue.note_saved()
+    @rescue.advance(@source, batch_size)
+  }
+
+  io.read_text("rescued") catch io.Error { reason: :missing, .. } { "" }
+}
+
+test "a line is rescued whole, once it's complete" {
+  var rig = Rig.new("before\nacr")
+  rig.writer.add("oss")
+  expect rig.catch_up() == ""
+  rig.writer.add("\nnext\r\n\nlast")
+  expect rig.catch_up() == "across\nnext\r\n\n" and rig.rescue.progress.lines == 3
+}
+
+test "a line that's longer than a batch is rescued" {
+  var rig = Rig.new("")
+  line = "x".repeat(600_000) + "\n"
+  rig.writer.add(line)
+  expect rig.catch_up(100_000) == line
+}
+
+test "a file that's emptied is read from the top, even if it has outgrown its old size" {
+  var rig = Rig.new("")
+  rig.writer.add("one\n")
+  _ = rig.catch_up()
+  rig.writer.resize(0)
+  rig.writer.add("two\nthree\n")
+  expect rig.catch_up() == "one\ntwo\nthree\n"
+}
+
+test "the hole that's left by a writer that doesn't append is skipped" {
+  var rig = Rig.new("")
+  rig.writer.add("one\n")
+  _ = rig.catch_up()
+  rig.writer.resize(0)
+  rig.writer.write_at(4, "two\n")
+  expect rig.catch_up() == "one\ntwo\n"
+}
+
+test "a file that loses its end, as in a power cut, isn't rescued again" {
+  var rig = Rig.new("")
+  rig.writer.add("one\ntwo\n")
+  _ = rig.catch_up()
+  rig.writer.resize(4)
+  expect rig.catch_up() == "one\ntwo\n"
+}
+
+test "a rescue file that's taken away starts over with the next line" {
+  var rig = Rig.new("")
+  rig.writer.add("one\n")
+  _ = rig.catch_up()
+  io.remove("rescued")
+  rig.writer.add("two\nthree\n")
+  expect rig.catch_up() == "two\nthree\n"
+}
+
+test "a full disk only delays the lines" {
+  var rig = Rig.new("")
+  rig.writer.add("one\ntwo\n")
+  Fs.free_bytes = 5
+  expect rig.catch_up() fails io.Error { reason: :full, .. }
+  Fs.free_bytes = 1000
+  expect rig.catch_up() == "one\ntwo\n"
+}
+
+type Step = letter | newline | look | save | crash
+type Batch = Int where 1 <= it <= 8
+
+test "whenever it looks, saves or crashes, each complete line comes out once and in order" (
+  steps: List<Step>,
+  batch_size: Batch,
+) {
+  var rig = Rig.new("live\n"), stranded = ""
+  var saved = rig.rescue.progress
+  for index, step in steps {
+    match step {
+      :letter | :newline => {
+        text: Text = if step is :newline { "\n" } else { "<{index}>" }
+        rig.writer.add(text)
+        stranded += text
+      }
+      :look => _ = rig.catch_up(batch_size)
+      :save => saved = rig.rescue.progress
+      :crash => rig.rescue = Rescue.resume(saved, "rescued")
+    }
+  }
+
+  complete = if stranded.find_last('\n') is some(last) { stranded[..last + 1] } else { "" }
+  expect rig.catch_up(batch_size) == complete
+  expect rig.rescue.progress.lines == complete.count("\n")
+}
