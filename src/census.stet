@@ -1,0 +1,75 @@
+// Finds out from /proc which processes have a file open for writing.
+import io
+import system
+import ./held { Identity }
+
+pub data Writer {
+  pid: Int,
+  file: Identity,
+  // The file can be opened by this path even after it has been deleted.
+  descriptor: Path,
+}
+
+pub type Census {
+  writers: List<Writer> = [],
+  // False if some process couldn't be inspected, so that a file may have other writers.
+  pub readonly is_complete: Bool,
+}
+
+pub fn Census.of(files: [Identity]) -> Census {
+  names = io.list_names("/proc") catch _ { return Census { is_complete: false } }
+
+  // Where /proc hides other users' processes, it hides init too.
+  var census = Census { is_complete: names.has("1") }
+  for pid in names.filter_map(name => name.to_int()) {
+    census.inspect_process(pid, files) catch e { census.note_failure(e) }
+  }
+
+  census
+}
+
+pub fn Census.writers_of(self, file: Identity) -> List<Writer> {
+  @writers.filter(writer => writer.file == file)
+}
+
+pub fn Census.pids_of(self, file: Identity) -> List<Int> {
+  Set.of(@writers_of(file).map(writer => writer.pid)).keys().sorted()
+}
+
+// A process or a descriptor that has gone meanwhile hides nothing.
+fn Census.note_failure(edit self, failure: io.Error) {
+  if failure.reason is not :missing { @is_complete = false }
+}
+
+fn Census.inspect_process(edit self, pid: Int, files: [Identity]) {
+  for number in io.list_names("/proc/{pid}/fd").filter_map(name => name.to_int()) {
+    @inspect_descriptor(pid, number, files) catch e { @note_failure(e) }
+  }
+}
+
+fn Census.inspect_descriptor(edit self, pid: Int, number: Int, files: [Identity]) {
+  // This is a link that leads out of /proc, which an ordinary Path wouldn't follow.
+  descriptor = system.any_path("/proc/{pid}/fd/{number}")
+  found = io.stat(descriptor) catch e {
+    // Even root can't look at a file on another user's FUSE mount, but its number can rule it out.
+    inode = descriptor_field(pid, number, "ino:", 10) else fail e
+    if files.any(file => file.inode == inode) { fail e }
+    return
+  }
+
+  stat = found else return
+  file = files.first_where(file => file.is_of(stat)) else return
+  flags = descriptor_field(pid, number, "flags:", 8) else fail io.error(descriptor, :invalid)
+  if (flags & access_mode_mask) != read_only { @writers.push(Writer { pid, file, descriptor }) }
+}
+
+const access_mode_mask = 0o3
+const read_only = 0
+
+fn descriptor_field(pid: Int, number: Int, label: Str, radix: Int) -> Int? {
+  require 2 <= radix <= 36
+
+  info = io.read_text("/proc/{pid}/fdinfo/{number}")
+  line = try info.lines().first_where(line => line.starts_with(label))
+  Int.of(try line.trim_prefix(label).trim().parse_digits(radix))
+}
