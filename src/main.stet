@@ -1,20 +1,29 @@
+// leftbehind watch CONFIG --state FOLDER
 // leftbehind check CONFIG
 import cli
 import io
 import settings
+import sockets
 import system
 import ./config { Config }
+import ./state { StateFolder }
+import ./watcher
 
 // Catches services that are still writing to rotated or deleted logs.
 type Subcommand =
-  | check(config: cli.File)  // check a config file, and show what it asks for
+  | watch(config: cli.File, Options)  // watch the logs until stopped by a signal
+  | check(config: cli.File)           // check a config file, and show what it asks for
+
+data Options {
+  state: cli.File,  // where the rescued lines and the watcher's records are kept
+}
 
 Subcommand is cli.Cli
+Options is cli.Cli { state as "--state FOLDER" }
 
 fn load_config() -> Config {
-  settings.load(() => {
-    :check(file) = cli.given<Subcommand>()
-    settings.read_json<Config>(file.path())
+  settings.load(() => match cli.given<Subcommand>() {
+    :watch(file, _) | :check(file) => settings.read_json<Config>(file.path())
   })
 }
 
@@ -28,12 +37,30 @@ fn show_config(config: Config) {
   }
 }
 
-fn run(command: Subcommand) -> u8 {
-  match command {
-    :check(_) => show_config(load_config())
+fn watch(config: Config, folder: StateFolder) -> u8 {
+  // Rescued lines are as confidential as the logs that they come from.
+  system.private_file_modes()
+  _lock = folder.lock() catch io.Error { reason: :busy, .. } {
+    return io.report(2, "leftbehind: another watcher is using {folder.path.display()}")
   }
 
-  0
+  is_all_saved =
+    sockets.receive_signals([:term, :int, :hup], stop => watcher.run(config, folder, stop))
+  if is_all_saved {
+    0
+  } else {
+    io.report(1, "leftbehind: stopped with work that isn't saved")
+  }
+}
+
+fn run(command: Subcommand) -> u8 {
+  match command {
+    :watch(_, options) => watch(load_config(), StateFolder { path: options.state.path() })
+    :check(_) => {
+      show_config(load_config())
+      0
+    }
+  }
 }
 
 fn main() -> u8 {

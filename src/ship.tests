@@ -1,0 +1,79 @@
+// A simulated ship's server, on which the tests run the real main and play the services.
+import file_details
+import io
+import server/scenarios { HostProcess, main_host, start_command, wait }
+import ./main
+
+// The settings of a service that has one log, no remedies and 10 s of grace.
+pub const plain_web = `{"name":"web","logs":["/log/web.log"],"grace":"10s"}`
+
+pub fn on_ship(services: Str, scene: fn()) {
+  config = `{"hold":"5m","services":[` + services + "]}"
+  files: [(Str, [u8])] = [
+    ("config.json", config),
+    ("/log/web.log", "before\n"),
+    ("/proc/1/status", "PPid:\t0\n"),
+  ]
+
+  scenarios.run(main.main, autostart: false, files: files, scene)
+}
+
+// Returns between two of the watcher's rounds, which come at each whole second.
+pub fn start_watcher() -> HostProcess {
+  watcher = start_command("watch config.json --state state")
+  wait(1500ms)
+  watcher
+}
+
+fn on_disk<R: Owned>(work: fn() -> R fails io.Error) -> R {
+  main_host().run_function(() => work() catch e { panic("the test couldn't use the disk: {e}") })
+}
+
+// One descriptor of a fake process. A hard link in /proc stands in for its open file.
+pub data Descriptor { pid: Int, number: Int = 3 }
+
+fn Descriptor.link(self) -> Path { "/proc/{@pid}/fd/{@number}" }
+
+pub fn Descriptor.open(self, path: Path) {
+  @close()
+  on_disk(() => {
+    for folder in ["fd", "fdinfo"] { io.make_folders("/proc/{@pid}/{folder}") }
+    file_details.append(path, "", 0o644)
+    io.save("/proc/{@pid}/fdinfo/{@number}", "flags:\t0102001\n")
+    file_details.make_hard_link(path, @link())
+  })
+}
+
+pub fn Descriptor.write(self, text: Str) {
+  on_disk(() => {
+    file = io.open_to_write(@link(), create: false)
+    file.add(text)
+    file.sync()
+  })
+}
+
+pub fn Descriptor.close(self) { on_disk(() => io.remove(@link())) }
+
+// Starts a process that has the web log open.
+pub fn start_web(pid: Int = 100) -> Descriptor {
+  web = Descriptor { pid }
+  web.open("/log/web.log")
+  web
+}
+
+pub fn move(from: Path, to: Path) { on_disk(() => io.rename(from, to)) }
+pub fn delete(path: Path) { on_disk(() => io.remove_tree(path)) }
+
+// Renames a log and creates its successor, as logrotate does.
+pub fn rotate(log: Path = "/log/web.log", generation: Int = 1) {
+  move(log, "{log}.{generation}")
+  on_disk(() => io.save(log, ""))
+}
+
+// Returns the contents of each rescue file, oldest first.
+pub fn rescued() -> List<Text> {
+  on_disk(() => {
+    if not io.exists("state/rescued") { return List<Text>() }
+    io.list_names("state/rescued").map(name => io.read_text("state/rescued/{name}"))
+  })
+}

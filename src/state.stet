@@ -1,0 +1,55 @@
+// The state folder, and the records that the watcher saves there.
+import io
+import json { Json }
+import ./held { Extent, Identity }
+import ./rescue { Progress }
+
+pub data State { logs: List<LogRecord> = [] }
+
+pub State is Json { is_saved = true }
+
+pub data LogRecord is Json {
+  service: Text,
+  path: Text,
+  live: LiveRecord? = none,
+  problem: Text? = none,
+  // The retired files that are still held, and the latest of those that aren't. Oldest first.
+  retired: List<Episode> = [],
+  past: List<Episode> = [],
+}
+
+// The file that has the log's name.
+pub data LiveRecord is Json { file: Identity, extent: Extent }
+
+// What has happened to one file since it was retired.
+pub data Episode is Json {
+  file: Identity,
+  retired_at: Moment,
+  rescue_name: Text,
+  progress: Progress,
+  problem: Text? = none,
+}
+
+// Returns the state without what changes at every write to a healthy log.
+pub fn State.without_live_growth(self) -> State {
+  var state = copy self
+  for edit log in state.logs {
+    if edit log.live is some(live) { live = LiveRecord { file: live.file, extent: Extent {} } }
+  }
+
+  state
+}
+
+pub data StateFolder { path: Path }
+
+fn StateFolder.state_file(self) -> Path { "{@path}/state.json" }
+pub fn StateFolder.rescue_folder(self) -> Path { "{@path}/rescued" }
+pub fn StateFolder.rescue_file(self, name: Str) -> Path { "{@rescue_folder()}/{name}" }
+
+// Keeps other watchers out until the result is dropped.
+pub fn StateFolder.lock(self) -> io.Lock {
+  io.make_folders(@path)
+  io.lock("{@path}/", 2s)
+}
+
+pub fn StateFolder.save(self, state: State) { io.save(@state_file(), json.encode(state)) }

@@ -1,0 +1,100 @@
+// One log's name, the file that has it now, and the files that used to.
+import io
+import ./events
+import ./held { Extent, Held, Identity }
+import ./rescue { Rescue }
+import ./retired { Retired }
+import ./state { Episode, LiveRecord, LogRecord, StateFolder }
+
+const max_past_episodes = 10
+
+pub type WatchedLog {
+  service: Text,
+  path: Path,
+  live: Live? = none,
+  pub retired: List<Retired> = [],
+  past: List<Episode> = [],
+  problem: Text? = none,
+}
+
+// `extent` is from the latest time that the file was known to have the log's name.
+type Live { held: Held, extent: Extent }
+
+pub fn WatchedLog.new(service: Str, path: Path) -> WatchedLog { WatchedLog { service, path } }
+
+fn WatchedLog.subject(self) -> Text { "{@service}: {@path}" }
+
+pub fn WatchedLog.live_file(self) -> Identity? { @live?.held.identity }
+
+pub fn WatchedLog.record(self) -> LogRecord {
+  LogRecord {
+    service: @service,
+    path: @path.display(),
+    live: @live.map(live => LiveRecord { file: live.held.identity, extent: live.extent }),
+    problem: @problem,
+    retired: @retired.map(file => file.record()),
+    past: @past,
+  }
+}
+
+// Looks at every file that's held, and retires the live one if it has lost its name.
+pub fn WatchedLog.look(edit self, folder: StateFolder) {
+  for edit file in @retired { file.look() }
+  if @live is none { return }
+  @follow_live(folder) catch e { return @note_problem("can't look at the log: {e}") }
+  @note_problem(none)
+}
+
+fn WatchedLog.follow_live(edit self, folder: StateFolder) {
+  edit live = @live else return
+
+  // The size is read first. If the file still has its name afterward, none of that is stranded.
+  extent = live.held.extent()
+  if io.stat(@path) is some(named) and live.held.identity.is_of(named) {
+    live.extent = extent
+  } else {
+    @retire_live(folder)
+  }
+}
+
+fn WatchedLog.retire_live(edit self, folder: StateFolder) {
+  live = @live else return
+  name = retired.rescue_name(@service, @path, live.held.identity)
+  rescue = Rescue.begin(live.held, live.extent, folder.rescue_file(name))
+
+  // Nothing can fail from here on, so the file is never dropped by accident.
+  Live { held: file, .. } = @live.take() else return
+  @retired.push(Retired.new(file, rescue, name, @subject()))
+  events.announce(@subject(), "rotated or deleted")
+}
+
+// Opens the file that has the log's name, if none is held. `live_files` has every log's, so that
+// two names for one file don't have its lines rescued twice.
+pub fn WatchedLog.open_successor(edit self, edit live_files: Set<Identity>, folder: StateFolder) {
+  if @live is not none { return }
+  file = Held.open(@path) catch e {
+    return @note_problem(if e.reason is :missing { none } else { "can't open the log: {e}" })
+  }
+
+  if not live_files.add(file.identity) { return @note_problem("is the same file as another log") }
+  @live = Live { held: file, extent: Extent {} }
+  @follow_live(folder) catch e { return @note_problem("can't look at the log: {e}") }
+  @note_problem(none)
+}
+
+// A file that has been given a log's name again is no longer the wrong one to write to.
+pub fn WatchedLog.release_restored(edit self, live_files: Set<Identity>) {
+  while @retired.find_where(file => live_files.has(file.held.identity)) is some(index) {
+    events.announce(@subject(), "the old file has a log's name again")
+    @remember(@retired.remove(index).record())
+  }
+}
+
+fn WatchedLog.remember(edit self, take episode: Episode) {
+  @past.push(episode)
+  if @past.size > max_past_episodes { _ = @past.remove(0) }
+}
+
+fn WatchedLog.note_problem(edit self, take problem: Text?) {
+  events.note_problem(edit @problem, @subject(), problem)
+}
