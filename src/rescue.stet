@@ -18,7 +18,7 @@ pub type Rescue {
   pub readonly progress: Progress,
   target: Path,
   // There's no newline between progress.offset and here.
-  searched: Size,
+  pub readonly searched: Size,
   // Whether a run after a crash would know where to cut the rescue file. Until then, nothing is
   // written to it.
   is_saved: Bool = false,

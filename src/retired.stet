@@ -1,22 +1,37 @@
 // A file that has lost its log's name, and that the watcher still holds.
 import io
 import time
+import ./census { Census }
 import ./events
 import ./held { Extent, Held, Identity }
+import ./ladder { Ladder, Look }
 import ./rescue { Rescue }
+import ./standing { OldFile, Standing }
 import ./state { Episode, StateFolder }
 
 // A longer backlog takes several rounds, so that it doesn't hold up the other logs.
 const batch_size = 16 << 20
 
+// The config has the meaning of these.
+pub data Timing { grace: Duration, hold: Duration }
+
 pub type Retired {
   pub readonly held: Held,
   rescue: Rescue,
-  // Its progress is filled in by `record`.
+  pub readonly ladder: Ladder,
+  // Its progress and standing are filled in by `record`.
   episode: Episode,
   // Names the service and the log, in messages.
   subject: Text,
+  timing: Timing,
+  held_since: MonotonicTime,
+  grew_at: MonotonicTime? = none,
   was_readable: Bool = true,
+  pub readonly has_had_census: Bool = false,
+  // How many censuses in a row have found no writer since the file last grew, and how many in a row
+  // have been complete.
+  empty_censuses: Int = 0,
+  complete_censuses: Int = 0,
 }
 
 // Returns a name that sorts by time, and that no other retired file gets.
@@ -29,28 +44,77 @@ pub fn rescue_name(service: Str, log: Path, file: Identity) -> Text {
 pub fn Retired.new(
   take file: Held,
   take rescue: Rescue,
-  rescue_name: Str,
+  take episode: Episode,
   subject: Str,
+  timing: Timing,
 ) -> Retired {
-  episode = Episode {
-    file: file.identity,
-    retired_at: Clock.now(),
-    rescue_name,
-    progress: rescue.progress,
-  }
-
-  Retired { held: file, rescue, episode, subject }
+  now = Clock.monotonic()
+  ladder = Ladder.new(now + timing.grace)
+  Retired { held: file, rescue, ladder, episode, subject, timing, held_since: now }
 }
 
-pub fn Retired.record(self) -> Episode { Episode { ..@episode, progress: @rescue.progress } }
+pub fn Retired.record(self) -> Episode {
+  Episode { ..@episode, progress: @rescue.progress, standing: @standing() }
+}
+
 pub fn Retired.note_saved(edit self) { @rescue.note_saved() }
 pub fn Retired.has_backlog(self) -> Bool { not @rescue.is_caught_up() and @episode.problem is none }
 
 pub fn Retired.look(edit self) {
+  // The clock is read first, so that the size is never older than the time that it's given.
+  now = Clock.monotonic()
   @was_readable = false
   extent = @held.extent() catch e { return @note_problem("can't read the old file: {e}") }
   @was_readable = true
+
+  if extent.size > extent.kept_from(@rescue.progress.extent) {
+    (@grew_at, @episode.last_growth) = (now, Clock.now())
+    @empty_censuses = 0
+  }
+
+  was_overdue = @ladder.is_overdue
+  @ladder.observe(Look { at: now, size: extent.size })
   @rescue.follow(extent)
+  if @ladder.is_overdue and not was_overdue {
+    events.announce(@subject, "the old file is still growing")
+  }
+}
+
+pub fn Retired.set_new_grown(edit self, has_grown: Bool) { @episode.has_new_grown = has_grown }
+
+pub fn Retired.note_census(edit self, census: Census, successor: Identity?) {
+  @has_had_census = true
+  @episode.old_writers = census.pids_of(@held.identity)
+  @episode.new_writers = if successor is some(file) { census.pids_of(file) } else { [] }
+  @empty_censuses = if @episode.old_writers.is_empty() { @empty_censuses + 1 } else { 0 }
+  @complete_censuses = if census.is_complete { @complete_censuses + 1 } else { 0 }
+}
+
+// One census can miss a process that forks and exits while it's being taken, or that writes a last
+// line after the latest look. So it takes two, with no growth between them.
+fn Retired.old_file(self) -> OldFile {
+  if not @has_had_census { return :unknown }
+  if not @episode.old_writers.is_empty() { return :open }
+  if @empty_censuses < 2 { return :unknown }
+  quiet_time = Clock.monotonic() - (@grew_at else @held_since)
+  if @complete_censuses >= 2 or quiet_time >= @timing.hold { :closed } else { :unknown }
+}
+
+fn Retired.standing(self) -> Standing {
+  has_just_grown = @grew_at is some(at) and Clock.monotonic() - at < @timing.grace
+  is_new_in_use = @episode.has_new_grown or not @episode.new_writers.is_empty()
+  standing.compare(@old_file(), @ladder.is_overdue or has_just_grown, is_new_in_use)
+}
+
+// Whether to let go of the file, which frees a deleted one's space. A service that has closed it
+// gets the rest of its time to open the new one.
+pub fn Retired.is_finished(self) -> Bool {
+  claim if result { @rescue.searched >= @rescue.progress.extent.size }
+
+  @was_readable
+    and @rescue.is_caught_up()
+    and @old_file() is :closed
+    and (@standing() is :switched or Clock.monotonic() >= @ladder.deadline)
 }
 
 pub fn Retired.rescue_lines(edit self, folder: StateFolder) {

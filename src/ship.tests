@@ -3,6 +3,7 @@ import file_details
 import io
 import server/scenarios { HostProcess, main_host, start_command, wait }
 import ./main
+import ./state { LogRecord, StateFolder }
 
 // The settings of a service that has one log, no remedies and 10 s of grace.
 pub const plain_web = `{"name":"web","logs":["/log/web.log"],"grace":"10s"}`
@@ -76,4 +77,10 @@ pub fn rescued() -> List<Text> {
     if not io.exists("state/rescued") { return List<Text>() }
     io.list_names("state/rescued").map(name => io.read_text("state/rescued/{name}"))
   })
+}
+
+// Returns what the watcher has saved about its first log.
+pub fn saved_log() -> LogRecord {
+  state = on_disk(() => StateFolder { path: "state" }.load() catch e { panic("{e}") })
+  state?.logs.first() else panic("nothing is saved")
 }

@@ -1,8 +1,10 @@
 // The state folder, and the records that the watcher saves there.
+import error
 import io
 import json { Json }
 import ./held { Extent, Identity }
 import ./rescue { Progress }
+import ./standing { Standing }
 
 pub data State { logs: List<LogRecord> = [] }
 
@@ -27,7 +29,14 @@ pub data Episode is Json {
   retired_at: Moment,
   rescue_name: Text,
   progress: Progress,
+  standing: Standing = :quiet,
+  // The processes that have the old file and the new one open for writing.
+  old_writers: List<Int> = [],
+  new_writers: List<Int> = [],
+  last_growth: Moment? = none,
+  has_new_grown: Bool = false,
   problem: Text? = none,
+  ended_at: Moment? = none,
 }
 
 // Returns the state without what changes at every write to a healthy log.
@@ -50,6 +59,14 @@ pub fn StateFolder.rescue_file(self, name: Str) -> Path { "{@rescue_folder()}/{n
 pub fn StateFolder.lock(self) -> io.Lock {
   io.make_folders(@path)
   io.lock("{@path}/", 2s)
+}
+
+// Returns none if no watcher has saved anything here.
+pub fn StateFolder.load(self) -> State? {
+  text = io.read(@state_file()) catch io.Error { reason: :missing, .. } { return none }
+  json.decode_saved<State>(text) catch e {
+    fail error.other("{@state_file().display()} is damaged: {e}")
+  }
 }
 
 pub fn StateFolder.save(self, state: State) { io.save(@state_file(), json.encode(state)) }

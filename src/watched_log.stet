@@ -1,9 +1,10 @@
 // One log's name, the file that has it now, and the files that used to.
 import io
+import ./census { Census }
 import ./events
 import ./held { Extent, Held, Identity }
 import ./rescue { Rescue }
-import ./retired { Retired }
+import ./retired { Retired, Timing }
 import ./state { Episode, LiveRecord, LogRecord, StateFolder }
 
 const max_past_episodes = 10
@@ -11,6 +12,7 @@ const max_past_episodes = 10
 pub type WatchedLog {
   service: Text,
   path: Path,
+  timing: Timing,
   live: Live? = none,
   pub retired: List<Retired> = [],
   past: List<Episode> = [],
@@ -20,7 +22,9 @@ pub type WatchedLog {
 // `extent` is from the latest time that the file was known to have the log's name.
 type Live { held: Held, extent: Extent }
 
-pub fn WatchedLog.new(service: Str, path: Path) -> WatchedLog { WatchedLog { service, path } }
+pub fn WatchedLog.new(service: Str, path: Path, timing: Timing) -> WatchedLog {
+  WatchedLog { service, path, timing }
+}
 
 fn WatchedLog.subject(self) -> Text { "{@service}: {@path}" }
 
@@ -50,11 +54,16 @@ fn WatchedLog.follow_live(edit self, folder: StateFolder) {
 
   // The size is read first. If the file still has its name afterward, none of that is stranded.
   extent = live.held.extent()
-  if io.stat(@path) is some(named) and live.held.identity.is_of(named) {
-    live.extent = extent
-  } else {
-    @retire_live(folder)
-  }
+  has_name = io.stat(@path) is some(named) and live.held.identity.is_of(named)
+  if not has_name { return @retire_live(folder) }
+
+  has_grown = extent.size > extent.kept_from(live.extent)
+  live.extent = extent
+  if has_grown { @set_new_grown(true) }
+}
+
+fn WatchedLog.set_new_grown(edit self, has_grown: Bool) {
+  for edit file in @retired { file.set_new_grown(has_grown) }
 }
 
 fn WatchedLog.retire_live(edit self, folder: StateFolder) {
@@ -64,7 +73,15 @@ fn WatchedLog.retire_live(edit self, folder: StateFolder) {
 
   // Nothing can fail from here on, so the file is never dropped by accident.
   Live { held: file, .. } = @live.take() else return
-  @retired.push(Retired.new(file, rescue, name, @subject()))
+  episode = Episode {
+    file: file.identity,
+    retired_at: Clock.now(),
+    rescue_name: name,
+    progress: rescue.progress,
+  }
+
+  @retired.push(Retired.new(file, rescue, episode, @subject(), @timing))
+  @set_new_grown(false)
   events.announce(@subject(), "rotated or deleted")
 }
 
@@ -80,17 +97,40 @@ pub fn WatchedLog.open_successor(edit self, edit live_files: Set<Identity>, fold
   @live = Live { held: file, extent: Extent {} }
   @follow_live(folder) catch e { return @note_problem("can't look at the log: {e}") }
   @note_problem(none)
+
+  // What a new file starts with may be a header, or a copy of the old one.
+  @set_new_grown(false)
+}
+
+// Returns the files whose writers have to be known.
+pub fn WatchedLog.files_to_count(self) -> List<Identity> {
+  var files = @retired.map(file => file.held.identity)
+  if not files.is_empty() and @live_file() is some(successor) { files.push(successor) }
+  files
+}
+
+pub fn WatchedLog.note_census(edit self, census: Census) {
+  successor = @live_file()
+  for edit file in @retired { file.note_census(census, successor) }
+}
+
+pub fn WatchedLog.release_finished(edit self) {
+  while @retired.find_where(file => file.is_finished()) is some(index) {
+    @end_episode(@retired.remove(index).record())
+  }
 }
 
 // A file that has been given a log's name again is no longer the wrong one to write to.
 pub fn WatchedLog.release_restored(edit self, live_files: Set<Identity>) {
   while @retired.find_where(file => live_files.has(file.held.identity)) is some(index) {
-    events.announce(@subject(), "the old file has a log's name again")
-    @remember(@retired.remove(index).record())
+    @end_episode(Episode { ..@retired.remove(index).record(), standing: :restored })
   }
 }
 
-fn WatchedLog.remember(edit self, take episode: Episode) {
+fn WatchedLog.end_episode(edit self, take episode: Episode) {
+  lines = episode.progress.lines.with_noun("line", "lines")
+  events.announce(@subject(), "{episode.standing.label}, with {lines} rescued")
+  episode.ended_at = Clock.now()
   @past.push(episode)
   if @past.size > max_past_episodes { _ = @past.remove(0) }
 }

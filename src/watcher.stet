@@ -1,7 +1,9 @@
 // The main loop. Each round looks at every log, rescues new lines and saves what has changed.
 import sockets
+import ./census { Census }
 import ./config { Config }
 import ./events
+import ./retired { Timing }
 import ./state { State, StateFolder }
 import ./watched_log { WatchedLog }
 
@@ -9,9 +11,14 @@ import ./watched_log { WatchedLog }
 // rotated, the lines since that save are taken for stranded.
 const save_period = 30s
 
+// A census reads all of /proc, so it's taken less often than a look.
+const polls_per_census = 5
+
 type Watcher {
+  poll: Duration,
   folder: StateFolder,
   logs: List<WatchedLog>,
+  next_census: MonotonicTime = MonotonicTime.distant_past(),
   // What the state file is known to hold, apart from the sizes of healthy logs.
   saved: State? = none,
   next_save: MonotonicTime = MonotonicTime.distant_past(),
@@ -21,14 +28,16 @@ type Watcher {
 // Watches until a signal arrives. Returns false if some lines or the state couldn't be saved then.
 pub fn run(config: Config, folder: StateFolder, stop: sockets.SignalQueue) -> Bool {
   logs = config.services.flat_map(service => {
-    service.logs.map(path => WatchedLog.new(service.name, path))
+    timing = Timing { grace: service.grace.length, hold: config.hold.length }
+    service.logs.map(path => WatchedLog.new(service.name, path, timing))
   })
 
-  var watcher = Watcher { folder, logs }
+  var watcher = Watcher { poll: config.poll.length, folder, logs }
   loop {
     watcher.look()
+    watcher.take_census()
     watcher.rescue_and_save()
-    pause = if watcher.has_backlog() { 0s } else { config.poll.length }
+    pause = if watcher.has_backlog() { 0s } else { watcher.poll }
     if stop.next(wait: pause) is not none { return watcher.finish() }
   }
 }
@@ -49,6 +58,16 @@ fn Watcher.look(edit self) {
   for edit log in @logs { log.release_restored(live_files) }
 }
 
+fn Watcher.take_census(edit self) {
+  files = @logs.flat_map(log => log.files_to_count())
+  has_newcomer = @logs.any(log => log.retired.any(file => not file.has_had_census))
+  if files.is_empty() or not (has_newcomer or Clock.monotonic() >= @next_census) { return }
+
+  census = Census.of(files)
+  for edit log in @logs { log.note_census(census) }
+  @next_census = Clock.monotonic() + @poll * polls_per_census
+}
+
 fn Watcher.has_backlog(self) -> Bool {
   @save_problem is none and @logs.any(log => log.retired.any(file => file.has_backlog()))
 }
@@ -56,6 +75,7 @@ fn Watcher.has_backlog(self) -> Bool {
 fn Watcher.rescue_and_save(edit self) {
   for edit log in @logs {
     for edit file in log.retired { file.rescue_lines(@folder) }
+    log.release_finished()
   }
 
   @save() catch e {

@@ -1,5 +1,8 @@
+import sim
 import server/scenarios { read_file, run_command, set_disk_fault, wait, write_file }
-import ./ship { delete, move, on_ship, plain_web, rescued, rotate, start_watcher, start_web }
+import ./ship {
+  delete, move, on_ship, plain_web, rescued, rotate, saved_log, start_watcher, start_web,
+}
 
 with scenarios
 
@@ -89,5 +92,78 @@ test "a second watcher can't share the state folder" {
     _ = start_watcher()
     second = run_command("watch config.json --state state")
     expect second.exit_code == 2 and second.stderr.contains("another watcher")
+  })
+}
+
+test "the old file's growth is compared with the new one's" {
+  on_ship(plain_web, () => {
+    (first, second) = (start_web(100), start_web(101))
+    _ = start_watcher()
+    rotate()
+    wait(20s)
+    expect saved_log().retired[0].standing == :quiet
+
+    first.write("one\n")
+    wait(1s)
+    expect saved_log().retired[0].standing == :left_behind
+
+    second.open("/log/web.log")
+    second.write("new\n")
+    wait(1s)
+    expect saved_log().retired[0].standing == :partly_switched
+
+    first.write("two\nunfinished")
+    first.open("/log/web.log")
+    wait(11s)
+    expect saved_log().retired.is_empty() and saved_log().past[0].standing == :switched
+    expect rescued() == ["one\ntwo\n"]
+  })
+}
+
+test "a file is held for as long as a quiet writer has it open" {
+  on_ship(plain_web, () => {
+    web = start_web()
+    _ = start_watcher()
+    delete("/log/web.log")
+    wait(6m)
+    web.write("at last\n")
+    web.close()
+    wait(11s)
+    expect rescued() == ["at last\n"] and saved_log().past[0].standing == :stopped
+  })
+}
+
+test "if writers may be hidden, a file is held until it has been quiet for the config's time" {
+  on_ship(plain_web, () => {
+    delete("/proc/1")
+    _ = start_watcher()
+    rotate()
+    wait(4m)
+    expect saved_log().retired.size == 1
+    wait(2m)
+    expect saved_log().retired.is_empty()
+  })
+}
+
+test "a line that's written just before the close is rescued, wherever the watcher is in its round" {
+  on_ship(plain_web.replace("10s", "1s"), () => {
+    web = start_web()
+    _ = start_watcher()
+    delete("/log/web.log")
+    wait(5m + 5s)
+
+    operation = each(1..=40)
+    (_, last_line) = sim.pause_at_file_operation(
+      operation,
+      1m,
+      () => wait(20s),
+      _ => {
+        web.write("last\n")
+        web.close()
+      },
+    )
+
+    wait(11s)
+    expect last_line is not none and saved_log().retired.is_empty() and rescued() == ["last\n"]
   })
 }
