@@ -36,6 +36,17 @@ pub fn Rescue.resume(take progress: Progress, target: Path) -> Rescue {
   Rescue { searched: progress.offset, progress, target }
 }
 
+// Removes the part of a line that a crash may have left in a rescue file. Whole lines that weren't
+// counted stay, in case the retired file can no longer supply them.
+pub fn trim_torn_line(target: Path, progress: Progress) {
+  if not (io.stat(target) is some(stat) and stat.size > progress.written) { return }
+  var output = io.open_appender(target, wait: 0s)
+  output.cut_to(
+    held.last_line_end(output.file, progress.written, output.size) else progress.written
+  )
+  output.sync()
+}
+
 // Call this once `progress` has been saved.
 pub fn Rescue.note_saved(edit self) { @is_saved = true }
 

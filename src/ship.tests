@@ -30,7 +30,8 @@ fn on_disk<R: Owned>(work: fn() -> R fails io.Error) -> R {
   main_host().run_function(() => work() catch e { panic("the test couldn't use the disk: {e}") })
 }
 
-// One descriptor of a fake process. A hard link in /proc stands in for its open file.
+// One descriptor of a fake process. A hard link in /proc stands in for its open file. It outlasts
+// a power cut, so that a test can go on writing, and expect every line.
 pub data Descriptor { pid: Int, number: Int = 3 }
 
 fn Descriptor.link(self) -> Path { "/proc/{@pid}/fd/{@number}" }
@@ -39,9 +40,10 @@ pub fn Descriptor.open(self, path: Path) {
   @close()
   on_disk(() => {
     for folder in ["fd", "fdinfo"] { io.make_folders("/proc/{@pid}/{folder}") }
-    file_details.append(path, "", 0o644)
+    _ = io.open_to_write(path)
     io.save("/proc/{@pid}/fdinfo/{@number}", "flags:\t0102001\n")
     file_details.make_hard_link(path, @link())
+    io.sync_parent(@link())
   })
 }
 

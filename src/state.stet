@@ -27,7 +27,8 @@ pub data LiveRecord is Json { file: Identity, extent: Extent }
 pub data Episode is Json {
   file: Identity,
   retired_at: Moment,
-  rescue_name: Text,
+  // This is none for a file that was gone before the watcher could look at it again.
+  rescue_name: Text?,
   progress: Progress,
   standing: Standing = :quiet,
   // The processes that have the old file and the new one open for writing.
@@ -37,6 +38,10 @@ pub data Episode is Json {
   has_new_grown: Bool = false,
   problem: Text? = none,
   ended_at: Moment? = none,
+}
+
+pub fn State.held_files(self) -> List<Identity> {
+  @logs.filter_map(log => log.live?.file) + @logs.flat_map(log => log.retired.map(old => old.file))
 }
 
 // Returns the state without what changes at every write to a healthy log.

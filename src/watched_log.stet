@@ -1,9 +1,11 @@
 // One log's name, the file that has it now, and the files that used to.
+import error
 import io
 import ./census { Census }
 import ./events
 import ./held { Extent, Held, Identity }
-import ./rescue { Rescue }
+import ./recovery
+import ./rescue { Progress, Rescue }
 import ./retired { Retired, Timing }
 import ./state { Episode, LiveRecord, LogRecord, StateFolder }
 
@@ -11,7 +13,7 @@ const max_past_episodes = 10
 
 pub type WatchedLog {
   service: Text,
-  path: Path,
+  pub readonly path: Path,
   timing: Timing,
   live: Live? = none,
   pub retired: List<Retired> = [],
@@ -24,6 +26,44 @@ type Live { held: Held, extent: Extent }
 
 pub fn WatchedLog.new(service: Str, path: Path, timing: Timing) -> WatchedLog {
   WatchedLog { service, path, timing }
+}
+
+// Takes up where an earlier run left off. Each service's time to switch starts again.
+pub fn WatchedLog.resume(edit self, record: LogRecord, census: Census, folder: StateFolder) {
+  @past = record.past
+  for episode in record.retired { @resume_episode(episode, census, folder) }
+
+  // If the live file has been rotated meanwhile, the next look retires it in the usual way.
+  LiveRecord { file, extent } = record.live else return
+  if recovery.find_again(@path, file, extent, census) is some(found) {
+    @live = Live { held: found, extent }
+  } else {
+    progress = Progress { extent, offset: extent.size }
+    @end_episode(Episode {
+      file,
+      retired_at: Clock.now(),
+      rescue_name: none,
+      progress,
+      standing: :lost,
+    })
+  }
+}
+
+fn WatchedLog.resume_episode(edit self, episode: Episode, census: Census, folder: StateFolder) {
+  target = folder.rescue_file(
+    episode.rescue_name else fail error.other("the saved state lacks a rescue file's name")
+  )
+  rescue.trim_torn_line(target, episode.progress) catch e {
+    events.announce(@subject(), "a rescue file may end in part of a line: {e}")
+  }
+
+  found = recovery.find_again(@path, episode.file, episode.progress.extent, census)
+    else return @end_episode(Episode { ..episode, standing: :lost })
+
+  resumed = Episode { ..episode, file: found.identity, problem: none }
+  @retired.push(
+    Retired.new(found, Rescue.resume(episode.progress, target), resumed, @subject(), @timing)
+  )
 }
 
 fn WatchedLog.subject(self) -> Text { "{@service}: {@path}" }

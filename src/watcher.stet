@@ -33,12 +33,24 @@ pub fn run(config: Config, folder: StateFolder, stop: sockets.SignalQueue) -> Bo
   })
 
   var watcher = Watcher { poll: config.poll.length, folder, logs }
+  if folder.load() is some(state) { watcher.resume(state) }
   loop {
     watcher.look()
     watcher.take_census()
     watcher.rescue_and_save()
     pause = if watcher.has_backlog() { 0s } else { watcher.poll }
     if stop.next(wait: pause) is not none { return watcher.finish() }
+  }
+}
+
+fn Watcher.resume(edit self, state: State) {
+  census = Census.of(state.held_files())
+  for record in state.logs {
+    if edit @logs.first_where(log => log.path.display() == record.path) is some(log) {
+      log.resume(record, census, @folder)
+    } else {
+      events.announce(record.path, "is no longer in the config, so it's forgotten")
+    }
   }
 }
 

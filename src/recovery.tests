@@ -1,0 +1,81 @@
+import server/scenarios { main_host, power_loss, read_file, run_command, wait, write_file }
+import ./ship { delete, on_ship, plain_web, rescued, rotate, saved_log, start_watcher, start_web }
+
+with scenarios
+
+test "a rescue goes on after a restart, with the lines that came meanwhile" {
+  on_ship(plain_web, () => {
+    web = start_web()
+    watcher = start_watcher()
+    rotate()
+    if each(false, true) { delete("/log/web.log.1") }
+    web.write("one\ntw")
+    wait(2s)
+    watcher.signal(each(:term, :kill))
+    wait(1s)
+    web.write("o\n")
+    _ = start_watcher()
+    expect rescued() == ["one\ntwo\n"]
+  })
+}
+
+test "a rotation while the watcher was down is caught up on, even if the writer has gone" {
+  on_ship(plain_web, () => {
+    web = start_web()
+    start_watcher().signal(:term)
+    wait(1s)
+    rotate()
+    web.write("one\n")
+    web.close()
+    _ = start_watcher()
+    expect rescued() == ["one\n"]
+  })
+}
+
+test "a file that vanished while the watcher was down is reported, and its rescued lines stay" {
+  on_ship(plain_web, () => {
+    web = start_web()
+    watcher = start_watcher()
+    delete("/log/web.log")
+    web.write("one\n")
+    wait(2s)
+    watcher.signal(:kill)
+    web.close()
+
+    // The watcher was in the middle of a batch.
+    name = saved_log().retired[0].rescue_name else panic("a held file has one")
+    write_file("state/rescued/{name}", "one\ntwo\nthr")
+    _ = start_watcher()
+    expect saved_log().past[0].standing == :lost and rescued() == ["one\ntwo\n"]
+  })
+}
+
+test "a damaged state file stops the watcher, and is left alone" {
+  on_ship(plain_web, () => {
+    write_file("state/state.json", "[1")
+    result = run_command("watch config.json --state state")
+    expect result.exit_code == 2 and result.stderr.contains("damaged")
+    expect read_file("state/state.json") == "[1"
+  })
+}
+
+test "whatever fails, each stranded line is rescued once and in order" {
+  on_ship(plain_web, () => {
+    web = start_web()
+    watcher = start_watcher()
+    rotate()
+    if each(false, true) { delete("/log/web.log.1") }
+    web.write("one\ntwo\nthr")
+
+    // The service writes outside the simulation, so that only the watcher meets faults.
+    simulate(() => wait(3s))
+    web.write("ee\nfour\n")
+    wait(2s)
+    watcher.signal(:kill)
+    web.write("five\n")
+    _ = start_watcher()
+    wait(2s)
+    power_loss()
+    expect rescued() == ["one\ntwo\nthree\nfour\nfive\n"]
+  })
+}
