@@ -1,0 +1,107 @@
+// Carries out one remedy. No other module signals a process or runs a program.
+import exec
+import file_details
+import io
+import unix { Machine, ProcessControl }
+import ./census { Census }
+import ./config { CommandLine, Remedy, Signal }
+import ./held { Identity }
+
+pub type Outcome = done | failed(Text)
+pub type Start = ended(Outcome) | running(Job)
+
+// A remedy's command that hasn't ended yet.
+pub type Job { child: exec.ChildId, time_limit: MonotonicTime }
+
+type Refusal { reason: Text }
+
+// `old_files` are the retired files that call for the remedy.
+pub fn start(remedy: Remedy, pid_file: Path?, old_files: [Identity]) -> Start {
+  match remedy.action() {
+    :run(words) => start_command(words, remedy.timeout.length)
+    :signal(signal) => {
+      path = pid_file else panic("a service with a signal has a pid file")
+      send_signal(signal, path, old_files) catch e { return :ended(:failed(e.reason)) }
+      :ended(:done)
+    }
+  }
+}
+
+fn send_signal(signal: Signal, pid_file: Path, old_files: [Identity]) {
+  // A stale pid file may name any process, and most signals would kill it.
+  claim before ProcessControl.signal_exact(target, _, _) {
+    last is_behind_a_writer(target, _) returned true
+  }
+
+  pid = read_pid(pid_file)
+  :ok(process) = Machine.process(pid) else fail Refusal { reason: "process {pid} isn't running" }
+  start_time = process.start_time else fail Refusal { reason: "process {pid} can't be identified" }
+  if not is_behind_a_writer(pid, old_files) {
+    fail Refusal {
+      reason: "neither process {pid} nor a descendant was seen with the old file open",
+    }
+  }
+
+  // The start time keeps the signal from a process that has taken over the pid since the check.
+  if ProcessControl.signal_exact(pid, start_time, signal.kind) is :failed(reason) {
+    fail Refusal { reason: "process {pid} can't be signaled: {reason}" }
+  }
+}
+
+fn read_pid(pid_file: Path) -> Int {
+  claim if succeeds { result > 1 }
+
+  // Opening it as a regular file keeps a named pipe from blocking the watcher.
+  contents = file_details.open_regular_file(pid_file).read_all(4096) catch e {
+    fail Refusal { reason: "{e.unquoted()}" }
+  }
+
+  (first_line, _) = contents.cut('\n')
+  if first_line.trim().to_int() is some(pid) and 1 < pid <= i32.max_value() { return pid }
+  fail Refusal { reason: "{pid_file.display()} doesn't hold a service's pid" }
+}
+
+// Whether the process or a descendant has one of the files open for writing. A server's main
+// process often passes a signal on to its workers.
+fn is_behind_a_writer(pid: Int, files: [Identity]) -> Bool {
+  census = Census.of(files)
+  files.any(file => census.pids_of(file).any(writer => lineage(writer).has(pid)))
+}
+
+// Returns the process and its ancestors.
+fn lineage(pid: Int) -> Set<Int> {
+  var pids = Set<Int>(), current = pid
+  while current > 0 and pids.add(current) {
+    :ok(process) = Machine.process(current) else break
+    current = process.parent
+  }
+
+  pids
+}
+
+fn start_command(words: CommandLine, timeout: Duration) -> Start {
+  // The command is detached, since a restart that died with the watcher could leave the service
+  // down. Its output doesn't go to a file, since the disk may be full.
+  options = exec.Start { output: :inherit, error: :inherit, group: :new_session }
+  match exec.start_detached(exec.any_program(words[0], words[1..]), options) {
+    :started(child) => :running(Job { child, time_limit: Clock.monotonic() + timeout })
+    :not_runnable => :ended(:failed("it isn't a program"))
+    :failed(reason) => :ended(:failed("it didn't start: {reason}"))
+  }
+}
+
+// Returns none while the command is running. One that's over its time is stopped.
+pub fn Job.poll(self) -> Outcome? {
+  if not Exec.has_ended(@child) {
+    if Clock.monotonic() < @time_limit { return none }
+    _ = exec.stop(@child, :term, 2s)
+    return :failed("it took too long, and was stopped")
+  }
+
+  match exec.wait_for_end(@child) {
+    :exited(0) => :done
+    :exited(code) => :failed("it exited with code {code}")
+    :killed(number) => :failed("it was killed by signal {number}")
+    :gone | :timed_out => panic("a child that has ended is only waited for here")
+  }
+}

@@ -1,0 +1,70 @@
+import exec { FakeExec, FakeStreams, Script, Scripts }
+import file_details
+import io
+import system { Disks, FakeDisk }
+import tasks
+import unix { Children, Process, FakeMachine, FakeProcess, Machine, ProcessControl, ProcessInfo }
+import ./config { Period, Remedy, Signal }
+import ./held { Held }
+
+// Process 50 is the main process of a service, and 51 is its worker. Process 60 is a bystander.
+fn machine() -> FakeMachine {
+  processes = Map.of([(50, 1), (51, 50), (60, 1)], ((pid, parent)) => {
+    (pid, ProcessInfo { name: "fake", parent, memory: none, start_time: 7 })
+  })
+
+  FakeMachine { processes }
+}
+
+with Fs, Disk, Disks, FileInfo, FileControl = FakeDisk.new(),
+  Exec, Scripts = FakeExec.new(),
+  Children = exec.FakeChildren.new(),
+  Process, ProcessControl = FakeProcess { live_pids: [50, 51, 60] },
+  Machine = machine(),
+  Net = FakeStreams.new()
+
+// Only the worker has the old file open.
+fn signal_with_pid_file(contents: Str?) -> Outcome {
+  for folder in ["fd", "fdinfo"] { io.make_folders("/proc/51/{folder}") }
+  io.save("/old", "")
+  io.save("/proc/51/fdinfo/3", "flags:\t01\n")
+  file_details.make_hard_link("/old", "/proc/51/fd/3")
+  if contents is some(text) { io.save("/pid", text) }
+
+  remedy = Remedy { signal: Signal { kind: :hup } }
+  :ended(outcome) = start(remedy, "/pid", [Held.open("/old").identity]) else panic("it has no job")
+  outcome
+}
+
+test "a signal goes to the process in the pid file, if it's a writer or a writer's ancestor" {
+  pid = each(50, 51)
+  expect signal_with_pid_file("{pid}\n") == :done
+  expect ProcessControl.sent_signals.map(sent => (sent.pid, sent.what)) == [(pid, :hup)]
+}
+
+test "a stale, damaged or missing pid file gets nobody signaled" {
+  contents: Str? = each(none, "60", "61", "1", "0", "-1", "", "fifty", "99999999999")
+  expect signal_with_pid_file(contents) is :failed(_)
+  expect ProcessControl.sent_signals.is_empty()
+}
+
+fn run_script(script: Script) -> Outcome {
+  Exec.register("restart", script)
+  remedy = Remedy { run: ["restart", "web"], timeout: Period { length: 1m } }
+  match start(remedy, none, []) {
+    :ended(outcome) => outcome
+    :running(job) => loop {
+      if job.poll() is some(outcome) { return outcome }
+      _ = tasks.sleep(1s)
+    }
+  }
+}
+
+test "a command's outcome says how it ended" {
+  expect run_script(Script { steps: [:sleep(59s)] }) == :done
+  expect Exec.calls == [["restart", "web"]]
+  expect run_script(Script { code: 3 }) == :failed("it exited with code 3")
+  expect run_script(Script { runnable: false }) == :failed("it isn't a program")
+  expect run_script(Script { steps: [:sleep(1h)], ignores_signals: true })
+    == :failed("it took too long, and was stopped")
+}
