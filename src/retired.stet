@@ -2,12 +2,13 @@
 import io
 import time
 import ./census { Census }
+import ./config { Remedy }
 import ./events
 import ./held { Extent, Held, Identity }
 import ./ladder { Ladder, Look }
 import ./rescue { Rescue }
 import ./standing { OldFile, Standing }
-import ./state { Episode, StateFolder }
+import ./state { Attempt, Episode, StateFolder }
 
 // A longer backlog takes several rounds, so that it doesn't hold up the other logs.
 const batch_size = 16 << 20
@@ -77,6 +78,45 @@ pub fn Retired.look(edit self) {
   @rescue.follow(extent)
   if @ladder.is_overdue and not was_overdue {
     events.announce(@subject, "the old file is still growing")
+    if edit @episode.attempts.last() is some(attempt) { attempt.was_outlasted = true }
+  }
+}
+
+pub fn Retired.wait_until(edit self, time: MonotonicTime) {
+  claim @ladder.deadline >= time and @ladder.next_step == old @ladder.next_step
+
+  if @ladder.deadline < time { @ladder.give_time(time) }
+}
+
+pub fn Retired.note_attempt(edit self, attempt: Attempt, until: MonotonicTime) {
+  // A remedy can't take the credit for a file that the service had already left.
+  if @ladder.is_overdue or not @episode.old_writers.is_empty() {
+    @episode.attempts.push(attempt)
+
+    // It has to be seen again, since the remedy may have killed the service.
+    @episode.has_new_grown = false
+  }
+
+  @ladder.note_remedy(attempt.step, until)
+}
+
+pub fn Retired.note_outcome(edit self, failure: Text?) {
+  if edit @episode.attempts.last() is some(attempt) and attempt.is_running {
+    (attempt.is_running, attempt.failure) = (false, failure)
+  }
+}
+
+// Puts a resumed file back on the step that it had reached, apart from remedies that the config has
+// changed. How much of its time a remedy has had isn't known, so it gets all of it again.
+pub fn Retired.replay_attempts(edit self, remedies: [Remedy]) {
+  now = Clock.monotonic()
+  for edit attempt in @episode.attempts {
+    if remedies.get(attempt.step) is some(remedy) and remedy.name() == attempt.remedy {
+      time_to_end = if attempt.is_running { remedy.timeout.length } else { 0s }
+      @ladder.note_remedy(attempt.step, now + time_to_end + remedy.wait.length)
+    }
+
+    attempt.is_running = false
   }
 }
 

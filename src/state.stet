@@ -36,8 +36,20 @@ pub data Episode is Json {
   new_writers: List<Int> = [],
   last_growth: Moment? = none,
   has_new_grown: Bool = false,
+  attempts: List<Attempt> = [],
   problem: Text? = none,
   ended_at: Moment? = none,
+}
+
+// A remedy that a service was given while it had a retired file open.
+pub data Attempt is Json {
+  step: Size,
+  remedy: Text,
+  at: Moment,
+  is_running: Bool = true,
+  failure: Text? = none,
+  // Whether the file went on growing after the remedy had had its time.
+  was_outlasted: Bool = false,
 }
 
 pub fn State.held_files(self) -> List<Identity> {

@@ -1,0 +1,109 @@
+// One service and its logs. It gets its remedies one at a time, when its retired files call for
+// them.
+import ./census { Census }
+import ./config { Service }
+import ./events
+import ./held { Identity }
+import ./ladder
+import ./remedy { Job, Outcome }
+import ./retired { Timing }
+import ./state { Attempt, State, StateFolder }
+import ./watched_log { WatchedLog }
+
+pub type WatchedService {
+  pub readonly config: Service,
+  pub logs: List<WatchedLog>,
+  running: Running? = none,
+  // When the latest remedy's time is up.
+  busy_until: MonotonicTime = MonotonicTime.distant_past(),
+}
+
+type Running { job: Job, step: Size }
+
+pub fn WatchedService.new(service: Service, hold: Duration) -> WatchedService {
+  timing = Timing { grace: service.grace.length, hold }
+  logs = service.logs.map(path => WatchedLog.new(service.name, path, timing))
+  WatchedService { config: service, logs }
+}
+
+pub fn WatchedService.resume(edit self, state: State, census: Census, folder: StateFolder) {
+  for edit log in @logs {
+    record = state.logs.first_where(record => record.path == log.path.display()) else continue
+    log.resume(record, census, folder)
+    for edit file in log.retired { file.replay_attempts(@config.remedies) }
+  }
+}
+
+// A remedy that one of the service's files calls for counts for them all.
+pub fn WatchedService.escalate(edit self) {
+  @follow_job()
+
+  // This also covers a file that has been retired since the remedy began.
+  for edit log in @logs {
+    for edit file in log.retired { file.wait_until(@busy_until) }
+  }
+
+  if @running is none { @start_due_remedy() }
+}
+
+fn WatchedService.follow_job(edit self) {
+  Running { job, step } = @running else return
+  outcome = job.poll()
+
+  // A command's time only begins to run out once it has ended.
+  @busy_until = Clock.monotonic() + @config.remedies[step].wait.length
+  if outcome is some(ended) {
+    @running = none
+    @note_outcome(step, ended)
+  }
+}
+
+fn WatchedService.start_due_remedy(edit self) {
+  ladders = @logs.flat_map(log => log.retired.map(file => file.ladder))
+  step = ladder.due_step(ladders, @config.remedies.size) else return
+  started = carry_out(@config, step, @logs)
+
+  chosen = @config.remedies[step]
+  @busy_until = Clock.monotonic() + chosen.wait.length
+  attempt = Attempt { step, remedy: chosen.name(), at: Clock.now() }
+  for edit log in @logs {
+    for edit file in log.retired { file.note_attempt(attempt, @busy_until) }
+  }
+
+  match started {
+    :running(job) => @running = Running { job, step }
+    :ended(outcome) => @note_outcome(step, outcome)
+  }
+}
+
+fn carry_out(service: Service, step: Size, logs: [WatchedLog]) -> remedy.Start {
+  // One of the service's old files has had every gentler remedy, and grew after its time was up.
+  proved require step < service.remedies.size
+  proved require any log in logs {
+    any file in log.retired { ladder.calls_for(file.ladder, step) }
+  }
+
+  chosen = service.remedies[step]
+  events.announce(
+    service.name,
+    "trying remedy {step + 1} of {service.remedies.size}, {chosen.name()}",
+  )
+  remedy.start(chosen, service.pid_file, overdue_files(logs))
+}
+
+fn overdue_files(logs: [WatchedLog]) -> List<Identity> {
+  logs.flat_map(log => {
+    log.retired.filter_map(file => if file.ladder.is_overdue { file.held.identity } else { none })
+  })
+}
+
+fn WatchedService.note_outcome(edit self, step: Size, outcome: Outcome) {
+  failure: Text? = if outcome is :failed(reason) { reason } else { none }
+  if failure is some(reason) {
+    events.announce(@config.name, "{@config.remedies[step].name()} failed: {reason}")
+  }
+
+  for edit log in @logs {
+    for edit file in log.retired { file.note_outcome(failure) }
+  }
+}

@@ -1,0 +1,148 @@
+// The remedies here are all commands. test/remedies.sh sends real signals.
+import exec { Script }
+import sim
+import server/scenarios { main_host, set_disk_fault, wait, write_file }
+import ./ship { Descriptor, on_ship, rotate, saved_log, start_watcher, start_web }
+
+with scenarios
+
+const web_service = `{"name":"web","logs":["/log/web.log","/log/error.log"],"grace":"10s",`
+  + `"remedies":[{"run":["reload"],"wait":"20s"},{"run":["restart"],"wait":"20s"}]}`
+
+fn with_remedies(scene: fn()) {
+  sim.set_max_delay(0ms)  // The tests count on rounds that come at whole seconds.
+  on_ship(web_service, () => {
+    for program in ["reload", "restart"] { Exec.register(program, Script {}) }
+    scene()
+  })
+}
+
+fn remedies_run() -> Text { Exec.calls.map(call => call.join(" ")).join(" ") }
+
+fn keep_writing(writers: [Descriptor], seconds: Int) {
+  for _ in 0..seconds {
+    for writer in writers { writer.write("line\n") }
+    wait(1s)
+  }
+}
+
+test "a service that keeps writing to the old file gets each remedy once, in turn" {
+  with_remedies(() => {
+    web = start_web()
+    _ = start_watcher()
+    rotate()
+    keep_writing([web], 11)
+    expect remedies_run() == ""
+    keep_writing([web], 1)
+    expect remedies_run() == "reload"
+    keep_writing([web], 21)
+    expect remedies_run() == "reload"
+    keep_writing([web], 1)
+    expect remedies_run() == "reload restart"
+    keep_writing([web], 60)
+    expect remedies_run() == "reload restart"
+  })
+}
+
+test "a service that goes quiet gets no more remedies until it writes again" {
+  with_remedies(() => {
+    web = start_web()
+    _ = start_watcher()
+    rotate()
+    keep_writing([web], 10)
+    wait(5m)
+    expect remedies_run() == ""
+    keep_writing([web], 20)
+    wait(5m)
+    expect remedies_run() == "reload"
+    keep_writing([web], 1)
+    expect remedies_run() == "reload restart"
+  })
+}
+
+test "a busy service that has switched is left alone, even if the old file stays open" {
+  with_remedies(() => {
+    (_, worker) = (start_web(100), start_web(101))
+    _ = start_watcher()
+    rotate()
+    worker.open("/log/web.log")
+    keep_writing([worker], 60)
+    expect remedies_run() == ""
+  })
+}
+
+test "a slow command's time starts when it ends, and a failed one still gets its time" {
+  with_remedies(() => {
+    Exec.register("reload", Script { steps: [:sleep(30s)], code: 1 })
+    web = start_web()
+    _ = start_watcher()
+    rotate()
+    keep_writing([web], 62)
+    expect remedies_run() == "reload"
+    keep_writing([web], 2)
+    expect remedies_run() == "reload restart"
+    expect saved_log().retired[0].attempts[0].failure == "it exited with code 1"
+  })
+}
+
+test "two logs that are left behind together share each remedy" {
+  with_remedies(() => {
+    (web, errors) = (start_web(), Descriptor { pid: 100, number: 4 })
+    errors.open("/log/error.log")
+    _ = start_watcher()
+    rotate()
+    rotate("/log/error.log")
+    keep_writing([web, errors], 80)
+    expect remedies_run() == "reload restart"
+  })
+}
+
+test "a file that's retired after a remedy waits for it, and then starts with the gentlest" {
+  with_remedies(() => {
+    web = start_web()
+    _ = start_watcher()
+    rotate()
+    keep_writing([web], 12)
+    web.open("/log/web.log")
+    wait(1s)
+    rotate(generation: 2)
+    keep_writing([web], 19)
+    expect remedies_run() == "reload"
+    keep_writing([web], 3)
+    expect remedies_run() == "reload reload"
+  })
+}
+
+test "a restarted watcher goes on from the same remedy, unless the config has changed it" {
+  with_remedies(() => {
+    web = start_web()
+    watcher = start_watcher()
+    rotate()
+    keep_writing([web], 15)
+    watcher.signal(:kill)
+
+    is_changed = each(false, true)
+    if is_changed {
+      Exec.register("reopen", Script {})
+      write_file("config.json", `{"services":[` + web_service.replace("reload", "reopen") + "]}")
+    }
+
+    _ = start_watcher()
+    keep_writing([web], 18)
+    expect remedies_run() == if is_changed { "reload reopen" } else { "reload" }
+    keep_writing([web], 18)
+    expect remedies_run() == if is_changed { "reload reopen restart" } else { "reload restart" }
+  })
+}
+
+test "remedies go on while the watcher can't save" {
+  with_remedies(() => {
+    web = start_web()
+    watcher = start_watcher()
+    main_host().edit_disk(disk => disk.denied = ["state"])
+    rotate()
+    keep_writing([web], 40)
+    expect remedies_run() == "reload restart"
+    expect watcher.stderr().contains("state: can't be saved")
+  })
+}
