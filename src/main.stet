@@ -1,4 +1,5 @@
 // leftbehind watch CONFIG --state FOLDER
+// leftbehind report --state FOLDER
 // leftbehind check CONFIG
 import cli
 import io
@@ -6,12 +7,14 @@ import settings
 import sockets
 import system
 import ./config { Config }
+import ./report { Report }
 import ./state { StateFolder }
 import ./watcher
 
 // Catches services that are still writing to rotated or deleted logs.
 type Subcommand =
   | watch(config: cli.File, Options)  // watch the logs until stopped by a signal
+  | report(Options)                   // show what has been rescued, and which remedies worked
   | check(config: cli.File)           // check a config file, and show what it asks for
 
 data Options {
@@ -24,6 +27,7 @@ Options is cli.Cli { state as "--state FOLDER" }
 fn load_config() -> Config {
   settings.load(() => match cli.given<Subcommand>() {
     :watch(file, _) | :check(file) => settings.read_json<Config>(file.path())
+    :report(_) => panic("a report needs no config")
   })
 }
 
@@ -53,9 +57,27 @@ fn watch(config: Config, folder: StateFolder) -> u8 {
   }
 }
 
+fn show_report(folder: StateFolder) -> u8 {
+  state = folder.load()
+    else return io.report(2, "leftbehind: no watcher has saved anything in {folder.path.display()}")
+
+  warning: Str? = if not folder.has_watcher() {
+    "the watcher isn't running"
+  } else if state.is_stale(Clock.now()) {
+    "the watcher hasn't saved since then, so its disk may be full"
+  } else {
+    none
+  }
+
+  report = Report.of(state, warning, folder.rescue_folder().display())
+  for line in report.lines { Console.print(line) }
+  if report.needs_attention { 1 } else { 0 }
+}
+
 fn run(command: Subcommand) -> u8 {
   match command {
     :watch(_, options) => watch(load_config(), StateFolder { path: options.state.path() })
+    :report(options) => show_report(StateFolder { path: options.state.path() })
     :check(_) => {
       show_config(load_config())
       0

@@ -1,9 +1,13 @@
 // A simulated ship's server, on which the tests run the real main and play the services.
+import exec { Script }
 import file_details
 import io
+import sim
 import server/scenarios { HostProcess, main_host, start_command, wait }
 import ./main
 import ./state { LogRecord, StateFolder }
+
+with scenarios
 
 // The settings of a service that has one log, no remedies and 10 s of grace.
 pub const plain_web = `{"name":"web","logs":["/log/web.log"],"grace":"10s"}`
@@ -85,4 +89,23 @@ pub fn rescued() -> List<Text> {
 pub fn saved_log() -> LogRecord {
   state = on_disk(() => StateFolder { path: "state" }.load() catch e { panic("{e}") })
   state?.logs.first() else panic("nothing is saved")
+}
+
+// The remedies are commands that do nothing, so each test plays their effect itself.
+pub const web_service = `{"name":"web","logs":["/log/web.log","/log/error.log"],"grace":"10s",`
+  + `"remedies":[{"run":["reload"],"wait":"20s"},{"run":["restart"],"wait":"20s"}]}`
+
+pub fn with_remedies(scene: fn()) {
+  sim.set_max_delay(0ms)  // The tests count on rounds that come at whole seconds.
+  on_ship(web_service, () => {
+    for program in ["reload", "restart"] { Exec.register(program, Script {}) }
+    scene()
+  })
+}
+
+pub fn keep_writing(writers: [Descriptor], seconds: Int) {
+  for _ in 0..seconds {
+    for writer in writers { writer.write("line\n") }
+    wait(1s)
+  }
 }

@@ -2,11 +2,16 @@
 import error
 import io
 import json { Json }
+import time
 import ./held { Extent, Identity }
 import ./rescue { Progress }
 import ./standing { Standing }
 
-pub data State { logs: List<LogRecord> = [] }
+// A watcher saves at least this often. The sizes of healthy logs are only saved then, so if it's
+// killed and a log is rotated meanwhile, the lines since that save are taken for stranded.
+pub const save_period = 30s
+
+pub data State { saved_at: Moment, poll: time.Milliseconds, logs: List<LogRecord> }
 
 pub State is Json { is_saved = true }
 
@@ -21,7 +26,7 @@ pub data LogRecord is Json {
 }
 
 // The file that has the log's name.
-pub data LiveRecord is Json { file: Identity, extent: Extent }
+pub data LiveRecord is Json { file: Identity, extent: Extent, last_growth: Moment? = none }
 
 // What has happened to one file since it was retired.
 pub data Episode is Json {
@@ -56,14 +61,17 @@ pub fn State.held_files(self) -> List<Identity> {
   @logs.filter_map(log => log.live?.file) + @logs.flat_map(log => log.retired.map(old => old.file))
 }
 
-// Returns the state without what changes at every write to a healthy log.
-pub fn State.without_live_growth(self) -> State {
-  var state = copy self
-  for edit log in state.logs {
+// Whether a running watcher should have saved again by now, with a minute to spare.
+pub fn State.is_stale(self, now: Moment) -> Bool { now - @saved_at > save_period + @poll + 1m }
+
+// Returns the records without what changes at every write to a healthy log.
+pub fn State.without_live_growth(self) -> List<LogRecord> {
+  var logs = copy @logs
+  for edit log in logs {
     if edit log.live is some(live) { live = LiveRecord { file: live.file, extent: Extent {} } }
   }
 
-  state
+  logs
 }
 
 pub data StateFolder { path: Path }
@@ -76,6 +84,11 @@ pub fn StateFolder.rescue_file(self, name: Str) -> Path { "{@rescue_folder()}/{n
 pub fn StateFolder.lock(self) -> io.Lock {
   io.make_folders(@path)
   io.lock("{@path}/", 2s)
+}
+
+pub fn StateFolder.has_watcher(self) -> Bool {
+  _lock = io.lock("{@path}/", 0s, shared: true) catch io.Error { reason: :busy, .. } { return true }
+  false
 }
 
 // Returns none if no watcher has saved anything here.

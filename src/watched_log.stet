@@ -22,7 +22,7 @@ pub type WatchedLog {
 }
 
 // `extent` is from the latest time that the file was known to have the log's name.
-type Live { held: Held, extent: Extent }
+type Live { held: Held, extent: Extent, last_growth: Moment? = none }
 
 pub fn WatchedLog.new(service: Str, path: Path, timing: Timing) -> WatchedLog {
   WatchedLog { service, path, timing }
@@ -34,9 +34,9 @@ pub fn WatchedLog.resume(edit self, record: LogRecord, census: Census, folder: S
   for episode in record.retired { @resume_episode(episode, census, folder) }
 
   // If the live file has been rotated meanwhile, the next look retires it in the usual way.
-  LiveRecord { file, extent } = record.live else return
+  LiveRecord { file, extent, last_growth } = record.live else return
   if recovery.find_again(@path, file, extent, census) is some(found) {
-    @live = Live { held: found, extent }
+    @live = Live { held: found, extent, last_growth }
   } else {
     progress = Progress { extent, offset: extent.size }
     @end_episode(Episode {
@@ -74,7 +74,11 @@ pub fn WatchedLog.record(self) -> LogRecord {
   LogRecord {
     service: @service,
     path: @path.display(),
-    live: @live.map(live => LiveRecord { file: live.held.identity, extent: live.extent }),
+    live: @live.map(live => LiveRecord {
+      file: live.held.identity,
+      extent: live.extent,
+      last_growth: live.last_growth,
+    }),
     problem: @problem,
     retired: @retired.map(file => file.record()),
     past: @past,
@@ -99,7 +103,10 @@ fn WatchedLog.follow_live(edit self, folder: StateFolder) {
 
   has_grown = extent.size > extent.kept_from(live.extent)
   live.extent = extent
-  if has_grown { @set_new_grown(true) }
+  if has_grown {
+    live.last_growth = Clock.now()
+    @set_new_grown(true)
+  }
 }
 
 fn WatchedLog.set_new_grown(edit self, has_grown: Bool) {
@@ -171,8 +178,13 @@ fn WatchedLog.end_episode(edit self, take episode: Episode) {
   lines = episode.progress.lines.with_noun("line", "lines")
   events.announce(@subject(), "{episode.standing.label}, with {lines} rescued")
   episode.ended_at = Clock.now()
+
+  // Rotations that needed no remedy are forgotten first.
+  if @past.size >= max_past_episodes {
+    _ = @past.remove(@past.find_where(old => old.attempts.is_empty()) else 0)
+  }
+
   @past.push(episode)
-  if @past.size > max_past_episodes { _ = @past.remove(0) }
 }
 
 fn WatchedLog.note_problem(edit self, take problem: Text?) {

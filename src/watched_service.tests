@@ -1,30 +1,13 @@
 // The remedies here are all commands. test/remedies.sh sends real signals.
 import exec { Script }
-import sim
-import server/scenarios { main_host, set_disk_fault, wait, write_file }
-import ./ship { Descriptor, on_ship, rotate, saved_log, start_watcher, start_web }
+import server/scenarios { main_host, wait, write_file }
+import ./ship {
+  Descriptor, keep_writing, web_service, with_remedies, rotate, saved_log, start_watcher, start_web,
+}
 
 with scenarios
 
-const web_service = `{"name":"web","logs":["/log/web.log","/log/error.log"],"grace":"10s",`
-  + `"remedies":[{"run":["reload"],"wait":"20s"},{"run":["restart"],"wait":"20s"}]}`
-
-fn with_remedies(scene: fn()) {
-  sim.set_max_delay(0ms)  // The tests count on rounds that come at whole seconds.
-  on_ship(web_service, () => {
-    for program in ["reload", "restart"] { Exec.register(program, Script {}) }
-    scene()
-  })
-}
-
 fn remedies_run() -> Text { Exec.calls.map(call => call.join(" ")).join(" ") }
-
-fn keep_writing(writers: [Descriptor], seconds: Int) {
-  for _ in 0..seconds {
-    for writer in writers { writer.write("line\n") }
-    wait(1s)
-  }
-}
 
 test "a service that keeps writing to the old file gets each remedy once, in turn" {
   with_remedies(() => {

@@ -5,13 +5,9 @@ import ./census { Census }
 import ./config { Config }
 import ./events
 import ./retired { Retired }
-import ./state { State, StateFolder }
+import ./state { LogRecord, State, StateFolder, save_period }
 import ./watched_log { WatchedLog }
 import ./watched_service { WatchedService }
-
-// The sizes of healthy logs are only saved this often. If the watcher is killed and a log is then
-// rotated, the lines since that save are taken for stranded.
-const save_period = 30s
 
 // A census reads all of /proc, so it's taken less often than a look.
 const polls_per_census = 5
@@ -22,7 +18,7 @@ type Watcher {
   services: List<WatchedService>,
   next_census: MonotonicTime = MonotonicTime.distant_past(),
   // What the state file is known to hold, apart from the sizes of healthy logs.
-  saved: State? = none,
+  saved: List<LogRecord>? = none,
   next_save: MonotonicTime = MonotonicTime.distant_past(),
   save_problem: Text? = none,
 }
@@ -115,7 +111,7 @@ fn Watcher.rescue_and_save(edit self) {
 }
 
 fn Watcher.save(edit self) {
-  state = State { logs: @map_logs(log => log.record()) }
+  state = State { saved_at: Clock.now(), poll: @poll, logs: @map_logs(log => log.record()) }
   essentials = state.without_live_growth()
   now = Clock.monotonic()
   if @saved == essentials and now < @next_save { return }

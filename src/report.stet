@@ -1,0 +1,168 @@
+// Turns the saved state into a report for the operator.
+import printf
+import time
+import ./state { Attempt, Episode, LogRecord, State }
+
+// The worst comes first.
+pub table Health  | label: Str        | needs_attention: Bool {
+  partly_switched | "partly switched" | true
+  left_behind     | "left behind"     | true
+  stopped         | "stopped writing" | true
+  trouble         | "in trouble"      | true
+  quiet           | "quiet"           | false
+  ok              | "ok"              | false
+}
+
+pub table Verdict | label: Str {
+  worked          | "worked"
+  outlasted       | "didn't help"
+  failed          | "failed"
+  running         | "running"
+  unproven        | "no switch seen"
+}
+
+pub fn verdict(episode: Episode, index: Size) -> Verdict {
+  require index < episode.attempts.size
+
+  // A remedy only gets the credit if it was the last, and the service then moved to the new file.
+  claim (result is :worked)
+    == (episode.standing is :switched
+      and index == episode.attempts.size - 1
+      and episode.attempts[index].failure is none
+      and not episode.attempts[index].was_outlasted)
+
+  attempt = episode.attempts[index]
+  if attempt.failure is not none { return :failed }
+  if attempt.was_outlasted { return :outlasted }
+  if index + 1 == episode.attempts.size and episode.standing is :switched { return :worked }
+  if attempt.is_running { :running } else { :unproven }
+}
+
+// `logs` are all of one service's.
+pub fn health(logs: [LogRecord]) -> Health {
+  claim if logs.any(
+    log => log.retired.any(old => old.standing is :left_behind | :partly_switched)
+  ) {
+    result is :left_behind | :partly_switched
+  }
+
+  if logs.any(log => log.retired.any(old => old.standing is :partly_switched)) {
+    return :partly_switched
+  }
+
+  if logs.any(log => log.retired.any(old => old.standing is :left_behind)) {
+    return if has_switched_only_some(logs) { :partly_switched } else { :left_behind }
+  }
+
+  if logs.any(log => is_silent_since_remedy(log)) { return :stopped }
+  if logs.any(log => has_trouble(log)) { return :trouble }
+  if logs.any(log => log.retired.any(old => old.standing is :quiet)) { :quiet } else { :ok }
+}
+
+// Whether one log is left behind, and another has switched since that one was retired.
+fn has_switched_only_some(logs: [LogRecord]) -> Bool {
+  logs.any(log => log.retired.any(stuck => {
+    stuck.standing is :left_behind
+      and logs.any(other => other.path != log.path and has_switched_since(other, stuck.retired_at))
+  }))
+}
+
+fn has_switched_since(log: LogRecord, since: Moment) -> Bool {
+  (log.past + log.retired).any(
+    old => old.standing is :switched and (old.ended_at else since) >= since
+  )
+}
+
+// A service that a remedy has killed closes the old file too, but never writes to the new one.
+fn is_silent_since_remedy(log: LogRecord) -> Bool {
+  latest =
+    (if log.retired.is_empty() { log.past[..] } else { log.retired[..] }).last() else return false
+  attempt = latest.attempts.last() else return false
+  has_written = log.live?.last_growth is some(growth) and growth > (latest.ended_at else attempt.at)
+  latest.standing is :stopped and not has_written
+}
+
+fn has_trouble(log: LogRecord) -> Bool {
+  log.problem is not none
+    or (log.live is none and log.retired.is_empty())
+    or log.retired.any(old => old.problem is not none)
+}
+
+pub type Report {
+  pub readonly lines: List<Text> = [],
+  pub readonly needs_attention: Bool = false,
+  rescue_folder: Text,
+}
+
+// `warning` says why the state may be out of date.
+pub fn Report.of(state: State, warning: Str?, rescue_folder: Str) -> Report {
+  var report = Report { rescue_folder, needs_attention: warning is not none }
+  report.add(0, "As of {format_time(state.saved_at)}")
+  if warning is some(text) { report.add(0, "Warning: {text}") }
+
+  for name, logs in state.logs.group_by(log => copy log.service) {
+    summary = health(logs)
+    if summary.needs_attention { report.needs_attention = true }
+    report.add(0, "")
+    report.add(0, "{name}: {summary.label}")
+    for log in logs { report.add_log(log) }
+  }
+
+  report
+}
+
+fn Report.add(edit self, depth: Size, text: Str) {
+  @lines.push("  ".repeat(depth) + printf.replace_control_chars(text))
+}
+
+fn Report.add_log(edit self, log: LogRecord) {
+  @add(1, if log.live is none and log.problem is none { "{log.path} (missing)" } else { log.path })
+  if log.problem is some(problem) { @add(2, "problem: {problem}") }
+  for episode in reverse (log.past + log.retired).sorted_by(old => old.retired_at) {
+    @add_episode(episode)
+  }
+}
+
+fn Report.add_episode(edit self, episode: Episode) {
+  @add(2, "retired {format_time(episode.retired_at)}: {episode.standing.label}")
+  if episode.ended_at is none {
+    growth = if episode.last_growth is some(at) {
+      "last grew {format_time(at)}"
+    } else {
+      "hasn't grown"
+    }
+
+    @add(3, "old file: {describe_writers(episode.old_writers)}; {growth}")
+    new_growth = if episode.has_new_grown { "has grown" } else { "hasn't grown" }
+    @add(3, "new file: {describe_writers(episode.new_writers)}; {new_growth}")
+  }
+
+  for index, attempt in episode.attempts {
+    @add(3, describe_attempt(attempt, verdict(episode, index)))
+  }
+
+  progress = episode.progress
+  if progress.lines > 0 and episode.rescue_name is some(name) {
+    @add(3, "{progress.lines.with_noun("line", "lines")} rescued to {@rescue_folder}/{name}")
+  }
+
+  if progress.extent.size > progress.offset {
+    bytes = (progress.extent.size - progress.offset).with_noun("byte", "bytes")
+    @add(3, "{bytes} not rescued{if episode.ended_at is none { " yet" } else { "" }}")
+  }
+
+  if episode.problem is some(problem) { @add(3, "problem: {problem}") }
+}
+
+fn describe_attempt(attempt: Attempt, outcome: Verdict) -> Text {
+  reason = if attempt.failure is some(failure) { " ({failure})" } else { "" }
+  "remedy {attempt.step + 1} at {format_time(attempt.at)}, {attempt.remedy}: {outcome.label}{reason}"
+}
+
+fn describe_writers(pids: [Int]) -> Text {
+  if pids.is_empty() { return "no writer seen" }
+  "open in pid {pids.map(pid => "{pid}").join(", ")}"
+}
+
+// Leaves out the fraction of a second.
+fn format_time(moment: Moment) -> Text { time.format_ms(moment).first_bytes(19) + "Z" }

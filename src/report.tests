@@ -1,0 +1,122 @@
+import server/scenarios { CommandResult, run_command, set_disk_fault, wait }
+import ./ship {
+  Descriptor, delete, keep_writing, rotate, saved_log, start_watcher, start_web, with_remedies,
+}
+
+with scenarios
+
+fn run_report() -> CommandResult { run_command("report --state state") }
+
+// The web service has both of its logs open, and the watcher is running.
+fn with_web(scene: fn(Descriptor, Descriptor)) {
+  with_remedies(() => {
+    (web, errors) = (start_web(), Descriptor { pid: 100, number: 4 })
+    errors.open("/log/error.log")
+    _ = start_watcher()
+    scene(web, errors)
+  })
+}
+
+fn expect_report(exit_code: Int, parts: [Str]) {
+  result = run_report()
+  for part in parts { expect result.stdout.contains(part) }
+  expect result.exit_code == exit_code
+}
+
+test "the report shows which remedy worked" {
+  with_web((web, _) => {
+    rotate()
+    keep_writing([web], 40)
+    web.write("cut sh")
+    web.open("/log/web.log")
+    wait(15s)
+    expected = """
+      As of 2027-03-01T09:00:47Z
+
+      web: ok
+        /log/web.log
+          retired 2027-03-01T09:00:02Z: switched
+            remedy 1 at 2027-03-01T09:00:13Z, reload: didn't help
+            remedy 2 at 2027-03-01T09:00:35Z, restart: worked
+            40 lines rescued to state/rescued/{saved_log().past[0].rescue_name else ""}
+            6 bytes not rescued
+        /log/error.log
+
+      """
+    expect run_report() == CommandResult { stdout: expected }
+  })
+}
+
+test "a service with one worker on each file is partly switched" {
+  with_web((web, _) => {
+    worker = start_web(101)
+    rotate()
+    keep_writing([web, worker], 15)
+    expect_report(1, ["web: left behind"])
+    web.open("/log/web.log")
+    keep_writing([web, worker], 25)
+    expect_report(1, [
+      "web: partly switched",
+      "old file: open in pid 101;",
+      "new file: open in pid 100; has grown",
+    ])
+  })
+}
+
+test "so is one that has reopened only one of its logs" {
+  with_web((web, errors) => {
+    rotate()
+    rotate("/log/error.log")
+    web.open("/log/web.log")
+    keep_writing([web, errors], 30)
+    expect_report(1, ["web: partly switched", "Z: switched\n", "Z: left behind\n"])
+  })
+}
+
+test "a remedy that kills the service hasn't worked" {
+  with_web((web, _) => {
+    rotate()
+    keep_writing([web], 13)
+    web.close()
+    wait(1m)
+    expect_report(1, ["web: stopped writing", "reload: no switch seen"])
+
+    web.open("/log/web.log")
+    keep_writing([web], 31)
+    expect_report(0, ["web: ok", "reload: no switch seen"])
+  })
+}
+
+test "a switch that comes after the last remedy's time isn't put down to it" {
+  with_web((web, _) => {
+    rotate()
+    keep_writing([web], 70)
+    web.open("/log/web.log")
+    wait(15s)
+    expect_report(0, ["web: ok", "Z: switched\n", "reload: didn't help", "restart: didn't help"])
+  })
+}
+
+test "a quiet service needs no attention, and a missing log does" {
+  with_web((_, errors) => {
+    rotate()
+    wait(1m)
+    expect_report(0, ["web: quiet"])
+    errors.close()
+    delete("/log/error.log")
+    wait(1m)
+    expect_report(1, ["web: in trouble", "/log/error.log (missing)"])
+  })
+}
+
+test "the report says when it's out of date" {
+  with_remedies(() => {
+    expect run_report().exit_code == 2
+    watcher = start_watcher()
+    set_disk_fault(:full)
+    wait(2m)
+    expect_report(1, ["Warning: the watcher hasn't saved"])
+    watcher.signal(:kill)
+    expect_report(1, ["Warning: the watcher isn't running"])
+  })
+}
