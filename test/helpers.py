@@ -1,0 +1,118 @@
+"""What the scripts share: real services, a real watcher, and waiting for things to happen."""
+import atexit
+import json
+import os
+import signal
+import subprocess
+import sys
+import time
+
+PROGRAM = os.environ["PROGRAM"]
+HERE = os.getcwd()
+
+# Writes numbered lines to NAME.log. It ends by itself, in case the test is killed.
+SERVICE = r"""
+import os, signal, sys, time
+name, behavior = sys.argv[1:]
+def open_log():
+    return os.open(name + ".log", os.O_WRONLY | os.O_APPEND | os.O_CREAT, 0o644)
+wants_reopen = False
+def on_hup(*_):
+    global wants_reopen
+    with open(name + ".signals", "a") as signals:
+        signals.write("HUP\n")
+    wants_reopen = behavior in ("reopens", "forks")
+signal.signal(signal.SIGHUP, on_hup)
+log = open_log()
+tag = "main"
+if behavior == "forks" and os.fork() == 0:
+    tag = "worker"
+else:
+    with open(name + ".new", "w") as pid_file:
+        pid_file.write(f"{os.getpid()}\n")
+    os.rename(name + ".new", name + ".pid")
+end = time.monotonic() + 300
+number = 0
+while time.monotonic() < end:
+    if wants_reopen:
+        wants_reopen = False
+        os.close(log)
+        log = open_log()
+    if behavior != "quiet":
+        number += 1
+        os.write(log, f"{tag} {number}\n".encode())
+    time.sleep(0.01)
+"""
+
+
+def path(name):
+    return os.path.join(HERE, name)
+
+
+def read(name):
+    try:
+        with open(name) as file:
+            return file.read()
+    except FileNotFoundError:
+        return ""
+
+
+def wait_for(what, condition, seconds=60):
+    end = time.monotonic() + seconds
+    while not condition():
+        if time.monotonic() > end:
+            sys.exit(f"gave up waiting for {what}\n{report()}\n{read('watcher.err')}")
+        time.sleep(0.05)
+
+
+def kill_group(leader):
+    try:
+        os.killpg(leader, signal.SIGKILL)
+    except ProcessLookupError:
+        pass
+
+
+def start(command, **options):
+    process = subprocess.Popen(command, start_new_session=True, **options)
+    atexit.register(lambda: process.poll() is None and kill_group(process.pid))
+    return process
+
+
+def start_service(name, behavior):
+    with open("service.py", "w") as file:
+        file.write(SERVICE)
+    process = start([sys.executable, "service.py", name, behavior])
+    wait_for(f"{name} to start", lambda: os.path.exists(name + ".pid"))
+    return process
+
+
+def write_config(services):
+    # The hold is short, since a test's user may not be able to inspect every process.
+    with open("config.json", "w") as file:
+        json.dump({"poll": "50ms", "hold": "1s", "services": services}, file)
+
+
+def start_watcher():
+    command = [PROGRAM, "watch", "config.json", "--state", "state"]
+    with open("watcher.err", "a") as errors:
+        watcher = start(command, stdout=errors, stderr=errors)
+    wait_for("the watcher to start", lambda: os.path.exists("state/state.json"))
+    return watcher
+
+
+def report():
+    command = [PROGRAM, "report", "--state", "state"]
+    return subprocess.run(command, capture_output=True, text=True).stdout
+
+
+def report_on(name):
+    return next((part for part in report().split("\n\n") if part.startswith(name + ":")), "")
+
+
+def rescue_files(name):
+    names = sorted(os.listdir("state/rescued")) if os.path.isdir("state/rescued") else []
+    return ["state/rescued/" + each for each in names if each.startswith(name + ".")]
+
+
+def rescued(name):
+    return "".join(read(file) for file in rescue_files(name))
