@@ -89,17 +89,23 @@ pub fn WatchedLog.record(self) -> LogRecord {
 pub fn WatchedLog.look(edit self, folder: StateFolder) {
   for edit file in @retired { file.look() }
   if @live is none { return }
-  @follow_live(folder) catch e { return @note_problem("can't look at the log: {e}") }
+  {
+    if not @follow_live() { @retire_live(folder) }
+  } catch e {
+    return @note_problem("can't look at the log: {e}")
+  }
+
   @note_problem(none)
 }
 
-fn WatchedLog.follow_live(edit self, folder: StateFolder) {
-  edit live = @live else return
+// Returns false if the live file has lost its name.
+fn WatchedLog.follow_live(edit self) -> Bool {
+  edit live = @live else panic("the caller holds a live file")
 
   // The size is read first. If the file still has its name afterward, none of that is stranded.
   extent = live.held.extent()
   has_name = io.stat(@path) is some(named) and live.held.identity.is_of(named)
-  if not has_name { return @retire_live(folder) }
+  if not has_name { return false }
 
   has_grown = extent.size > extent.kept_from(live.extent)
   live.extent = extent
@@ -107,6 +113,8 @@ fn WatchedLog.follow_live(edit self, folder: StateFolder) {
     live.last_growth = Clock.now()
     @set_new_grown(true)
   }
+
+  true
 }
 
 fn WatchedLog.set_new_grown(edit self, has_grown: Bool) {
@@ -114,12 +122,12 @@ fn WatchedLog.set_new_grown(edit self, has_grown: Bool) {
 }
 
 fn WatchedLog.retire_live(edit self, folder: StateFolder) {
-  live = @live else return
+  live = @live else panic("the caller holds a live file")
   name = retired.rescue_name(@service, @path, live.held.identity)
   rescue = Rescue.begin(live.held, live.extent, folder.rescue_file(name))
 
   // Nothing can fail from here on, so the file is never dropped by accident.
-  Live { held: file, .. } = @live.take() else return
+  Live { held: file, .. } = @live.take() else panic("it was there just now")
   episode = Episode {
     file: file.identity,
     retired_at: Clock.now(),
@@ -134,15 +142,26 @@ fn WatchedLog.retire_live(edit self, folder: StateFolder) {
 
 // Opens the file that has the log's name, if none is held. `live_files` has every log's, so that
 // two names for one file don't have its lines rescued twice.
-pub fn WatchedLog.open_successor(edit self, edit live_files: Set<Identity>, folder: StateFolder) {
+pub fn WatchedLog.open_successor(edit self, edit live_files: Set<Identity>) {
   if @live is not none { return }
   file = Held.open(@path) catch e {
     return @note_problem(if e.reason is :missing { none } else { "can't open the log: {e}" })
   }
 
   if not live_files.add(file.identity) { return @note_problem("is the same file as another log") }
-  @live = Live { held: file, extent: Extent {} }
-  @follow_live(folder) catch e { return @note_problem("can't look at the log: {e}") }
+
+  // A file that has got its name back has been dealt with up to here already.
+  extent = if @retired.first_where(old => old.held.identity == file.identity) is some(earlier) {
+    earlier.record().progress.extent
+  } else {
+    Extent {}
+  }
+
+  @live = Live { held: file, extent }
+
+  // If it has lost the name again already, it's left for the next round, so that `live_files` stays
+  // true.
+  _ = @follow_live() catch e { return @note_problem("can't look at the log: {e}") }
   @note_problem(none)
 
   // What a new file starts with may be a header, or a copy of the old one.

@@ -78,7 +78,7 @@ fn Watcher.finish(edit self) -> Bool {
 fn Watcher.look(edit self) {
   each_log(edit @services, log => log.look(@folder))
   var live_files = Set.of(@map_logs(log => log.live_file()).filter_map(file => file))
-  each_log(edit @services, log => log.open_successor(edit live_files, @folder))
+  each_log(edit @services, log => log.open_successor(edit live_files))
   each_log(edit @services, log => log.release_restored(live_files))
 }
 

@@ -167,3 +167,28 @@ test "a line that's written just before the close is rescued, wherever the watch
     expect last_line is not none and saved_log().retired.is_empty() and rescued() == ["last\n"]
   })
 }
+
+test "a successor that's rotated just as it's opened isn't taken for a restored file" {
+  on_ship(plain_web, () => {
+    web = start_web()
+    _ = start_watcher()
+    rotate()
+    web.open("/log/web.log")
+    (_, rotation) =
+      sim.pause_at_file_operation(each(1..=15), 1m, () => wait(5s), _ => rotate(generation: 2))
+
+    wait(5s)
+    expect rotation is not none and saved_log().past.all(old => old.standing is not :restored)
+  })
+}
+
+test "two names for one file don't have its lines rescued twice" {
+  on_ship(`{"name":"web","logs":["/log/web.log","/log//web.log"]}`, () => {
+    web = start_web()
+    watcher = start_watcher()
+    rotate()
+    web.write("one\n")
+    wait(2s)
+    expect rescued() == ["one\n"] and watcher.stderr().contains("the same file as another log")
+  })
+}
