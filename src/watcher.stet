@@ -4,6 +4,7 @@ import sockets
 import ./census { Census }
 import ./config { Config }
 import ./events
+import ./remedy
 import ./retired { Retired }
 import ./state { LogRecord, State, StateFolder, save_period }
 import ./watched_log { WatchedLog }
@@ -17,6 +18,7 @@ type Watcher {
   folder: StateFolder,
   services: List<WatchedService>,
   next_census: MonotonicTime = MonotonicTime.distant_past(),
+  has_warned_of_hidden_writers: Bool = false,
   // What the state file is known to hold, apart from the sizes of healthy logs.
   saved: List<LogRecord>? = none,
   next_save: MonotonicTime = MonotonicTime.distant_past(),
@@ -25,6 +27,9 @@ type Watcher {
 
 // Watches until a signal arrives. Returns false if some lines or the state couldn't be saved then.
 pub fn run(config: Config, folder: StateFolder, stop: sockets.SignalQueue) -> Bool {
+  // Every signal and command goes through carry_out, whose callers prove that it's called for.
+  claim never uses programs except [watched_service.carry_out, remedy.Job.poll]
+
   services = config.services.map(service => WatchedService.new(service, config.hold.length))
   var watcher = Watcher { poll: config.poll.length, folder, services }
   if folder.load() is some(state) { watcher.resume(state) }
@@ -88,6 +93,11 @@ fn Watcher.take_census(edit self) {
   if files.is_empty() or not (has_newcomer or Clock.monotonic() >= @next_census) { return }
 
   census = Census.of(files)
+  if not census.is_complete and not @has_warned_of_hidden_writers {
+    events.announce("/proc", "some processes can't be inspected, so old files are held for longer")
+    @has_warned_of_hidden_writers = true
+  }
+
   each_log(edit @services, log => log.note_census(census))
   @next_census = Clock.monotonic() + @poll * polls_per_census
 }

@@ -136,12 +136,12 @@ test "a file is held for as long as a quiet writer has it open" {
 test "if writers may be hidden, a file is held until it has been quiet for the config's time" {
   on_ship(plain_web, () => {
     delete("/proc/1")
-    _ = start_watcher()
+    watcher = start_watcher()
     rotate()
     wait(4m)
     expect saved_log().retired.size == 1
     wait(2m)
-    expect saved_log().retired.is_empty()
+    expect saved_log().retired.is_empty() and watcher.stderr().count("can't be inspected") == 1
   })
 }
 
