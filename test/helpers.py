@@ -94,9 +94,10 @@ def write_config(services):
 
 def start_watcher():
     command = [PROGRAM, "watch", "config.json", "--state", "state"]
+    earlier_state = read("state/state.json")
     with open("watcher.err", "a") as errors:
         watcher = start(command, stdout=errors, stderr=errors)
-    wait_for("the watcher to start", lambda: os.path.exists("state/state.json"))
+    wait_for("the watcher to start", lambda: read("state/state.json") != earlier_state)
     return watcher
 
 

@@ -64,7 +64,7 @@ def open_files():
 wait_for("the old files to be let go", lambda: not any(
     link.endswith(("deaf.log (deleted)", "polite.log.1")) for link in open_files()))
 for name, old_text in [("polite", read("polite.log.1")), ("deaf", deleted.read())]:
-    assert rescued(name) and old_text.endswith("\n" + rescued(name)), name
+    assert rescued(name) and ("\n" + old_text).endswith("\n" + rescued(name)), name
 assert os.stat(rescue_files("deaf")[0]).st_mode & 0o077 == 0
 print(report())
 
