@@ -19,3 +19,31 @@
 5. The watcher never changes a log, and lets go of an old file once its writers are gone and its
    lines are safe.
 6. The report never says that a remedy worked unless the service moved to the new file.
+
+## Other rules
+- A line counts as stranded if it was completed after the watcher last saw the file under the log's
+  name. So a few lines from just before a rotation may be rescued too. If the watcher was down, that
+  goes back to its last save.
+- A last line with no newline isn't rescued. The report gives its size.
+- A log that's truncated in place (copytruncate) hasn't been retired.
+- A retired file that's emptied is read from the top again, and the hole of zero bytes that this can
+  leave is skipped. One whose first 256 bytes stay the same counts as only cut short.
+- A retired file that gets a watched log's name again is no longer retired.
+- Only growth that the watcher saw after the grace or the wait had ended calls for a remedy. Any
+  writer's growth counts, since Linux doesn't say whose it was.
+- A service has one remedy at a time, and it counts for all of that service's retired files. A file
+  that's retired later starts again with the gentlest.
+- A remedy that fails still gets its wait, and then counts as tried. After the last remedy, lines are
+  still rescued, but nothing more is tried for that file.
+- Lines are rescued from a service with no remedies too.
+- The last remedy gets the credit for a switch, however late, unless it failed or the old file grew
+  after its wait.
+- After a restart of the watcher, each grace and wait starts over. A remedy whose signal or command
+  has changed in the config counts as not tried, and a log that has left the config is forgotten.
+- A remedy's command shares the watcher's output, and goes on if the watcher stops.
+- A file is let go once two searches of /proc, five polls apart at most, have found no writer. A file
+  whose writer is on another machine or outside the watcher's pid namespace is only held while it
+  keeps growing.
+- Rescue files are private to the watcher's user, and are never removed. One that's taken away starts
+  again with the next line. After a crash its last lines may be cut off and written again.
+- The report keeps ten finished rotations for each log, and forgets those with no remedy first.
