@@ -17,6 +17,8 @@ type Refusal { reason: Text }
 
 // `old_files` are the retired files that call for the remedy.
 pub fn start(remedy: Remedy, pid_file: Path?, old_files: [Identity]) -> Start {
+  claim never uses ProcessControl except [send_signal]
+
   match remedy.action() {
     :run(words) => start_command(words, remedy.timeout.length)
     :signal(signal) => {
@@ -32,6 +34,8 @@ fn send_signal(signal: Signal, pid_file: Path, old_files: [Identity]) {
   claim before ProcessControl.signal_exact(target, _, _) {
     last is_behind_a_writer(target, _) returned true
   }
+
+  claim never uses ProcessControl except [ProcessControl.signal_exact]
 
   pid = read_pid(pid_file)
   :ok(process) = Machine.process(pid) else fail Refusal { reason: "process {pid} isn't running" }

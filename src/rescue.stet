@@ -99,6 +99,7 @@ pub fn Rescue.advance(edit self, source: Held, batch_size: Size) {
 // Returns the number of lines.
 fn copy_lines(source: Held, progress: Progress, end: Size, edit output: io.Appender) -> Size {
   claim if succeeds { io.Appender.sync returned _ }
+  claim before io.Appender.add(_, _) { not io.Appender.sync called }
 
   // A writer that doesn't append leaves a hole of zeros when its file is emptied under it.
   start = held.skip_zeros(source.file, progress.offset, end)
