@@ -9,6 +9,8 @@
   new log would look like growth there, and a service that doesn't append would write over them.
 - **What should give way when the disk is full?** The lines are kept. The remedies go on, but a
   deleted log stays open, and so keeps its space, until its lines have been rescued.
+- **How long should an old file be held if some process can't be inspected?** For 24 quiet hours by
+  default (`hold`), which puts a hidden writer's lines before the disk's space.
 
 ## Rules that must always hold
 1. Each complete stranded line is rescued once, in its file's order, even if the watcher is killed
@@ -41,9 +43,9 @@
 - After a restart of the watcher, each grace and wait starts over. A remedy whose signal or command
   has changed in the config counts as not tried, and a log that has left the config is forgotten.
 - A remedy's command shares the watcher's output, and goes on if the watcher stops.
-- A file is let go once two searches of /proc, five polls apart at most, have found no writer. A file
-  whose writer is on another machine or outside the watcher's pid namespace is only held while it
-  keeps growing.
+- /proc is searched every five polls. A file counts as closed once two searches in a row have found
+  no writer, with no growth between them. So one whose writer is on another machine, or outside the
+  watcher's pid namespace, is only held while it keeps growing.
 - Rescue files are private to the watcher's user, and are never removed. One that's taken away starts
   again with the next line. After a crash its last lines may be cut off and written again.
 - The report keeps ten finished rotations for each log, and forgets those with no remedy first.

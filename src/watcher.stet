@@ -94,7 +94,10 @@ fn Watcher.take_census(edit self) {
 
   census = Census.of(files)
   if not census.is_complete and not @has_warned_of_hidden_writers {
-    events.announce("/proc", "some processes can't be inspected, so old files are held for longer")
+    events.announce(
+      "/proc",
+      "some processes can't be inspected, so old files are kept open for the config's hold time",
+    )
     @has_warned_of_hidden_writers = true
   }
 
