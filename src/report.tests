@@ -1,11 +1,10 @@
-import server/scenarios { CommandResult, run_command, set_disk_fault, wait }
+import server/scenarios { CommandResult, set_disk_fault, wait }
 import ./ship {
-  Descriptor, delete, keep_writing, rotate, saved_log, start_watcher, start_web, with_remedies,
+  Descriptor, delete, expect_report, keep_writing, rotate, run_report, saved_log, start_watcher,
+  start_web, with_remedies,
 }
 
 with scenarios
-
-fn run_report() -> CommandResult { run_command("report --state state") }
 
 // The web service has both of its logs open, and the watcher is running.
 fn with_web(scene: fn(Descriptor, Descriptor)) {
@@ -15,12 +14,6 @@ fn with_web(scene: fn(Descriptor, Descriptor)) {
     _ = start_watcher()
     scene(web, errors)
   })
-}
-
-fn expect_report(exit_code: Int, parts: [Str]) {
-  result = run_report()
-  for part in parts { expect result.stdout.contains(part) }
-  expect result.exit_code == exit_code
 }
 
 test "the report shows which remedy worked" {

@@ -3,7 +3,10 @@ import exec { Script }
 import file_details
 import io
 import sim
-import server/scenarios { HostProcess, main_host, start_command, wait }
+import unix { Machine, ProcessInfo }
+import server/scenarios {
+  CommandResult, HostProcess, main_host, run_command, start_command, wait, write_file,
+}
 import ./main
 import ./state { LogRecord, StateFolder }
 
@@ -12,15 +15,17 @@ with scenarios
 // The settings of a service that has one log, no remedies and 10 s of grace.
 pub const plain_web = `{"name":"web","logs":["/log/web.log"],"grace":"10s"}`
 
-pub fn on_ship(services: Str, scene: fn()) {
-  config = `{"hold":"5m","services":[` + services + "]}"
-  files: [(Str, [u8])] = [
-    ("config.json", config),
-    ("/log/web.log", "before\n"),
-    ("/proc/1/status", "PPid:\t0\n"),
-  ]
+pub fn write_config(services: Str, hold: Duration = 5m) {
+  write_file("config.json", `{"hold":"` + "{hold}" + `","services":[` + services + "]}")
+}
 
-  scenarios.run(main.main, autostart: false, files: files, scene)
+pub fn on_ship(services: Str, scene: fn()) {
+  files: [(Str, [u8])] = [("/log/web.log", "before\n"), ("/proc/1/status", "PPid:\t0\n")]
+
+  scenarios.run(main.main, autostart: false, files: files, () => {
+    write_config(services)
+    scene()
+  })
 }
 
 // Returns between two of the watcher's rounds, which come at each whole second.
@@ -101,6 +106,39 @@ pub fn with_remedies(scene: fn()) {
     for program in ["reload", "restart"] { Exec.register(program, Script {}) }
     scene()
   })
+}
+
+pub const reload = `{"run":["reload"],"wait":"14s"}`
+pub const restart = `{"run":["restart"],"wait":"14s"}`
+
+// The pid file names process 100, whose child is 101. Some process can't be inspected, unless the
+// test says otherwise.
+pub fn with_pid_file(remedies: [Str], hold: Duration = 24h, sees_all: Bool = false, scene: fn()) {
+  with_remedies(() => {
+    service = `{"name":"web","logs":["/log/web.log"],"pid_file":"/web.pid","grace":"10s",`
+      + `"remedies":[`
+      + remedies.join(",")
+      + "]}"
+    write_config(service, hold)
+    write_file("/web.pid", "100\n")
+    for (pid, parent) in [(100, 1), (101, 100)] {
+      Machine.processes[pid] = ProcessInfo { name: "web", parent, memory: none, start_time: 7 }
+    }
+
+    if not sees_all { delete("/proc/1") }
+    scene()
+  })
+}
+
+// Opens a file for just long enough to add a line, as a program that isn't the service.
+pub fn append_note(path: Path) { on_disk(() => io.append_lines(path, "a note\n")) }
+
+pub fn run_report() -> CommandResult { run_command("report --state state") }
+
+pub fn expect_report(exit_code: Int, parts: [Str]) {
+  result = run_report()
+  for part in parts { expect result.stdout.contains(part) }
+  expect result.exit_code == exit_code
 }
 
 pub fn keep_writing(writers: [Descriptor], seconds: Int) {

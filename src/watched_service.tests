@@ -1,8 +1,9 @@
-// The remedies here are all commands. test/remedies.sh sends real signals.
+// The remedies here are all commands. test/remedies.py sends real signals.
 import exec { Script }
 import server/scenarios { main_host, wait, write_file }
 import ./ship {
-  Descriptor, keep_writing, web_service, with_remedies, rotate, saved_log, start_watcher, start_web,
+  Descriptor, append_note, expect_report, keep_writing, reload, rescued, restart, rotate, saved_log,
+  start_watcher, start_web, web_service, with_pid_file, with_remedies,
 }
 
 with scenarios
@@ -127,5 +128,45 @@ test "remedies go on while the watcher can't save" {
     keep_writing([web], 40)
     expect remedies_run() == "reload restart"
     expect watcher.stderr().contains("state: can't be saved")
+  })
+}
+
+test "a quiet service that has switched isn't restarted for a note in the old file" {
+  with_pid_file([restart], scene: () => {
+    web = start_web()
+    _ = start_watcher()
+    rotate()
+    web.open("/log/web.log")
+    wait(40s)
+    append_note("/log/web.log.1")
+    wait(1m)
+    expect remedies_run() == "" and saved_log().retired[0].attempts.is_empty()
+    expect rescued() == ["a note\n"]
+
+    // The note isn't held against the service later either.
+    web.close()
+    wait(1m)
+    expect remedies_run() == ""
+  })
+}
+
+test "a program that stays on the old file only calls for remedies if it's the service's child" {
+  with_pid_file([reload, restart], scene: () => {
+    is_child = each(false, true)
+    (web, other) = (start_web(), start_web(if is_child { 101 } else { 200 }))
+    _ = start_watcher()
+    rotate()
+    web.open("/log/web.log")
+    var lines = ""
+    for number in 0..30 {
+      other.write("{number}\n")
+      lines.add("{number}\n")
+      wait(2s)
+    }
+
+    expect rescued() == [lines]
+    expect_report(1, ["web: partly switched", "old file: open in pid {other.pid};"])
+    tried = saved_log().retired[0].attempts.map(attempt => copy attempt.remedy).join(" ")
+    expect tried == remedies_run() and tried == if is_child { "reload restart" } else { "" }
   })
 }
