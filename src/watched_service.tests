@@ -1,6 +1,6 @@
 // The remedies here are all commands. test/remedies.py sends real signals.
 import exec { Script }
-import server/scenarios { main_host, wait, write_file }
+import server/scenarios { main_host, remove_file, wait, write_file }
 import ./ship {
   Descriptor, append_note, expect_report, keep_writing, reload, rescued, restart, rotate, saved_log,
   start_watcher, start_web, web_service, with_pid_file, with_remedies,
@@ -168,5 +168,64 @@ test "a program that stays on the old file only calls for remedies if it's the s
     expect_report(1, ["web: partly switched", "old file: open in pid {other.pid};"])
     tried = saved_log().retired[0].attempts.map(attempt => copy attempt.remedy).join(" ")
     expect tried == remedies_run() and tried == if is_child { "reload restart" } else { "" }
+  })
+}
+
+// The log's files after two rotations, oldest first.
+table Generation | path: Path {
+  first          | "/log/web.log.1"
+  second         | "/log/web.log.2"
+  live           | "/log/web.log"
+}
+
+// Which file each process has open, and which one then gains a line.
+data Placement { main: Generation?, child: Generation?, stranger: Generation?, grows: Generation }
+type Placements = List<Placement> where it.size <= 4
+
+fn Placement.has_service_left(self, file: Generation) -> Bool {
+  used = [@main, @child].filter_map(open => open)
+  not used.has(file) and used.any(other => Int(other) > Int(file))
+}
+
+fn attempt_counts() -> List<Int> { saved_log().retired.map(old => old.attempts.size) }
+
+test "an old file's growth calls for a remedy, unless the service is seen to have left that file" (
+  placements: Placements,
+  has_pid: Bool,
+) {
+  with_pid_file([reload, reload, reload, reload], scene: () => {
+    if not has_pid { remove_file("/web.pid") }
+    _ = start_watcher()
+    for generation in 1..=2 {
+      rotate(generation: generation)
+      wait(2s)
+    }
+
+    for placement in placements {
+      for (pid, file) in [
+        (100, placement.main),
+        (101, placement.child),
+        (200, placement.stranger),
+      ] {
+        if file is some(open) {
+          Descriptor { pid }.open(open.path)
+        } else {
+          Descriptor { pid }.close()
+        }
+      }
+
+      wait(16s)
+      (runs_before, counts_before) = (Exec.calls.size, attempt_counts())
+      append_note(placement.grows.path)
+      wait(2s)
+      is_called_for = placement.grows is not :live
+        and not (has_pid and placement.has_service_left(placement.grows))
+      expect Exec.calls.size == runs_before + if is_called_for { 1 } else { 0 }
+      for file in [Generation.first, Generation.second] {
+        if has_pid and placement.has_service_left(file) {
+          expect attempt_counts()[Int(file)] == counts_before[Int(file)]
+        }
+      }
+    }
   })
 }
