@@ -21,6 +21,8 @@
 5. The watcher never changes a log, and lets go of an old file once its writers are gone and its
    lines are safe.
 6. The report never says that a remedy worked unless the service moved to the new file.
+7. A service that's seen to be on the new file alone is never signaled or restarted for someone
+   else's lines.
 
 ## Other rules
 - A line counts as stranded if it was completed after the watcher last saw the file under the log's
@@ -32,9 +34,12 @@
   leave is skipped. One whose first 256 bytes stay the same counts as only cut short.
 - A retired file that gets a watched log's name again is no longer retired.
 - Only growth that the watcher saw after the grace or the wait had ended calls for a remedy. Any
-  writer's growth counts, since Linux doesn't say whose it was.
-- A service has one remedy at a time, and it counts for all of that service's retired files. A file
-  that's retired later starts again with the gentlest.
+  writer's growth counts, unless the service is seen to have left the file.
+- A service has left an old file if it's on any newer one alone, even one that has been rotated too.
+  Only descriptors that are open for writing count. This is checked when a remedy is due, and the
+  file's grace then starts over.
+- A service has one remedy at a time, and it counts for all the retired files that it hasn't left. A
+  file that's retired later starts again with the gentlest.
 - A remedy that fails still gets its wait, and then counts as tried. After the last remedy, lines are
   still rescued, but nothing more is tried for that file.
 - Lines are rescued from a service with no remedies too.

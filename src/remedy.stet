@@ -1,4 +1,5 @@
-// Carries out one remedy. No other module signals a process or runs a program.
+// Finds a service's processes, and carries out one remedy. No other module signals a process or
+// runs a program.
 import exec
 import file_details
 import io
@@ -65,11 +66,22 @@ fn read_pid(pid_file: Path) -> Int {
   fail Refusal { reason: "{pid_file.display()} doesn't hold a service's pid" }
 }
 
-// Whether the process or a descendant has one of the files open for writing. A server's main
-// process often passes a signal on to its workers.
+// Returns those of the files that a service is seen to have open for writing. Without a pid, it
+// can't be seen at all.
+pub fn files_in_use(pid_file: Path?, files: [Identity]) -> List<Identity> {
+  pid = read_pid(pid_file else return []) catch _ { return [] }
+  files_written_by(pid, files)
+}
+
 fn is_behind_a_writer(pid: Int, files: [Identity]) -> Bool {
+  not files_written_by(pid, files).is_empty()
+}
+
+// Returns those of the files that the process or a descendant has open for writing. A server's main
+// process often passes a signal on to its workers.
+fn files_written_by(pid: Int, files: [Identity]) -> List<Identity> {
   census = Census.of(files)
-  files.any(file => census.pids_of(file).any(writer => lineage(writer).has(pid)))
+  files.filter(file => census.pids_of(file).any(writer => lineage(writer).has(pid)))
 }
 
 // Returns the process and its ancestors.

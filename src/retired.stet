@@ -27,6 +27,8 @@ pub type Retired {
   timing: Timing,
   held_since: MonotonicTime,
   grew_at: MonotonicTime? = none,
+  // Whether it has had late growth that the ladder has forgotten, since it wasn't the service's.
+  has_stray_growth: Bool = false,
   was_readable: Bool = true,
   pub readonly has_had_census: Bool = false,
   // How many censuses in a row have found no writer since the file last grew, and how many in a row
@@ -77,7 +79,7 @@ pub fn Retired.look(edit self) {
   @ladder.observe(Look { at: now, size: extent.size })
   @rescue.follow(extent)
   if @ladder.is_overdue and not was_overdue {
-    events.announce(@subject, "the old file is still growing")
+    if not @has_stray_growth { events.announce(@subject, "the old file is still growing") }
     if edit @episode.attempts.last() is some(attempt) { attempt.was_outlasted = true }
   }
 }
@@ -88,10 +90,19 @@ pub fn Retired.wait_until(edit self, time: MonotonicTime) {
   if @ladder.deadline < time { @ladder.give_time(time) }
 }
 
+// The service has left this file, so its growth mustn't call for a remedy, now or later. The grace
+// starts over, which keeps a busy stranger from costing a census at every poll.
+pub fn Retired.excuse_growth(edit self) {
+  if not @ladder.is_overdue { return }
+  @has_stray_growth = true
+  @ladder.give_time(Clock.monotonic() + @timing.grace)
+}
+
 pub fn Retired.note_attempt(edit self, attempt: Attempt, until: MonotonicTime) {
   // A remedy can't take the credit for a file that the service had already left.
   if @ladder.is_overdue or not @episode.old_writers.is_empty() {
     @episode.attempts.push(attempt)
+    @has_stray_growth = false
 
     // It has to be seen again, since the remedy may have killed the service.
     @episode.has_new_grown = false
@@ -143,7 +154,8 @@ fn Retired.old_file(self) -> OldFile {
 fn Retired.standing(self) -> Standing {
   has_just_grown = @grew_at is some(at) and Clock.monotonic() - at < @timing.grace
   is_new_in_use = @episode.has_new_grown or not @episode.new_writers.is_empty()
-  standing.compare(@old_file(), @ladder.is_overdue or has_just_grown, is_new_in_use)
+  is_growing = @ladder.is_overdue or @has_stray_growth or has_just_grown
+  standing.compare(@old_file(), is_growing, is_new_in_use)
 }
 
 // Whether to let go of the file, which frees a deleted one's space. A service that has closed it

@@ -168,11 +168,20 @@ pub fn WatchedLog.open_successor(edit self, edit live_files: Set<Identity>) {
   @set_new_grown(false)
 }
 
-// Returns the files whose writers have to be known.
+// Returns the files whose writers have to be known, oldest first.
 pub fn WatchedLog.files_to_count(self) -> List<Identity> {
   var files = @retired.map(file => file.held.identity)
   if not files.is_empty() and @live_file() is some(successor) { files.push(successor) }
   files
+}
+
+// Returns the retired files that the service has left for a newer one, given those that it has
+// open. The newer one may have been retired too, and then calls for remedies of its own if it
+// grows.
+pub fn WatchedLog.files_left(self, in_use: [Identity]) -> List<Identity> {
+  oldest_first = @files_to_count()
+  newest_in_use = oldest_first.find_last_where(file => in_use.has(file)) else return []
+  oldest_first[..newest_in_use].filter(file => not in_use.has(file))
 }
 
 pub fn WatchedLog.note_census(edit self, census: Census) {

@@ -34,7 +34,7 @@ pub fn WatchedService.resume(edit self, state: State, census: Census, folder: St
   }
 }
 
-// A remedy that one of the service's files calls for counts for them all.
+// A remedy that one of the service's files calls for counts for all that it hasn't left.
 pub fn WatchedService.escalate(edit self) {
   @follow_job()
 
@@ -59,15 +59,27 @@ fn WatchedService.follow_job(edit self) {
 }
 
 fn WatchedService.start_due_remedy(edit self) {
-  ladders = @logs.flat_map(log => log.retired.map(file => file.ladder))
-  step = ladder.due_step(ladders, @config.remedies.size) else return
-  started = carry_out(@config, step, @logs)
+  if due_step(@config, @logs, []) is none { return }
+
+  // The latest census may be several polls old, so the service is looked at afresh.
+  in_use = remedy.files_in_use(@config.pid_file, @logs.flat_map(log => log.files_to_count()))
+  left = @logs.flat_map(log => log.files_left(in_use))
+  for edit log in @logs {
+    for edit file in log.retired {
+      if left.has(file.held.identity) { file.excuse_growth() }
+    }
+  }
+
+  step = due_step(@config, @logs, left) else return
+  started = carry_out(@config, step, @logs, left)
 
   chosen = @config.remedies[step]
   @busy_until = Clock.monotonic() + chosen.wait.length
   attempt = Attempt { step, remedy: chosen.name(), at: Clock.now() }
   for edit log in @logs {
-    for edit file in log.retired { file.note_attempt(attempt, @busy_until) }
+    for edit file in log.retired {
+      if not left.has(file.held.identity) { file.note_attempt(attempt, @busy_until) }
+    }
   }
 
   match started {
@@ -76,11 +88,23 @@ fn WatchedService.start_due_remedy(edit self) {
   }
 }
 
-fn carry_out(service: Service, step: Size, logs: [WatchedLog]) -> remedy.Start {
-  // One of the service's old files has had every gentler remedy, and grew after its time was up.
+// `left` are the old files that the service is seen to have left for a newer one.
+fn due_step(service: Service, logs: [WatchedLog], left: [Identity]) -> Size? {
+  ladders = logs.flat_map(log => {
+    log.retired.filter_map(file => if left.has(file.held.identity) { none } else { file.ladder })
+  })
+
+  ladder.due_step(ladders, service.remedies.size)
+}
+
+fn carry_out(service: Service, step: Size, logs: [WatchedLog], left: [Identity]) -> remedy.Start {
+  // One of the old files that the service hasn't left has had every gentler remedy, and grew after
+  // its time was up.
   proved require step < service.remedies.size
   proved require any log in logs {
-    any file in log.retired { ladder.calls_for(file.ladder, step) }
+    any file in log.retired {
+      ladder.calls_for(file.ladder, step) and not left.has(file.held.identity)
+    }
   }
 
   chosen = service.remedies[step]

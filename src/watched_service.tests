@@ -142,6 +142,7 @@ test "a quiet service that has switched isn't restarted for a note in the old fi
     wait(1m)
     expect remedies_run() == "" and saved_log().retired[0].attempts.is_empty()
     expect rescued() == ["a note\n"]
+    expect_report(1, ["web: partly switched", "old file: no writer seen"])
 
     // The note isn't held against the service later either.
     web.close()
