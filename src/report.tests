@@ -1,7 +1,8 @@
+import exec { Script }
 import server/scenarios { CommandResult, set_disk_fault, wait }
 import ./ship {
-  Descriptor, delete, expect_report, keep_writing, rotate, run_report, saved_log, start_watcher,
-  start_web, with_remedies,
+  Descriptor, delete, expect_report, keep_writing, reload, results, rotate, run_report, saved_log,
+  start_watcher, start_web, with_pid_file, with_remedies,
 }
 
 with scenarios
@@ -111,5 +112,53 @@ test "the report says when it's out of date" {
     expect_report(1, ["Warning: the watcher hasn't saved"])
     watcher.signal(:kill)
     expect_report(1, ["Warning: the watcher isn't running"])
+  })
+}
+
+test "the next rotation doesn't take away a remedy's credit" {
+  with_pid_file([reload], hold: 2m, scene: () => {
+    web = start_web()
+    _ = start_watcher()
+    rotate()
+    keep_writing([web], 13)
+    web.open("/log/web.log")
+    keep_writing([web], 115)
+    rotate(generation: 2)
+    keep_writing([web], 9)
+    expect results() == ["switched, reload: worked", "left behind"]
+    keep_writing([web], 4)
+    web.open("/log/web.log")
+    keep_writing([web], 150)
+    expect results() == ["switched, reload: worked", "switched, reload: worked"]
+  })
+}
+
+test "a switched rotation stays so if its file is removed while the watcher is down" {
+  with_pid_file([reload], scene: () => {
+    web = start_web()
+    watcher = start_watcher()
+    rotate()
+    keep_writing([web], 13)
+    web.open("/log/web.log")
+    keep_writing([web], 20)
+    watcher.signal(:kill)
+    delete("/log/web.log.1")
+    _ = start_watcher()
+    expect results() == ["switched, reload: worked"]
+  })
+}
+
+test "a command that fails after the switch doesn't rewrite the result" {
+  with_pid_file([reload], scene: () => {
+    Exec.register("reload", Script { steps: [:sleep(30s)], code: 1 })
+    web = start_web()
+    _ = start_watcher()
+    rotate()
+    keep_writing([web], 13)
+    web.open("/log/web.log")
+    keep_writing([web], 20)
+    expect results() == ["switched, reload: worked"]
+    keep_writing([web], 20)
+    expect results() == ["switched, reload: worked"]
   })
 }

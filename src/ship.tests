@@ -8,7 +8,8 @@ import server/scenarios {
   CommandResult, HostProcess, main_host, run_command, start_command, wait, write_file,
 }
 import ./main
-import ./state { LogRecord, StateFolder }
+import ./report
+import ./state { Episode, LogRecord, StateFolder }
 
 with scenarios
 
@@ -94,6 +95,24 @@ pub fn rescued() -> List<Text> {
 pub fn saved_log() -> LogRecord {
   state = on_disk(() => StateFolder { path: "state" }.load() catch e { panic("{e}") })
   state?.logs.first() else panic("nothing is saved")
+}
+
+// Returns the first log's rotations, oldest first.
+pub fn rotations() -> List<Episode> {
+  log = saved_log()
+  (log.past + log.retired).sorted_by(old => old.retired_at)
+}
+
+// Returns each rotation's standing and remedies, as in "switched, reload: worked".
+pub fn results() -> List<Text> {
+  rotations().map(episode => {
+    var result: Text = episode.standing.label
+    for index, attempt in episode.attempts {
+      result.add(", {attempt.remedy}: {report.verdict(episode, index).label}")
+    }
+
+    result
+  })
 }
 
 // The remedies are commands that do nothing, so each test plays their effect itself.
