@@ -1,0 +1,85 @@
+// Draws what happens to one service over several rotations, and checks the report all the way.
+import server/scenarios { HostProcess, read_file, wait }
+import ./ship {
+  Descriptor, append_note, delete, keep_writing, reload, restart, results, rotate, start_watcher,
+  start_web, with_pid_file,
+}
+
+with scenarios
+
+// The last two are done to the first rotation's file.
+type Event = nothing | reopen | stop | rotate | restart_watcher | add_note | remove_file
+
+// Long enough for one look, for a remedy, and for `hold` to run out.
+table Pause | seconds: Int {
+  brief     | 2
+  medium    | 13
+  long      | 70
+}
+
+const hold = 1m
+
+// A busy service writes all through the pause, if it's running.
+data Turn { event: Event, pause: Pause, is_busy: Bool }
+type Turns = List<Turn> where it.size <= 6
+
+type Voyage { web: Descriptor, watcher: HostProcess, is_running: Bool = true, rotations: Int = 1 }
+
+// The service is left behind by a first rotation, and writes for this long.
+fn Voyage.begin(pause: Pause) -> Voyage {
+  voyage = Voyage { web: start_web(), watcher: start_watcher() }
+  rotate()
+  keep_writing([voyage.web], pause.seconds)
+  voyage
+}
+
+fn Voyage.play(edit self, turn: Turn) {
+  match turn.event {
+    :nothing => {}
+    :reopen => {
+      @web.open("/log/web.log")
+      @is_running = true
+    }
+    :stop => {
+      @web.close()
+      @is_running = false
+    }
+    :rotate => {
+      @rotations += 1
+      rotate(generation: @rotations)
+    }
+    :restart_watcher => {
+      @watcher.signal(:kill)
+      @watcher = start_watcher()
+    }
+    :add_note => if read_file("/log/web.log.1") is not none { append_note("/log/web.log.1") }
+    :remove_file => delete("/log/web.log.1")
+  }
+
+  if turn.is_busy and @is_running {
+    keep_writing([@web], turn.pause.seconds)
+  } else {
+    wait(1s * turn.pause.seconds)
+  }
+}
+
+test "a switched rotation keeps its result for as long as its own file is left alone" (
+  start: Pause,
+  switch: Pause,
+  turns: Turns,
+  sees_all: Bool,
+) {
+  with_pid_file([reload, restart], hold, sees_all, () => {
+    var voyage = Voyage.begin(start)
+    voyage.play(Turn { event: :reopen, pause: switch, is_busy: true })
+    for turn in turns {
+      before = results()
+      voyage.play(turn)
+      after = results()
+      for index, result in before {
+        is_touched = index == 0 and turn.event is :add_note
+        if result.starts_with("switched") and not is_touched { expect after[index] == result }
+      }
+    }
+  })
+}
