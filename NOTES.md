@@ -23,6 +23,7 @@
 6. The report never says that a remedy worked unless the service moved to the new file.
 7. A service that's seen to be on the new file alone is never signaled or restarted for someone
    else's lines.
+8. Later rotations and their remedies never change the result of a rotation that has switched.
 
 ## Other rules
 - A line counts as stranded if it was completed after the watcher last saw the file under the log's
@@ -45,6 +46,8 @@
 - Lines are rescued from a service with no remedies too.
 - The last remedy gets the credit for a switch, however late, unless it failed or the old file grew
   after its wait.
+- A switched rotation stays so even if its file vanishes or gets the log's name again, or its
+  remedy's command then fails.
 - After a restart of the watcher, each grace and wait starts over. A remedy whose signal or command
   has changed in the config counts as not tried, and a log that has left the config is forgotten.
 - A remedy's command shares the watcher's output, and goes on if the watcher stops.

@@ -119,13 +119,13 @@ fn Report.add_log(edit self, log: LogRecord) {
   @add(1, if log.live is none and log.problem is none { "{log.path} (missing)" } else { log.path })
   if log.problem is some(problem) { @add(2, "problem: {problem}") }
   for episode in reverse (log.past + log.retired).sorted_by(old => old.retired_at) {
-    @add_episode(episode)
+    @add_episode(episode, is_held: log.retired.has(episode))
   }
 }
 
-fn Report.add_episode(edit self, episode: Episode) {
+fn Report.add_episode(edit self, episode: Episode, is_held: Bool) {
   @add(2, "retired {format_time(episode.retired_at)}: {episode.standing.label}")
-  if episode.ended_at is none {
+  if is_held {
     growth = if episode.last_growth is some(at) {
       "last grew {format_time(at)}"
     } else {
@@ -148,7 +148,7 @@ fn Report.add_episode(edit self, episode: Episode) {
 
   if progress.extent.size > progress.offset {
     bytes = (progress.extent.size - progress.offset).with_noun("byte", "bytes")
-    @add(3, "{bytes} not rescued{if episode.ended_at is none { " yet" } else { "" }}")
+    @add(3, "{bytes} not rescued{if is_held { " yet" } else { "" }}")
   }
 
   if episode.problem is some(problem) { @add(3, "problem: {problem}") }

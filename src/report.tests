@@ -162,3 +162,16 @@ test "a command that fails after the switch doesn't rewrite the result" {
     expect results() == ["switched, reload: worked"]
   })
 }
+
+test "a log's earlier switch doesn't make a service partly switched at the next rotation" {
+  with_web((web, errors) => {
+    delete("/proc/1")
+    rotate()
+    web.open("/log/web.log")
+    wait(1m)
+    rotate(generation: 2)
+    rotate("/log/error.log")
+    keep_writing([web, errors], 5)
+    expect_report(1, ["web: left behind", "Z: switched\n"])
+  })
+}

@@ -20,7 +20,7 @@ pub type Retired {
   pub readonly held: Held,
   rescue: Rescue,
   pub readonly ladder: Ladder,
-  // Its progress and standing are filled in by `record`.
+  // Its progress is filled in by `record`.
   episode: Episode,
   // Names the service and the log, in messages.
   subject: Text,
@@ -56,9 +56,7 @@ pub fn Retired.new(
   Retired { held: file, rescue, ladder, episode, subject, timing, held_since: now }
 }
 
-pub fn Retired.record(self) -> Episode {
-  Episode { ..@episode, progress: @rescue.progress, standing: @standing() }
-}
+pub fn Retired.record(self) -> Episode { Episode { ..@episode, progress: @rescue.progress } }
 
 pub fn Retired.note_saved(edit self) { @rescue.note_saved() }
 pub fn Retired.has_backlog(self) -> Bool { not @rescue.is_caught_up() and @episode.problem is none }
@@ -73,6 +71,7 @@ pub fn Retired.look(edit self) {
   if extent.size > extent.kept_from(@rescue.progress.extent) {
     (@grew_at, @episode.last_growth) = (now, Clock.now())
     @empty_censuses = 0
+    @unsettle()
   }
 
   was_overdue = @ladder.is_overdue
@@ -83,6 +82,9 @@ pub fn Retired.look(edit self) {
     if edit @episode.attempts.last() is some(attempt) { attempt.was_outlasted = true }
   }
 }
+
+// Only the file's own growth or a writer of it may bring this about. `judge` then starts afresh.
+fn Retired.unsettle(edit self) { (@episode.standing, @episode.ended_at) = (:quiet, none) }
 
 pub fn Retired.wait_until(edit self, time: MonotonicTime) {
   claim @ladder.deadline >= time and @ladder.next_step == old @ladder.next_step
@@ -99,6 +101,10 @@ pub fn Retired.excuse_growth(edit self) {
 }
 
 pub fn Retired.note_attempt(edit self, attempt: Attempt, until: MonotonicTime) {
+  claim if old @episode.is_settled() { @episode == old @episode }
+
+  if @episode.is_settled() { return }
+
   // A remedy can't take the credit for a file that the service had already left.
   if @ladder.is_overdue or not @episode.old_writers.is_empty() {
     @episode.attempts.push(attempt)
@@ -112,8 +118,10 @@ pub fn Retired.note_attempt(edit self, attempt: Attempt, until: MonotonicTime) {
 }
 
 pub fn Retired.note_outcome(edit self, failure: Text?) {
+  is_settled = @episode.is_settled()
   if edit @episode.attempts.last() is some(attempt) and attempt.is_running {
-    (attempt.is_running, attempt.failure) = (false, failure)
+    attempt.is_running = false
+    if not is_settled { attempt.failure = failure }
   }
 }
 
@@ -136,6 +144,7 @@ pub fn Retired.set_new_grown(edit self, has_grown: Bool) { @episode.has_new_grow
 pub fn Retired.note_census(edit self, census: Census, successor: Identity?) {
   @has_had_census = true
   @episode.old_writers = census.pids_of(@held.identity)
+  if not @episode.old_writers.is_empty() { @unsettle() }
   @episode.new_writers = if successor is some(file) { census.pids_of(file) } else { [] }
   @empty_censuses = if @episode.old_writers.is_empty() { @empty_censuses + 1 } else { 0 }
   @complete_censuses = if census.is_complete { @complete_censuses + 1 } else { 0 }
@@ -158,15 +167,29 @@ fn Retired.standing(self) -> Standing {
   standing.compare(@old_file(), is_growing, is_new_in_use)
 }
 
-// Whether to let go of the file, which frees a deleted one's space. A service that has closed it
-// gets the rest of its time to open the new one.
+// Brings the standing up to date. A service that has closed the file gets the rest of its time to
+// open the new one, before the rotation ends as stopped.
+pub fn Retired.judge(edit self) {
+  claim if old @episode.is_settled() { @episode.standing == old @episode.standing }
+  claim @episode.attempts == old @episode.attempts
+
+  if @episode.ended_at is not none { return }
+  if @episode.standing is not :switched { @episode.standing = @standing() }
+  is_decided = @episode.standing is :switched
+    or (@episode.standing is :stopped and Clock.monotonic() >= @ladder.deadline)
+  if is_decided and @is_drained() { @episode.ended_at = Clock.now() }
+}
+
+// Whether no writer is in sight, and every line has been rescued.
+fn Retired.is_drained(self) -> Bool {
+  @empty_censuses >= 2 and @was_readable and @rescue.is_caught_up()
+}
+
+// Whether to let go of the file, which frees a deleted one's space.
 pub fn Retired.is_finished(self) -> Bool {
   claim if result { @rescue.searched >= @rescue.progress.extent.size }
 
-  @was_readable
-    and @rescue.is_caught_up()
-    and @old_file() is :closed
-    and (@standing() is :switched or Clock.monotonic() >= @ladder.deadline)
+  @episode.ended_at is not none and @is_drained() and @old_file() is :closed
 }
 
 pub fn Retired.rescue_lines(edit self, folder: StateFolder) {

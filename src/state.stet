@@ -43,7 +43,18 @@ pub data Episode is Json {
   has_new_grown: Bool = false,
   attempts: List<Attempt> = [],
   problem: Text? = none,
+  // When the rotation was over. Its file may be held for longer, in case of a hidden writer.
   ended_at: Moment? = none,
+}
+
+// Whether its standing and attempts stay as they are, unless the file grows or gains a writer.
+pub fn Episode.is_settled(self) -> Bool { @standing is :switched or @ended_at is not none }
+
+// Returns the last record of a file that's been lost or restored.
+pub fn Episode.cut_short(self, standing: Standing) -> Episode {
+  claim if @is_settled() { result == self }
+
+  if @is_settled() { self } else { Episode { ..self, standing } }
 }
 
 // A remedy that a service was given while it had a retired file open.

@@ -58,7 +58,7 @@ fn WatchedLog.resume_episode(edit self, episode: Episode, census: Census, folder
   }
 
   found = recovery.find_again(@path, episode.file, episode.progress.extent, census)
-    else return @end_episode(Episode { ..episode, standing: :lost })
+    else return @end_episode(episode.cut_short(:lost))
 
   resumed = Episode { ..episode, file: found.identity, problem: none }
   @retired.push(
@@ -189,7 +189,8 @@ pub fn WatchedLog.note_census(edit self, census: Census) {
   for edit file in @retired { file.note_census(census, successor) }
 }
 
-pub fn WatchedLog.release_finished(edit self) {
+pub fn WatchedLog.judge_and_release(edit self) {
+  for edit file in @retired { file.judge() }
   while @retired.find_where(file => file.is_finished()) is some(index) {
     @end_episode(@retired.remove(index).record())
   }
@@ -198,14 +199,14 @@ pub fn WatchedLog.release_finished(edit self) {
 // A file that has been given a log's name again is no longer the wrong one to write to.
 pub fn WatchedLog.release_restored(edit self, live_files: Set<Identity>) {
   while @retired.find_where(file => live_files.has(file.held.identity)) is some(index) {
-    @end_episode(Episode { ..@retired.remove(index).record(), standing: :restored })
+    @end_episode(@retired.remove(index).record().cut_short(:restored))
   }
 }
 
 fn WatchedLog.end_episode(edit self, take episode: Episode) {
   lines = episode.progress.lines.with_noun("line", "lines")
   events.announce(@subject(), "{episode.standing.label}, with {lines} rescued")
-  episode.ended_at = Clock.now()
+  episode.ended_at = episode.ended_at else Clock.now()
 
   // Rotations that needed no remedy are forgotten first.
   if @past.size >= max_past_episodes {

@@ -112,7 +112,7 @@ fn Watcher.has_backlog(self) -> Bool {
 fn Watcher.rescue_and_save(edit self) {
   each_log(edit @services, log => {
     for edit file in log.retired { file.rescue_lines(@folder) }
-    log.release_finished()
+    log.judge_and_release()
   })
 
   @save() catch e {
