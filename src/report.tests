@@ -1,8 +1,8 @@
 import exec { Script }
 import server/scenarios { CommandResult, set_disk_fault, wait }
 import ./ship {
-  Descriptor, delete, expect_report, keep_writing, reload, results, rotate, run_report, saved_log,
-  start_watcher, start_web, with_pid_file, with_remedies,
+  Descriptor, append_note, delete, expect_report, keep_writing, reload, rescued, restart, results,
+  rotate, run_report, saved_log, start_watcher, start_web, with_pid_file, with_remedies,
 }
 
 with scenarios
@@ -173,5 +173,74 @@ test "a log's earlier switch doesn't make a service partly switched at the next 
     rotate("/log/error.log")
     keep_writing([web, errors], 5)
     expect_report(1, ["web: left behind", "Z: switched\n"])
+  })
+}
+
+test "a service that a remedy has killed has stopped writing, though writers may be hidden" {
+  with_pid_file([restart], scene: () => {
+    web = start_web()
+    _ = start_watcher()
+    rotate()
+    keep_writing([web], 13)
+    web.close()
+    wait(1m)
+    expect_report(1, ["web: stopped writing"])
+    expect results() == ["stopped, restart: no switch seen"]
+  })
+}
+
+test "a service that's mended by hand has switched, and its old file is still held" {
+  has_remedy = each(true, false)
+  with_pid_file([reload][..if has_remedy { 1 } else { 0 }], scene: () => {
+    web = start_web()
+    _ = start_watcher()
+    rotate()
+    keep_writing([web], 50)
+    web.open("/log/web.log")
+    keep_writing([web], 11)
+    expect_report(0, ["web: ok"])
+    expect results() == [if has_remedy { "switched, reload: didn't help" } else { "switched" }]
+
+    // Nobody is in sight this time, so there may be a hidden writer.
+    append_note("/log/web.log.1")
+    keep_writing([web], 40)
+    expect rescued() == ["line\n".repeat(50) + "a note\n"]
+    expect_report(1, ["web: partly switched", "old file: no writer seen"])
+  })
+}
+
+test "a rotation that was mended by hand doesn't gain the next one's remedy" {
+  with_pid_file([reload], scene: () => {
+    web = start_web()
+    watcher = start_watcher()
+    rotate()
+    keep_writing([web], 50)
+    web.open("/log/web.log")
+    keep_writing([web], 60)
+    rotate(generation: 2)
+    keep_writing([web], 13)
+    web.open("/log/web.log")
+    keep_writing([web], 40)
+    expected: List<Text> = ["switched, reload: didn't help", "switched, reload: worked"]
+    expect results() == expected
+    watcher.signal(:term)
+    _ = start_watcher()
+    keep_writing([web], 40)
+    expect results() == expected
+  })
+}
+
+test "a service that can't be inspected is only quiet, even if it once could be" {
+  with_pid_file([restart], scene: () => {
+    (web, is_seen_at_first) = (start_web(), each(false, true))
+    if not is_seen_at_first { web.hide() }
+    _ = start_watcher()
+    rotate()
+    keep_writing([web], 2)
+    web.hide()
+    keep_writing([web], 13)
+    wait(80s)
+    expect_report(0, ["web: quiet"])
+    expect Exec.calls.size == 1 and results() == ["quiet, restart: no switch seen"]
   })
 }

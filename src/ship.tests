@@ -46,6 +46,11 @@ pub data Descriptor { pid: Int, number: Int = 3 }
 
 fn Descriptor.link(self) -> Path { "/proc/{@pid}/fd/{@number}" }
 
+// Makes the process one that can't be inspected.
+pub fn Descriptor.hide(self) {
+  main_host().edit_disk(disk => disk.denied.push("/proc/{@pid}/fdinfo/{@number}"))
+}
+
 pub fn Descriptor.open(self, path: Path) {
   @close()
   on_disk(() => {
