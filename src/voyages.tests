@@ -1,8 +1,8 @@
 // Draws what happens to one service over several rotations, and checks the report all the way.
 import server/scenarios { HostProcess, read_file, wait }
 import ./ship {
-  Descriptor, append_note, delete, keep_writing, reload, restart, results, rotate, start_watcher,
-  start_web, with_pid_file,
+  Descriptor, append_note, delete, keep_writing, reload, restart, results, rotate, run_report,
+  start_watcher, start_web, with_pid_file,
 }
 
 with scenarios
@@ -82,4 +82,31 @@ test "a switched rotation keeps its result for as long as its own file is left a
       }
     }
   })
+}
+
+// Returns the exit code and the report after each turn, without the time of the last save or the
+// rescue files' names. It skips the turns that would leave an old file with no writer ever seen, or
+// grow one with none in sight.
+fn reports(start: Pause, turns: Turns, sees_all: Bool) -> List<Text> {
+  var seen = List<Text>()
+  with_pid_file([reload, restart], hold, sees_all, () => {
+    var voyage = Voyage.begin(start), is_on_live_file = false
+    for turn in turns {
+      if turn.event is :add_note or (turn.event is :rotate and not is_on_live_file) { continue }
+      if turn.event is :reopen | :stop | :rotate { is_on_live_file = turn.event is :reopen }
+      voyage.play(turn)
+      report = run_report()
+      lines = report.stdout.lines()[1..].map(line => copy line.cut_text(" to state/").0)
+      seen.push("{report.exit_code} {lines.join("\n")}")
+    }
+  })
+
+  seen
+}
+
+test "once its seen writers have closed a file, hidden processes make no difference to the report" (
+  start: Pause,
+  turns: Turns,
+) {
+  expect reports(start, turns, sees_all: false) == reports(start, turns, sees_all: true)
 }
