@@ -54,6 +54,8 @@
 - /proc is searched every five polls. A file counts as closed once two searches in a row have found
   no writer, with no growth between them. So one whose writer is on another machine, or outside the
   watcher's pid namespace, is only held while it keeps growing.
+- A writer that was seen, and can no longer be inspected, hasn't closed the file until it ends. Lines
+  that come before the first search to find a writer gone are put down to that writer.
 - Rescue files are private to the watcher's user, and are never removed. One that's taken away starts
   again with the next line. After a crash its last lines may be cut off and written again.
 - The report keeps ten finished rotations for each log, and forgets those with no remedy first.

@@ -1,6 +1,7 @@
 // Finds out from /proc which processes have a file open for writing.
 import io
 import system
+import unix { Machine }
 import ./held { Identity }
 
 pub data Writer {
@@ -12,6 +13,8 @@ pub data Writer {
 
 pub type Census {
   writers: List<Writer> = [],
+  // The processes whose descriptors were all looked at.
+  inspected: Set<Int> = Set(),
   // False if some process couldn't be inspected, so that a file may have other writers.
   pub readonly is_complete: Bool,
 }
@@ -22,7 +25,8 @@ pub fn Census.of(files: [Identity]) -> Census {
   // Where /proc hides other users' processes, it hides init too.
   var census = Census { is_complete: names.has("1") }
   for pid in names.filter_map(name => name.to_int()) {
-    census.inspect_process(pid, files) catch e { census.note_failure(e) }
+    census.inspected.add(pid)
+    census.inspect_process(pid, files) catch e { census.note_failure(pid, e) }
   }
 
   census
@@ -36,14 +40,22 @@ pub fn Census.pids_of(self, file: Identity) -> List<Int> {
   Set.of(@writers_of(file).map(writer => writer.pid)).keys().sorted()
 }
 
+// Whether the process may have files open that the census didn't see. One that has ended has none,
+// though it can be off limits until its parent collects it.
+pub fn Census.may_have_missed(self, pid: Int) -> Bool {
+  pid > 0 and not @inspected.has(pid) and Machine.process(pid) is not :failed(:missing)
+}
+
 // A process or a descriptor that has gone meanwhile hides nothing.
-fn Census.note_failure(edit self, failure: io.Error) {
-  if failure.reason is not :missing { @is_complete = false }
+fn Census.note_failure(edit self, pid: Int, failure: io.Error) {
+  if failure.reason is :missing { return }
+  @is_complete = false
+  _ = @inspected.swap_remove(pid)
 }
 
 fn Census.inspect_process(edit self, pid: Int, files: [Identity]) {
   for number in io.list_names("/proc/{pid}/fd").filter_map(name => name.to_int()) {
-    @inspect_descriptor(pid, number, files) catch e { @note_failure(e) }
+    @inspect_descriptor(pid, number, files) catch e { @note_failure(pid, e) }
   }
 }
 

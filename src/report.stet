@@ -84,7 +84,7 @@ fn is_silent_since_remedy(log: LogRecord) -> Bool {
 
 fn has_trouble(log: LogRecord) -> Bool {
   log.problem is not none
-    or (log.live is none and log.retired.is_empty())
+    or (log.live is none and log.retired.all(old => old.is_held_in_case()))
     or log.retired.any(old => old.problem is not none)
 }
 
@@ -119,13 +119,13 @@ fn Report.add_log(edit self, log: LogRecord) {
   @add(1, if log.live is none and log.problem is none { "{log.path} (missing)" } else { log.path })
   if log.problem is some(problem) { @add(2, "problem: {problem}") }
   for episode in reverse (log.past + log.retired).sorted_by(old => old.retired_at) {
-    @add_episode(episode, is_held: log.retired.has(episode))
+    @add_episode(episode, is_current: log.retired.has(episode) and not episode.is_held_in_case())
   }
 }
 
-fn Report.add_episode(edit self, episode: Episode, is_held: Bool) {
+fn Report.add_episode(edit self, episode: Episode, is_current: Bool) {
   @add(2, "retired {format_time(episode.retired_at)}: {episode.standing.label}")
-  if is_held {
+  if is_current {
     growth = if episode.last_growth is some(at) {
       "last grew {format_time(at)}"
     } else {
@@ -148,7 +148,7 @@ fn Report.add_episode(edit self, episode: Episode, is_held: Bool) {
 
   if progress.extent.size > progress.offset {
     bytes = (progress.extent.size - progress.offset).with_noun("byte", "bytes")
-    @add(3, "{bytes} not rescued{if is_held { " yet" } else { "" }}")
+    @add(3, "{bytes} not rescued{if is_current { " yet" } else { "" }}")
   }
 
   if episode.problem is some(problem) { @add(3, "problem: {problem}") }

@@ -84,7 +84,9 @@ pub fn Retired.look(edit self) {
 }
 
 // Only the file's own growth or a writer of it may bring this about. `judge` then starts afresh.
-fn Retired.unsettle(edit self) { (@episode.standing, @episode.ended_at) = (:quiet, none) }
+fn Retired.unsettle(edit self) {
+  (@episode.standing, @episode.ended_at, @episode.is_vacated) = (:quiet, none, false)
+}
 
 pub fn Retired.wait_until(edit self, time: MonotonicTime) {
   claim @ladder.deadline >= time and @ladder.next_step == old @ladder.next_step
@@ -143,8 +145,18 @@ pub fn Retired.set_new_grown(edit self, has_grown: Bool) { @episode.has_new_grow
 
 pub fn Retired.note_census(edit self, census: Census, successor: Identity?) {
   @has_had_census = true
-  @episode.old_writers = census.pids_of(@held.identity)
-  if not @episode.old_writers.is_empty() { @unsettle() }
+  earlier = @episode.old_writers + @episode.hidden_writers
+  writers = census.pids_of(@held.identity)
+  hidden = earlier.filter(pid => not writers.has(pid) and census.may_have_missed(pid))
+  if not writers.is_empty() {
+    @unsettle()
+  } else if hidden.is_empty() and not earlier.is_empty() {
+    // They may have written since the latest look, which mustn't pass for a hidden writer's growth.
+    @look()
+    @episode.is_vacated = true
+  }
+
+  (@episode.old_writers, @episode.hidden_writers) = (writers, hidden)
   @episode.new_writers = if successor is some(file) { census.pids_of(file) } else { [] }
   @empty_censuses = if @episode.old_writers.is_empty() { @empty_censuses + 1 } else { 0 }
   @complete_censuses = if census.is_complete { @complete_censuses + 1 } else { 0 }
@@ -156,8 +168,11 @@ fn Retired.old_file(self) -> OldFile {
   if not @has_had_census { return :unknown }
   if not @episode.old_writers.is_empty() { return :open }
   if @empty_censuses < 2 { return :unknown }
-  quiet_time = Clock.monotonic() - (@grew_at else @held_since)
-  if @complete_censuses >= 2 or quiet_time >= @timing.hold { :closed } else { :unknown }
+  if @episode.is_vacated or @has_no_hidden_writer() { :closed } else { :unknown }
+}
+
+fn Retired.has_no_hidden_writer(self) -> Bool {
+  @complete_censuses >= 2 or Clock.monotonic() - (@grew_at else @held_since) >= @timing.hold
 }
 
 fn Retired.standing(self) -> Standing {
@@ -189,7 +204,7 @@ fn Retired.is_drained(self) -> Bool {
 pub fn Retired.is_finished(self) -> Bool {
   claim if result { @rescue.searched >= @rescue.progress.extent.size }
 
-  @episode.ended_at is not none and @is_drained() and @old_file() is :closed
+  @episode.ended_at is not none and @is_drained() and @has_no_hidden_writer()
 }
 
 pub fn Retired.rescue_lines(edit self, folder: StateFolder) {

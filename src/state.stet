@@ -39,6 +39,10 @@ pub data Episode is Json {
   // The processes that have the old file and the new one open for writing.
   old_writers: List<Int> = [],
   new_writers: List<Int> = [],
+  // Those that were seen writing the old file, and can no longer be inspected.
+  hidden_writers: List<Int> = [],
+  // Whether it had writers in sight, they have all closed it, and it hasn't grown since.
+  is_vacated: Bool = false,
   last_growth: Moment? = none,
   has_new_grown: Bool = false,
   attempts: List<Attempt> = [],
@@ -49,6 +53,9 @@ pub data Episode is Json {
 
 // Whether its standing and attempts stay as they are, unless the file grows or gains a writer.
 pub fn Episode.is_settled(self) -> Bool { @standing is :switched or @ended_at is not none }
+
+// Whether the file is only held in case it has a writer that was never seen.
+pub fn Episode.is_held_in_case(self) -> Bool { @is_vacated and @ended_at is not none }
 
 // Returns the last record of a file that's been lost or restored.
 pub fn Episode.cut_short(self, standing: Standing) -> Episode {

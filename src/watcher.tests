@@ -192,3 +192,25 @@ test "two names for one file don't have its lines rescued twice" {
     expect rescued() == ["one\n"] and watcher.stderr().contains("the same file as another log")
   })
 }
+
+test "a writer's last line doesn't pass for a hidden one's, wherever the watcher is in its round" {
+  on_ship(plain_web, () => {
+    delete("/proc/1")
+    web = start_web()
+    _ = start_watcher()
+    rotate()
+    wait(15s)
+    (_, last_line) = sim.pause_at_file_operation(
+      each(1..=60),
+      1m,
+      () => wait(20s),
+      _ => {
+        web.write("last\n")
+        web.close()
+      },
+    )
+
+    wait(11s)
+    expect last_line is not none and saved_log().retired[0].standing == :stopped
+  })
+}
