@@ -1,5 +1,5 @@
 import exec { Script }
-import server/scenarios { CommandResult, set_disk_fault, wait }
+import server/scenarios { CommandResult, set_disk_fault, wait, write_file }
 import ./ship {
   Descriptor, append_note, delete, expect_report, keep_writing, reload, rescued, restart, results,
   rotate, run_report, saved_log, start_watcher, start_web, with_pid_file, with_remedies,
@@ -176,8 +176,8 @@ test "a log's earlier switch doesn't make a service partly switched at the next 
   })
 }
 
-test "a service that a remedy has killed has stopped writing, though writers may be hidden" {
-  with_pid_file([restart], scene: () => {
+test "a service that a remedy has killed has stopped writing, until its log is written to" {
+  with_pid_file([restart], hold: each(20s, 24h), scene: () => {
     web = start_web()
     _ = start_watcher()
     rotate()
@@ -186,6 +186,51 @@ test "a service that a remedy has killed has stopped writing, though writers may
     wait(1m)
     expect_report(1, ["web: stopped writing"])
     expect results() == ["stopped, restart: no switch seen"]
+
+    rotate(generation: 2)
+    wait(80s)
+    expect_report(1, ["web: stopped writing"])
+
+    web.open("/log/web.log")
+    keep_writing([web], 2)
+    expect_report(0, ["web: ok"])
+    expect results()[0] == "stopped, restart: no switch seen"
+  })
+}
+
+test "a service that comes back within its remedy's time isn't silenced, even if it's quiet" {
+  with_web((web, _) => {
+    rotate()
+    keep_writing([web], 13)
+    web.close()
+    wait(11s)
+    expect_report(1, ["web: stopped writing"])
+    web.open("/log/web.log")
+    wait(1m)
+    expect_report(0, ["web: ok", "reload: worked"])
+  })
+}
+
+test "nor is one that wrote to its new log just before that was rotated too" {
+  with_web((web, _) => {
+    rotate()
+    keep_writing([web], 13)
+    web.open("/log/web.log")
+    keep_writing([web], 1)
+    rotate(generation: 2)
+    wait(1m)
+    expect_report(0, ["web: quiet"])
+  })
+}
+
+test "what a new log starts with, during a remedy's time, isn't a sign of life" {
+  with_web((web, _) => {
+    delete("/log/web.log")
+    keep_writing([web], 13)
+    web.close()
+    write_file("/log/web.log", "a header\n")
+    wait(1m)
+    expect_report(1, ["web: stopped writing"])
   })
 }
 
