@@ -23,7 +23,13 @@ const hold = 1m
 data Turn { event: Event, pause: Pause, is_busy: Bool }
 type Turns = List<Turn> where it.size <= 6
 
-type Voyage { web: Descriptor, watcher: HostProcess, is_running: Bool = true, rotations: Int = 1 }
+type Voyage {
+  web: Descriptor,
+  watcher: HostProcess,
+  is_running: Bool = true,
+  is_on_live_file: Bool = false,
+  rotations: Int = 1,
+}
 
 // The service is left behind by a first rotation, and writes for this long.
 fn Voyage.begin(pause: Pause) -> Voyage {
@@ -56,6 +62,7 @@ fn Voyage.play(edit self, turn: Turn) {
     :remove_file => delete("/log/web.log.1")
   }
 
+  if turn.event is :reopen | :stop | :rotate { @is_on_live_file = turn.event is :reopen }
   if turn.is_busy and @is_running {
     keep_writing([@web], turn.pause.seconds)
   } else {
@@ -90,10 +97,12 @@ test "a switched rotation keeps its result for as long as its own file is left a
 fn reports(start: Pause, turns: Turns, sees_all: Bool) -> List<Text> {
   var seen = List<Text>()
   with_pid_file([reload, restart], hold, sees_all, () => {
-    var voyage = Voyage.begin(start), is_on_live_file = false
+    var voyage = Voyage.begin(start)
     for turn in turns {
-      if turn.event is :add_note or (turn.event is :rotate and not is_on_live_file) { continue }
-      if turn.event is :reopen | :stop | :rotate { is_on_live_file = turn.event is :reopen }
+      if turn.event is :add_note or (turn.event is :rotate and not voyage.is_on_live_file) {
+        continue
+      }
+
       voyage.play(turn)
       report = run_report()
       lines = report.stdout.lines()[1..].map(line => copy line.cut_text(" to state/").0)
@@ -109,4 +118,28 @@ test "once its seen writers have closed a file, hidden processes make no differe
   turns: Turns,
 ) {
   expect reports(start, turns, sees_all: false) == reports(start, turns, sees_all: true)
+}
+
+test "a service that a remedy has silenced needs attention until its log is written to again" (
+  turns: Turns,
+  sees_all: Bool,
+) {
+  with_pid_file([reload, restart], hold, sees_all, () => {
+    var voyage = Voyage.begin(:medium)
+    voyage.play(Turn { event: :stop, pause: :long, is_busy: false })
+    for turn in turns {
+      voyage.play(turn)
+      if voyage.is_on_live_file and turn.is_busy {
+        expect not run_report().stdout.contains("stopped writing")
+
+        // Nor does the alarm come back with the next empty log.
+        voyage.play(Turn { event: :rotate, pause: :brief, is_busy: false })
+        voyage.play(Turn { event: :reopen, pause: :medium, is_busy: false })
+        expect not run_report().stdout.contains("stopped writing")
+        return
+      }
+
+      expect run_report().exit_code == 1
+    }
+  })
 }
