@@ -23,7 +23,8 @@
 6. The report never says that a remedy worked unless the service moved to the new file.
 7. A service that's seen to be on the new file alone is never signaled or restarted for someone
    else's lines.
-8. Later rotations and their remedies never change the result of a rotation that has switched.
+8. A service that a remedy has silenced needs attention until its log is written to again.
+9. Later rotations and their remedies never change the result of a rotation that has switched.
 
 ## Other rules
 - A line counts as stranded if it was completed after the watcher last saw the file under the log's
@@ -46,6 +47,9 @@
 - Lines are rescued from a service with no remedies too.
 - The last remedy gets the credit for a switch, however late, unless it failed or the old file grew
   after its wait.
+- Anyone's write to the file that has the log's name ends "stopped writing", and a write to an old
+  file doesn't, unless it may have come just before the rotation. What a new log starts with only
+  counts once the remedy's wait is over. During that wait, opening the new log is enough.
 - A switched rotation stays so even if its file vanishes or gets the log's name again, or its
   remedy's command then fails.
 - After a restart of the watcher, each grace and wait starts over. A remedy whose signal or command

@@ -46,6 +46,13 @@ pub fn health(logs: [LogRecord]) -> Health {
     result is :left_behind | :partly_switched
   }
 
+  // No other rotation can hide one whose remedy silenced the service.
+  claim every log in logs {
+    every episode in log.past + log.retired {
+      if episode.silence is :suspected | :confirmed { result.needs_attention }
+    }
+  }
+
   if logs.any(log => log.retired.any(old => old.standing is :partly_switched)) {
     return :partly_switched
   }
@@ -73,13 +80,8 @@ fn has_switched_since(log: LogRecord, since: Moment) -> Bool {
   )
 }
 
-// A service that a remedy has killed closes the old file too, but never writes to the new one.
 fn is_silent_since_remedy(log: LogRecord) -> Bool {
-  latest =
-    (if log.retired.is_empty() { log.past[..] } else { log.retired[..] }).last() else return false
-  attempt = latest.attempts.last() else return false
-  has_written = log.live?.last_growth is some(growth) and growth > (latest.ended_at else attempt.at)
-  latest.standing is :stopped and not has_written
+  log.past.any(old => old.silence.is_alarming) or log.retired.any(old => old.silence.is_alarming)
 }
 
 fn has_trouble(log: LogRecord) -> Bool {

@@ -289,3 +289,18 @@ test "a service that can't be inspected is only quiet, even if it once could be"
     expect Exec.calls.size == 1 and results() == ["quiet, restart: no switch seen"]
   })
 }
+
+test "a line that comes just before a rotation ends the silence too" {
+  with_web((web, _) => {
+    rotate()
+    keep_writing([web], 13)
+    web.close()
+    wait(1m)
+    web.open("/log/web.log")
+    web.write("back\n")
+    rotate(generation: 2)
+    web.open("/log/web.log")
+    wait(15s)
+    expect_report(0, ["web: ok"])
+  })
+}

@@ -7,6 +7,7 @@ import ./events
 import ./held { Extent, Held, Identity }
 import ./ladder { Ladder, Look }
 import ./rescue { Rescue }
+import ./silence
 import ./standing { OldFile, Standing }
 import ./state { Attempt, Episode, StateFolder }
 
@@ -110,6 +111,7 @@ pub fn Retired.note_attempt(edit self, attempt: Attempt, until: MonotonicTime) {
   // A remedy can't take the credit for a file that the service had already left.
   if @ladder.is_overdue or not @episode.old_writers.is_empty() {
     @episode.attempts.push(attempt)
+    @episode.silence = @episode.silence.after_remedy()
     @has_stray_growth = false
 
     // It has to be seen again, since the remedy may have killed the service.
@@ -142,6 +144,10 @@ pub fn Retired.replay_attempts(edit self, remedies: [Remedy]) {
 }
 
 pub fn Retired.set_new_grown(edit self, has_grown: Bool) { @episode.has_new_grown = has_grown }
+
+pub fn Retired.note_log_write(edit self, is_start_of_file: Bool) {
+  @episode.note_log_write(is_start_of_file)
+}
 
 pub fn Retired.note_census(edit self, census: Census, successor: Identity?) {
   @has_had_census = true
@@ -193,6 +199,8 @@ pub fn Retired.judge(edit self) {
   is_decided = @episode.standing is :switched
     or (@episode.standing is :stopped and Clock.monotonic() >= @ladder.deadline)
   if is_decided and @is_drained() { @episode.ended_at = Clock.now() }
+  @episode.silence =
+    silence.after_judging(@episode.silence, @episode.standing, @episode.ended_at is not none)
 }
 
 // Whether no writer is in sight, and every line has been rescued.

@@ -5,6 +5,7 @@ import json { Json }
 import time
 import ./held { Extent, Identity }
 import ./rescue { Progress }
+import ./silence { Silence }
 import ./standing { Standing }
 
 // A watcher saves at least this often. The sizes of healthy logs are only saved then, so if it's
@@ -15,7 +16,7 @@ pub data State { saved_at: Moment, poll: time.Milliseconds, logs: List<LogRecord
 
 pub State is Json { is_saved = true }
 
-pub data LogRecord is Json {
+pub data LogRecord {
   service: Text,
   path: Text,
   live: LiveRecord? = none,
@@ -23,6 +24,46 @@ pub data LogRecord is Json {
   // The retired files that are still held, and the latest of those that aren't. Oldest first.
   retired: List<Episode> = [],
   past: List<Episode> = [],
+}
+
+pub LogRecord is Json {
+  version = 2
+
+  fn upgrade(take old: LogRecordV1) -> LogRecord {
+    LogRecord {
+      service: old.service,
+      path: old.path,
+      live: old.live,
+      problem: old.problem,
+      retired: old.retired.map(episode => Episode { ..episode, silence: old.silence_of(episode) }),
+      past: old.past.map(episode => Episode { ..episode, silence: old.silence_of(episode) }),
+    }
+  }
+}
+
+// Its episodes didn't record their silence.
+data LogRecordV1 {
+  service: Text,
+  path: Text,
+  live: LiveRecord? = none,
+  problem: Text? = none,
+  retired: List<Episode> = [],
+  past: List<Episode> = [],
+}
+
+pub LogRecordV1 is Json
+
+fn LogRecordV1.silence_of(self, episode: Episode) -> Silence {
+  attempt = episode.attempts.last() else return :absent
+  is_later_write = (@live?.last_growth is some(at) and at > (episode.ended_at else attempt.at))
+    or [@past[..], @retired[..]].any(episodes => {
+      episodes.any(
+        later => later.retired_at > episode.retired_at and later.progress.extent.size > 0
+      )
+    })
+
+  if is_later_write { return :absent }
+  silence.after_judging(:possible, episode.standing, episode.ended_at is not none)
 }
 
 // The file that has the log's name.
@@ -46,6 +87,7 @@ pub data Episode is Json {
   last_growth: Moment? = none,
   has_new_grown: Bool = false,
   attempts: List<Attempt> = [],
+  silence: Silence = :absent,
   problem: Text? = none,
   // When the rotation was over. Its file may be held for longer, in case of a hidden writer.
   ended_at: Moment? = none,
@@ -56,6 +98,10 @@ pub fn Episode.is_settled(self) -> Bool { @standing is :switched or @ended_at is
 
 // Whether the file is only held in case it has a writer that was never seen.
 pub fn Episode.is_held_in_case(self) -> Bool { @is_vacated and @ended_at is not none }
+
+pub fn Episode.note_log_write(edit self, is_start_of_file: Bool) {
+  @silence = @silence.after_write(is_start_of_file)
+}
 
 // Returns the last record of a file that's been lost or restored.
 pub fn Episode.cut_short(self, standing: Standing) -> Episode {

@@ -128,8 +128,10 @@ test "a service that a remedy has silenced needs attention until its log is writ
     var voyage = Voyage.begin(:medium)
     voyage.play(Turn { event: :stop, pause: :long, is_busy: false })
     for turn in turns {
+      // A line that comes with a rotation, between two looks, may have come just before it.
+      is_rotated_under_it = voyage.is_on_live_file and turn.event is :rotate
       voyage.play(turn)
-      if voyage.is_on_live_file and turn.is_busy {
+      if turn.is_busy and (voyage.is_on_live_file or is_rotated_under_it) {
         expect not run_report().stdout.contains("stopped writing")
 
         // Nor does the alarm come back with the next empty log.

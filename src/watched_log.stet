@@ -90,7 +90,7 @@ pub fn WatchedLog.look(edit self, folder: StateFolder) {
   for edit file in @retired { file.look() }
   if @live is none { return }
   {
-    if not @follow_live() { @retire_live(folder) }
+    if not @follow_live(is_first_look: false) { @retire_live(folder) }
   } catch e {
     return @note_problem("can't look at the log: {e}")
   }
@@ -99,7 +99,7 @@ pub fn WatchedLog.look(edit self, folder: StateFolder) {
 }
 
 // Returns false if the live file has lost its name.
-fn WatchedLog.follow_live(edit self) -> Bool {
+fn WatchedLog.follow_live(edit self, is_first_look: Bool) -> Bool {
   edit live = @live else panic("the caller holds a live file")
 
   // The size is read first. If the file still has its name afterward, none of that is stranded.
@@ -112,6 +112,7 @@ fn WatchedLog.follow_live(edit self) -> Bool {
   if has_grown {
     live.last_growth = Clock.now()
     @set_new_grown(true)
+    @note_write(is_start_of_file: is_first_look)
   }
 
   true
@@ -121,10 +122,17 @@ fn WatchedLog.set_new_grown(edit self, has_grown: Bool) {
   for edit file in @retired { file.set_new_grown(has_grown) }
 }
 
+fn WatchedLog.note_write(edit self, is_start_of_file: Bool) {
+  for edit file in @retired { file.note_log_write(is_start_of_file) }
+  for edit episode in @past { episode.note_log_write(is_start_of_file) }
+}
+
 fn WatchedLog.retire_live(edit self, folder: StateFolder) {
   live = @live else panic("the caller holds a live file")
   name = retired.rescue_name(@service, @path, live.held.identity)
   rescue = Rescue.begin(live.held, live.extent, folder.rescue_file(name))
+  extent = rescue.progress.extent
+  if extent.size > extent.kept_from(live.extent) { @note_write(is_start_of_file: false) }
 
   // Nothing can fail from here on, so the file is never dropped by accident.
   Live { held: file, .. } = @live.take() else panic("it was there just now")
@@ -161,7 +169,10 @@ pub fn WatchedLog.open_successor(edit self, edit live_files: Set<Identity>) {
 
   // If it has lost the name again already, it's left for the next round, so that `live_files` stays
   // true.
-  _ = @follow_live() catch e { return @note_problem("can't look at the log: {e}") }
+  _ = @follow_live(is_first_look: true) catch e {
+    return @note_problem("can't look at the log: {e}")
+  }
+
   @note_problem(none)
 
   // What a new file starts with may be a header, or a copy of the old one.
