@@ -304,3 +304,17 @@ test "a line that comes just before a rotation ends the silence too" {
     expect_report(0, ["web: ok"])
   })
 }
+
+test "a partly switched service's dying lines don't pass for a switch" {
+  with_pid_file([restart], sees_all: each(false, true), scene: () => {
+    (web, worker) = (start_web(100), start_web(101))
+    _ = start_watcher()
+    rotate()
+    web.open("/log/web.log")
+    keep_writing([web, worker], 13)
+    for process in [web, worker] { process.close() }
+    wait(1m)
+    expect results() == ["stopped, restart: no switch seen"]
+    expect_report(1, ["web: stopped writing"])
+  })
+}
