@@ -1,4 +1,5 @@
 // Draws what happens to one service over several rotations, and checks the report all the way.
+import exec
 import server/scenarios { HostProcess, read_file, wait }
 import ./ship {
   Descriptor, append_note, delete, keep_writing, reload, restart, results, rotate, run_report,
@@ -143,5 +144,40 @@ test "a service that a remedy has silenced needs attention until its log is writ
 
       expect run_report().exit_code == 1
     }
+  })
+}
+
+// The seconds for which a process goes on writing after the remedy.
+type Lingering = Int where 0 <= it <= 4
+
+test "a remedy has only worked if the service outlives it, whenever each of its processes ends" (
+  on_new: Lingering?,
+  on_old: Lingering,
+  delay: Lingering,
+  sees_all: Bool,
+) {
+  with_pid_file([restart], hold, sees_all, () => {
+    (web, worker) = (start_web(100), start_web(101))
+    _ = start_watcher()
+    rotate()
+    web.open("/log/web.log")
+    wait(11s + 1s * delay)
+    keep_writing([web, worker], 1)
+    expect Exec.calls.size == 1
+    for second in 0..30 {
+      for (process, end) in [(web, on_new else 30), (worker, on_old)] {
+        if second <= end { process.write("line\n") }
+        if second == end { process.close() }
+      }
+
+      wait(1s)
+    }
+
+    expect (run_report().exit_code, results()[0][..])
+      == if on_new is none {
+        (0, "switched, restart: worked")
+      } else {
+        (1, "stopped, restart: no switch seen")
+      }
   })
 }
