@@ -50,6 +50,8 @@
 - Anyone's write to the file that has the log's name ends "stopped writing", and a write to an old
   file doesn't, unless it may have come just before the rotation. What a new log starts with only
   counts once the remedy's wait is over. During that wait, opening the new log is enough.
+- If the new file's writers all go after a remedy, and before the rotation is shown as switched, what
+  they wrote there doesn't count as a switch.
 - A switched rotation stays so even if its file vanishes or gets the log's name again, or its
   remedy's command then fails.
 - After a restart of the watcher, each grace and wait starts over. A remedy whose signal or command

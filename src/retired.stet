@@ -111,11 +111,10 @@ pub fn Retired.note_attempt(edit self, attempt: Attempt, until: MonotonicTime) {
   // A remedy can't take the credit for a file that the service had already left.
   if @ladder.is_overdue or not @episode.old_writers.is_empty() {
     @episode.attempts.push(attempt)
-    @episode.silence = @episode.silence.after_remedy()
     @has_stray_growth = false
 
-    // It has to be seen again, since the remedy may have killed the service.
-    @episode.has_new_grown = false
+    // The remedy may kill the service.
+    @await_sign_of_life()
   }
 
   @ladder.note_remedy(attempt.step, until)
@@ -144,6 +143,20 @@ pub fn Retired.replay_attempts(edit self, remedies: [Remedy]) {
 }
 
 pub fn Retired.set_new_grown(edit self, has_grown: Bool) { @episode.has_new_grown = has_grown }
+
+// The new file has lost its writers. If a remedy may have killed them, what they wrote after it
+// began isn't a sign that the service has switched.
+pub fn Retired.discount_dying_lines(edit self) {
+  if @episode.is_settled() { return }
+  if @episode.attempts.last() is some(attempt) and not attempt.was_outlasted {
+    @await_sign_of_life()
+  }
+}
+
+fn Retired.await_sign_of_life(edit self) {
+  @episode.has_new_grown = false
+  @episode.silence = @episode.silence.after_remedy()
+}
 
 pub fn Retired.note_log_write(edit self, is_start_of_file: Bool) {
   @episode.note_log_write(is_start_of_file)

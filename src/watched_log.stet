@@ -21,8 +21,9 @@ pub type WatchedLog {
   problem: Text? = none,
 }
 
-// `extent` is from the latest time that the file was known to have the log's name.
-type Live { held: Held, extent: Extent, last_growth: Moment? = none }
+// `extent` is from the latest time that the file was known to have the log's name. `writers` is
+// only kept up while there's a retired file.
+type Live { held: Held, extent: Extent, last_growth: Moment? = none, writers: List<Int> = [] }
 
 pub fn WatchedLog.new(service: Str, path: Path, timing: Timing) -> WatchedLog {
   WatchedLog { service, path, timing }
@@ -198,6 +199,16 @@ pub fn WatchedLog.files_left(self, in_use: [Identity]) -> List<Identity> {
 pub fn WatchedLog.note_census(edit self, census: Census) {
   successor = @live_file()
   for edit file in @retired { file.note_census(census, successor) }
+
+  edit live = @live else return
+  if @retired.is_empty() { return }
+  earlier = replace(edit live.writers, census.pids_of(live.held.identity))
+  if earlier.is_empty() or not live.writers.is_empty() { return }
+  if earlier.any(pid => census.may_have_missed(pid)) { return }
+
+  // The new file's writers have all gone, perhaps with a last line since the latest look.
+  _ = @follow_live(is_first_look: false) catch e { @note_problem("can't look at the log: {e}") }
+  for edit file in @retired { file.discount_dying_lines() }
 }
 
 pub fn WatchedLog.judge_and_release(edit self) {
