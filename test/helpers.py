@@ -10,7 +10,8 @@ import time
 PROGRAM = os.environ["PROGRAM"]
 HERE = os.getcwd()
 
-# Writes numbered lines to NAME.log. It ends by itself, in case the test is killed.
+# Writes numbered lines to NAME.log, and always reopens it on SIGUSR1. It ends by itself, in case the
+# test is killed.
 SERVICE = r"""
 import os, signal, sys, time
 name, behavior = sys.argv[1:]
@@ -22,10 +23,14 @@ def on_hup(*_):
     with open(name + ".signals", "a") as signals:
         signals.write("HUP\n")
     wants_reopen = behavior in ("reopens", "forks")
+def on_usr1(*_):
+    global wants_reopen
+    wants_reopen = True
 signal.signal(signal.SIGHUP, on_hup)
+signal.signal(signal.SIGUSR1, on_usr1)
 log = open_log()
 tag = "main"
-if behavior == "forks" and os.fork() == 0:
+if behavior in ("forks", "forks and ignores") and os.fork() == 0:
     tag = "worker"
 else:
     with open(name + ".new", "w") as pid_file:
@@ -82,14 +87,14 @@ def start_service(name, behavior):
     with open("service.py", "w") as file:
         file.write(SERVICE)
     process = start([sys.executable, "service.py", name, behavior])
-    wait_for(f"{name} to start", lambda: os.path.exists(name + ".pid"))
+    wait_for(f"{name} to start", lambda: read(name + ".pid") == f"{process.pid}\n")
     return process
 
 
-def write_config(services):
-    # The hold is short, since a test's user may not be able to inspect every process.
+def write_config(services, hold="1s"):
+    # The usual hold is short, since a test's user may not be able to inspect every process.
     with open("config.json", "w") as file:
-        json.dump({"poll": "50ms", "hold": "1s", "services": services}, file)
+        json.dump({"poll": "50ms", "hold": hold, "services": services}, file)
 
 
 def start_watcher():
@@ -101,9 +106,12 @@ def start_watcher():
     return watcher
 
 
+def run_report():
+    return subprocess.run([PROGRAM, "report", "--state", "state"], capture_output=True, text=True)
+
+
 def report():
-    command = [PROGRAM, "report", "--state", "state"]
-    return subprocess.run(command, capture_output=True, text=True).stdout
+    return run_report().stdout
 
 
 def report_on(name):
