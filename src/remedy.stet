@@ -68,19 +68,18 @@ fn read_pid(pid_file: Path) -> Int {
 
 // Returns those of the files that a service is seen to have open for writing. Without a pid, it
 // can't be seen at all.
-pub fn files_in_use(pid_file: Path?, files: [Identity]) -> List<Identity> {
+pub fn files_in_use(pid_file: Path?, files: [Identity], census: Census) -> List<Identity> {
   pid = read_pid(pid_file else return []) catch _ { return [] }
-  files_written_by(pid, files)
+  files_written_by(pid, files, census)
 }
 
 fn is_behind_a_writer(pid: Int, files: [Identity]) -> Bool {
-  not files_written_by(pid, files).is_empty()
+  not files_written_by(pid, files, Census.of(files)).is_empty()
 }
 
 // Returns those of the files that the process or a descendant has open for writing. A server's main
 // process often passes a signal on to its workers.
-fn files_written_by(pid: Int, files: [Identity]) -> List<Identity> {
-  census = Census.of(files)
+fn files_written_by(pid: Int, files: [Identity], census: Census) -> List<Identity> {
   files.filter(file => census.pids_of(file).any(writer => lineage(writer).has(pid)))
 }
 

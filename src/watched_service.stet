@@ -34,16 +34,22 @@ pub fn WatchedService.resume(edit self, state: State, census: Census, folder: St
   }
 }
 
-// A remedy that one of the service's files calls for counts for all that it hasn't left.
-pub fn WatchedService.escalate(edit self) {
+// Gives the latest remedy its time.
+pub fn WatchedService.follow_remedy(edit self) {
   @follow_job()
 
   // This also covers a file that has been retired since the remedy began.
   for edit log in @logs {
     for edit file in log.retired { file.wait_until(@busy_until) }
   }
+}
 
-  if @running is none { @start_due_remedy() }
+pub fn WatchedService.may_need_remedy(self) -> Bool {
+  @running is none and due_step(@config, @logs, []) is not none
+}
+
+pub fn WatchedService.files_to_count(self) -> List<Identity> {
+  @logs.flat_map(log => log.files_to_count())
 }
 
 fn WatchedService.follow_job(edit self) {
@@ -58,11 +64,11 @@ fn WatchedService.follow_job(edit self) {
   }
 }
 
-fn WatchedService.start_due_remedy(edit self) {
-  if due_step(@config, @logs, []) is none { return }
-
-  // The latest census may be several polls old, so the service is looked at afresh.
-  in_use = remedy.files_in_use(@config.pid_file, @logs.flat_map(log => log.files_to_count()))
+// A remedy that one of the service's files calls for counts for all that it hasn't left. `census`
+// has to be newer than the latest look.
+pub fn WatchedService.escalate(edit self, census: Census) {
+  if not @may_need_remedy() { return }
+  in_use = remedy.files_in_use(@config.pid_file, @files_to_count(), census)
   left = @logs.flat_map(log => log.files_left(in_use))
   for edit log in @logs {
     for edit file in log.retired {

@@ -39,7 +39,7 @@ pub fn run(config: Config, folder: StateFolder, stop: sockets.SignalQueue) -> Bo
 
     // Remedies don't wait for a save, since they're needed most when the disk is full. One that a
     // crash makes the watcher forget is tried again before any stronger one.
-    for edit service in watcher.services { service.escalate() }
+    watcher.escalate()
 
     watcher.rescue_and_save()
     pause = if watcher.has_backlog() { 0s } else { watcher.poll }
@@ -103,6 +103,22 @@ fn Watcher.take_census(edit self) {
 
   each_log(edit @services, log => log.note_census(census))
   @next_census = Clock.monotonic() + @poll * polls_per_census
+}
+
+fn Watcher.escalate(edit self) {
+  for edit service in @services { service.follow_remedy() }
+  files = @services.flat_map(service => if service.may_need_remedy() {
+    service.files_to_count()
+  } else {
+    []
+  })
+
+  if files.is_empty() { return }
+
+  // The regular census may be several polls old. This one is shared, since many services can fall
+  // due at once.
+  census = Census.of(files)
+  for edit service in @services { service.escalate(census) }
 }
 
 fn Watcher.has_backlog(self) -> Bool {
