@@ -94,7 +94,11 @@ pub data Episode is Json {
 }
 
 // Whether its standing and attempts stay as they are, unless the file grows or gains a writer.
-pub fn Episode.is_settled(self) -> Bool { @standing is :switched or @ended_at is not none }
+pub fn Episode.is_settled(self) -> Bool {
+  claim if @standing is :switched { result }
+
+  @standing is :switched or @ended_at is not none
+}
 
 // Whether the file is only held in case it has a writer that was never seen.
 pub fn Episode.is_held_in_case(self) -> Bool { @is_vacated and @ended_at is not none }
