@@ -1,21 +1,13 @@
 # Notes
 
 ## Open questions
-- **Should the watcher adopt files that were rotated before it ever saw them?** It doesn't. A name
-  such as app.log.1 can also be a healthy worker's own log, and a wrong guess would restart that
-  service. So a service that was left behind before the watcher's first start isn't noticed, and nor
-  is a file that was both created and rotated between two looks, or while the watcher was down.
-- **Should rescued lines go into the new log?** They go into files of their own. Adding them to the
-  new log would look like growth there, and a service that doesn't append would write over them.
-- **What should give way when the disk is full?** The lines are kept. The remedies go on, but a
-  deleted log stays open, and so keeps its space, until its lines have been rescued.
-- **How long should an old file be held if some process can't be inspected?** For 24 quiet hours by
-  default (`hold`), which puts a hidden writer's lines before the disk's space.
+None.
 
 ## Rules that must always hold
 1. Each complete stranded line is rescued once, in its file's order, even if the watcher is killed
    or the disk fills up.
-2. A service that is merely quiet is never signaled or restarted.
+2. A service that is merely quiet is never signaled or restarted. README.md says when someone else's
+   lines can't be told from its own.
 3. A stronger remedy is used only if the old file kept growing after the gentler one had its time.
 4. A signal never goes to a process that has nothing to do with the old file.
 5. The watcher never changes a log, and lets go of an old file once its writers are gone and its
@@ -30,6 +22,9 @@
 - A line counts as stranded if it was completed after the watcher last saw the file under the log's
   name. So a few lines from just before a rotation may be rescued too. If the watcher was down, that
   goes back to its last save.
+- Rescued lines never go into the new log, where they would look like growth.
+- If the state folder's disk is full, remedies go on, but a deleted log stays open, and so keeps its
+  space, until its lines have been rescued.
 - A last line with no newline isn't rescued. The report gives its size.
 - A log that's truncated in place (copytruncate) hasn't been retired.
 - A retired file that's emptied is read from the top again, and the hole of zero bytes that this can
@@ -64,4 +59,5 @@
   that come before the first search to find a writer gone are put down to that writer.
 - Rescue files are private to the watcher's user, and are never removed. One that's taken away starts
   again with the next line. After a crash its last lines may be cut off and written again.
-- The report keeps ten finished rotations for each log, and forgets those with no remedy first.
+- The report keeps ten finished rotations for each log, besides those whose files are still held,
+  and forgets those with no remedy first.
