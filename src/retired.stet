@@ -59,6 +59,13 @@ pub fn Retired.new(
 
 pub fn Retired.record(self) -> Episode { Episode { ..@episode, progress: @rescue.progress } }
 
+// Returns the last record of a file that has a log's name again. Until a remedy's time is up, a
+// writer may only be dying.
+pub fn Retired.record_as_restored(self) -> Episode {
+  is_service_seen = not @episode.old_writers.is_empty() and Clock.monotonic() >= @ladder.deadline
+  @record().cut_short(:restored, is_service_seen)
+}
+
 pub fn Retired.note_saved(edit self) { @rescue.note_saved() }
 pub fn Retired.has_backlog(self) -> Bool { not @rescue.is_caught_up() and @episode.problem is none }
 

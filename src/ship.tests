@@ -79,6 +79,7 @@ pub fn start_web(pid: Int = 100) -> Descriptor {
   web
 }
 
+pub fn exists(path: Path) -> Bool { on_disk(() => io.exists(path)) }
 pub fn move(from: Path, to: Path) { on_disk(() => io.rename(from, to)) }
 pub fn delete(path: Path) { on_disk(() => io.remove_tree(path)) }
 
@@ -137,10 +138,18 @@ pub const restart = `{"run":["restart"],"wait":"14s"}`
 
 // The pid file names process 100, whose child is 101. Some process can't be inspected, unless the
 // test says otherwise.
-pub fn with_pid_file(remedies: [Str], hold: Duration = 24h, sees_all: Bool = false, scene: fn()) {
+pub fn with_pid_file(
+  remedies: [Str],
+  hold: Duration = 24h,
+  sees_all: Bool = false,
+  has_error_log: Bool = false,
+  scene: fn(),
+) {
   with_remedies(() => {
-    service = `{"name":"web","logs":["/log/web.log"],"pid_file":"/web.pid","grace":"10s",`
-      + `"remedies":[`
+    logs = if has_error_log { `["/log/web.log","/log/error.log"]` } else { `["/log/web.log"]` }
+    service = `{"name":"web","pid_file":"/web.pid","grace":"10s","logs":`
+      + logs
+      + `,"remedies":[`
       + remedies.join(",")
       + "]}"
     write_config(service, hold)

@@ -9,7 +9,7 @@ pub table Silence | is_alarming: Bool {
   absent          | false
   // The log hasn't been written to since a remedy,
   possible        | false
-  // and the old file was closed with nothing on the new one,
+  // and the old file was closed, lost or restored with no sign of the service,
   suspected       | true
   // and it stayed that way until the remedy's time was up.
   confirmed       | true
@@ -27,6 +27,11 @@ pub table after_judging(silence: Silence, standing: Standing, has_ended: Bool) -
   _                     | :stopped  | false => :suspected
   _                     | :switched | _     => :absent
   _                     | _         | _     => silence
+}
+
+// A rotation that's lost or restored isn't judged again, so this is its last chance of an alarm.
+pub fn Silence.after_cut_short(self, is_service_seen: Bool) -> Silence {
+  if self is :possible and not is_service_seen { :suspected } else { self }
 }
 
 // What a new file starts with may be a header, or the last words of a service that failed to start.

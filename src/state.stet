@@ -108,10 +108,15 @@ pub fn Episode.note_log_write(edit self, is_start_of_file: Bool) {
 }
 
 // Returns the last record of a file that's been lost or restored.
-pub fn Episode.cut_short(self, standing: Standing) -> Episode {
+pub fn Episode.cut_short(self, standing: Standing, is_service_seen: Bool) -> Episode {
   claim if @is_settled() { result == self }
+  claim if @silence.is_alarming { result.silence.is_alarming }
+  claim if @silence is :possible and not @is_settled() {
+    result.silence.is_alarming == not is_service_seen
+  }
 
-  if @is_settled() { self } else { Episode { ..self, standing } }
+  if @is_settled() { return self }
+  Episode { ..self, standing, silence: @silence.after_cut_short(is_service_seen) }
 }
 
 // A remedy that a service was given while it had a retired file open.

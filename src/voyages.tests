@@ -1,9 +1,9 @@
 // Draws what happens to one service over several rotations, and checks the report all the way.
 import exec
-import server/scenarios { HostProcess, read_file, wait }
+import server/scenarios { HostProcess, wait }
 import ./ship {
-  Descriptor, append_note, delete, keep_writing, reload, restart, results, rotate, run_report,
-  start_watcher, start_web, with_pid_file,
+  Descriptor, append_note, delete, exists, keep_writing, reload, restart, results, rotate,
+  run_report, start_watcher, start_web, with_pid_file,
 }
 
 with scenarios
@@ -59,7 +59,7 @@ fn Voyage.play(edit self, turn: Turn) {
       @watcher.signal(:kill)
       @watcher = start_watcher()
     }
-    :add_note => if read_file("/log/web.log.1") is not none { append_note("/log/web.log.1") }
+    :add_note => if exists("/log/web.log.1") { append_note("/log/web.log.1") }
     :remove_file => delete("/log/web.log.1")
   }
 

@@ -32,7 +32,8 @@ pub fn WatchedLog.new(service: Str, path: Path, timing: Timing) -> WatchedLog {
 // Takes up where an earlier run left off. Each service's time to switch starts again.
 pub fn WatchedLog.resume(edit self, record: LogRecord, census: Census, folder: StateFolder) {
   @past = record.past
-  for episode in record.retired { @resume_episode(episode, census, folder) }
+  is_log_open = record.live is some(live) and not census.pids_of(live.file).is_empty()
+  for episode in record.retired { @resume_episode(episode, is_log_open, census, folder) }
 
   // If the live file has been rotated meanwhile, the next look retires it in the usual way.
   LiveRecord { file, extent, last_growth } = record.live else return
@@ -50,7 +51,13 @@ pub fn WatchedLog.resume(edit self, record: LogRecord, census: Census, folder: S
   }
 }
 
-fn WatchedLog.resume_episode(edit self, episode: Episode, census: Census, folder: StateFolder) {
+fn WatchedLog.resume_episode(
+  edit self,
+  episode: Episode,
+  is_log_open: Bool,
+  census: Census,
+  folder: StateFolder,
+) {
   target = folder.rescue_file(
     episode.rescue_name else fail error.other("the saved state lacks a rescue file's name")
   )
@@ -59,7 +66,7 @@ fn WatchedLog.resume_episode(edit self, episode: Episode, census: Census, folder
   }
 
   found = recovery.find_again(@path, episode.file, episode.progress.extent, census)
-    else return @end_episode(episode.cut_short(:lost))
+    else return @end_episode(episode.cut_short(:lost, is_service_seen: is_log_open))
 
   resumed = Episode { ..episode, file: found.identity, problem: none }
   @retired.push(
@@ -159,13 +166,10 @@ pub fn WatchedLog.open_successor(edit self, edit live_files: Set<Identity>) {
 
   if not live_files.add(file.identity) { return @note_problem("is the same file as another log") }
 
-  // A file that has got its name back has been dealt with up to here already.
-  extent = if @retired.first_where(old => old.held.identity == file.identity) is some(earlier) {
-    earlier.record().progress.extent
-  } else {
-    Extent {}
-  }
-
+  // A file that has got its name back has been dealt with up to here already, even if it was let
+  // go.
+  episodes = @past + @retired.map(old => old.record())
+  extent = episodes.last_where(old => old.file == file.identity)?.progress.extent else Extent {}
   @live = Live { held: file, extent }
 
   // If it has lost the name again already, it's left for the next round, so that `live_files` stays
@@ -221,7 +225,7 @@ pub fn WatchedLog.judge_and_release(edit self) {
 // A file that has been given a log's name again is no longer the wrong one to write to.
 pub fn WatchedLog.release_restored(edit self, live_files: Set<Identity>) {
   while @retired.find_where(file => live_files.has(file.held.identity)) is some(index) {
-    @end_episode(@retired.remove(index).record().cut_short(:restored))
+    @end_episode(@retired.remove(index).record_as_restored())
   }
 }
 

@@ -1,0 +1,159 @@
+// Draws what happens to a service's two logs from the moment of a remedy that kills it.
+import server/scenarios { HostProcess, wait, write_file }
+import ./ship {
+  Descriptor, append_note, delete, exists, expect_report, keep_writing, move, restart, rotate,
+  run_report, start_watcher, with_pid_file,
+}
+
+with scenarios
+
+table LogName | path: Path       | first_rotation: Path {
+  web         | "/log/web.log"   | "/log/web.log.1"
+  errors      | "/log/error.log" | "/log/error.log.1"
+}
+
+fn LogName.descriptor(self) -> Descriptor { Descriptor { pid: 100, number: 3 + Int(self) } }
+
+// How a log loses its name. An empty file may take its place.
+type Loss = renamed | deleted | replaced
+
+// None of these writes to a log. The last three are done to its first rotation's file.
+type Event = nothing | lose(Loss) | add_note | remove_file | move_back
+
+// Too short for a search of /proc, long enough for two, and long enough for `hold` to run out.
+table Pause | length: Duration {
+  brief     | 1s
+  medium    | 13s
+  long      | 70s
+}
+
+data Turn { log: LogName, event: Event, is_watcher_down: Bool, pause: Pause }
+type Turns = List<Turn> where it.size <= 5
+
+type Wreck { watcher: HostProcess, rotations: Int = 1, noted: Set<LogName> = Set() }
+
+fn lose(log: LogName, loss: Loss, generation: Int) {
+  if not exists(log.path) { return }
+  match loss {
+    :renamed => rotate(log.path, generation)
+    :deleted => delete(log.path)
+    :replaced => {
+      delete(log.path)
+      write_file(log.path.display(), "")
+    }
+  }
+}
+
+// Returns as the remedy starts. The service only ever writes to its web log.
+fn Wreck.begin(web_loss: Loss, errors_loss: Loss?) -> Wreck {
+  for log in LogName.all { log.descriptor().open(log.path) }
+  watcher = start_watcher()
+  lose(:web, web_loss, 1)
+  if errors_loss is some(loss) { lose(:errors, loss, 1) }
+  keep_writing([LogName.web.descriptor()], 12)
+  expect Exec.calls.size == 1
+  Wreck { watcher }
+}
+
+fn Wreck.play(edit self, turn: Turn, does_service_die: Bool) {
+  if turn.is_watcher_down { @watcher.signal(:kill) }
+  if does_service_die {
+    for log in LogName.all { log.descriptor().close() }
+  }
+
+  old_file = turn.log.first_rotation
+  match turn.event {
+    :nothing => {}
+    :lose(loss) => {
+      @rotations += 1
+      lose(turn.log, loss, @rotations)
+    }
+    :add_note => if exists(old_file) {
+      append_note(old_file)
+      @noted.add(turn.log)
+    }
+    :remove_file => delete(old_file)
+    // A note that comes back with its file can't be told from a write to the log.
+    :move_back => if exists(old_file) and not @noted.has(turn.log) { move(old_file, turn.log.path) }
+  }
+
+  if turn.is_watcher_down { @watcher = start_watcher() }
+  wait(turn.pause.length)
+}
+
+test "whatever follows the remedy that kills a service, only writes to its logs end the alarm" (
+  web_loss: Loss,
+  errors_loss: Loss?,
+  while_dying: Turn?,
+  at_death: Turn,
+  afterward: Turns,
+  written_first: LogName,
+  sees_all: Bool,
+) {
+  with_pid_file([restart], 1m, sees_all, has_error_log: true, scene: () => {
+    var wreck = Wreck.begin(web_loss, errors_loss), is_alarm_due = false
+    if while_dying is some(turn) { wreck.play(Turn { ..turn, pause: :brief }, false) }
+    for index, turn in [at_death] + afterward {
+      wreck.play(turn, does_service_die: index == 0)
+
+      // Where writers may be hidden, a note keeps its file from counting as closed until `hold`.
+      is_in_doubt = not sees_all and not wreck.noted.is_empty()
+      if turn.pause is :long or (turn.pause is :medium and not is_in_doubt) { is_alarm_due = true }
+      if is_alarm_due { expect run_report().exit_code == 1 }
+    }
+
+    // A missing log needs attention too, which mustn't stand in for the alarm.
+    for log in LogName.all {
+      if not exists(log.path) { write_file(log.path.display(), "") }
+    }
+
+    wait(70s)
+    expect_report(1, ["web: stopped writing"])
+
+    // The error log only has an alarm of its own if the remedy counted for it.
+    append_note(written_first.path)
+    wait(2s)
+    is_other_silenced = written_first is :errors or errors_loss is not none
+    expect run_report().stdout.contains("web: stopped writing") == is_other_silenced
+
+    for log in LogName.all { append_note(log.path) }
+    wait(2s)
+    expect not run_report().stdout.contains("stopped writing")
+  })
+}
+
+test "a restart of the watcher doesn't hide a service that died on a deleted log" {
+  with_pid_file([restart], has_error_log: true, scene: () => {
+    var wreck = Wreck.begin(:replaced, none)
+    wreck.play(Turn { log: :web, event: :nothing, is_watcher_down: true, pause: :brief }, true)
+    expect_report(1, ["web: stopped writing", "lost track"])
+  })
+}
+
+test "nor does it raise the alarm for one that's seen on its new log" {
+  with_pid_file([restart], has_error_log: true, scene: () => {
+    var wreck = Wreck.begin(:replaced, none)
+    LogName.web.descriptor().open("/log/web.log")
+    wreck.play(Turn { log: :web, event: :nothing, is_watcher_down: true, pause: :long }, false)
+    expect_report(0, ["web: ok", "lost track"])
+  })
+}
+
+test "moving the old file back doesn't hide a dead service, whether or not it's still held" {
+  with_pid_file([restart], sees_all: true, has_error_log: true, scene: () => {
+    var wreck = Wreck.begin(:renamed, none)
+    pause = each(Pause.all)
+    wreck.play(Turn { log: :web, event: :nothing, is_watcher_down: false, pause }, true)
+    wreck.play(Turn { log: :web, event: :move_back, is_watcher_down: false, pause: :long }, false)
+    expect_report(1, ["web: stopped writing"])
+  })
+}
+
+test "nor does it raise the alarm for a quiet one that has outlived its remedy's time" {
+  with_pid_file([restart], sees_all: true, has_error_log: true, scene: () => {
+    var wreck = Wreck.begin(:renamed, none)
+    wait(20s)
+    wreck.play(Turn { log: :web, event: :move_back, is_watcher_down: false, pause: :long }, false)
+    expect_report(0, ["web: ok", "restored"])
+  })
+}
