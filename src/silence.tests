@@ -2,7 +2,7 @@
 import server/scenarios { HostProcess, wait, write_file }
 import ./ship {
   Descriptor, append_note, delete, exists, expect_report, keep_writing, move, restart, rotate,
-  run_report, start_watcher, with_pid_file,
+  run_report, saved_log, start_watcher, with_pid_file,
 }
 
 with scenarios
@@ -155,5 +155,24 @@ test "nor does it raise the alarm for a quiet one that has outlived its remedy's
     wait(20s)
     wreck.play(Turn { log: :web, event: :move_back, is_watcher_down: false, pause: :long }, false)
     expect_report(0, ["web: ok", "restored"])
+  })
+}
+
+test "an alarm isn't forgotten to make room for later rotations that had remedies too" {
+  with_pid_file([restart], sees_all: true, has_error_log: true, scene: () => {
+    var wreck = Wreck.begin(:renamed, none)
+    wreck.play(Turn { log: :web, event: :nothing, is_watcher_down: false, pause: :long }, true)
+    web = LogName.web.descriptor()
+    web.open("/log/web.log")
+    for generation in 2..=12 {
+      rotate(generation: generation)
+      wait(2s)
+      keep_writing([web], 12)
+      web.open("/log/web.log")
+      wait(20s)
+    }
+
+    expect Exec.calls.size == 12 and saved_log().past.size == 10
+    expect_report(1, ["web: stopped writing"])
   })
 }

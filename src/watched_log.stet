@@ -230,16 +230,28 @@ pub fn WatchedLog.release_restored(edit self, live_files: Set<Identity>) {
 }
 
 fn WatchedLog.end_episode(edit self, take episode: Episode) {
+  claim if episode.silence.is_alarming or has_alarm(old @past) { has_alarm(@past) }
+
   lines = episode.progress.lines.with_noun("line", "lines")
   events.announce(@subject(), "{episode.standing.label}, with {lines} rescued")
   episode.ended_at = episode.ended_at else Clock.now()
-
-  // Rotations that needed no remedy are forgotten first.
-  if @past.size >= max_past_episodes {
-    _ = @past.remove(@past.find_where(old => old.attempts.is_empty()) else 0)
-  }
-
+  if @past.size >= max_past_episodes { forget_one(edit @past) }
   @past.push(episode)
+}
+
+spec fn has_alarm(episodes: [Episode]) -> Bool {
+  any episode in episodes { episode.silence is :suspected | :confirmed }
+}
+
+// Rotations that needed no remedy are forgotten first, and those that raise an alarm last.
+fn forget_one(edit past: List<Episode>) {
+  require past.size >= 2
+  claim has_alarm(past) == has_alarm(old past)
+
+  index = past.find_where(old => old.attempts.is_empty() and not old.silence.is_alarming)
+    else past.find_where(old => not old.silence.is_alarming)
+    else 0
+  _ = past.remove(index)
 }
 
 fn WatchedLog.note_problem(edit self, take problem: Text?) {
