@@ -136,17 +136,21 @@ pub fn Retired.note_outcome(edit self, failure: Text?) {
 }
 
 // Puts a resumed file back on the step that it had reached, apart from remedies that the config has
-// changed. How much of its time a remedy has had isn't known, so it gets all of it again.
-pub fn Retired.replay_attempts(edit self, remedies: [Remedy]) {
-  now = Clock.monotonic()
+// changed. How much of its time a remedy has had isn't known, so it gets all of it again. Returns
+// when that's up.
+pub fn Retired.replay_attempts(edit self, remedies: [Remedy], now: MonotonicTime) -> MonotonicTime {
+  var until = now
   for edit attempt in @episode.attempts {
+    if attempt.is_running { (attempt.is_running, attempt.is_end_unseen) = (false, true) }
     if remedies.get(attempt.step) is some(remedy) and remedy.name() == attempt.remedy {
-      time_to_end = if attempt.is_running { remedy.timeout.length } else { 0s }
-      @ladder.note_remedy(attempt.step, now + time_to_end + remedy.wait.length)
+      may_be_running = attempt.is_end_unseen and not attempt.was_outlasted
+      time_to_end = if may_be_running { remedy.timeout.length } else { 0s }
+      until = max(until, now + time_to_end + remedy.wait.length)
+      @ladder.note_remedy(attempt.step, until)
     }
-
-    attempt.is_running = false
   }
+
+  until
 }
 
 pub fn Retired.set_new_grown(edit self, has_grown: Bool) { @episode.has_new_grown = has_grown }

@@ -125,6 +125,8 @@ pub data Attempt is Json {
   remedy: Text,
   at: Moment,
   is_running: Bool = true,
+  // Whether a watcher stopped while its command ran. The command goes on, and its end isn't seen.
+  is_end_unseen: Bool = false,
   failure: Text? = none,
   // Whether the file went on growing after the remedy had had its time.
   was_outlasted: Bool = false,

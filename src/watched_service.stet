@@ -30,7 +30,17 @@ pub fn WatchedService.resume(edit self, state: State, census: Census, folder: St
   for edit log in @logs {
     record = state.logs.first_where(record => record.path == log.path.display()) else continue
     log.resume(record, census, folder)
-    for edit file in log.retired { file.replay_attempts(@config.remedies) }
+  }
+
+  @replay_attempts(Clock.monotonic())
+}
+
+// A remedy is the whole service's, so its other files wait for it too.
+fn WatchedService.replay_attempts(edit self, now: MonotonicTime) {
+  for edit log in @logs {
+    for edit file in log.retired {
+      @busy_until = max(@busy_until, file.replay_attempts(@config.remedies, now))
+    }
   }
 }
 
