@@ -308,13 +308,33 @@ test "a line that comes just before a rotation ends the silence too" {
 test "a partly switched service's dying lines don't pass for a switch" {
   with_pid_file([restart], sees_all: each(false, true), scene: () => {
     (web, worker) = (start_web(100), start_web(101))
-    _ = start_watcher()
+    watcher = start_watcher()
     rotate()
     web.open("/log/web.log")
     keep_writing([web, worker], 13)
     for process in [web, worker] { process.close() }
+    if each(false, true) {
+      watcher.signal(:kill)
+      _ = start_watcher()
+    }
+
     wait(1m)
     expect results() == ["stopped, restart: no switch seen"]
     expect_report(1, ["web: stopped writing"])
+  })
+}
+
+test "a restart doesn't take a pause in a hidden writer's lines for a switch" {
+  with_pid_file([reload], scene: () => {
+    (web, worker) = (start_web(100), start_web(101))
+    worker.hide()
+    watcher = start_watcher()
+    rotate()
+    web.open("/log/web.log")
+    web.hide()
+    keep_writing([web, worker], 14)
+    watcher.signal(:kill)
+    _ = start_watcher()
+    expect results() == ["partly switched, reload: no switch seen"]
   })
 }

@@ -54,7 +54,11 @@ pub fn Retired.new(
 ) -> Retired {
   now = Clock.monotonic()
   ladder = Ladder.new(now + timing.grace)
-  Retired { held: file, rescue, ladder, episode, subject, timing, held_since: now }
+
+  // A restart mustn't make a growing file pass for one that the service has left.
+  has_just_grown = episode.last_growth is some(at) and Clock.now() - at < timing.grace
+  grew_at = if has_just_grown { some(now) } else { none }
+  Retired { held: file, rescue, ladder, episode, subject, timing, held_since: now, grew_at }
 }
 
 pub fn Retired.record(self) -> Episode { Episode { ..@episode, progress: @rescue.progress } }

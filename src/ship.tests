@@ -29,9 +29,11 @@ pub fn on_ship(services: Str, scene: fn()) {
   })
 }
 
+pub fn launch_watcher() -> HostProcess { start_command("watch config.json --state state") }
+
 // Returns between two of the watcher's rounds, which come at each whole second.
 pub fn start_watcher() -> HostProcess {
-  watcher = start_command("watch config.json --state state")
+  watcher = launch_watcher()
   wait(1500ms)
   watcher
 }

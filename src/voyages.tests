@@ -2,8 +2,8 @@
 import exec
 import server/scenarios { HostProcess, wait }
 import ./ship {
-  Descriptor, append_note, delete, exists, keep_writing, reload, restart, results, rotate,
-  run_report, start_watcher, start_web, with_pid_file,
+  Descriptor, append_note, delete, exists, keep_writing, launch_watcher, reload, restart, results,
+  rotate, run_report, start_watcher, start_web, with_pid_file,
 }
 
 with scenarios
@@ -150,26 +150,32 @@ test "a service that a remedy has silenced needs attention until its log is writ
 // The seconds for which a process goes on writing after the remedy.
 type Lingering = Int where 0 <= it <= 4
 
+// The watcher is killed this long after the remedy, and started again a little later.
+data Outage { after: Lingering, length: Lingering }
+
 test "a remedy has only worked if the service outlives it, whenever each of its processes ends" (
   on_new: Lingering?,
   on_old: Lingering,
   delay: Lingering,
+  outage: Outage?,
   sees_all: Bool,
 ) {
   with_pid_file([restart], hold, sees_all, () => {
     (web, worker) = (start_web(100), start_web(101))
-    _ = start_watcher()
+    var watcher = start_watcher()
     rotate()
     web.open("/log/web.log")
     wait(11s + 1s * delay)
     keep_writing([web, worker], 1)
     expect Exec.calls.size == 1
     for second in 0..30 {
+      if outage?.after == second { watcher.signal(:kill) }
       for (process, end) in [(web, on_new else 30), (worker, on_old)] {
         if second <= end { process.write("line\n") }
         if second == end { process.close() }
       }
 
+      if outage is some(down) and down.after + down.length == second { watcher = launch_watcher() }
       wait(1s)
     }
 

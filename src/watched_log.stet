@@ -38,7 +38,9 @@ pub fn WatchedLog.resume(edit self, record: LogRecord, census: Census, folder: S
   // If the live file has been rotated meanwhile, the next look retires it in the usual way.
   LiveRecord { file, extent, last_growth } = record.live else return
   if recovery.find_again(@path, file, extent, census) is some(found) {
-    @live = Live { held: found, extent, last_growth }
+    // If its writers have gone meanwhile, the first census has to notice.
+    writers = record.retired.last()?.new_writers else []
+    @live = Live { held: found, extent, last_growth, writers }
   } else {
     progress = Progress { extent, offset: extent.size }
     @end_episode(Episode {
