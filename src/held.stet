@@ -30,7 +30,7 @@ pub fn Held.open(path: Path) -> Held {
 pub data Extent is Json { size: Size = 0, head: List<u8> = [] }
 
 const head_size = 256
-const chunk_size = 256 << 10
+pub const chunk_size = 256 << 10
 
 pub fn Held.extent(self) -> Extent {
   size = @file.size()
@@ -46,21 +46,51 @@ pub fn Extent.kept_from(self, earlier: Extent) -> Size {
   if is_same_start { min(@size, earlier.size) } else { 0 }
 }
 
+// Whether every read of the file so far has found part of `contents`. Unlike io.holds, this stays
+// true of a file that grows meanwhile, where `contents` is what it ends up with.
+pub spec fn reads_from(name: Str, contents: [u8]) -> Bool {
+  every io.File.read_exact(file, at, size) returned got {
+    if file.name == name and got is some(bytes) and size > 0 {
+      0 <= at and at + size <= contents.size and bytes == contents[at..at + size]
+    }
+  }
+}
+
+// Whether this stretch of the contents is there, and has no newline.
+pub spec fn has_no_newline(contents: [u8], from: Int, to: Int) -> Bool {
+  every at in from..to { 0 <= at < contents.size and contents[at] != '\n' }
+}
+
+pub spec fn is_line_end(contents: [u8], end: Int) -> Bool {
+  0 < end <= contents.size and contents[end - 1] == '\n'
+}
+
+pub spec fn is_all_zeros(contents: [u8], from: Int, to: Int) -> Bool {
+  every at in from..to { 0 <= at < contents.size and contents[at] == 0 }
+}
+
 // Fails with :changed if the file has been cut short of `to`.
 pub fn read_range(file: io.File, from: Size, to: Size) -> List<u8> {
   file.read_exact(from, to - from) else fail file.error(:changed)
 }
 
-pub fn each_chunk<E>(file: io.File, from: Size, to: Size, visit: fn([u8]) fails E | io.Error) {
-  for start in from..to by chunk_size {
-    visit(read_range(file, start, min(start + chunk_size, to)))
-  }
-}
-
 // Returns the offset just after the last newline in the range.
 pub fn last_line_end(file: io.File, from: Size, to: Size) -> Size? {
+  claim if succeeds and result is some(end) { from < end <= to }
+  claim every contents: List<u8> {
+    if succeeds and reads_from(file.name, contents) {
+      has_no_newline(contents, result else from, to)
+        and if result is some(end) { is_line_end(contents, end) }
+    }
+  }
+
   var end = to
   while end > from {
+    invariant end <= to
+    invariant every contents: List<u8> {
+      if reads_from(file.name, contents) { has_no_newline(contents, end, to) }
+    }
+
     start: Size = max(from, end - chunk_size)
     if read_range(file, start, end).find_last('\n') is some(index) { return start + index + 1 }
     end = start
@@ -71,7 +101,17 @@ pub fn last_line_end(file: io.File, from: Size, to: Size) -> Size? {
 
 // Returns the offset of the first byte in the range that isn't zero, or else the range's end.
 pub fn skip_zeros(file: io.File, from: Size, to: Size) -> Size {
+  require from <= to
+  claim if succeeds { from <= result <= to }
+  claim every contents: List<u8> {
+    if succeeds and reads_from(file.name, contents) { is_all_zeros(contents, from, result) }
+  }
+
   for start in from..to by chunk_size {
+    invariant every contents: List<u8> {
+      if reads_from(file.name, contents) { is_all_zeros(contents, from, min(start, to)) }
+    }
+
     chunk = read_range(file, start, min(start + chunk_size, to))
     if chunk.find_where(byte => byte != 0) is some(index) { return start + index }
   }

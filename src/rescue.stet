@@ -23,18 +23,36 @@ pub type Rescue {
   // written to it.
   is_saved: Bool = false,
 }
+  claim @progress.offset <= @searched
 
 // Starts on a file that has just been found retired. `last_live` is its extent when it was last
 // seen under the log's name. Any line that was completed after that may be stranded.
 pub fn Rescue.begin(source: Held, last_live: Extent, target: Path) -> Rescue {
+  claim if succeeds { result.is_fresh() and result.progress.written == 0 }
+
+  // It starts with the line that was unfinished then: no later, and no earlier.
+  claim every contents: List<u8> {
+    if succeeds and held.reads_from(source.file.name, contents) {
+      offset = result.progress.offset
+      kept = result.progress.extent.kept_from(last_live)
+      offset <= kept
+        and (offset == 0 or held.is_line_end(contents, offset))
+        and held.has_no_newline(contents, offset, kept)
+    }
+  }
+
   extent = source.extent()
   offset = held.last_line_end(source.file, 0, extent.kept_from(last_live)) else 0
   Rescue.resume(Progress { extent, offset }, target)
 }
 
 pub fn Rescue.resume(take progress: Progress, target: Path) -> Rescue {
+  claim result.progress == progress and result.is_fresh()
+
   Rescue { searched: progress.offset, progress, target }
 }
+
+pub spec fn Rescue.is_fresh(self) -> Bool { @searched == @progress.offset and not @is_saved }
 
 // Removes the part of a line that a crash may have left in a rescue file. Whole lines that weren't
 // counted stay, in case the retired file can no longer supply them.
@@ -52,6 +70,12 @@ pub fn Rescue.note_saved(edit self) { @is_saved = true }
 
 // Takes in a new look at the retired file, which may have grown or been truncated.
 pub fn Rescue.follow(edit self, take extent: Extent) {
+  claim @progress == Progress { ..old @progress, extent, offset: @progress.offset }
+
+  // It never skips ahead, and only goes back over bytes that the file has lost.
+  claim @progress.offset == min(old @progress.offset, extent.kept_from(old @progress.extent))
+  claim @searched == min(old @searched, extent.kept_from(old @progress.extent))
+
   kept = extent.kept_from(@progress.extent)
   @progress.offset = min(@progress.offset, kept)
   @searched = min(@searched, kept)
@@ -65,6 +89,40 @@ pub fn Rescue.is_caught_up(self) -> Bool { @searched >= @progress.extent.size }
 pub fn Rescue.advance(edit self, source: Held, batch_size: Size) {
   // A line counts as rescued only once it's on the disk.
   claim @progress.offset == old @progress.offset or io.Appender.sync returned _
+  claim if fails { @progress == old @progress and @searched == old @searched }
+  claim @progress.extent == old @progress.extent
+
+  // Nothing is written until a run after a crash would know where to cut it off.
+  claim if not old @is_saved { io.open_appender never called }
+
+  // Lines that have been counted are never cut off.
+  claim before io.Appender.cut_to(_, size) { size == old @progress.written }
+
+  // It gets on, unless the rescue file has been taken away.
+  claim if succeeds and old @is_saved and @is_saved and not (old self).is_caught_up() {
+    @searched == min(old @searched + batch_size, @progress.extent.size)
+  }
+
+  // The offset only passes over bytes that now follow the counted ones in the rescue file. It stops
+  // at a line's end, and leaves no complete line behind in what has been searched.
+  claim every contents: List<u8> {
+    if succeeds and held.reads_from(source.file.name, contents) {
+      from = old @progress.offset
+      to = @progress.offset
+      if to == from {
+        io.Appender.add never called and held.has_no_newline(contents, old @searched, @searched)
+      } else {
+        held.is_line_end(contents, to)
+          and held.has_no_newline(contents, to, @searched)
+          and last io.Appender.sync(output) returned _
+          and output.file.name == @target.display()
+          and output.size == @progress.written
+          and output.size == old @progress.written + output.added.size
+          and is_copy_of(output.added, contents, from, to)
+          and @progress.lines == old @progress.lines + output.added.count(byte => byte == '\n')
+      }
+    }
+  }
 
   if @is_caught_up() or not @is_saved { return }
   limit: Size = min(@searched + batch_size, @progress.extent.size)
@@ -96,18 +154,39 @@ pub fn Rescue.advance(edit self, source: Held, batch_size: Size) {
   @searched = limit
 }
 
+// Whether the bytes are this stretch of the contents, less a hole at its start.
+spec fn is_copy_of(bytes: [u8], contents: [u8], from: Int, to: Int) -> Bool {
+  start = to - bytes.size
+  0 <= from <= start
+    and to <= contents.size
+    and held.is_all_zeros(contents, from, start)
+    and bytes == contents[start..to]
+}
+
 // Returns the number of lines.
 fn copy_lines(source: Held, progress: Progress, end: Size, edit output: io.Appender) -> Size {
+  proved require progress.offset < end and output.added.is_empty()
   claim if succeeds { io.Appender.sync returned _ }
   claim before io.Appender.add(_, _) { not io.Appender.sync called }
 
   // A writer that doesn't append leaves a hole of zeros when its file is emptied under it.
   start = held.skip_zeros(source.file, progress.offset, end)
   var lines: Size = 0
-  held.each_chunk(source.file, start, end, chunk => {
+  for at in start..end by held.chunk_size {
+    invariant output.added.size == min(at, end) - start
+    invariant output.size == old output.size + output.added.size
+    invariant lines == output.added.count(byte => byte == '\n')
+    invariant every contents: List<u8> {
+      if held.reads_from(source.file.name, contents) and at > start {
+        start + output.added.size <= contents.size
+          and output.added == contents[start..start + output.added.size]
+      }
+    }
+
+    chunk = held.read_range(source.file, at, min(at + held.chunk_size, end))
     output.add(chunk)
     lines += chunk.count(byte => byte == '\n')
-  })
+  }
 
   // If the file was emptied meanwhile, what was copied may be a mix of old bytes and new.
   if source.extent().kept_from(progress.extent) < end { fail source.file.error(:changed) }
