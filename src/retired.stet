@@ -19,7 +19,7 @@ pub data Timing { grace: Duration, hold: Duration }
 
 pub type Retired {
   pub readonly held: Held,
-  rescue: Rescue,
+  pub readonly rescue: Rescue,
   pub readonly ladder: Ladder,
   // Its progress is filled in by `record`.
   episode: Episode,
@@ -37,6 +37,7 @@ pub type Retired {
   empty_censuses: Int = 0,
   complete_censuses: Int = 0,
 }
+  claim if @empty_censuses > 0 { @episode.old_writers.is_empty() }
 
 // Returns a name that sorts by time, and that no other retired file gets.
 pub fn rescue_name(service: Str, log: Path, file: Identity) -> Text {
@@ -61,7 +62,11 @@ pub fn Retired.new(
   Retired { held: file, rescue, ladder, episode, subject, timing, held_since: now, grew_at }
 }
 
-pub fn Retired.record(self) -> Episode { Episode { ..@episode, progress: @rescue.progress } }
+pub fn Retired.record(self) -> Episode {
+  claim result.progress == @rescue.progress
+
+  Episode { ..@episode, progress: @rescue.progress }
+}
 
 // Returns the last record of a file that has a log's name again. Until a remedy's time is up, a
 // writer may only be dying.
@@ -239,6 +244,9 @@ fn Retired.is_drained(self) -> Bool {
 // Whether to let go of the file, which frees a deleted one's space.
 pub fn Retired.is_finished(self) -> Bool {
   claim if result { @rescue.searched >= @rescue.progress.extent.size }
+  claim if result {
+    @episode.old_writers.is_empty() and @empty_censuses >= 2 and @was_readable
+  }
 
   @episode.ended_at is not none and @is_drained() and @has_no_hidden_writer()
 }

@@ -141,6 +141,9 @@ pub fn State.is_stale(self, now: Moment) -> Bool { now - @saved_at > save_period
 
 // Returns the records without what changes at every write to a healthy log.
 pub fn State.without_live_growth(self) -> List<LogRecord> {
+  claim result.size == @logs.size
+  claim every index, log in @logs { result[index].retired == log.retired }
+
   var logs = copy @logs
   for edit log in logs {
     if edit log.live is some(live) { live = LiveRecord { file: live.file, extent: Extent {} } }

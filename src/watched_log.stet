@@ -60,6 +60,9 @@ fn WatchedLog.resume_episode(
   census: Census,
   folder: StateFolder,
 ) {
+  // The rescue carries on from where it was saved.
+  claim before Retired.new(_, rescue, _, _, _) { rescue.progress == episode.progress }
+
   target = folder.rescue_file(
     episode.rescue_name else fail error.other("the saved state lacks a rescue file's name")
   )
@@ -81,6 +84,9 @@ fn WatchedLog.subject(self) -> Text { "{@service}: {@path}" }
 pub fn WatchedLog.live_file(self) -> Identity? { @live?.held.identity }
 
 pub fn WatchedLog.record(self) -> LogRecord {
+  claim result.past == @past and result.retired.size == @retired.size
+  claim every index, file in @retired { result.retired[index] == file.record() }
+
   LogRecord {
     service: @service,
     path: @path.display(),
@@ -110,6 +116,9 @@ pub fn WatchedLog.look(edit self, folder: StateFolder) {
 
 // Returns false if the live file has lost its name.
 fn WatchedLog.follow_live(edit self, is_first_look: Bool) -> Bool {
+  // Bytes only count as the log's if the file still had its name after they were seen.
+  claim @live?.extent == old @live?.extent or has_seen_under_name(@live?.extent, old @live_file())
+
   edit live = @live else panic("the caller holds a live file")
 
   // The size is read first. If the file still has its name afterward, none of that is stranded.
@@ -128,6 +137,15 @@ fn WatchedLog.follow_live(edit self, is_first_look: Bool) -> Bool {
   true
 }
 
+spec fn has_seen_under_name(extent: Extent?, file: Identity?) -> Bool {
+  (last Held.extent returned seen and extent == seen)
+    and after Held.extent(_) returned _ {
+      any io.stat(_) returned some(named) {
+        file is some(own) and own.device == named.device and own.inode == named.inode
+      }
+    }
+}
+
 fn WatchedLog.set_new_grown(edit self, has_grown: Bool) {
   for edit file in @retired { file.set_new_grown(has_grown) }
 }
@@ -138,6 +156,8 @@ fn WatchedLog.note_write(edit self, is_start_of_file: Bool) {
 }
 
 fn WatchedLog.retire_live(edit self, folder: StateFolder) {
+  claim before Rescue.begin(_, last_live, _) { last_live == old @live?.extent }
+
   live = @live else panic("the caller holds a live file")
   name = retired.rescue_name(@service, @path, live.held.identity)
   rescue = Rescue.begin(live.held, live.extent, folder.rescue_file(name))
@@ -218,6 +238,11 @@ pub fn WatchedLog.note_census(edit self, census: Census) {
 }
 
 pub fn WatchedLog.judge_and_release(edit self) {
+  // Only a file whose lines have all been rescued is let go.
+  claim before WatchedLog.end_episode(_, episode) {
+    last Retired.is_finished(file) returned true and file.record() == episode
+  }
+
   for edit file in @retired { file.judge() }
   while @retired.find_where(file => file.is_finished()) is some(index) {
     @end_episode(@retired.remove(index).record())

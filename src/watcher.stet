@@ -5,6 +5,7 @@ import ./census { Census }
 import ./config { Config }
 import ./events
 import ./remedy
+import ./rescue
 import ./retired { Retired }
 import ./state { LogRecord, State, StateFolder, save_period }
 import ./watched_log { WatchedLog }
@@ -29,6 +30,9 @@ type Watcher {
 pub fn run(config: Config, folder: StateFolder, stop: sockets.SignalQueue) -> Bool {
   // Every signal and command goes through carry_out, whose callers prove that it's called for.
   claim never uses programs except [watched_service.carry_out, remedy.Job.poll]
+
+  // Nothing else clears a rescue file for writing.
+  claim never uses rescue.Rescue.note_saved except [Watcher.rescue_and_save]
 
   services = config.services.map(service => WatchedService.new(service, config.hold.length))
   var watcher = Watcher { poll: config.poll.length, folder, services }
@@ -126,6 +130,9 @@ fn Watcher.has_backlog(self) -> Bool {
 }
 
 fn Watcher.rescue_and_save(edit self) {
+  claim before Retired.note_saved(_) { last Watcher.save returned _ }
+  claim before Retired.rescue_lines(_, _) { not Watcher.save called }
+
   each_log(edit @services, log => {
     for edit file in log.retired { file.rescue_lines(@folder) }
     log.judge_and_release()
@@ -140,6 +147,14 @@ fn Watcher.rescue_and_save(edit self) {
 }
 
 fn Watcher.save(edit self) {
+  // A save is only skipped if the last one succeeded, and held the same records.
+  claim if fails { @saved is none }
+  claim if succeeds {
+    any State.without_live_growth(state) returned records {
+      @saved == records and (old @saved == records or StateFolder.save(_, state) returned _)
+    }
+  }
+
   state = State { saved_at: Clock.now(), poll: @poll, logs: @map_logs(log => log.record()) }
   essentials = state.without_live_growth()
   now = Clock.monotonic()
