@@ -22,10 +22,10 @@ pub type Retired {
   pub readonly rescue: Rescue,
   pub readonly ladder: Ladder,
   // Its progress is filled in by `record`.
-  episode: Episode,
+  pub readonly episode: Episode,
   // Names the service and the log, in messages.
   subject: Text,
-  timing: Timing,
+  pub readonly timing: Timing,
   held_since: MonotonicTime,
   grew_at: MonotonicTime? = none,
   // Whether it has had late growth that the ladder has forgotten, since it wasn't the service's.
@@ -38,6 +38,10 @@ pub type Retired {
   complete_censuses: Int = 0,
 }
   claim if @empty_censuses > 0 { @episode.old_writers.is_empty() }
+  // Time that a service has been given is never taken back.
+  claim every method {
+    @ladder.deadline >= old @ladder.deadline and @timing == old @timing
+  }
 
 // Returns a name that sorts by time, and that no other retired file gets.
 pub fn rescue_name(service: Str, log: Path, file: Identity) -> Text {
@@ -53,6 +57,10 @@ pub fn Retired.new(
   subject: Str,
   timing: Timing,
 ) -> Retired {
+  claim any Clock.monotonic returned now { result.ladder.deadline == now + timing.grace }
+  claim result.ladder.next_step == 0 and result.ladder.looks.is_empty() and result.timing == timing
+  claim result.episode == episode and result.rescue.progress == rescue.progress
+
   now = Clock.monotonic()
   ladder = Ladder.new(now + timing.grace)
 
@@ -80,6 +88,15 @@ pub fn Retired.has_backlog(self) -> Bool { not @rescue.is_caught_up() and @episo
 
 pub fn Retired.look(edit self) {
   // The clock is read first, so that the size is never older than the time that it's given.
+  claim before Ladder.observe(_, look) {
+    any Clock.monotonic returned now { look.at == now }
+      and (last Held.extent returned extent and look.size == extent.size)
+  }
+
+  claim before Clock.monotonic() { not Held.extent called }
+  claim if Held.extent returned _ { @ladder.looks.size == old @ladder.looks.size + 1 }
+  claim @ladder.next_step == old @ladder.next_step and @ladder.deadline == old @ladder.deadline
+
   now = Clock.monotonic()
   @was_readable = false
   extent = @held.extent() catch e { return @note_problem("can't read the old file: {e}") }
@@ -121,6 +138,14 @@ pub fn Retired.excuse_growth(edit self) {
 
 pub fn Retired.note_attempt(edit self, attempt: Attempt, until: MonotonicTime) {
   claim if old @episode.is_settled() { @episode == old @episode }
+  claim if not old @episode.is_settled() { @ladder.deadline >= until }
+
+  // The ladder only climbs for the remedy that was next, and a restart will find that on record.
+  claim @ladder.next_step == old @ladder.next_step or attempt.step == old @ladder.next_step
+  claim @ladder.next_step <= old @ladder.next_step + 1
+  claim if old @ladder.is_overdue and not old @episode.is_settled() {
+    @episode.attempts == old @episode.attempts + [attempt]
+  }
 
   if @episode.is_settled() { return }
 
@@ -148,6 +173,25 @@ pub fn Retired.note_outcome(edit self, failure: Text?) {
 // changed. How much of its time a remedy has had isn't known, so it gets all of it again. Returns
 // when that's up.
 pub fn Retired.replay_attempts(edit self, remedies: [Remedy], now: MonotonicTime) -> MonotonicTime {
+  claim every attempt in old @episode.attempts { has_time_again(attempt, remedies, now, result) }
+
+  // The next restart will find as much to give back.
+  claim @episode.attempts.size == old @episode.attempts.size
+  claim every index, attempt in old @episode.attempts {
+    @episode.attempts[index] == Attempt {
+      ..attempt,
+      is_running: false,
+      is_end_unseen: attempt.is_running or attempt.is_end_unseen,
+    }
+  }
+
+  // No remedy is passed over unless it's on record.
+  claim every step in old @ladder.next_step..@ladder.next_step {
+    any attempt in old @episode.attempts {
+      attempt.step == step and is_in_config(attempt, remedies)
+    }
+  }
+
   var until = now
   for edit attempt in @episode.attempts {
     if attempt.is_running { (attempt.is_running, attempt.is_end_unseen) = (false, true) }
@@ -160,6 +204,27 @@ pub fn Retired.replay_attempts(edit self, remedies: [Remedy], now: MonotonicTime
   }
 
   until
+}
+
+spec fn is_in_config(attempt: Attempt, remedies: [Remedy]) -> Bool {
+  attempt.step < remedies.size and remedies[attempt.step].name() == attempt.remedy
+}
+
+// Whether `until` leaves the remedy all of its wait, and before that all of its timeout if its
+// command may be running.
+pub spec fn has_time_again(
+  attempt: Attempt,
+  remedies: [Remedy],
+  now: MonotonicTime,
+  until: MonotonicTime,
+) -> Bool {
+  if is_in_config(attempt, remedies) {
+    remedy = remedies[attempt.step]
+    until >= now + remedy.wait.length
+      and if (attempt.is_running or attempt.is_end_unseen) and not attempt.was_outlasted {
+        until >= now + remedy.timeout.length + remedy.wait.length
+      }
+  }
 }
 
 pub fn Retired.set_new_grown(edit self, has_grown: Bool) { @episode.has_new_grown = has_grown }

@@ -14,12 +14,13 @@ const max_past_episodes = 10
 pub type WatchedLog {
   service: Text,
   pub readonly path: Path,
-  timing: Timing,
+  pub readonly timing: Timing,
   live: Live? = none,
   pub retired: List<Retired> = [],
   past: List<Episode> = [],
   problem: Text? = none,
 }
+  claim every method { @timing == old @timing }
 
 // `extent` is from the latest time that the file was known to have the log's name. `writers` is
 // only kept up while there's a retired file.
@@ -31,6 +32,10 @@ pub fn WatchedLog.new(service: Str, path: Path, timing: Timing) -> WatchedLog {
 
 // Takes up where an earlier run left off. Each service's time to switch starts again.
 pub fn WatchedLog.resume(edit self, record: LogRecord, census: Census, folder: StateFolder) {
+  claim before Retired.new(_, _, episode, _, timing) {
+    timing == old @timing and any saved in record.retired { saved.attempts == episode.attempts }
+  }
+
   @past = record.past
   is_log_open = record.live is some(live) and not census.pids_of(live.file).is_empty()
   for episode in record.retired { @resume_episode(episode, is_log_open, census, folder) }
@@ -103,6 +108,8 @@ pub fn WatchedLog.record(self) -> LogRecord {
 
 // Looks at every file that's held, and retires the live one if it has lost its name.
 pub fn WatchedLog.look(edit self, folder: StateFolder) {
+  claim before Retired.new(_, _, _, _, timing) { timing == old @timing }
+
   for edit file in @retired { file.look() }
   if @live is none { return }
   {

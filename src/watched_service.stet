@@ -6,7 +6,7 @@ import ./events
 import ./held { Identity }
 import ./ladder
 import ./remedy { Job, Outcome }
-import ./retired { Timing }
+import ./retired { Retired, Timing }
 import ./state { Attempt, State, StateFolder }
 import ./watched_log { WatchedLog }
 
@@ -17,16 +17,28 @@ pub type WatchedService {
   // When the latest remedy's time is up.
   busy_until: MonotonicTime = MonotonicTime.distant_past(),
 }
+  claim every method { identical(@config, old @config) }
 
 type Running { job: Job, step: Size }
 
 pub fn WatchedService.new(service: Service, hold: Duration) -> WatchedService {
+  claim identical(result.config, service)
+  claim every log in result.logs { log.timing == Timing { grace: service.grace.length, hold } }
+
   timing = Timing { grace: service.grace.length, hold }
   logs = service.logs.map(path => WatchedLog.new(service.name, path, timing))
   WatchedService { config: service, logs }
 }
 
 pub fn WatchedService.resume(edit self, state: State, census: Census, folder: StateFolder) {
+  claim if succeeds {
+    any Clock.monotonic returned now {
+      every log in @logs {
+        every file in log.retired { @has_time_again(file, now) }
+      }
+    }
+  }
+
   for edit log in @logs {
     record = state.logs.first_where(record => record.path == log.path.display()) else continue
     log.resume(record, census, folder)
@@ -37,6 +49,10 @@ pub fn WatchedService.resume(edit self, state: State, census: Census, folder: St
 
 // A remedy is the whole service's, so its other files wait for it too.
 fn WatchedService.replay_attempts(edit self, now: MonotonicTime) {
+  claim every log in @logs {
+    every file in log.retired { @has_time_again(file, now) }
+  }
+
   for edit log in @logs {
     for edit file in log.retired {
       @busy_until = max(@busy_until, file.replay_attempts(@config.remedies, now))
@@ -44,8 +60,38 @@ fn WatchedService.replay_attempts(edit self, now: MonotonicTime) {
   }
 }
 
+spec fn WatchedService.has_time_again(self, file: Retired, now: MonotonicTime) -> Bool {
+  every attempt in file.episode.attempts {
+    retired.has_time_again(attempt, @config.remedies, now, @busy_until)
+  }
+}
+
+// Whether no file's deadline comes before the end of the latest remedy's time.
+pub spec fn WatchedService.has_given_time(self) -> Bool {
+  every log in @logs {
+    every file in log.retired { file.ladder.deadline >= @busy_until }
+  }
+}
+
+// Whether the remedy's wait is counted from a reading of the clock.
+spec fn WatchedService.is_waiting_for(self, step: Size) -> Bool {
+  step < @config.remedies.size
+    and any Clock.monotonic returned now { @busy_until == now + @config.remedies[step].wait.length }
+}
+
 // Gives the latest remedy its time.
 pub fn WatchedService.follow_remedy(edit self) {
+  claim @has_given_time()
+
+  // A command is running until it's seen to end, and its wait is counted from then.
+  claim if old @running is some(running) {
+    (@running is none) == (Job.poll returned some(_))
+      and after Job.poll(_) returned _ { @is_waiting_for(running.step) }
+      and Job.poll called
+  } else {
+    @busy_until == old @busy_until and @running is none
+  }
+
   @follow_job()
 
   // This also covers a file that has been retired since the remedy began.
@@ -77,14 +123,30 @@ fn WatchedService.follow_job(edit self) {
 // A remedy that one of the service's files calls for counts for all that it hasn't left. `census`
 // has to be newer than the latest look.
 pub fn WatchedService.escalate(edit self, census: Census) {
+  proved require @has_given_time()
+
+  // No remedy starts while a command is running, or without growth after the last one's time.
+  claim before carry_out(service, step, logs, _) {
+    identical(service, old @config) and old @running is none and any log in logs {
+      any file in log.retired {
+        file.ladder.next_step == step and ladder.grew_after(file.ladder.looks, old @busy_until)
+      }
+    }
+  }
+
+  claim carry_out.calls.size <= 1
+  claim after carry_out(_, step, _, _) returned started {
+    @is_waiting_for(step) and if started is :running(_) { @running?.step == step }
+  }
+
+  claim if carry_out never called {
+    @busy_until == old @busy_until and (@running is none) == (old @running is none)
+  }
+
   if not @may_need_remedy() { return }
   in_use = remedy.files_in_use(@config.pid_file, @files_to_count(), census)
   left = @logs.flat_map(log => log.files_left(in_use))
-  for edit log in @logs {
-    for edit file in log.retired {
-      if left.has(file.held.identity) { file.excuse_growth() }
-    }
-  }
+  @excuse_growth(left)
 
   step = due_step(@config, @logs, left) else return
   started = carry_out(@config, step, @logs, left)
@@ -101,6 +163,16 @@ pub fn WatchedService.escalate(edit self, census: Census) {
   match started {
     :running(job) => @running = Running { job, step }
     :ended(outcome) => @note_outcome(step, outcome)
+  }
+}
+
+fn WatchedService.excuse_growth(edit self, left: [Identity]) {
+  claim if (old self).has_given_time() { @has_given_time() }
+
+  for edit log in @logs {
+    for edit file in log.retired {
+      if left.has(file.held.identity) { file.excuse_growth() }
+    }
   }
 }
 
