@@ -36,7 +36,13 @@ pub fn Census.writers_of(self, file: Identity) -> List<Writer> {
   @writers.filter(writer => writer.file == file)
 }
 
+pub spec fn Census.shows_writer(self, pid: Int, file: Identity) -> Bool {
+  any writer in @writers { writer.pid == pid and writer.file == file }
+}
+
 pub fn Census.pids_of(self, file: Identity) -> List<Int> {
+  claim every pid: Int { result.has(pid) == @shows_writer(pid, file) }
+
   Set.of(@writers_of(file).map(writer => writer.pid)).keys().sorted()
 }
 

@@ -19,6 +19,7 @@ type Refusal { reason: Text }
 // `old_files` are the retired files that call for the remedy.
 pub fn start(remedy: Remedy, pid_file: Path?, old_files: [Identity]) -> Start {
   claim never uses ProcessControl except [send_signal]
+  claim before send_signal(_, _, files) { files == old_files }
 
   match remedy.action() {
     :run(words) => start_command(words, remedy.timeout.length)
@@ -33,7 +34,7 @@ pub fn start(remedy: Remedy, pid_file: Path?, old_files: [Identity]) -> Start {
 fn send_signal(signal: Signal, pid_file: Path, old_files: [Identity]) {
   // A stale pid file may name any process, and most signals would kill it.
   claim before ProcessControl.signal_exact(target, _, _) {
-    last is_behind_a_writer(target, _) returned true
+    last is_behind_a_writer(target, old_files) returned true
   }
 
   claim never uses ProcessControl except [ProcessControl.signal_exact]
@@ -69,29 +70,89 @@ fn read_pid(pid_file: Path) -> Int {
 // Returns those of the files that a service is seen to have open for writing. Without a pid, it
 // can't be seen at all.
 pub fn files_in_use(pid_file: Path?, files: [Identity], census: Census) -> List<Identity> {
+  claim if read_pid never called or read_pid failed { result.is_empty() }
+  claim if pid_file is not none { read_pid called }
+  claim after read_pid(_) returned pid { are_written_by(result, pid, files, census) }
+
   pid = read_pid(pid_file else return []) catch _ { return [] }
   files_written_by(pid, files, census)
 }
 
 fn is_behind_a_writer(pid: Int, files: [Identity]) -> Bool {
+  claim if result {
+    any Census.of(_) returned census {
+      any file in files { is_seen_writing(pid, file, census) }
+    }
+  }
+
   not files_written_by(pid, files, Census.of(files)).is_empty()
 }
 
-// Returns those of the files that the process or a descendant has open for writing. A server's main
-// process often passes a signal on to its workers.
+// Whether the census shows the process or a descendant writing the file.
+spec fn is_seen_writing(pid: Int, file: Identity, census: Census) -> Bool {
+  any lineage(writer) returned pids { census.shows_writer(writer, file) and pids.has(pid) }
+}
+
+// Whether each of the file's writers has been traced, and is someone else.
+spec fn is_ruled_out(pid: Int, file: Identity, census: Census) -> Bool {
+  every writer in census.pids_of(file) {
+    any lineage(traced) returned pids { traced == writer and not pids.has(pid) }
+  }
+}
+
+spec fn are_written_by(found: [Identity], pid: Int, files: [Identity], census: Census) -> Bool {
+  (every file in found { files.has(file) and is_seen_writing(pid, file, census) })
+    and every file in files { found.has(file) or is_ruled_out(pid, file, census) }
+}
+
 fn files_written_by(pid: Int, files: [Identity], census: Census) -> List<Identity> {
-  files.filter(file => census.pids_of(file).any(writer => lineage(writer).has(pid)))
+  claim are_written_by(result, pid, files, census)
+
+  var found = List<Identity>()
+  for index, file in files {
+    invariant are_written_by(found, pid, files[..index], census)
+
+    if is_writing(pid, file, census) { found.push(file) }
+  }
+
+  found
+}
+
+// A descendant counts, since a server's main process often passes a signal on to its workers.
+fn is_writing(pid: Int, file: Identity, census: Census) -> Bool {
+  claim if result { is_seen_writing(pid, file, census) } else { is_ruled_out(pid, file, census) }
+
+  writers = census.pids_of(file)
+  for index, writer in writers {
+    invariant every earlier in writers[..index] {
+      any lineage(traced) returned pids { traced == earlier and not pids.has(pid) }
+    }
+
+    if lineage(writer).has(pid) { return true }
+  }
+
+  false
 }
 
 // Returns the process and its ancestors.
 fn lineage(pid: Int) -> Set<Int> {
+  claim if pid > 0 { result.has(pid) }
+  claim every other in result { other == pid or is_parent_of_one(other, result) }
+
   var pids = Set<Int>(), current = pid
   while current > 0 and pids.add(current) {
+    invariant current == pid or (pids.has(pid) and is_parent_of_one(current, pids))
+    invariant every other in pids { other == pid or is_parent_of_one(other, pids) }
+
     :ok(process) = Machine.process(current) else break
     current = process.parent
   }
 
   pids
+}
+
+spec fn is_parent_of_one(pid: Int, children: Set<Int>) -> Bool {
+  any Machine.process(child) returned :ok(process) { children.has(child) and process.parent == pid }
 }
 
 fn start_command(words: CommandLine, timeout: Duration) -> Start {

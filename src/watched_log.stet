@@ -215,15 +215,39 @@ pub fn WatchedLog.open_successor(edit self, edit live_files: Set<Identity>) {
 
 // Returns the files whose writers have to be known, oldest first.
 pub fn WatchedLog.files_to_count(self) -> List<Identity> {
+  claim every index, file in @retired {
+    index < result.size and result[index] == file.held.identity
+  }
+
+  claim if not @retired.is_empty() and @live_file() is some(live) {
+    result.size == @retired.size + 1 and result[@retired.size] == live
+  } else {
+    result.size == @retired.size
+  }
+
   var files = @retired.map(file => file.held.identity)
   if not files.is_empty() and @live_file() is some(successor) { files.push(successor) }
   files
 }
 
-// Returns the retired files that the service has left for a newer one, given those that it has
-// open. The newer one may have been retired too, and then calls for remedies of its own if it
-// grows.
+// Whether a service that has these files open has left this retired one for a newer one. That may
+// have been retired too, and then calls for remedies of its own if it grows.
+pub spec fn WatchedLog.has_left(self, index: Int, in_use: [Identity]) -> Bool {
+  0 <= index < @retired.size
+    and not in_use.has(@retired[index].held.identity)
+    and ((@live_file() is some(live) and in_use.has(live))
+      or any newer in index + 1..@retired.size { in_use.has(@retired[newer].held.identity) })
+}
+
 pub fn WatchedLog.files_left(self, in_use: [Identity]) -> List<Identity> {
+  claim every index, file in @retired {
+    if @has_left(index, in_use) { result.has(file.held.identity) }
+  }
+
+  claim every left in result {
+    any index, file in @retired { file.held.identity == left and @has_left(index, in_use) }
+  }
+
   oldest_first = @files_to_count()
   newest_in_use = oldest_first.find_last_where(file => in_use.has(file)) else return []
   oldest_first[..newest_in_use].filter(file => not in_use.has(file))

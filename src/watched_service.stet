@@ -134,6 +134,27 @@ pub fn WatchedService.escalate(edit self, census: Census) {
     }
   }
 
+  // The file that calls for it isn't one that the service has left, by the census that's given.
+  claim before carry_out(_, step, logs, _) {
+    last remedy.files_in_use returned in_use and any log in logs {
+      any index, file in log.retired {
+        ladder.calls_for(file.ladder, step) and not log.has_left(index, in_use)
+      }
+    }
+  }
+
+  claim before remedy.files_in_use(pid_file, files, asked) {
+    identical(pid_file, old @config.pid_file)
+      and identical(asked, census)
+      and files == (old self).files_to_count()
+  }
+
+  // So a service that's on its new files alone gets no remedy, whatever is written to the old ones.
+  claim before carry_out(_, _, logs, _) {
+    last remedy.files_in_use returned in_use
+      and not every log in logs { is_on_new_file_alone(log, in_use) }
+  }
+
   claim carry_out.calls.size <= 1
   claim after carry_out(_, step, _, _) returned started {
     @is_waiting_for(step) and if started is :running(_) { @running?.step == step }
@@ -146,9 +167,19 @@ pub fn WatchedService.escalate(edit self, census: Census) {
   if not @may_need_remedy() { return }
   in_use = remedy.files_in_use(@config.pid_file, @files_to_count(), census)
   left = @logs.flat_map(log => log.files_left(in_use))
+  prove every log in @logs { covers(left, log, in_use) }
   @excuse_growth(left)
+  prove every log in @logs { covers(left, log, in_use) }
 
   step = due_step(@config, @logs, left) else return
+  prove every log in @logs {
+    every index, file in log.retired {
+      if ladder.calls_for(file.ladder, step) and not left.has(file.held.identity) {
+        not log.has_left(index, in_use)
+      }
+    }
+  }
+
   started = carry_out(@config, step, @logs, left)
 
   chosen = @config.remedies[step]
@@ -166,8 +197,36 @@ pub fn WatchedService.escalate(edit self, census: Census) {
   }
 }
 
+spec fn is_on_new_file_alone(log: WatchedLog, in_use: [Identity]) -> Bool {
+  every file in log.retired {
+    not in_use.has(file.held.identity) and log.live_file() is some(live) and in_use.has(live)
+  }
+}
+
+// Whether `left` has each of the log's files that the service has left.
+spec fn covers(left: [Identity], log: WatchedLog, in_use: [Identity]) -> Bool {
+  every index, file in log.retired {
+    if log.has_left(index, in_use) { left.has(file.held.identity) }
+  }
+}
+
 fn WatchedService.excuse_growth(edit self, left: [Identity]) {
   claim if (old self).has_given_time() { @has_given_time() }
+  claim @logs.size == old @logs.size
+  claim every at, log in @logs {
+    log.live_file() == old @logs[at].live_file()
+      and log.retired.size == old @logs[at].retired.size
+      and every index, file in log.retired {
+        file.held.identity == (old @logs)[at].retired[index].held.identity
+      }
+  }
+
+  // What a stranger has written so far can't call for a remedy later.
+  claim every log in @logs {
+    every file in log.retired {
+      if left.has(file.held.identity) { not file.ladder.is_overdue }
+    }
+  }
 
   for edit log in @logs {
     for edit file in log.retired {
@@ -178,6 +237,14 @@ fn WatchedService.excuse_growth(edit self, left: [Identity]) {
 
 // `left` are the old files that the service is seen to have left for a newer one.
 fn due_step(service: Service, logs: [WatchedLog], left: [Identity]) -> Size? {
+  claim if result is some(step) {
+    step < service.remedies.size and any log in logs {
+      any file in log.retired {
+        ladder.calls_for(file.ladder, step) and not left.has(file.held.identity)
+      }
+    }
+  }
+
   ladders = logs.flat_map(log => {
     log.retired.filter_map(file => if left.has(file.held.identity) { none } else { file.ladder })
   })
@@ -193,6 +260,16 @@ fn carry_out(service: Service, step: Size, logs: [WatchedLog], left: [Identity])
     any file in log.retired {
       ladder.calls_for(file.ladder, step) and not left.has(file.held.identity)
     }
+  }
+
+  claim before remedy.start(chosen, pid_file, old_files) {
+    identical(chosen, service.remedies[step])
+      and identical(pid_file, service.pid_file)
+      and every old_file in old_files {
+        any log in logs {
+          any file in log.retired { file.held.identity == old_file and file.ladder.is_overdue }
+        }
+      }
   }
 
   chosen = service.remedies[step]
