@@ -126,6 +126,11 @@ fn Report.add_log(edit self, log: LogRecord) {
 }
 
 fn Report.add_episode(edit self, episode: Episode, is_current: Bool) {
+  // Each remedy is shown with its own verdict.
+  claim before describe_attempt(attempt, outcome) {
+    any index, own in episode.attempts { own == attempt and outcome == verdict(episode, index) }
+  }
+
   @add(2, "retired {format_time(episode.retired_at)}: {episode.standing.label}")
   if is_current {
     growth = if episode.last_growth is some(at) {

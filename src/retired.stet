@@ -42,6 +42,23 @@ pub type Retired {
   claim every method {
     @ladder.deadline >= old @ladder.deadline and @timing == old @timing
   }
+  // It only becomes switched while the new file is in use, and no writer is seen on the old one.
+  // If that has grown since its deadline, it takes two censuses to show that it's closed.
+  claim every method {
+    if @episode.standing is :switched and old @episode.standing is not :switched {
+      (@episode.has_new_grown or not @episode.new_writers.is_empty())
+        and (@episode.old_writers.is_empty() or not @has_had_census)
+        and (@empty_censuses >= 2 or not (@ladder.is_overdue or @has_stray_growth))
+    }
+  }
+  // Each of those facts has one source.
+  claim every method except [set_new_grown] {
+    if @episode.has_new_grown { old @episode.has_new_grown }
+  }
+  claim every method except [note_census] {
+    @episode.new_writers == old @episode.new_writers
+      and @episode.old_writers == old @episode.old_writers
+  }
 
 // Returns a name that sorts by time, and that no other retired file gets.
 pub fn rescue_name(service: Str, log: Path, file: Identity) -> Text {
@@ -97,6 +114,16 @@ pub fn Retired.look(edit self) {
   claim if Held.extent returned _ { @ladder.looks.size == old @ladder.looks.size + 1 }
   claim @ladder.next_step == old @ladder.next_step and @ladder.deadline == old @ladder.deadline
 
+  // A file that grows hasn't switched, and a remedy that it outlasts gets no credit for a later
+  // switch.
+  claim if @rescue.progress.extent.size > old @rescue.progress.extent.size {
+    @episode.standing is :quiet and @episode.ended_at is none
+  }
+
+  claim if @ladder.is_overdue and not old @ladder.is_overdue {
+    if @episode.attempts.last() is some(attempt) { attempt.was_outlasted }
+  }
+
   now = Clock.monotonic()
   @was_readable = false
   extent = @held.extent() catch e { return @note_problem("can't read the old file: {e}") }
@@ -147,6 +174,10 @@ pub fn Retired.note_attempt(edit self, attempt: Attempt, until: MonotonicTime) {
     @episode.attempts == old @episode.attempts + [attempt]
   }
 
+  // Only what's written after a remedy counts for it, and until then it may have killed the
+  // service.
+  claim @episode.attempts == old @episode.attempts or @is_awaiting_sign_of_life()
+
   if @episode.is_settled() { return }
 
   // A remedy can't take the credit for a file that the service had already left.
@@ -162,6 +193,11 @@ pub fn Retired.note_attempt(edit self, attempt: Attempt, until: MonotonicTime) {
 }
 
 pub fn Retired.note_outcome(edit self, failure: Text?) {
+  claim if old @episode.attempts.last() is some(attempt) and attempt.is_running {
+    @episode.attempts.last()?.failure
+      == if @episode.is_settled() { attempt.failure } else { failure }
+  }
+
   is_settled = @episode.is_settled()
   if edit @episode.attempts.last() is some(attempt) and attempt.is_running {
     attempt.is_running = false
@@ -232,10 +268,18 @@ pub fn Retired.set_new_grown(edit self, has_grown: Bool) { @episode.has_new_grow
 // The new file has lost its writers. If a remedy may have killed them, what they wrote after it
 // began isn't a sign that the service has switched.
 pub fn Retired.discount_dying_lines(edit self) {
+  claim if not @episode.is_settled() and @episode.attempts.last() is some(attempt) {
+    attempt.was_outlasted or @is_awaiting_sign_of_life()
+  }
+
   if @episode.is_settled() { return }
   if @episode.attempts.last() is some(attempt) and not attempt.was_outlasted {
     @await_sign_of_life()
   }
+}
+
+spec fn Retired.is_awaiting_sign_of_life(self) -> Bool {
+  not @episode.has_new_grown and @episode.silence is not :absent
 }
 
 fn Retired.await_sign_of_life(edit self) {
@@ -248,6 +292,17 @@ pub fn Retired.note_log_write(edit self, is_start_of_file: Bool) {
 }
 
 pub fn Retired.note_census(edit self, census: Census, successor: Identity?) {
+  claim @has_had_census
+  claim every pid: Int {
+    @episode.old_writers.has(pid) == census.shows_writer(pid, @held.identity)
+  }
+
+  claim every pid: Int {
+    @episode.new_writers.has(pid) == (successor is some(file) and census.shows_writer(pid, file))
+  }
+
+  claim if not @episode.old_writers.is_empty() { not @episode.is_settled() }
+
   @has_had_census = true
   earlier = @episode.old_writers + @episode.hidden_writers
   writers = census.pids_of(@held.identity)

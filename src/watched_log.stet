@@ -126,6 +126,10 @@ fn WatchedLog.follow_live(edit self, is_first_look: Bool) -> Bool {
   // Bytes only count as the log's if the file still had its name after they were seen.
   claim @live?.extent == old @live?.extent or has_seen_under_name(@live?.extent, old @live_file())
 
+  // The same goes for growth, which is all that can pass for a write to the log.
+  claim WatchedLog.set_new_grown never called or @has_grown_from(old @live?.extent)
+  claim WatchedLog.note_write never called or @has_grown_from(old @live?.extent)
+
   edit live = @live else panic("the caller holds a live file")
 
   // The size is read first. If the file still has its name afterward, none of that is stranded.
@@ -144,6 +148,12 @@ fn WatchedLog.follow_live(edit self, is_first_look: Bool) -> Bool {
   true
 }
 
+spec fn WatchedLog.has_grown_from(self, earlier: Extent?) -> Bool {
+  @live is some(live)
+    and earlier is some(extent)
+    and live.extent.size > live.extent.kept_from(extent)
+}
+
 spec fn has_seen_under_name(extent: Extent?, file: Identity?) -> Bool {
   (last Held.extent returned seen and extent == seen)
     and after Held.extent(_) returned _ {
@@ -154,6 +164,9 @@ spec fn has_seen_under_name(extent: Extent?, file: Identity?) -> Bool {
 }
 
 fn WatchedLog.set_new_grown(edit self, has_grown: Bool) {
+  claim @retired.size == old @retired.size
+  claim every file in @retired { file.episode.has_new_grown == has_grown }
+
   for edit file in @retired { file.set_new_grown(has_grown) }
 }
 
@@ -164,6 +177,11 @@ fn WatchedLog.note_write(edit self, is_start_of_file: Bool) {
 
 fn WatchedLog.retire_live(edit self, folder: StateFolder) {
   claim before Rescue.begin(_, last_live, _) { last_live == old @live?.extent }
+
+  // What was written to this file says nothing of the next.
+  claim if succeeds {
+    every file in @retired { not file.episode.has_new_grown }
+  }
 
   live = @live else panic("the caller holds a live file")
   name = retired.rescue_name(@service, @path, live.held.identity)
@@ -188,6 +206,11 @@ fn WatchedLog.retire_live(edit self, folder: StateFolder) {
 // Opens the file that has the log's name, if none is held. `live_files` has every log's, so that
 // two names for one file don't have its lines rescued twice.
 pub fn WatchedLog.open_successor(edit self, edit live_files: Set<Identity>) {
+  claim @retired.size == old @retired.size
+  claim every index, file in @retired {
+    if file.episode.has_new_grown { (old @retired)[index].episode.has_new_grown }
+  }
+
   if @live is not none { return }
   file = Held.open(@path) catch e {
     return @note_problem(if e.reason is :missing { none } else { "can't open the log: {e}" })
@@ -254,6 +277,12 @@ pub fn WatchedLog.files_left(self, in_use: [Identity]) -> List<Identity> {
 }
 
 pub fn WatchedLog.note_census(edit self, census: Census) {
+  claim every file in @retired {
+    every pid in file.episode.new_writers {
+      @live_file() is some(live) and census.shows_writer(pid, live)
+    }
+  }
+
   successor = @live_file()
   for edit file in @retired { file.note_census(census, successor) }
 

@@ -34,6 +34,17 @@ pub fn run(config: Config, folder: StateFolder, stop: sockets.SignalQueue) -> Bo
   // Nothing else clears a rescue file for writing.
   claim never uses rescue.Rescue.note_saved except [Watcher.rescue_and_save]
 
+  // Nothing else can say that a log has been written to.
+  claim never uses Retired.set_new_grown except [
+    WatchedLog.follow_live,
+    WatchedLog.retire_live,
+    WatchedLog.open_successor,
+  ]
+  claim never uses state.Episode.note_log_write except [
+    WatchedLog.follow_live,
+    WatchedLog.retire_live,
+  ]
+
   services = config.services.map(service => WatchedService.new(service, config.hold.length))
   var watcher = Watcher { poll: config.poll.length, folder, services }
   if folder.load() is some(state) { watcher.resume(state) }
