@@ -81,6 +81,9 @@ fn has_switched_since(log: LogRecord, since: Moment) -> Bool {
 }
 
 fn is_silent_since_remedy(log: LogRecord) -> Bool {
+  claim result
+    == any episode in log.past + log.retired { episode.silence is :suspected | :confirmed }
+
   log.past.any(old => old.silence.is_alarming) or log.retired.any(old => old.silence.is_alarming)
 }
 
@@ -98,11 +101,21 @@ pub type Report {
 
 // `warning` says why the state may be out of date.
 pub fn Report.of(state: State, warning: Str?, rescue_folder: Str) -> Report {
+  claim every log in state.logs {
+    if is_silent_since_remedy(log) { result.needs_attention }
+  }
+
   var report = Report { rescue_folder, needs_attention: warning is not none }
   report.add(0, "As of {format_time(state.saved_at)}")
   if warning is some(text) { report.add(0, "Warning: {text}") }
 
-  for name, logs in state.logs.group_by(log => copy log.service) {
+  services = state.logs.group_by(log => copy log.service)
+  prove every log in state.logs { services.get(log.service) is some(logs) and logs.has(log) }
+  for name, logs in services {
+    invariant every log in state.logs {
+      if is_silent_since_remedy(log) and not _rest.has(log.service) { report.needs_attention }
+    }
+
     summary = health(logs)
     if summary.needs_attention { report.needs_attention = true }
     report.add(0, "")

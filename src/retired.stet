@@ -59,6 +59,15 @@ pub type Retired {
     @episode.new_writers == old @episode.new_writers
       and @episode.old_writers == old @episode.old_writers
   }
+  // Only a write or a switch ends an alarm, or the chance of one.
+  claim every method except [note_log_write] {
+    @episode.standing is :switched
+      or ((@episode.silence.is_alarming or not old @episode.silence.is_alarming)
+        and (@episode.silence is not :absent or old @episode.silence is :absent))
+  }
+  claim every method except [note_log_write] {
+    if old @episode.silence is :confirmed { @episode.silence is :confirmed }
+  }
 
 // Returns a name that sorts by time, and that no other retired file gets.
 pub fn rescue_name(service: Str, log: Path, file: Identity) -> Text {
@@ -88,7 +97,7 @@ pub fn Retired.new(
 }
 
 pub fn Retired.record(self) -> Episode {
-  claim result.progress == @rescue.progress
+  claim result.progress == @rescue.progress and result.silence == @episode.silence
 
   Episode { ..@episode, progress: @rescue.progress }
 }
@@ -96,6 +105,8 @@ pub fn Retired.record(self) -> Episode {
 // Returns the last record of a file that has a log's name again. Until a remedy's time is up, a
 // writer may only be dying.
 pub fn Retired.record_as_restored(self) -> Episode {
+  claim if @episode.silence.is_alarming { result.silence.is_alarming }
+
   is_service_seen = not @episode.old_writers.is_empty() and Clock.monotonic() >= @ladder.deadline
   @record().cut_short(:restored, is_service_seen)
 }
@@ -346,6 +357,11 @@ fn Retired.standing(self) -> Standing {
 pub fn Retired.judge(edit self) {
   claim if old @episode.is_settled() { @episode.standing == old @episode.standing }
   claim @episode.attempts == old @episode.attempts
+
+  // A stop after a remedy raises the alarm.
+  claim if old @episode.ended_at is none and old @episode.silence is not :absent {
+    if @episode.standing is :stopped { @episode.silence.is_alarming }
+  }
 
   if @episode.ended_at is not none { return }
   if @episode.standing is not :switched { @episode.standing = @standing() }

@@ -21,6 +21,10 @@ pub type WatchedLog {
   problem: Text? = none,
 }
   claim every method { @timing == old @timing }
+  // Once a rotation is over, nothing but a write to the log ends its alarm.
+  claim every method {
+    if has_alarm(old @past) { has_alarm(@past) or Episode.note_log_write called }
+  }
 
 // `extent` is from the latest time that the file was known to have the log's name. `writers` is
 // only kept up while there's a retired file.
@@ -36,7 +40,9 @@ pub fn WatchedLog.resume(edit self, record: LogRecord, census: Census, folder: S
     timing == old @timing and any saved in record.retired { saved.attempts == episode.attempts }
   }
 
-  @past = record.past
+  claim if has_alarm(record.past) { has_alarm(@past) }
+
+  @past += record.past
   is_log_open = record.live is some(live) and not census.pids_of(live.file).is_empty()
   for episode in record.retired { @resume_episode(episode, is_log_open, census, folder) }
 

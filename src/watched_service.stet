@@ -105,6 +105,12 @@ pub fn WatchedService.may_need_remedy(self) -> Bool {
 }
 
 pub fn WatchedService.files_to_count(self) -> List<Identity> {
+  claim every log in @logs {
+    every file in log.retired {
+      result.has(file.held.identity) and if log.live_file() is some(live) { result.has(live) }
+    }
+  }
+
   @logs.flat_map(log => log.files_to_count())
 }
 
