@@ -170,6 +170,23 @@ pub fn WatchedService.escalate(edit self, census: Census) {
     @busy_until == old @busy_until and (@running is none) == (old @running is none)
   }
 
+  // Nor is a remedy that's due passed over. Only a file that the service has left is excused.
+  claim if carry_out never called and old @running is none {
+    every log in @logs {
+      every file in log.retired { not is_due(file, @config) }
+    }
+  }
+
+  claim before WatchedService.excuse_growth(service, left) {
+    last remedy.files_in_use returned in_use and every excused in left {
+      any log in service.logs {
+        any index, file in log.retired {
+          file.held.identity == excused and log.has_left(index, in_use)
+        }
+      }
+    }
+  }
+
   if not @may_need_remedy() { return }
   in_use = remedy.files_in_use(@config.pid_file, @files_to_count(), census)
   left = @logs.flat_map(log => log.files_left(in_use))
@@ -201,6 +218,10 @@ pub fn WatchedService.escalate(edit self, census: Census) {
     :running(job) => @running = Running { job, step }
     :ended(outcome) => @note_outcome(step, outcome)
   }
+}
+
+spec fn is_due(file: Retired, service: Service) -> Bool {
+  file.ladder.is_overdue and file.ladder.next_step < service.remedies.size
 }
 
 spec fn is_on_new_file_alone(log: WatchedLog, in_use: [Identity]) -> Bool {
@@ -248,6 +269,12 @@ fn due_step(service: Service, logs: [WatchedLog], left: [Identity]) -> Size? {
       any file in log.retired {
         ladder.calls_for(file.ladder, step) and not left.has(file.held.identity)
       }
+    }
+  }
+
+  claim if result is none {
+    every log in logs {
+      every file in log.retired { left.has(file.held.identity) or not is_due(file, service) }
     }
   }
 
