@@ -170,7 +170,17 @@ pub fn WatchedService.escalate(edit self, census: Census) {
     @busy_until == old @busy_until and (@running is none) == (old @running is none)
   }
 
-  // Nor is a remedy that's due passed over. Only a file that the service has left is excused.
+  // It goes on record as the remedy that was started, and never for a file that had been left.
+  claim before Retired.note_attempt(file, attempt, _) {
+    any carry_out(service, step, _, left) returned _ {
+      attempt.step == step
+        and service.remedies.get(step) is some(chosen)
+        and attempt.remedy == chosen.name()
+        and not left.has(file.held.identity)
+    }
+  }
+
+  // No remedy that's due is passed over. Only a file that the service has left is excused.
   claim if carry_out never called and old @running is none {
     every log in @logs {
       every file in log.retired { not is_due(file, @config) }
