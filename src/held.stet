@@ -108,10 +108,6 @@ pub fn skip_zeros(file: io.File, from: Size, to: Size) -> Size {
   }
 
   for start in from..to by chunk_size {
-    invariant every contents: List<u8> {
-      if reads_from(file.name, contents) { is_all_zeros(contents, from, min(start, to)) }
-    }
-
     chunk = read_range(file, start, min(start + chunk_size, to))
     if chunk.find_where(byte => byte != 0) is some(index) { return start + index }
   }

@@ -108,30 +108,14 @@ spec fn are_written_by(found: [Identity], pid: Int, files: [Identity], census: C
 fn files_written_by(pid: Int, files: [Identity], census: Census) -> List<Identity> {
   claim are_written_by(result, pid, files, census)
 
-  var found = List<Identity>()
-  for index, file in files {
-    invariant are_written_by(found, pid, files[..index], census)
-
-    if is_writing(pid, file, census) { found.push(file) }
-  }
-
-  found
+  files.filter(file => is_writing(pid, file, census))
 }
 
 // A descendant counts, since a server's main process often passes a signal on to its workers.
 fn is_writing(pid: Int, file: Identity, census: Census) -> Bool {
   claim if result { is_seen_writing(pid, file, census) } else { is_ruled_out(pid, file, census) }
 
-  writers = census.pids_of(file)
-  for index, writer in writers {
-    invariant every earlier in writers[..index] {
-      any lineage(traced) returned pids { traced == earlier and not pids.has(pid) }
-    }
-
-    if lineage(writer).has(pid) { return true }
-  }
-
-  false
+  census.pids_of(file).any(writer => lineage(writer).has(pid))
 }
 
 // Returns the process and its ancestors.
@@ -142,7 +126,6 @@ fn lineage(pid: Int) -> Set<Int> {
   var pids = Set<Int>(), current = pid
   while current > 0 and pids.add(current) {
     invariant current == pid or (pids.has(pid) and is_parent_of_one(current, pids))
-    invariant every other in pids { other == pid or is_parent_of_one(other, pids) }
 
     :ok(process) = Machine.process(current) else break
     current = process.parent

@@ -202,17 +202,8 @@ pub fn WatchedService.escalate(edit self, census: Census) {
   left = @logs.flat_map(log => log.files_left(in_use))
   prove every log in @logs { covers(left, log, in_use) }
   @excuse_growth(left)
-  prove every log in @logs { covers(left, log, in_use) }
 
   step = due_step(@config, @logs, left) else return
-  prove every log in @logs {
-    every index, file in log.retired {
-      if ladder.calls_for(file.ladder, step) and not left.has(file.held.identity) {
-        not log.has_left(index, in_use)
-      }
-    }
-  }
-
   started = carry_out(@config, step, @logs, left)
 
   chosen = @config.remedies[step]
