@@ -1,7 +1,13 @@
 # Notes
 
 ## Open questions
-None.
+- **Rule 6: should only the service's own use of the new file count?** Today anyone's does. So if a
+  remedy kills the service while another program has the new log open or writes to it, the report says
+  "worked". Asking for the pid file's process would deny "switched" to a service that can't be
+  inspected, or only opens its log to write a line.
+- **Rule 8: is a service silenced if a quiet process outlives it on the old file?** Today a child or a
+  stranger that keeps that file open makes the dead service read as "quiet", with exit 0, until it
+  closes the file. Telling them apart would take a check that the pid file's process is alive.
 
 ## Rules that must always hold
 1. Each complete stranded line is rescued once, in its file's order, even if the watcher is killed
@@ -26,10 +32,12 @@ None.
 - If the state folder's disk is full, remedies go on, but a deleted log stays open, and so keeps its
   space, until its lines have been rescued.
 - A last line with no newline isn't rescued. The report gives its size.
+- Zero bytes at the start of a line may be dropped, since they can't be told from a hole.
 - A log that's truncated in place (copytruncate) hasn't been retired.
 - A retired file that's emptied is read from the top again, and the hole of zero bytes that this can
   leave is skipped. One whose first 256 bytes stay the same counts as only cut short.
-- A retired file that gets a watched log's name again is no longer retired.
+- A retired file that gets a watched log's name again is no longer retired. What it already held isn't
+  a write to the log, as long as its rotation is still in the report.
 - Only growth that the watcher saw after the grace or the wait had ended calls for a remedy. Any
   writer's growth counts, unless the service is seen to have left the file.
 - A service has left an old file if it's on any newer one alone, even one that has been rotated too.
@@ -45,12 +53,19 @@ None.
 - Anyone's write to the file that has the log's name ends "stopped writing", and a write to an old
   file doesn't, unless it may have come just before the rotation. What a new log starts with only
   counts once the remedy's wait is over. During that wait, opening the new log is enough.
+- A rotation that's lost or restored after a remedy, with no write to the log since, raises "stopped
+  writing". A lost one doesn't if the log has a writer when the watcher starts, and a restored one
+  doesn't if it still has a writer once the remedy's time is up.
 - If the new file's writers all go after a remedy, and before the rotation is shown as switched, what
   they wrote there doesn't count as a switch.
 - A switched rotation stays so even if its file vanishes or gets the log's name again, or its
   remedy's command then fails.
-- After a restart of the watcher, each grace and wait starts over. A remedy whose signal or command
-  has changed in the config counts as not tried, and a log that has left the config is forgotten.
+- After a restart of the watcher, each grace and wait starts over, and all of a service's files wait
+  for the remedies of any that's still held. A command whose end was never seen gets its timeout too,
+  at every restart, until the file has outlasted it.
+- A remedy whose signal or command has changed in the config counts as not tried, and a log that has
+  left the config is forgotten. So is a remedy that the watcher was killed before saving, which then
+  raises no alarm.
 - A remedy's command shares the watcher's output, and goes on if the watcher stops.
 - /proc is searched every five polls. A file counts as closed once two searches in a row have found
   no writer, with no growth between them. So one whose writer is on another machine, or outside the
@@ -60,4 +75,4 @@ None.
 - Rescue files are private to the watcher's user, and are never removed. One that's taken away starts
   again with the next line. After a crash its last lines may be cut off and written again.
 - The report keeps ten finished rotations for each log, besides those whose files are still held,
-  and forgets those with no remedy first.
+  and forgets those with no remedy first, and those that raise an alarm last.
