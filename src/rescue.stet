@@ -24,6 +24,9 @@ pub type Rescue {
   is_saved: Bool = false,
 }
   claim @progress.offset <= @searched
+  claim every method except [note_saved] {
+    if @is_saved { old @is_saved }
+  }
 
 // Starts on a file that has just been found retired. `last_live` is its extent when it was last
 // seen under the log's name. Any line that was completed after that may be stranded.

@@ -97,6 +97,7 @@ test "a remedy only follows growth after the grace and the last one's time, acro
   turns: Turns,
   is_slow: Bool,
 ) {
+  set_time_limit(120s)
   with_climb(if is_slow { 35s } else { 0s }, climb => {
     for turn in turns {
       match turn.event {
