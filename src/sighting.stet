@@ -1,0 +1,1 @@
+// Tells a service's own use of its log from other programs'.
