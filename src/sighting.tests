@@ -1,5 +1,5 @@
 // Other programs use a service's old and new files, while the service gets a remedy.
-import server/scenarios { wait }
+import server/scenarios { HostProcess, wait }
 import ./ship {
   Descriptor, append_note, expect_report, keep_writing, restart, results, rotate, start_watcher,
   start_web, with_pid_file,
@@ -36,5 +36,79 @@ test "nor has one whose new process only logs why it can't start" {
     append_note("/log/web.log")
     wait(1m)
     expect results() == ["stopped, restart: no switch seen"]
+  })
+}
+
+// What the remedy does to the service, which writes nothing more.
+type Fate = leaves_its_log | stays_on_old_file | switches
+
+type Event = nothing | open_old_file | open_new_file | close | add_line | restart_watcher
+
+// Too short for a search of /proc, long enough for two, and longer than the remedy's time.
+table Pause | length: Duration {
+  brief     | 1s
+  medium    | 11s
+  long      | 30s
+}
+
+// The events are those of one of two strangers, apart from the restart.
+data Turn { event: Event, is_second: Bool, pause: Pause }
+type Turns = List<Turn> where it.size <= 4
+
+type Crowd { web: Descriptor, watcher: HostProcess }
+
+fn stranger(is_second: Bool) -> Descriptor {
+  Descriptor { pid: if is_second { 201 } else { 200 } }
+}
+
+fn Crowd.play(edit self, turn: Turn) {
+  match turn.event {
+    :nothing => {}
+    :open_old_file => stranger(turn.is_second).open("/log/web.log.1")
+    :open_new_file => stranger(turn.is_second).open("/log/web.log")
+    :close => stranger(turn.is_second).close()
+    :add_line => append_note("/log/web.log")
+    :restart_watcher => {
+      @watcher.signal(:kill)
+      @watcher = start_watcher()
+    }
+  }
+
+  wait(turn.pause.length)
+}
+
+// Returns once the remedy has had its effect.
+fn Crowd.begin(before: Turns, fate: Fate) -> Crowd {
+  var crowd = Crowd { web: start_web(), watcher: start_watcher() }
+  rotate()
+  for turn in before { crowd.play(turn) }
+  while Exec.calls.is_empty() { keep_writing([crowd.web], 1) }
+  match fate {
+    :leaves_its_log => crowd.web.close()
+    :stays_on_old_file => {}
+    :switches => crowd.web.open("/log/web.log")
+  }
+
+  crowd
+}
+
+fn has_worked() -> Bool { results()[0].ends_with("worked") }
+
+test "a remedy has worked exactly if the service switched, whatever others do with its files" (
+  before: Turns,
+  fate: Fate,
+  after: Turns,
+  sees_all: Bool,
+) {
+  with_pid_file([restart], sees_all: sees_all, scene: () => {
+    var crowd = Crowd.begin(before, fate)
+    for turn in after {
+      crowd.play(turn)
+      expect fate is :switches or not has_worked()
+    }
+
+    for is_second in [false, true] { stranger(is_second).close() }
+    wait(30s)
+    expect has_worked() == (fate is :switches)
   })
 }
