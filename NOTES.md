@@ -1,10 +1,9 @@
 # Notes
 
 ## Open questions
-- **Rule 6: should only the service's own use of the new file count?** Today anyone's does. So if a
-  remedy kills the service while another program has the new log open or writes to it, the report says
-  "worked". Asking for the pid file's process would deny "switched" to a service that can't be
-  inspected, or only opens its log to write a line.
+- **Rule 6: what should count as a switch for a service that can't be seen?** If it has no pid file,
+  can't be inspected or was never seen on the old file, anyone's use of the new file still does. So a
+  remedy that kills such a service can read "worked". The alternative is never to say "worked" of it.
 - **Rule 8: is a service silenced if a quiet process outlives it on the old file?** Today a child or a
   stranger that keeps that file open makes the dead service read as "quiet", with exit 0, until it
   closes the file. Telling them apart would take a check that the pid file's process is alive.
@@ -56,6 +55,9 @@
 - A rotation that's lost or restored after a remedy, with no write to the log since, raises "stopped
   writing". A lost one doesn't if the log has a writer when the watcher starts, and a restored one
   doesn't if it still has a writer once the remedy's time is up.
+- Once a service has been seen on an old file and has had a remedy, it has only switched if it's seen
+  on a newer one, or can no longer be inspected. So a restart has to keep the pid file up to date, or
+  the rotation reads "stopped".
 - If the new file's writers all go after a remedy, and before the rotation is shown as switched, what
   they wrote there doesn't count as a switch.
 - A switched rotation stays so even if its file vanishes or gets the log's name again, or its

@@ -78,6 +78,17 @@ pub fn files_in_use(pid_file: Path?, files: [Identity], census: Census) -> List<
   files_written_by(pid, files, census)
 }
 
+// Like `files_in_use`, but returns none for a service that can't be looked for, since it has no pid
+// file or can't be inspected. One whose pid file has gone is taken to have ended.
+pub fn locate(pid_file: Path?, files: [Identity], census: Census) -> List<Identity>? {
+  claim after read_pid(_) returned pid {
+    if result is some(found) { are_written_by(found, pid, files, census) }
+  }
+
+  pid = read_pid(try pid_file) catch _ { return [] }
+  if census.may_have_missed(pid) { none } else { files_written_by(pid, files, census) }
+}
+
 fn is_behind_a_writer(pid: Int, files: [Identity]) -> Bool {
   claim if result {
     any Census.of(_) returned census {

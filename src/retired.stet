@@ -7,6 +7,7 @@ import ./events
 import ./held { Extent, Held, Identity }
 import ./ladder { Ladder, Look }
 import ./rescue { Rescue }
+import ./sighting { Whereabouts }
 import ./silence
 import ./standing { OldFile, Standing }
 import ./state { Attempt, Episode, StateFolder }
@@ -51,7 +52,14 @@ pub type Retired {
         and (@empty_censuses >= 2 or not (@ladder.is_overdue or @has_stray_growth))
     }
   }
+  // After a remedy, it never becomes switched while the service itself is missing.
+  claim every method {
+    if @episode.standing is :switched and old @episode.standing is not :switched {
+      @episode.attempts.is_empty() or @episode.sighting is :unseen | :present
+    }
+  }
   // Each of those facts has one source.
+  claim every method except [note_whereabouts] { @episode.sighting == old @episode.sighting }
   claim every method except [set_new_grown] {
     if @episode.has_new_grown { old @episode.has_new_grown }
   }
@@ -332,6 +340,19 @@ pub fn Retired.note_census(edit self, census: Census, successor: Identity?) {
   @complete_censuses = if census.is_complete { @complete_censuses + 1 } else { 0 }
 }
 
+// Call this after `note_census`.
+pub fn Retired.note_whereabouts(edit self, whereabouts: Whereabouts) {
+  claim @episode == Episode { ..old @episode, sighting: @episode.sighting }
+  claim if whereabouts is :on_neither and @episode.hidden_writers.is_empty() {
+    @episode.sighting.is_missing == (old @episode.sighting is not :unseen)
+  }
+
+  // A writer that has gone out of sight may be the service's.
+  may_be_hidden = whereabouts is :on_neither and not @episode.hidden_writers.is_empty()
+  @episode.sighting =
+    sighting.after_census(@episode.sighting, if may_be_hidden { :unknown } else { whereabouts })
+}
+
 // One census can miss a process that forks and exits while it's being taken, or that writes a last
 // line after the latest look. So it takes two, with no growth between them.
 fn Retired.old_file(self) -> OldFile {
@@ -349,7 +370,12 @@ fn Retired.standing(self) -> Standing {
   has_just_grown = @grew_at is some(at) and Clock.monotonic() - at < @timing.grace
   is_new_in_use = @episode.has_new_grown or not @episode.new_writers.is_empty()
   is_growing = @ladder.is_overdue or @has_stray_growth or has_just_grown
-  standing.compare(@old_file(), is_growing, is_new_in_use)
+  compared = standing.compare(@old_file(), is_growing, is_new_in_use)
+  if @episode.attempts.is_empty() {
+    compared
+  } else {
+    sighting.correct(compared, @episode.sighting)
+  }
 }
 
 // Brings the standing up to date. A service that has closed the file gets the rest of its time to

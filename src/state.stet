@@ -5,6 +5,7 @@ import json { Json }
 import time
 import ./held { Extent, Identity }
 import ./rescue { Progress }
+import ./sighting { Sighting }
 import ./silence { Silence }
 import ./standing { Standing }
 
@@ -82,6 +83,7 @@ pub data Episode is Json {
   new_writers: List<Int> = [],
   // Those that were seen writing the old file, and can no longer be inspected.
   hidden_writers: List<Int> = [],
+  sighting: Sighting = :unseen,
   // Whether it had writers in sight, they have all closed it, and it hasn't grown since.
   is_vacated: Bool = false,
   last_growth: Moment? = none,

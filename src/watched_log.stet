@@ -7,6 +7,7 @@ import ./held { Extent, Held, Identity }
 import ./recovery
 import ./rescue { Progress, Rescue }
 import ./retired { Retired, Timing }
+import ./sighting { Whereabouts }
 import ./state { Episode, LiveRecord, LogRecord, StateFolder }
 
 const max_past_episodes = 10
@@ -282,7 +283,8 @@ pub fn WatchedLog.files_left(self, in_use: [Identity]) -> List<Identity> {
   oldest_first[..newest_in_use].filter(file => not in_use.has(file))
 }
 
-pub fn WatchedLog.note_census(edit self, census: Census) {
+// `in_use` has the files that the service has open, or is none if it can't be looked for.
+pub fn WatchedLog.note_census(edit self, census: Census, in_use: List<Identity>?) {
   claim every file in @retired {
     every pid in file.episode.new_writers {
       @live_file() is some(live) and census.shows_writer(pid, live)
@@ -290,7 +292,11 @@ pub fn WatchedLog.note_census(edit self, census: Census) {
   }
 
   successor = @live_file()
-  for edit file in @retired { file.note_census(census, successor) }
+  left = @files_left(in_use else [])
+  for edit file in @retired {
+    file.note_census(census, successor)
+    file.note_whereabouts(whereabouts(file.held.identity, in_use, left))
+  }
 
   edit live = @live else return
   if @retired.is_empty() { return }
@@ -301,6 +307,12 @@ pub fn WatchedLog.note_census(edit self, census: Census) {
   // The new file's writers have all gone, perhaps with a last line since the latest look.
   _ = @follow_live(is_first_look: false) catch e { @note_problem("can't look at the log: {e}") }
   for edit file in @retired { file.discount_dying_lines() }
+}
+
+fn whereabouts(file: Identity, in_use: List<Identity>?, left: [Identity]) -> Whereabouts {
+  files = in_use else return :unknown
+  if files.has(file) { return :on_file }
+  if left.has(file) { :on_newer_file } else { :on_neither }
 }
 
 pub fn WatchedLog.judge_and_release(edit self) {

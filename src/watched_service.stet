@@ -114,6 +114,13 @@ pub fn WatchedService.files_to_count(self) -> List<Identity> {
   @logs.flat_map(log => log.files_to_count())
 }
 
+pub fn WatchedService.note_census(edit self, census: Census) {
+  files = @files_to_count()
+  if files.is_empty() { return }
+  in_use = remedy.locate(@config.pid_file, files, census)
+  for edit log in @logs { log.note_census(census, in_use) }
+}
+
 fn WatchedService.follow_job(edit self) {
   Running { job, step } = @running else return
   outcome = job.poll()

@@ -116,7 +116,7 @@ fn Watcher.take_census(edit self) {
     @has_warned_of_hidden_writers = true
   }
 
-  each_log(edit @services, log => log.note_census(census))
+  for edit service in @services { service.note_census(census) }
   @next_census = Clock.monotonic() + @poll * polls_per_census
 }
 
