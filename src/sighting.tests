@@ -1,8 +1,9 @@
 // Other programs use a service's old and new files, while the service gets a remedy.
+import unix { Machine, ProcessInfo }
 import server/scenarios { HostProcess, wait }
 import ./ship {
-  Descriptor, append_note, expect_report, keep_writing, restart, results, rotate, start_watcher,
-  start_web, with_pid_file,
+  Descriptor, append_note, delete, expect_report, keep_writing, restart, results, rotate,
+  start_watcher, start_web, with_pid_file,
 }
 
 with scenarios
@@ -36,6 +37,50 @@ test "nor has one whose new process only logs why it can't start" {
     append_note("/log/web.log")
     wait(1m)
     expect results() == ["stopped, restart: no switch seen"]
+  })
+}
+
+// The service's main process ends, and leaves its child on the old file.
+fn leave_orphan(web: Descriptor) -> Descriptor {
+  child = Descriptor { pid: 101 }
+  child.open("/log/web.log.1")
+  wait(5s)
+  web.close()
+  _ = Machine.processes.swap_remove(100)
+  Machine.processes[101] = ProcessInfo { name: "web", parent: 1, memory: none, start_time: 7 }
+  child
+}
+
+test "a dead service isn't quiet, though its child keeps the old file open" {
+  with_remedy_begun(web => {
+    _ = leave_orphan(web)
+    wait(1m)
+    expect_report(1, ["web: stopped writing", "old file: open in pid 101"])
+  })
+}
+
+test "the remedy that killed it gets no credit when it's mended by hand" {
+  with_remedy_begun(web => {
+    child = leave_orphan(web)
+    wait(1m)
+    child.close()
+    web.open("/log/web.log")
+    keep_writing([web], 20)
+    expect_report(0, ["web: ok", "restart: no switch seen"])
+  })
+}
+
+test "a stranger on the new log doesn't hide a death while the watcher was down" {
+  with_pid_file([restart], scene: () => {
+    (web, watcher) = (start_web(), start_watcher())
+    rotate()
+    delete("/log/web.log.1")
+    _ = start_web(200)
+    keep_writing([web], 12)
+    watcher.signal(:kill)
+    web.close()
+    _ = start_watcher()
+    expect_report(1, ["web: stopped writing", "lost track"])
   })
 }
 
