@@ -2,8 +2,8 @@
 import unix { Machine, ProcessInfo }
 import server/scenarios { HostProcess, wait }
 import ./ship {
-  Descriptor, append_note, delete, expect_report, keep_writing, restart, results, rotate,
-  start_watcher, start_web, with_pid_file,
+  Descriptor, append_note, delete, exists, expect_report, keep_writing, restart, results, rotate,
+  run_report, start_watcher, start_web, with_pid_file,
 }
 
 with scenarios
@@ -109,7 +109,9 @@ fn stranger(is_second: Bool) -> Descriptor {
 fn Crowd.play(edit self, turn: Turn) {
   match turn.event {
     :nothing => {}
-    :open_old_file => stranger(turn.is_second).open("/log/web.log.1")
+    :open_old_file => if exists("/log/web.log.1") {
+      stranger(turn.is_second).open("/log/web.log.1")
+    }
     :open_new_file => stranger(turn.is_second).open("/log/web.log")
     :close => stranger(turn.is_second).close()
     :add_line => append_note("/log/web.log")
@@ -150,10 +152,52 @@ test "a remedy has worked exactly if the service switched, whatever others do wi
     for turn in after {
       crowd.play(turn)
       expect fate is :switches or not has_worked()
+      expect fate is :leaves_its_log or not run_report().stdout.contains("stopped writing")
     }
 
     for is_second in [false, true] { stranger(is_second).close() }
     wait(30s)
     expect has_worked() == (fate is :switches)
+  })
+}
+
+type Death = silent | with_last_words | on_deleted_file
+
+// Its time is up within 30 s, even after a restart of the watcher.
+const quick_restart = `{"run":["restart"],"wait":"14s","timeout":"5s"}`
+
+test "a killed service needs attention until its log is written to, whoever has its files open" (
+  before: Turns,
+  death: Death,
+  after: Turns,
+  sees_all: Bool,
+) {
+  with_pid_file([quick_restart], sees_all: sees_all, scene: () => {
+    var crowd = Crowd.begin(before, :leaves_its_log)
+    match death {
+      :silent => {}
+      :with_last_words => {
+        child = start_web(101)
+        child.write("dying\n")
+        child.close()
+      }
+      :on_deleted_file => delete("/log/web.log.1")
+    }
+
+    // A line that comes while the watcher is down, or is starting, can't be put down to the death.
+    if death is :with_last_words { wait(5s) }
+    for turn in after.filter(turn => turn.event is not :add_line) {
+      crowd.play(turn)
+      if turn.pause is not :brief { expect run_report().exit_code == 1 }
+    }
+
+    stranger(true).close()
+    stranger(false).close()
+    wait(30s)
+    expect_report(1, ["web: stopped writing"])
+
+    crowd.web.open("/log/web.log")
+    keep_writing([crowd.web], 15)
+    expect run_report().exit_code == 0 and not has_worked()
   })
 }
