@@ -1,12 +1,10 @@
 # Notes
 
 ## Open questions
-- **Rule 6: what should count as a switch for a service that can't be seen?** If it has no pid file,
-  can't be inspected or was never seen on the old file, anyone's use of the new file still does. So a
-  remedy that kills such a service can read "worked". The alternative is never to say "worked" of it.
-- **Rule 8: is a service silenced if a quiet process outlives it on the old file?** Today a child or a
-  stranger that keeps that file open makes the dead service read as "quiet", with exit 0, until it
-  closes the file. Telling them apart would take a check that the pid file's process is alive.
+- **Rules 6 and 8: how should a service that can't be seen be judged?** If it has no pid file, can't be
+  inspected or was never seen on the old file, anyone's use of its files passes for its own. So after a
+  deadly remedy, a stranger on the new file makes it read "worked", and one on the old file "quiet".
+  The alternative is never to say "worked" of it, and to want a write after each of its remedies.
 
 ## Rules that must always hold
 1. Each complete stranded line is rescued once, in its file's order, even if the watcher is killed
@@ -47,19 +45,20 @@
 - A remedy that fails still gets its wait, and then counts as tried. After the last remedy, lines are
   still rescued, but nothing more is tried for that file.
 - Lines are rescued from a service with no remedies too.
-- The last remedy gets the credit for a switch, however late, unless it failed or the old file grew
-  after its wait.
+- The last remedy gets the credit for a switch, however late, unless it failed, the old file grew
+  after its wait, or the service had stopped by then.
 - Anyone's write to the file that has the log's name ends "stopped writing", and a write to an old
   file doesn't, unless it may have come just before the rotation. What a new log starts with only
   counts once the remedy's wait is over. During that wait, opening the new log is enough.
 - A rotation that's lost or restored after a remedy, with no write to the log since, raises "stopped
   writing". A lost one doesn't if the log has a writer when the watcher starts, and a restored one
-  doesn't if it still has a writer once the remedy's time is up.
+  doesn't if it still has a writer once the remedy's time is up. A stranger doesn't count there, if the
+  service is seen to be missing.
 - Once a service has been seen on an old file and has had a remedy, it has only switched if it's seen
-  on a newer one, or can no longer be inspected. So a restart has to keep the pid file up to date, or
-  the rotation reads "stopped".
-- If the new file's writers all go after a remedy, and before the rotation is shown as switched, what
-  they wrote there doesn't count as a switch.
+  on a newer one, or can no longer be inspected. If two searches in a row find it on neither, it has
+  stopped, whoever else has them open. So a restart has to keep the pid file up to date.
+- If the service goes missing after a remedy, or the new file's writers all go, before the rotation is
+  shown as switched, what was written there so far counts as neither a switch nor a sign of life.
 - A switched rotation stays so even if its file vanishes or gets the log's name again, or its
   remedy's command then fails.
 - After a restart of the watcher, each grace and wait starts over, and all of a service's files wait

@@ -29,12 +29,14 @@ pub fn verdict(episode: Episode, index: Size) -> Verdict {
     == (episode.standing is :switched
       and index == episode.attempts.size - 1
       and episode.attempts[index].failure is none
-      and not episode.attempts[index].was_outlasted)
+      and not episode.attempts[index].was_outlasted
+      and not episode.was_left_stopped)
 
   attempt = episode.attempts[index]
   if attempt.failure is not none { return :failed }
   if attempt.was_outlasted { return :outlasted }
-  if index + 1 == episode.attempts.size and episode.standing is :switched { return :worked }
+  has_switched = episode.standing is :switched and not episode.was_left_stopped
+  if index + 1 == episode.attempts.size and has_switched { return :worked }
   if attempt.is_running { :running } else { :unproven }
 }
 

@@ -115,8 +115,8 @@ pub fn Retired.record(self) -> Episode {
 pub fn Retired.record_as_restored(self) -> Episode {
   claim if @episode.silence.is_alarming { result.silence.is_alarming }
 
-  is_service_seen = not @episode.old_writers.is_empty() and Clock.monotonic() >= @ladder.deadline
-  @record().cut_short(:restored, is_service_seen)
+  has_writer = not @episode.old_writers.is_empty() and Clock.monotonic() >= @ladder.deadline
+  @record().cut_short(:restored, has_writer)
 }
 
 pub fn Retired.note_saved(edit self) { @rescue.note_saved() }
@@ -202,7 +202,7 @@ pub fn Retired.note_attempt(edit self, attempt: Attempt, until: MonotonicTime) {
   // A remedy can't take the credit for a file that the service had already left.
   if @ladder.is_overdue or not @episode.old_writers.is_empty() {
     @episode.attempts.push(attempt)
-    @has_stray_growth = false
+    (@has_stray_growth, @episode.was_left_stopped) = (false, false)
 
     // The remedy may kill the service.
     @await_sign_of_life()
@@ -284,8 +284,8 @@ pub spec fn has_time_again(
 
 pub fn Retired.set_new_grown(edit self, has_grown: Bool) { @episode.has_new_grown = has_grown }
 
-// The new file has lost its writers. If a remedy may have killed them, what they wrote after it
-// began isn't a sign that the service has switched.
+// The service has gone missing, or the new file has lost its writers. If a remedy may have killed
+// them, what they wrote after it began isn't a sign that the service has switched.
 pub fn Retired.discount_dying_lines(edit self) {
   claim if not @episode.is_settled() and @episode.attempts.last() is some(attempt) {
     attempt.was_outlasted or @is_awaiting_sign_of_life()
@@ -383,6 +383,8 @@ fn Retired.standing(self) -> Standing {
 pub fn Retired.judge(edit self) {
   claim if old @episode.is_settled() { @episode.standing == old @episode.standing }
   claim @episode.attempts == old @episode.attempts
+  claim @episode.was_left_stopped == old @episode.was_left_stopped
+    or (@episode.was_left_stopped and @episode.standing is :stopped)
 
   // A stop after a remedy raises the alarm.
   claim if old @episode.ended_at is none and old @episode.silence is not :absent {
@@ -391,8 +393,9 @@ pub fn Retired.judge(edit self) {
 
   if @episode.ended_at is not none { return }
   if @episode.standing is not :switched { @episode.standing = @standing() }
-  is_decided = @episode.standing is :switched
-    or (@episode.standing is :stopped and Clock.monotonic() >= @ladder.deadline)
+  has_stopped = @episode.standing is :stopped and Clock.monotonic() >= @ladder.deadline
+  if has_stopped { @episode.was_left_stopped = true }
+  is_decided = has_stopped or @episode.standing is :switched
   if is_decided and @is_drained() { @episode.ended_at = Clock.now() }
   @episode.silence =
     silence.after_judging(@episode.silence, @episode.standing, @episode.ended_at is not none)

@@ -1,7 +1,7 @@
 // Tells a service's own use of its log from other programs'. A service that has been seen on an old
 // file keeps its log open and can be inspected. So if it's then on no file of that log, it's gone.
 import json { Json }
-import ./standing { Standing }
+import ./standing { OldFile, Standing }
 
 // Where one census shows the pid file's process and its descendants, for one retired file.
 pub type Whereabouts = on_file | on_newer_file | on_neither | unknown
@@ -29,7 +29,13 @@ pub table after_census(sighting: Sighting, whereabouts: Whereabouts) -> Sighting
 
 // Corrects the standing of a file that has had a remedy, for a service that's missing since.
 pub table correct(standing: Standing, sighting: Sighting) -> Standing {
-  :switched | :missed => :quiet
-  :switched | :gone   => :stopped
-  _         | _       => standing
+  :switched           | :missed => :quiet
+  :switched or :quiet | :gone   => :stopped
+  _                   | _       => standing
+}
+
+// Whoever else has its files open, a service that's gone never passes for a healthy one.
+claim every old_file: OldFile, is_growing: Bool, is_new_in_use: Bool {
+  correct(standing.compare(old_file, is_growing, is_new_in_use), :gone) is :stopped | :left_behind
+    | :partly_switched
 }

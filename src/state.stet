@@ -90,6 +90,8 @@ pub data Episode is Json {
   has_new_grown: Bool = false,
   attempts: List<Attempt> = [],
   silence: Silence = :absent,
+  // Whether the service had stopped when its last remedy's time was up.
+  was_left_stopped: Bool = false,
   problem: Text? = none,
   // When the rotation was over. Its file may be held for longer, in case of a hidden writer.
   ended_at: Moment? = none,
@@ -109,15 +111,17 @@ pub fn Episode.note_log_write(edit self, is_start_of_file: Bool) {
   @silence = @silence.after_write(is_start_of_file)
 }
 
-// Returns the last record of a file that's been lost or restored.
-pub fn Episode.cut_short(self, standing: Standing, is_service_seen: Bool) -> Episode {
+// Returns the last record of a file that's been lost or restored. `has_writer` says whether anyone
+// is seen on the log.
+pub fn Episode.cut_short(self, standing: Standing, has_writer: Bool) -> Episode {
   claim if @is_settled() { result == self }
   claim if @silence.is_alarming { result.silence.is_alarming }
   claim if @silence is :possible and not @is_settled() {
-    result.silence.is_alarming == not is_service_seen
+    result.silence.is_alarming == (not has_writer or @sighting.is_missing)
   }
 
   if @is_settled() { return self }
+  is_service_seen = has_writer and not @sighting.is_missing
   Episode { ..self, standing, silence: @silence.after_cut_short(is_service_seen) }
 }
 

@@ -35,8 +35,15 @@ pub fn WatchedLog.new(service: Str, path: Path, timing: Timing) -> WatchedLog {
   WatchedLog { service, path, timing }
 }
 
-// Takes up where an earlier run left off. Each service's time to switch starts again.
-pub fn WatchedLog.resume(edit self, record: LogRecord, census: Census, folder: StateFolder) {
+// Takes up where an earlier run left off. Each service's time to switch starts again. `in_use` is
+// as for `note_census`.
+pub fn WatchedLog.resume(
+  edit self,
+  record: LogRecord,
+  census: Census,
+  in_use: List<Identity>?,
+  folder: StateFolder,
+) {
   claim before Retired.new(_, _, episode, _, timing) {
     timing == old @timing and any saved in record.retired { saved.attempts == episode.attempts }
   }
@@ -44,8 +51,11 @@ pub fn WatchedLog.resume(edit self, record: LogRecord, census: Census, folder: S
   claim if has_alarm(record.past) { has_alarm(@past) }
 
   @past += record.past
-  is_log_open = record.live is some(live) and not census.pids_of(live.file).is_empty()
-  for episode in record.retired { @resume_episode(episode, is_log_open, census, folder) }
+  for episode in record.retired {
+    if not @resume_episode(episode, census, folder) {
+      @end_episode(as_lost(episode, record.live?.file, census, in_use))
+    }
+  }
 
   // If the live file has been rotated meanwhile, the next look retires it in the usual way.
   LiveRecord { file, extent, last_growth } = record.live else return
@@ -65,13 +75,13 @@ pub fn WatchedLog.resume(edit self, record: LogRecord, census: Census, folder: S
   }
 }
 
+// Returns false if the file can't be found.
 fn WatchedLog.resume_episode(
   edit self,
   episode: Episode,
-  is_log_open: Bool,
   census: Census,
   folder: StateFolder,
-) {
+) -> Bool {
   // The rescue carries on from where it was saved.
   claim before Retired.new(_, rescue, _, _, _) { rescue.progress == episode.progress }
 
@@ -82,13 +92,22 @@ fn WatchedLog.resume_episode(
     events.announce(@subject(), "a rescue file may end in part of a line: {e}")
   }
 
-  found = recovery.find_again(@path, episode.file, episode.progress.extent, census)
-    else return @end_episode(episode.cut_short(:lost, is_service_seen: is_log_open))
+  found =
+    recovery.find_again(@path, episode.file, episode.progress.extent, census) else return false
 
   resumed = Episode { ..episode, file: found.identity, problem: none }
   @retired.push(
     Retired.new(found, Rescue.resume(episode.progress, target), resumed, @subject(), @timing)
   )
+
+  true
+}
+
+// With its old file lost, the service can only be seen on the live one.
+fn as_lost(episode: Episode, live: Identity?, census: Census, in_use: List<Identity>?) -> Episode {
+  file = live else return episode.cut_short(:lost, has_writer: false)
+  latest = sighting.after_census(episode.sighting, whereabouts(file, in_use, left: []))
+  Episode { ..episode, sighting: latest }.cut_short(:lost, not census.pids_of(file).is_empty())
 }
 
 fn WatchedLog.subject(self) -> Text { "{@service}: {@path}" }
@@ -298,15 +317,27 @@ pub fn WatchedLog.note_census(edit self, census: Census, in_use: List<Identity>?
     file.note_whereabouts(whereabouts(file.held.identity, in_use, left))
   }
 
-  edit live = @live else return
   if @retired.is_empty() { return }
-  earlier = replace(edit live.writers, census.pids_of(live.held.identity))
-  if earlier.is_empty() or not live.writers.is_empty() { return }
-  if earlier.any(pid => census.may_have_missed(pid)) { return }
+  have_writers_gone = @note_live_writers(census)
+  if not (have_writers_gone or @retired.any(file => file.episode.sighting is :missed)) { return }
 
-  // The new file's writers have all gone, perhaps with a last line since the latest look.
-  _ = @follow_live(is_first_look: false) catch e { @note_problem("can't look at the log: {e}") }
-  for edit file in @retired { file.discount_dying_lines() }
+  // They may have written a last line since the latest look.
+  if @live is not none {
+    _ = @follow_live(is_first_look: false) catch e { @note_problem("can't look at the log: {e}") }
+  }
+
+  for edit file in @retired {
+    if have_writers_gone or file.episode.sighting is :missed { file.discount_dying_lines() }
+  }
+}
+
+// Returns whether the live file has just lost its last writer.
+fn WatchedLog.note_live_writers(edit self, census: Census) -> Bool {
+  edit live = @live else return false
+  earlier = replace(edit live.writers, census.pids_of(live.held.identity))
+  not earlier.is_empty()
+    and live.writers.is_empty()
+    and not earlier.any(pid => census.may_have_missed(pid))
 }
 
 fn whereabouts(file: Identity, in_use: List<Identity>?, left: [Identity]) -> Whereabouts {

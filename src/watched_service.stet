@@ -39,9 +39,10 @@ pub fn WatchedService.resume(edit self, state: State, census: Census, folder: St
     }
   }
 
+  in_use = remedy.locate(@config.pid_file, state.held_files(), census)
   for edit log in @logs {
     record = state.logs.first_where(record => record.path == log.path.display()) else continue
-    log.resume(record, census, folder)
+    log.resume(record, census, in_use, folder)
   }
 
   @replay_attempts(Clock.monotonic())
