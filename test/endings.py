@@ -101,6 +101,22 @@ def killed_with_a_short_hold():
     killed("1s")
 
 
+def killed_beside_a_stranger(stranger_file="web.log.1"):
+    begin("ignores", [TERM])
+    rotate(1, create=True)
+    with open(stranger_file, "a"):
+        expect(1, "stopped writing", "stopped", "SIGTERM: no switch seen")
+        time.sleep(3)
+        assert summary()[:2] == (1, "stopped writing")
+    start_service("web", "ignores")
+    wait_for("the alarm to end", lambda: summary()[:2] == (0, "ok"), 10)
+    assert summary()[-1] == "SIGTERM: no switch seen"
+
+
+def killed_with_a_stranger_on_the_new_file():
+    killed_beside_a_stranger("web.log")
+
+
 def mended_by_hand_and_rotated_again():
     service, watcher = begin("ignores", [HUP])
     rotate(1)
@@ -131,7 +147,8 @@ def rotated_again_as_the_hold_ends():
 
 CASES = {case.__name__: case for case in [
     note_after_a_quiet_switch, stranger_on_the_old_file, child_on_the_old_file, killed,
-    killed_with_a_short_hold, mended_by_hand_and_rotated_again, rotated_again_as_the_hold_ends]}
+    killed_with_a_short_hold, killed_beside_a_stranger, killed_with_a_stranger_on_the_new_file,
+    mended_by_hand_and_rotated_again, rotated_again_as_the_hold_ends]}
 
 if len(sys.argv) > 1:
     CASES[sys.argv[1]]()
