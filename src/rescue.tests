@@ -60,6 +60,15 @@ test "the hole that's left by a writer that doesn't append is skipped" {
   expect rig.catch_up() == "one\ntwo\n"
 }
 
+test "a hole that's punched in the file's start doesn't have its lines rescued again" {
+  var rig = Rig.new("live\n")
+  rig.writer.add("one\ntwo\n")
+  _ = rig.catch_up()
+  rig.writer.write_at(0, [0; 7])
+  rig.writer.add("three\n")
+  expect rig.catch_up() == "one\ntwo\nthree\n"
+}
+
 test "a file that loses its end, as in a power cut, isn't rescued again" {
   var rig = Rig.new("")
   rig.writer.add("one\ntwo\n")
