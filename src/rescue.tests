@@ -95,10 +95,12 @@ test "a full disk only delays the lines" {
   expect rig.catch_up() == "one\ntwo\n"
 }
 
-type Step = letter | newline | look | save | crash
+// `free_space` turns some of the bytes that are safely rescued into a hole.
+type Step = letter | newline | look | save | crash | free_space(Percent)
+type Percent = Int where 0 <= it <= 100
 type Batch = Int where 1 <= it <= 8
 
-test "whenever it looks, saves or crashes, each complete line comes out once and in order" (
+test "whenever it looks, saves, crashes or gains a hole, each line comes out once and in order" (
   steps: List<Step>,
   batch_size: Batch,
 ) {
@@ -114,6 +116,7 @@ test "whenever it looks, saves or crashes, each complete line comes out once and
       :look => _ = rig.catch_up(batch_size)
       :save => saved = rig.rescue.progress
       :crash => rig.rescue = Rescue.resume(saved, "rescued")
+      :free_space(share) => rig.writer.write_at(0, List.filled(saved.offset * share / 100, u8(0)))
     }
   }
 
