@@ -31,8 +31,9 @@
 - A last line with no newline isn't rescued. The report gives its size.
 - Zero bytes at the start of a line may be dropped, since they can't be told from a hole.
 - A log that's truncated in place (copytruncate) hasn't been retired.
-- A retired file that's emptied is read from the top again, and the hole of zero bytes that this can
-  leave is skipped. One whose first 256 bytes stay the same counts as only cut short.
+- A retired file whose first 256 bytes change counts as emptied, and is read from the top again. One
+  that shrinks and keeps them counts as only cut short. If they only turn to zeros, and it hasn't
+  shrunk, it has gained a hole, and the rescue goes on from where it was.
 - A retired file that gets a watched log's name again is no longer retired. What it already held isn't
   a write to the log, as long as its rotation is still in the report.
 - Only growth that the watcher saw after the grace or the wait had ended calls for a remedy. Any

@@ -37,13 +37,25 @@ pub fn Held.extent(self) -> Extent {
   Extent { size, head: read_range(@file, 0, min(size, head_size)) }
 }
 
-// Returns how many of the bytes that the file had at an earlier look are still there.
+// Returns how many of the bytes that the file had at an earlier look are still there, or have only
+// given way to a hole.
 pub fn Extent.kept_from(self, earlier: Extent) -> Size {
   claim result <= @size and result <= earlier.size
   claim if @head.starts_with(earlier.head) and @size >= earlier.size { result == earlier.size }
 
   is_same_start = @head.starts_with(earlier.head) or earlier.head.starts_with(@head)
-  if is_same_start { min(@size, earlier.size) } else { 0 }
+  if is_same_start or @has_gained_hole(earlier) { min(@size, earlier.size) } else { 0 }
+}
+
+// One is punched to free space, or left by a writer that doesn't append when its file is emptied.
+// Either way the new lines come after the old end.
+fn Extent.has_gained_hole(self, earlier: Extent) -> Bool {
+  if @size < earlier.size { return false }
+  for index, byte in earlier.head {
+    if @head.get(index) != byte and @head.get(index) != 0 { return false }
+  }
+
+  true
 }
 
 // Whether every read of the file so far has found part of `contents`. Unlike io.holds, this stays

@@ -191,8 +191,13 @@ fn copy_lines(source: Held, progress: Progress, end: Size, edit output: io.Appen
     lines += chunk.count(byte => byte == '\n')
   }
 
-  // If the file was emptied meanwhile, what was copied may be a mix of old bytes and new.
-  if source.extent().kept_from(progress.extent) < end { fail source.file.error(:changed) }
+  // If the file was emptied or gained a hole meanwhile, what was copied may be a mix of old bytes
+  // and new.
+  now = source.extent()
+  if now.size < end or not now.head.starts_with(progress.extent.head) {
+    fail source.file.error(:changed)
+  }
+
   output.sync()
   lines
 }
