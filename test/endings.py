@@ -117,6 +117,13 @@ def killed_with_a_stranger_on_the_new_file():
     killed_beside_a_stranger("web.log")
 
 
+def main_thread_has_ended():
+    service, _ = begin("only a thread", [TERM], grace="500ms", hold="1s")
+    rotate(1, create=True)
+    wait_for("the thread's line", lambda: rescued("web") == "late\n", 30)
+    assert service.wait(30) == -signal.SIGTERM
+
+
 def mended_by_hand_and_rotated_again():
     service, watcher = begin("ignores", [HUP])
     rotate(1)
@@ -148,7 +155,7 @@ def rotated_again_as_the_hold_ends():
 CASES = {case.__name__: case for case in [
     note_after_a_quiet_switch, stranger_on_the_old_file, child_on_the_old_file, killed,
     killed_with_a_short_hold, killed_beside_a_stranger, killed_with_a_stranger_on_the_new_file,
-    mended_by_hand_and_rotated_again, rotated_again_as_the_hold_ends]}
+    main_thread_has_ended, mended_by_hand_and_rotated_again, rotated_again_as_the_hold_ends]}
 
 if len(sys.argv) > 1:
     CASES[sys.argv[1]]()

@@ -13,7 +13,7 @@ HERE = os.getcwd()
 # Writes numbered lines to NAME.log, and always reopens it on SIGUSR1. It ends by itself, in case the
 # test is killed.
 SERVICE = r"""
-import os, signal, sys, time
+import ctypes, os, signal, sys, threading, time
 name, behavior = sys.argv[1:]
 def open_log():
     return os.open(name + ".log", os.O_WRONLY | os.O_APPEND | os.O_CREAT, 0o644)
@@ -38,6 +38,13 @@ else:
     os.rename(name + ".new", name + ".pid")
 end = time.monotonic() + 300
 number = 0
+if behavior == "only a thread":
+    def write_late():
+        time.sleep(6)
+        os.write(log, b"late\n")
+        time.sleep(290)
+    threading.Thread(target=write_late).start()
+    ctypes.CDLL(None).pthread_exit(None)
 while time.monotonic() < end:
     if wants_reopen:
         wants_reopen = False
