@@ -12,10 +12,14 @@ fn make_log(path: Path) -> Identity {
 }
 
 // A hard link stands in for /proc's link to an open file.
+fn open_at(owner: Path, number: Int, path: Path, flags: Str) {
+  for folder in ["fd", "fdinfo"] { io.make_folders("{owner}/{folder}") }
+  file_details.make_hard_link(path, "{owner}/fd/{number}")
+  io.save("{owner}/fdinfo/{number}", "pos:\t0\nflags:\t{flags}\nmnt_id:\t32\n")
+}
+
 fn open_in(pid: Int, number: Int, path: Path, flags: Str) {
-  for folder in ["fd", "fdinfo"] { io.make_folders("/proc/{pid}/{folder}") }
-  file_details.make_hard_link(path, "/proc/{pid}/fd/{number}")
-  io.save("/proc/{pid}/fdinfo/{number}", "pos:\t0\nflags:\t{flags}\nmnt_id:\t32\n")
+  open_at("/proc/{pid}", number, path, flags)
 }
 
 test "writers are found, and readers aren't" {
@@ -40,4 +44,32 @@ test "so does a /proc that hides processes" {
   log = make_log("/log")
   io.remove_tree("/proc/1")
   expect not Census.of([log]).is_complete
+}
+
+type Access = reads | writes | does_both
+data Holder { access: Access, is_on_log: Bool, has_main_thread: Bool }
+type Holders = List<Holder> where it.size <= 5
+
+test "the writers are exactly the processes that can write the file, by any thread" (
+  holders: Holders,
+) {
+  (log, _) = (make_log("/log"), make_log("/other"))
+  var expected = List<Int>()
+  for index, holder in holders {
+    (pid, thread) = (10 + 2 * index, 11 + 2 * index)
+    io.make_folders("/proc/{pid}/fd")
+    io.make_folders("/proc/{pid}/task/{pid}/fd")
+    path: Path = if holder.is_on_log { "/log" } else { "/other" }
+    flags = "010000{Int(holder.access)}"
+    open_at("/proc/{pid}/task/{thread}", 3, path, flags)
+    if holder.has_main_thread {
+      open_at("/proc/{pid}/task/{pid}", 3, path, flags)
+      open_in(pid, 3, path, flags)
+    }
+
+    if holder.is_on_log and holder.access is not :reads { expected.push(pid) }
+  }
+
+  census = Census.of([log])
+  expect census.pids_of(log) == expected and census.is_complete
 }
