@@ -60,34 +60,49 @@ fn Census.note_failure(edit self, pid: Int, failure: io.Error) {
 }
 
 fn Census.inspect_process(edit self, pid: Int, files: [Identity]) {
-  for number in io.list_names("/proc/{pid}/fd").filter_map(name => name.to_int()) {
-    @inspect_descriptor(pid, number, files) catch e { @note_failure(pid, e) }
+  if @inspect_thread(pid, "/proc/{pid}", files) { return }
+
+  // Once the main thread has ended, only the others list the descriptors that they share.
+  for thread in numbers_in("/proc/{pid}/task").filter(thread => thread != pid) {
+    if @inspect_thread(pid, "/proc/{pid}/task/{thread}", files) { return }
   }
 }
 
-fn Census.inspect_descriptor(edit self, pid: Int, number: Int, files: [Identity]) {
+// Returns false if the thread has no descriptors.
+fn Census.inspect_thread(edit self, pid: Int, folder: Path, files: [Identity]) -> Bool {
+  numbers = numbers_in("{folder}/fd") catch io.Error { reason: :missing, .. } { return false }
+  for number in numbers {
+    @inspect_descriptor(pid, folder, number, files) catch e { @note_failure(pid, e) }
+  }
+
+  not numbers.is_empty()
+}
+
+fn numbers_in(folder: Path) -> List<Int> { io.list_names(folder).filter_map(name => name.to_int()) }
+
+fn Census.inspect_descriptor(edit self, pid: Int, folder: Path, number: Int, files: [Identity]) {
   // This is a link that leads out of /proc, which an ordinary Path wouldn't follow.
-  descriptor = system.any_path("/proc/{pid}/fd/{number}")
+  descriptor = system.any_path("{folder.display()}/fd/{number}")
   found = io.stat(descriptor) catch e {
     // Even root can't look at a file on another user's FUSE mount, but its number can rule it out.
-    inode = descriptor_field(pid, number, "ino:", 10) else fail e
+    inode = descriptor_field(folder, number, "ino:", 10) else fail e
     if files.any(file => file.inode == inode) { fail e }
     return
   }
 
   stat = found else return
   file = files.first_where(file => file.is_of(stat)) else return
-  flags = descriptor_field(pid, number, "flags:", 8) else fail io.error(descriptor, :invalid)
+  flags = descriptor_field(folder, number, "flags:", 8) else fail io.error(descriptor, :invalid)
   if (flags & access_mode_mask) != read_only { @writers.push(Writer { pid, file, descriptor }) }
 }
 
 const access_mode_mask = 0o3
 const read_only = 0
 
-fn descriptor_field(pid: Int, number: Int, label: Str, radix: Int) -> Int? {
+fn descriptor_field(folder: Path, number: Int, label: Str, radix: Int) -> Int? {
   require 2 <= radix <= 36
 
-  info = io.read_text("/proc/{pid}/fdinfo/{number}")
+  info = io.read_text("{folder}/fdinfo/{number}")
   line = try info.lines().first_where(line => line.starts_with(label))
   Int.of(try line.trim_prefix(label).trim().parse_digits(radix))
 }
