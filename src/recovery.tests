@@ -1,5 +1,7 @@
 import server/scenarios { main_host, power_loss, read_file, run_command, wait, write_file }
-import ./ship { delete, on_ship, plain_web, rescued, rotate, saved_log, start_watcher, start_web }
+import ./ship {
+  delete, make_link, on_ship, plain_web, rescued, rotate, saved_log, start_watcher, start_web,
+}
 
 with scenarios
 
@@ -47,6 +49,44 @@ test "a file that vanished while the watcher was down is reported, and its rescu
     write_file("state/rescued/{name}", "one\ntwo\nthr")
     _ = start_watcher()
     expect saved_log().past[0].standing == :lost and rescued() == ["one\ntwo\n"]
+  })
+}
+
+const web_and_mail = plain_web + `,{"name":"mail","logs":["/mail/mail.log"]}`
+
+test "one log's broken path doesn't keep a restarted watcher from the others" {
+  on_ship(web_and_mail, () => {
+    write_file("/mail/mail.log", "before\n")
+    web = start_web()
+    start_watcher().signal(:term)
+    wait(1s)
+    if each(false, true) {
+      delete("/mail")
+      write_file("/mail", "")
+    } else {
+      delete("/mail/mail.log")
+      make_link("/mail/mail.log", "/mail/mail.log")
+    }
+
+    rotate()
+    web.write("one\n")
+    _ = start_watcher()
+    expect rescued() == ["one\n"]
+  })
+}
+
+test "a log that's named by a link is caught up on too, in the folder that it leads to" {
+  on_ship(`{"name":"web","logs":["/links/current"]}`, () => {
+    write_file("/links/other", "")
+    make_link("/log/web.log", "/links/current")
+    web = start_web()
+    start_watcher().signal(:term)
+    wait(1s)
+    rotate()
+    web.write("one\n")
+    web.close()
+    _ = start_watcher()
+    expect rescued() == ["one\n"]
   })
 }
 
