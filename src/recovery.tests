@@ -1,6 +1,6 @@
 import server/scenarios { main_host, power_loss, read_file, run_command, wait, write_file }
 import ./ship {
-  delete, make_link, on_ship, plain_web, rescued, rotate, saved_log, start_watcher, start_web,
+  delete, make_link, move, on_ship, plain_web, rescued, rotate, saved_log, start_watcher, start_web,
 }
 
 with scenarios
@@ -85,6 +85,42 @@ test "a log that's named by a link is caught up on too, in the folder that it le
     rotate()
     web.write("one\n")
     web.close()
+    _ = start_watcher()
+    expect rescued() == ["one\n"]
+  })
+}
+
+// The ways in which a config can name /log/web.log, and what may take that name after a rotation.
+const names = [
+  "/log/web.log", "/links/absolute", "/links/relative", "/links/chained", "/alias/web.log",
+]
+
+type Successor = nothing | file | folder | broken_link | circular_link
+
+test "a file that's renamed in its folder is found again, whatever names or succeeds the log" {
+  (name, successor, has_writer) =
+    (names[each(0..names.size)], each(Successor.all), each(false, true))
+  on_ship(`{"name":"web","logs":["` + name + `"]}`, () => {
+    write_file("/links/other", "")
+    make_link("/log/web.log", "/links/absolute")
+    make_link("../log/web.log", "/links/relative")
+    make_link("relative", "/links/chained")
+    make_link("/log", "/alias")
+    web = start_web()
+    start_watcher().signal(:term)
+    wait(1s)
+
+    move("/log/web.log", "/log/web.log.1")
+    match successor {
+      :nothing => {}
+      :file => write_file("/log/web.log", "")
+      :folder => write_file("/log/web.log/inside", "")
+      :broken_link => make_link("/nowhere/web.log", "/log/web.log")
+      :circular_link => make_link("web.log", "/log/web.log")
+    }
+
+    web.write("one\n")
+    if not has_writer { web.close() }
     _ = start_watcher()
     expect rescued() == ["one\n"]
   })
