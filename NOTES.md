@@ -62,6 +62,9 @@
   shown as switched, what was written there so far counts as neither a switch nor a sign of life.
 - A switched rotation stays so even if its file vanishes or gets the log's name again, or its
   remedy's command then fails.
+- A restart looks for a file under the log's name, among writers' descriptors, and in the log's folder
+  and those that its links lead to. Anywhere else, it's "lost track". If one of those places is there
+  and can't be read, the watcher exits with 2, and forgets nothing.
 - After a restart of the watcher, each grace and wait starts over, and all of a service's files wait
   for the remedies of any that's still held. A command whose end was never seen gets its timeout too,
   at every restart, until the file has outlasted it.

@@ -12,6 +12,11 @@ pub fn Identity.is_of(self, stat: io.Stat) -> Bool {
   @device == stat.device and @inode == stat.inode
 }
 
+// Returns none if the path leads to no file, as when its links form a loop.
+pub fn stat_by_name(path: Path) -> io.Stat? {
+  io.stat(path) catch io.Error { reason: :invalid, .. } { none }
+}
+
 pub type Held { pub readonly file: io.File, pub readonly identity: Identity }
 
 pub fn Held.open(path: Path) -> Held {

@@ -160,7 +160,7 @@ fn WatchedLog.follow_live(edit self, is_first_look: Bool) -> Bool {
 
   // The size is read first. If the file still has its name afterward, none of that is stranded.
   extent = live.held.extent()
-  has_name = io.stat(@path) is some(named) and live.held.identity.is_of(named)
+  has_name = held.stat_by_name(@path) is some(named) and live.held.identity.is_of(named)
   if not has_name { return false }
 
   has_grown = extent.size > extent.kept_from(live.extent)
