@@ -1,8 +1,8 @@
 import exec { Script }
 import server/scenarios { CommandResult, set_disk_fault, wait, write_file }
 import ./ship {
-  Descriptor, append_note, delete, expect_report, keep_writing, reload, rescued, restart, results,
-  rotate, run_report, saved_log, start_watcher, start_web, with_pid_file, with_remedies,
+  Descriptor, append_note, delete, expect_report, keep_writing, move, reload, rescued, restart,
+  results, rotate, run_report, saved_log, start_watcher, start_web, with_pid_file, with_remedies,
 }
 
 with scenarios
@@ -336,5 +336,19 @@ test "a restart doesn't take a pause in a hidden writer's lines for a switch" {
     watcher.signal(:kill)
     _ = start_watcher()
     expect results() == ["partly switched, reload: no switch seen"]
+  })
+}
+
+test "a command isn't shown as running for good, if its rotation is over first" {
+  with_pid_file([reload], scene: () => {
+    Exec.register("reload", Script { steps: [:sleep(30s)] })
+    web = start_web()
+    _ = start_watcher()
+    rotate()
+    keep_writing([web], 13)
+    expect results() == ["left behind, reload: running"]
+    move("/log/web.log.1", "/log/web.log")
+    wait(1m)
+    expect results()[0] == "restored, reload: no switch seen"
   })
 }
