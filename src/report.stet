@@ -32,6 +32,9 @@ pub fn verdict(episode: Episode, index: Size) -> Verdict {
       and not episode.attempts[index].was_outlasted
       and not episode.was_left_stopped)
 
+  // Nothing follows a command on behalf of a rotation that's over.
+  claim if result is :running { episode.ended_at is none }
+
   attempt = episode.attempts[index]
   if attempt.failure is not none { return :failed }
   if attempt.was_outlasted { return :outlasted }

@@ -367,6 +367,7 @@ pub fn WatchedLog.release_restored(edit self, live_files: Set<Identity>) {
 
 fn WatchedLog.end_episode(edit self, take episode: Episode) {
   claim if episode.silence.is_alarming or has_alarm(old @past) { has_alarm(@past) }
+  claim @past.last() is some(ended) and ended.ended_at is not none
 
   lines = episode.progress.lines.with_noun("line", "lines")
   events.announce(@subject(), "{episode.standing.label}, with {lines} rescued")
