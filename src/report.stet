@@ -40,7 +40,7 @@ pub fn verdict(episode: Episode, index: Size) -> Verdict {
   if attempt.was_outlasted { return :outlasted }
   has_switched = episode.standing is :switched and not episode.was_left_stopped
   if index + 1 == episode.attempts.size and has_switched { return :worked }
-  if attempt.is_running { :running } else { :unproven }
+  if attempt.is_running and episode.ended_at is none { :running } else { :unproven }
 }
 
 // `logs` are all of one service's.
