@@ -5,6 +5,20 @@
   inspected or was never seen on the old file, anyone's use of its files passes for its own. So after a
   deadly remedy, a stranger on the new file makes it read "worked", and one on the old file "quiet".
   The alternative is never to say "worked" of it, and to want a write after each of its remedies.
+- **Rule 8: should a stranger's write end the alarm?** Anyone's does, so a dead service reads "ok" once
+  another program writes to its log. The alternative is to wait until the service is seen again.
+- **Should a remedy lose its credit to a stranger's lines?** If the service moves to the new file, and
+  another program writes to the old one after the wait, the remedy reads "didn't help". The alternative
+  is to ignore growth in a file that the service is seen to have left.
+- **Rule 1: should "lost track" need attention?** By itself it leaves the exit code at 0, though lines
+  may be missing, as when a file is moved to another folder and closed while the watcher is down. The
+  alternative is exit 1, which would need a way to dismiss it.
+- **Rule 1: should `hold` apply to a writer that was seen, and can no longer be inspected?** It does, so
+  a line that it writes after that much quiet is lost. The alternative is to hold the file until
+  that pid ends, which may be never if the pid has been reused since a reboot.
+- **Rule 1: is a file that shrinks and keeps its first 256 bytes emptied, or cut short?** It counts as
+  cut. So if a file of identical lines is emptied, those written before the next look are missed. The
+  alternative would repeat lines after a power cut.
 
 ## Rules that must always hold
 1. Each complete stranded line is rescued once, in its file's order, even if the watcher is killed
@@ -75,8 +89,9 @@
 - /proc is searched every five polls. A file counts as closed once two searches in a row have found
   no writer, with no growth between them. So one whose writer is on another machine, or outside the
   watcher's pid namespace, is only held while it keeps growing.
-- A writer that was seen, and can no longer be inspected, hasn't closed the file until it ends. Lines
-  that come before the first search to find a writer gone are put down to that writer.
+- A writer that was seen, and can no longer be inspected, hasn't closed the file until it ends, or the
+  file has been quiet for `hold`. Lines that come before the first search to find a writer gone are put
+  down to that writer.
 - Rescue files are private to the watcher's user, and are never removed. One that's taken away starts
   again with the next line. After a crash its last lines may be cut off and written again.
 - The report keeps ten finished rotations for each log, besides those whose files are still held,
