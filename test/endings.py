@@ -120,6 +120,9 @@ def killed_with_a_stranger_on_the_new_file():
 def main_thread_has_ended():
     service, _ = begin("only a thread", [TERM], grace="500ms", hold="1s")
     rotate(1, create=True)
+    wait_for("the rotation", lambda: "retired" in report())
+    time.sleep(3)
+    open("web.go", "w").close()
     wait_for("the thread's line", lambda: rescued("web") == "late\n", 30)
     assert service.wait(30) == -signal.SIGTERM
 

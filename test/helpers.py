@@ -40,9 +40,11 @@ end = time.monotonic() + 300
 number = 0
 if behavior == "only a thread":
     def write_late():
-        time.sleep(6)
-        os.write(log, b"late\n")
-        time.sleep(290)
+        while time.monotonic() < end:
+            if os.path.exists(name + ".go"):
+                os.remove(name + ".go")
+                os.write(log, b"late\n")
+            time.sleep(0.01)
     threading.Thread(target=write_late).start()
     ctypes.CDLL(None).pthread_exit(None)
 while time.monotonic() < end:
