@@ -1,24 +1,9 @@
 # Notes
 
 ## Open questions
-- **Rules 6 and 8: how should a service that can't be seen be judged?** If it has no pid file, can't be
-  inspected or was never seen on the old file, anyone's use of its files passes for its own. So after a
-  deadly remedy, a stranger on the new file makes it read "worked", and one on the old file "quiet".
-  The alternative is never to say "worked" of it, and to want a write after each of its remedies.
-- **Rule 8: should a stranger's write end the alarm?** Anyone's does, so a dead service reads "ok" once
-  another program writes to its log. The alternative is to wait until the service is seen again.
-- **Should a remedy lose its credit to a stranger's lines?** If the service moves to the new file, and
-  another program writes to the old one after the wait, the remedy reads "didn't help". The alternative
-  is to ignore growth in a file that the service is seen to have left.
-- **Rule 1: should "lost track" need attention?** By itself it leaves the exit code at 0, though lines
-  may be missing, as when a file is moved to another folder and closed while the watcher is down. The
-  alternative is exit 1, which would need a way to dismiss it.
-- **Rule 1: should `hold` apply to a writer that was seen, and can no longer be inspected?** It does, so
-  a line that it writes after that much quiet is lost. The alternative is to hold the file until
-  that pid ends, which may be never if the pid has been reused since a reboot.
-- **Rule 1: is a file that shrinks and keeps its first 256 bytes emptied, or cut short?** It counts as
-  cut. So if a file of identical lines is emptied, those written before the next look are missed. The
-  alternative would repeat lines after a power cut.
+- **Is a file deleted if it has lost its name in the log's folder, but has a hard link elsewhere?** It
+  counts as moved, so it's only found if the other name is an old file's too. The alternative is to
+  take it for deleted, which would copy lines that still have a name.
 
 ## Rules that must always hold
 1. Each complete stranded line is rescued once, in its file's order, even if the watcher is killed
@@ -34,6 +19,10 @@
    else's lines.
 8. A service that a remedy has silenced needs attention until its log is written to again.
 9. Later rotations and their remedies never change the result of a rotation that has switched.
+10. Nothing but an old file of a configured log is ever found. A service's other files are never
+    copied, and never bring on a remedy.
+11. Finding a file never has a line rescued twice, however often the watcher is restarted.
+12. `scan` changes nothing and signals nobody.
 
 ## Other rules
 - A line counts as stranded if it was completed after the watcher last saw the file under the log's
@@ -77,14 +66,14 @@
 - A switched rotation stays so even if its file vanishes or gets the log's name again, or its
   remedy's command then fails.
 - A restart looks for a file under the log's name, among writers' descriptors, and in the log's folder
-  and those that its links lead to. Anywhere else, it's "lost track". If one of those places is there
-  and can't be read, the watcher exits with 2, and forgets nothing.
+  and those that its links lead to. Anywhere else, it's "lost track", until a search finds it. If one
+  of those places is there and can't be read, the watcher exits with 2, and forgets nothing.
 - After a restart of the watcher, each grace and wait starts over, and all of a service's files wait
   for the remedies of any that's still held. A command whose end was never seen gets its timeout too,
   at every restart, until the file has outlasted it.
 - A remedy whose signal or command has changed in the config counts as not tried, and a log that has
-  left the config is forgotten. So is a remedy that the watcher was killed before saving, which then
-  raises no alarm.
+  left the config leaves the report. A remedy that the watcher was killed before saving is forgotten,
+  and raises no alarm.
 - A remedy's command shares the watcher's output, and goes on if the watcher stops.
 - /proc is searched every five polls. A file counts as closed once two searches in a row have found
   no writer, with no growth between them. So one whose writer is on another machine, or outside the
@@ -96,3 +85,21 @@
   again with the next line. After a crash its last lines may be cut off and written again.
 - The report keeps ten finished rotations for each log, besides those whose files are still held,
   and forgets those with no remedy first, and those that raise an alarm last.
+- The watcher searches for old files when it starts, and every 25 polls. It takes up each that it
+  doesn't hold as if it had been retired then. Of those that are found together, the ones that the
+  service has open count as the newer.
+- Each link that a log's name leads through counts with its own folder and name, as a pair. A file only
+  goes to the longest name among the logs whose conditions it meets, including who has it open.
+- `scan` shows a path with the links in its folder resolved, and a file with several names once.
+- A folder that can't be listed is only a warning. So is a log's name that can't be looked up, and then
+  only deleted files are found, since any other might be that log. A found file that the watcher can't
+  open puts its service "in trouble".
+- A found file is rescued from its first line if it's deleted, within the service's `backlog`, and
+  otherwise from its unfinished line.
+- A file that the report lists and that's found again gets a second entry, and starts with the gentlest
+  remedy. It goes on from where its rescue stopped, in the same rescue file, whatever `backlog` says.
+- A file that has left the report is found like a new one, but never from before where its rescue
+  stopped. That's remembered for as long as each search sees it open for writing, or under an old file's
+  name.
+- Each deleted file that the watcher holds shows its size in the report, even if it's only held in case
+  of a hidden writer.
