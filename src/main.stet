@@ -1,5 +1,6 @@
 // leftbehind watch CONFIG --state FOLDER
 // leftbehind report --state FOLDER
+// leftbehind scan CONFIG
 // leftbehind check CONFIG
 import cli
 import io
@@ -7,7 +8,9 @@ import settings
 import sockets
 import system
 import ./config { Config }
+import ./events
 import ./report { Report }
+import ./search { Search }
 import ./state { StateFolder }
 import ./watcher
 
@@ -15,6 +18,7 @@ import ./watcher
 type Subcommand =
   | watch(config: cli.File, Options)  // watch the logs until stopped by a signal
   | report(Options)                   // show what has been rescued, and which remedies worked
+  | scan(config: cli.File)            // list the old files that are still open for writing
   | check(config: cli.File)           // check a config file, and show what it asks for
 
 data Options {
@@ -26,7 +30,7 @@ Options is cli.Cli { state as "--state FOLDER" }
 
 fn load_config() -> Config {
   settings.load(() => match cli.given<Subcommand>() {
-    :watch(file, _) | :check(file) => settings.read_json<Config>(file.path())
+    :watch(file, _) | :scan(file) | :check(file) => settings.read_json<Config>(file.path())
     :report(_) => panic("a report needs no config")
   })
 }
@@ -74,10 +78,28 @@ fn show_report(folder: StateFolder) -> u8 {
   if report.needs_attention { 1 } else { 0 }
 }
 
+fn scan(config: Config) -> u8 {
+  // It changes nothing, and signals nobody.
+  claim never uses files except [files.read]
+  claim never uses programs
+
+  search = Search.run(config.services)
+  for problem in search.problems { events.announce("leftbehind", problem) }
+  if not search.census.is_complete {
+    events.announce("leftbehind", "some processes can't be inspected, so files may be missed")
+  }
+
+  for file in search.found { Console.print(report.describe_old_file(file)) }
+  if not search.found.is_empty() { return 1 }
+  Console.print("nothing left behind")
+  0
+}
+
 fn run(command: Subcommand) -> u8 {
   match command {
     :watch(_, options) => watch(load_config(), StateFolder { path: options.state.path() })
     :report(options) => show_report(StateFolder { path: options.state.path() })
+    :scan(_) => scan(load_config())
     :check(_) => {
       show_config(load_config())
       0

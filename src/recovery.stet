@@ -15,7 +15,7 @@ pub fn find_again(log: Path, file: Identity, extent: Extent, census: Census) -> 
     if open_if_same(path, file) is some(found) and is_certain(found, extent) { return found }
   }
 
-  for folder in folders_of(log) {
+  for folder in names_of(log).filter_map(name => name.parent()) {
     if find_in(folder, file, extent) is some(found) { return found }
   }
 
@@ -25,12 +25,13 @@ pub fn find_again(log: Path, file: Identity, extent: Extent, census: Census) -> 
 // Linux follows no more than this for one path.
 const max_links = 40
 
-// The links are followed one by one, since the last one's target may be missing.
-fn folders_of(log: Path) -> List<Path> {
-  var folders = List<Path>(), path = log
+// Returns the path, and each that its links lead to. They're followed one by one, since the last
+// one's target may be missing.
+pub fn names_of(log: Path) -> List<Path> {
+  var names = List<Path>(), path = log
   for _ in 0..=max_links {
     folder = path.parent() else break
-    folders.push(folder)
+    names.push(path)
     bytes = file_details.link_target(path) catch io.Error {
       reason: :missing | :not_folder | :invalid,
       ..,
@@ -43,7 +44,7 @@ fn folders_of(log: Path) -> List<Path> {
       system.any_path(if target.starts_with("/") { target } else { "{folder.display()}/{target}" })
   }
 
-  folders
+  names
 }
 
 fn find_in(folder: Path, file: Identity, extent: Extent) -> Held? {

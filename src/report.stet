@@ -1,6 +1,7 @@
-// Turns the saved state into a report for the operator.
+// Turns the saved state, and what a scan finds, into reports for the operator.
 import printf
 import time
+import ./search { OldFile }
 import ./state { Attempt, Episode, LogRecord, State }
 
 // The worst comes first.
@@ -182,6 +183,17 @@ fn Report.add_episode(edit self, episode: Episode, is_current: Bool) {
 fn describe_attempt(attempt: Attempt, outcome: Verdict) -> Text {
   reason = if attempt.failure is some(failure) { " ({failure})" } else { "" }
   "remedy {attempt.step + 1} at {format_time(attempt.at)}, {attempt.remedy}: {outcome.label}{reason}"
+}
+
+// Returns the file's line in a scan.
+pub fn describe_old_file(file: OldFile) -> Text {
+  size = plain_count(file.size, "byte")
+  printf.replace_control_chars("{file.service}: {file.path}: {size}, {describe_writers(file.pids)}")
+}
+
+// Unlike `with_noun`, this puts no commas in the number.
+fn plain_count(count: Int, noun: Str) -> Text {
+  "{count} {noun}{if count == 1 { "" } else { "s" }}"
 }
 
 fn describe_writers(pids: [Int]) -> Text {

@@ -1,0 +1,148 @@
+// Searches for the logs' old files that are open for writing, whether or not a watcher has seen
+// them.
+import file_details
+import io
+import system
+import ./census { Census, Writer }
+import ./config { Service }
+import ./held { Identity }
+import ./old_name
+import ./recovery
+import ./remedy
+
+// A folder and a name that a log goes by. A log that's named by a link has several.
+data Place {
+  service: Text,
+  pid_file: Path?,
+  log: Text,
+  // The log's position among all those in the config.
+  rank: Size,
+  // This has no links in it.
+  folder: Text,
+  name: Text,
+}
+
+// A file whose folder and name fit a place.
+data Candidate { place: Place, path: Text, file: Identity, size: Int }
+
+pub type OldFile {
+  pub readonly service: Text,
+  pub readonly log: Text,
+  pub readonly path: Text,
+  // Its time of creation is left out, since the file hasn't been opened.
+  pub readonly file: Identity,
+  pub readonly size: Int,
+  pub readonly pids: List<Int>,
+}
+
+pub type Search {
+  // These are in the config's order of logs, then by path, then largest first.
+  pub readonly found: List<OldFile>,
+  pub readonly census: Census,
+  // Says where it couldn't look.
+  pub readonly problems: List<Text>,
+}
+
+pub fn Search.run(services: [Service]) -> Search {
+  var problems = List<Text>()
+  places = places_of(services, edit problems)
+  named = places.flat_map(place => place.named_candidates() catch e {
+    problems.push("can't search for old files of {place.log}: {e}")
+    []
+  })
+
+  census = Census.of(named.map(candidate => candidate.file))
+  written = named.filter(candidate => candidate.is_open_in_service(census))
+  eligible = without_live_files(written, services) catch e {
+    problems.push("can't tell old files from current ones: {e}")
+    []
+  }
+
+  Search { found: choose(eligible).map(chosen => OldFile.of(chosen, census)), census, problems }
+}
+
+fn places_of(services: [Service], edit problems: List<Text>) -> List<Place> {
+  var places = List<Place>(), rank: Size = 0
+  for service in services {
+    for log in service.logs {
+      {
+        for path in recovery.names_of(log) {
+          (folder, name) = locate(path) else continue
+          places.push(Place {
+            service: service.name,
+            pid_file: service.pid_file,
+            log: log.display(),
+            rank,
+            folder,
+            name,
+          })
+        }
+      } catch e {
+        problems.push("can't search for old files of {log}: {e}")
+      }
+
+      rank += 1
+    }
+  }
+
+  places
+}
+
+// Returns the path's real folder and its name, or none if it leads nowhere.
+fn locate(path: Path) -> (Text, Text)? {
+  name = system.decode_file_name((try path.name()).bytes)
+  folder = io.real_path(try path.parent()) catch io.Error {
+    reason: :missing | :not_folder | :invalid,
+    ..,
+  } {
+    return none
+  }
+
+  (folder, name)
+}
+
+fn join(folder: Str, name: Str) -> Text { "{folder.trim_suffix("/")}/{name}" }
+
+fn Place.named_candidates(self) -> List<Candidate> {
+  names = io.list_names(system.any_path(@folder)) catch io.Error {
+    reason: :missing | :not_folder,
+    ..,
+  } {
+    return []
+  }
+
+  names.filter(name => old_name.fits(name, @name)).filter_map(name => {
+    path = join(@folder, name)
+
+    // A link with an old file's name may lead to any of the service's files.
+    entry = try file_details.metadata(system.any_path(path), follow: false)
+    if entry.kind is not :file { return none }
+    file = Identity { device: entry.device, inode: entry.inode, created: none }
+    Candidate { place: self, path, file, size: entry.size }
+  })
+}
+
+fn Candidate.is_open_in_service(self, census: Census) -> Bool {
+  not census.writers_of(@file).is_empty()
+    and not remedy.files_in_use(@place.pid_file, [@file], census).is_empty()
+}
+
+fn without_live_files(candidates: [Candidate], services: [Service]) -> List<Candidate> {
+  live = services.flat_map(service => service.logs.filter_map(log => held.stat_by_name(log)))
+  candidates.filter(candidate => not live.any(stat => candidate.file.is_of(stat)))
+}
+
+// Gives each file to the log with the longest name, and then the first.
+fn choose(candidates: [Candidate]) -> List<Candidate> {
+  var seen = Set<Identity>(), chosen = List<Candidate>()
+  for candidate in candidates.sorted_by(each => (-each.place.name.size, each.place.rank)) {
+    if seen.add(candidate.file) { chosen.push(candidate) }
+  }
+
+  chosen.sorted_by(each => (each.place.rank, each.path[..], -each.size))
+}
+
+fn OldFile.of(candidate: Candidate, census: Census) -> OldFile {
+  Candidate { place, path, file, size } = candidate
+  OldFile { service: place.service, log: place.log, path, file, size, pids: census.pids_of(file) }
+}

@@ -1,0 +1,178 @@
+// The simulated disk can't show a deleted file in /proc, so test/finds.py tries those.
+import unix { Machine, ProcessInfo }
+import server/scenarios { CommandResult, main_host, run_command, write_file }
+import ./ship {
+  Descriptor, delete, exists, make_link, move, rotate, start_web, with_pid_file, write_config,
+}
+
+with scenarios
+
+fn on_web(scene: fn()) { with_pid_file([], sees_all: true, scene: scene) }
+fn scan() -> CommandResult { run_command("scan config.json") }
+
+const nothing = CommandResult { stdout: "nothing left behind\n" }
+
+fn listing(lines: [Str]) -> CommandResult {
+  CommandResult { exit_code: 1, stdout: lines.join("\n") + "\n" }
+}
+
+fn service(name: Str, log: Str, pid_file: Str = "/web.pid") -> Text {
+  `{"name":"` + name + `","logs":["` + log + `"],"pid_file":"` + pid_file + `"}`
+}
+
+test "scan lists a renamed log that the service has open, with all its writers" {
+  on_web(() => {
+    (_, worker, _) = (start_web(1000), start_web(101), start_web(57))
+    expect scan() == nothing
+    rotate()
+    worker.write("x".repeat(1193))
+    expect scan() == listing(["web: /log/web.log.1: 1200 bytes, open in pid 57, 101, 1000"])
+    expect not exists("state")
+
+    worker.close()
+    expect scan() == nothing
+  })
+}
+
+test "a service's other files aren't listed" {
+  on_web(() => {
+    write_file("/elsewhere/data", "")
+    make_link("/elsewhere/data", "/log/web.log.2")
+    others: [Path] = [
+      "/log/web.log.lock",
+      "/log/web.log.1.gz",
+      "/log/web.log2",
+      "/elsewhere/web.log.1",
+      "/elsewhere/data",
+      "/log/web.log (deleted)",
+    ]
+
+    for number, path in others { Descriptor { pid: 100, number }.open(path) }
+    expect scan() == nothing
+  })
+}
+
+test "nor is a file that has any log's name, even through a link" {
+  on_web(() => {
+    _ = start_web()
+    rotate()
+    make_link("/log/web.log.1", "/current")
+    other = each("/log/web.log.1", "/current")
+    write_config(service("web", "/log/web.log") + "," + service("mail", other))
+    expect scan() == nothing
+  })
+}
+
+test "a link's target counts with its own folder and name, and so does the link" {
+  on_web(() => {
+    write_file("/links/other", "")
+    make_link("/log", "/alias")
+    make_link("../alias/web.log", "/links/current")
+    write_config(service("web", "/links/current"))
+    _ = start_web()
+    move("/log/web.log", "/log/web.log.1")
+    others: [Path] = ["/links/current.1", "/links/web.log.1", "/log/current.1"]
+    for number, path in others { Descriptor { pid: 101, number }.open(path) }
+    expect scan() == listing([
+      "web: /links/current.1: 0 bytes, open in pid 101",
+      "web: /log/web.log.1: 7 bytes, open in pid 100",
+    ])
+  })
+}
+
+test "what can't be looked at is a warning, and leaves the exit code alone" {
+  on_web(() => {
+    _ = start_web()
+    rotate()
+    write_file("/mail/mail.log", "")
+    write_config(service("mail", "/mail/mail.log") + "," + service("web", "/log/web.log"))
+    delete("/proc/1")
+    result = scan()
+    expect result.exit_code == 1 and result.stderr.contains("some processes can't be inspected")
+
+    // The mail log could be a link to the web log's old file.
+    main_host().edit_disk(disk => disk.denied.push("/mail/mail.log"))
+    unsure = scan()
+    expect unsure.stdout == nothing.stdout and unsure.exit_code == 0
+    expect unsure.stderr.contains("/mail/mail.log")
+  })
+}
+
+test "scan refuses a bad config" {
+  on_web(() => {
+    write_config("")
+    expect scan().exit_code == 2
+  })
+}
+
+table Stem | text: Str {
+  short    | "x"
+  numbered | "x.1"
+  dated    | "x.1-2"
+}
+
+table Ending | text: Str {
+  bare       | ""
+  number     | ".1"
+  date       | "-2_3"
+  digit      | "2"
+  packed     | ".1.gz"
+}
+
+// Each of the first two is a service's main process.
+table Opener | pid: Int {
+  web        | 100
+  mail       | 200
+  web_worker | 101
+  stranger   | 300
+}
+
+data Drawn { stem: Stem, ending: Ending, opener: Opener }
+type Files = List<Drawn> where it.size <= 6
+
+// The ticket's rule, as a person would apply it to these few names.
+fn is_named_for(name: Str, log: Stem) -> Bool {
+  rest = name.strip_prefix(log.text) else return false
+  rest.size >= 2 and not rest[0].is_digit() and not rest.contains("gz")
+}
+
+test "scan lists exactly the old files, each under the right log" (
+  first: Stem,
+  second: Stem,
+  files: Files,
+) {
+  on_web(() => {
+    Machine.processes[200] = ProcessInfo { name: "mail", parent: 1, memory: none, start_time: 7 }
+    write_file("/mail.pid", "200\n")
+    write_config(
+      service("web", "/log/{first.text}")
+        + ","
+        + service("mail", "/log//{second.text}", "/mail.pid")
+    )
+
+    var openers = Map<Text, List<Int>>()
+    for number, file in files {
+      name = "{file.stem.text}{file.ending.text}"
+      Descriptor { pid: file.opener.pid, number }.open("/log/{name}")
+      openers.get_or_insert(name, []).push_unique(file.opener.pid)
+    }
+
+    var web = "", mail = ""
+    for name in openers.keys().sorted() {
+      if name == first.text or name == second.text { continue }
+      pids = (openers.get(name) else panic("it's a key")).sorted()
+      is_webs = is_named_for(name, first) and (pids.has(100) or pids.has(101))
+      is_mails = is_named_for(name, second) and pids.has(200)
+      line = "/log/{name}: 0 bytes, open in pid {pids.map(pid => "{pid}").join(", ")}\n"
+      if is_mails and (not is_webs or second.text.size > first.text.size) {
+        mail += "mail: {line}"
+      } else if is_webs {
+        web += "web: {line}"
+      }
+    }
+
+    expected = web + mail
+    expect scan()
+      == if expected == "" { nothing } else { CommandResult { exit_code: 1, stdout: expected } }
+  })
+}
