@@ -5,7 +5,7 @@ limits src/main.stet
   // Logs may be anywhere, and /proc's links to open files lead anywhere.
   may read anything
   may edit $--state
-  // The operator's config names the remedies' commands.
+  // The operator's config names the remedies' commands. The only other program is readlink.
   may run anything
-  only src/remedy may use programs
+  only src/remedy, src/descriptor_names may use programs
   only src/watched_service may use src/remedy.start

@@ -1,4 +1,5 @@
 // Finds out from /proc which processes have a file open for writing.
+import file_details
 import io
 import system
 import unix { Machine }
@@ -11,19 +12,30 @@ pub data Writer {
   descriptor: Path,
 }
 
+// Returns the file's size, if it's deleted and the descriptor still leads to it. /proc also says
+// "(deleted)" of a file that has another hard link, or those words in its name, so it's the count
+// of links that decides.
+pub fn Writer.deleted_size(self) -> Int? {
+  details = try file_details.metadata(@descriptor, follow: true)
+  if details.links == 0 and Identity.unopened(details) == @file { details.size } else { none }
+}
+
 pub type Census {
-  writers: List<Writer> = [],
+  pub readonly writers: List<Writer> = [],
+  // Whether it covers every deleted file, besides those that were asked for.
+  has_deleted: Bool,
   // The processes whose descriptors were all looked at.
   inspected: Set<Int> = Set(),
   // False if some process couldn't be inspected, so that a file may have other writers.
   pub readonly is_complete: Bool,
 }
 
-pub fn Census.of(files: [Identity]) -> Census {
-  names = io.list_names("/proc") catch _ { return Census { is_complete: false } }
+pub fn Census.of(files: [Identity], with_deleted: Bool = false) -> Census {
+  var census = Census { has_deleted: with_deleted, is_complete: false }
+  names = io.list_names("/proc") catch _ { return census }
 
   // Where /proc hides other users' processes, it hides init too.
-  var census = Census { is_complete: names.has("1") }
+  census.is_complete = names.has("1")
   for pid in names.filter_map(name => name.to_int()) {
     census.inspected.add(pid)
     census.inspect_process(pid, files) catch e { census.note_failure(pid, e) }
@@ -91,9 +103,16 @@ fn Census.inspect_descriptor(edit self, pid: Int, folder: Path, number: Int, fil
   }
 
   stat = found else return
-  file = files.first_where(file => file.is_of(stat)) else return
+  file =
+    files.first_where(file => file.is_of(stat)) else @deleted_file(descriptor, stat) else return
   flags = descriptor_field(folder, number, "flags:", 8) else fail io.error(descriptor, :invalid)
   if (flags & access_mode_mask) != read_only { @writers.push(Writer { pid, file, descriptor }) }
+}
+
+fn Census.deleted_file(self, descriptor: Path, stat: io.Stat) -> Identity? {
+  if not (@has_deleted and stat.kind is :file) { return none }
+  details = try file_details.metadata(descriptor, follow: true)
+  if details.links == 0 { Identity.unopened(details) } else { none }
 }
 
 const access_mode_mask = 0o3

@@ -2,11 +2,16 @@
 import file_details
 import io
 import json { Json }
-import unix { FileInfo }
+import unix { FileInfo, Metadata }
 
 // An inode's number is reused once its file is gone, so the time of creation is kept too, on a disk
 // that records it.
 pub data Identity is Json { device: Int, inode: Int, created: Int? }
+
+// The time of creation is only known of a file that has been opened.
+pub fn Identity.unopened(details: Metadata) -> Identity {
+  Identity { device: details.device, inode: details.inode, created: none }
+}
 
 pub fn Identity.is_of(self, stat: io.Stat) -> Bool {
   @device == stat.device and @inode == stat.inode

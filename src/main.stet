@@ -8,6 +8,7 @@ import settings
 import sockets
 import system
 import ./config { Config }
+import ./descriptor_names
 import ./events
 import ./report { Report }
 import ./search { Search }
@@ -79,9 +80,9 @@ fn show_report(folder: StateFolder) -> u8 {
 }
 
 fn scan(config: Config) -> u8 {
-  // It changes nothing, and signals nobody.
-  claim never uses files except [files.read]
-  claim never uses programs
+  // It changes nothing, and signals nobody. The only program that it runs is readlink.
+  claim never uses files except [files.read, descriptor_names.read]
+  claim never uses programs except [descriptor_names.read]
 
   search = Search.run(config.services)
   for problem in search.problems { events.announce("leftbehind", problem) }

@@ -1,5 +1,5 @@
-// Finds a service's processes, and carries out one remedy. No other module signals a process or
-// runs a program.
+// Finds a service's processes, and carries out one remedy. No other module signals a service or
+// runs a program from the config.
 import exec
 import file_details
 import io

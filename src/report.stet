@@ -187,8 +187,9 @@ fn describe_attempt(attempt: Attempt, outcome: Verdict) -> Text {
 
 // Returns the file's line in a scan.
 pub fn describe_old_file(file: OldFile) -> Text {
+  path = if file.is_deleted { "{file.path} (deleted)" } else { file.path }
   size = plain_count(file.size, "byte")
-  printf.replace_control_chars("{file.service}: {file.path}: {size}, {describe_writers(file.pids)}")
+  printf.replace_control_chars("{file.service}: {path}: {size}, {describe_writers(file.pids)}")
 }
 
 // Unlike `with_noun`, this puts no commas in the number.

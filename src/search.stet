@@ -5,6 +5,7 @@ import io
 import system
 import ./census { Census, Writer }
 import ./config { Service }
+import ./descriptor_names
 import ./held { Identity }
 import ./old_name
 import ./recovery
@@ -22,14 +23,14 @@ data Place {
   name: Text,
 }
 
-// A file whose folder and name fit a place.
-data Candidate { place: Place, path: Text, file: Identity, size: Int }
+// A file whose folder and name fit a place, or did when it was deleted.
+data Candidate { place: Place, path: Text, is_deleted: Bool, file: Identity, size: Int }
 
 pub type OldFile {
   pub readonly service: Text,
   pub readonly log: Text,
   pub readonly path: Text,
-  // Its time of creation is left out, since the file hasn't been opened.
+  pub readonly is_deleted: Bool,
   pub readonly file: Identity,
   pub readonly size: Int,
   pub readonly pids: List<Int>,
@@ -51,14 +52,16 @@ pub fn Search.run(services: [Service]) -> Search {
     []
   })
 
-  census = Census.of(named.map(candidate => candidate.file))
+  census = Census.of(named.map(candidate => candidate.file), with_deleted: true)
+  deleted = deleted_candidates(census, places, edit problems)
   written = named.filter(candidate => candidate.is_open_in_service(census))
   eligible = without_live_files(written, services) catch e {
     problems.push("can't tell old files from current ones: {e}")
     []
   }
 
-  Search { found: choose(eligible).map(chosen => OldFile.of(chosen, census)), census, problems }
+  found = choose(deleted + eligible).map(chosen => OldFile.of(chosen, census))
+  Search { found, census, problems }
 }
 
 fn places_of(services: [Service], edit problems: List<Text>) -> List<Place> {
@@ -91,14 +94,17 @@ fn places_of(services: [Service], edit problems: List<Text>) -> List<Place> {
 // Returns the path's real folder and its name, or none if it leads nowhere.
 fn locate(path: Path) -> (Text, Text)? {
   name = system.decode_file_name((try path.name()).bytes)
-  folder = io.real_path(try path.parent()) catch io.Error {
-    reason: :missing | :not_folder | :invalid,
-    ..,
-  } {
-    return none
-  }
+  (try real_folder(try path.parent()), name)
+}
 
-  (folder, name)
+// Like `io.real_path`, but the folder may be missing, since a log can be deleted along with it.
+fn real_folder(path: Path) -> Text? {
+  io.real_path(path) catch e {
+    if e.reason is :invalid { return none }
+    if e.reason is not :missing | :not_folder { fail e }
+    (parent, name) = try locate(try recovery.names_of(path).last())
+    join(parent, name)
+  }
 }
 
 fn join(folder: Str, name: Str) -> Text { "{folder.trim_suffix("/")}/{name}" }
@@ -117,9 +123,54 @@ fn Place.named_candidates(self) -> List<Candidate> {
     // A link with an old file's name may lead to any of the service's files.
     entry = try file_details.metadata(system.any_path(path), follow: false)
     if entry.kind is not :file { return none }
-    file = Identity { device: entry.device, inode: entry.inode, created: none }
-    Candidate { place: self, path, file, size: entry.size }
+    file = Identity.unopened(entry)
+    Candidate { place: self, path, is_deleted: false, file, size: entry.size }
   })
+}
+
+fn deleted_candidates(
+  census: Census,
+  places: [Place],
+  edit problems: List<Text>,
+) -> List<Candidate> {
+  // One that can't be looked at is reported below.
+  writers = census.writers.filter(writer => (writer.deleted_size() is not none) catch _ { true })
+  links = descriptor_names.read(writers.map(writer => copy writer.descriptor)) catch e {
+    problems.push("can't tell what deleted files were called: {e}")
+    return []
+  }
+
+  var candidates = List<Candidate>()
+  for index, writer in writers {
+    candidates += candidates_behind(writer, links[index], places) catch e {
+      problems.push("can't tell what a deleted file was called: {e}")
+      []
+    }
+  }
+
+  candidates
+}
+
+// `link` is what /proc called the writer's file.
+fn candidates_behind(writer: Writer, link: Text?, places: [Place]) -> List<Candidate> {
+  // The descriptor may have been closed and reused since the census.
+  size = writer.deleted_size() else return []
+  path = link else fail io.error(writer.descriptor, :denied)
+  (folder, some(name)) = path.trim_suffix(" (deleted)").cut_last('/') else return []
+  places
+    .filter(place => old_name.fits(name, place.name) and place.is_folder_of(writer.pid, folder))
+    .map(place => {
+      Candidate { place, path: join(place.folder, name), is_deleted: true, file: writer.file, size }
+    })
+}
+
+// Whether this is the folder that the process knows by that path. In a container, /var/log isn't
+// the host's. If it has no such folder, as when that's been deleted too, there's only the path to
+// go by.
+fn Place.is_folder_of(self, pid: Int, path: Str) -> Bool {
+  theirs = held.stat_by_name(system.any_path("/proc/{pid}/root{path}"))
+    else return path == @folder.trim_suffix("/")
+  held.stat_by_name(system.any_path(@folder)) is some(ours) and ours.is_same_file(theirs)
 }
 
 fn Candidate.is_open_in_service(self, census: Census) -> Bool {
@@ -143,6 +194,7 @@ fn choose(candidates: [Candidate]) -> List<Candidate> {
 }
 
 fn OldFile.of(candidate: Candidate, census: Census) -> OldFile {
-  Candidate { place, path, file, size } = candidate
-  OldFile { service: place.service, log: place.log, path, file, size, pids: census.pids_of(file) }
+  Candidate { place, path, is_deleted, file, size } = candidate
+  pids = census.pids_of(file)
+  OldFile { service: place.service, log: place.log, path, is_deleted, file, size, pids }
 }

@@ -2,7 +2,8 @@
 import unix { Machine, ProcessInfo }
 import server/scenarios { CommandResult, main_host, run_command, write_file }
 import ./ship {
-  Descriptor, delete, exists, make_link, move, rotate, start_web, with_pid_file, write_config,
+  Descriptor, delete, exists, make_link, move, on_disk, rotate, start_web, with_pid_file,
+  write_config,
 }
 
 with scenarios
@@ -174,5 +175,16 @@ test "scan lists exactly the old files, each under the right log" (
     expected = web + mail
     expect scan()
       == if expected == "" { nothing } else { CommandResult { exit_code: 1, stdout: expected } }
+  })
+}
+
+test "a folder is told by what it is, and not by the path that a container gives it" {
+  on_web(() => {
+    write_file("/proc/100/root/log/other", "")
+    make_link("../../../log", "/proc/100/root/mounted")
+    place = Place { service: "", pid_file: none, log: "", rank: 0, folder: "/log", name: "" }
+    paths: [(Int, Str)] = [(100, "/log"), (100, "/mounted"), (100, "/gone"), (101, "/log")]
+    answers = on_disk(() => paths.map(((pid, path)) => place.is_folder_of(pid, path)))
+    expect answers == [false, true, false, true]
   })
 }

@@ -38,7 +38,7 @@ pub fn start_watcher() -> HostProcess {
   watcher
 }
 
-fn on_disk<R: Owned>(work: fn() -> R fails io.Error) -> R {
+pub fn on_disk<R: Owned>(work: fn() -> R fails io.Error) -> R {
   main_host().run_function(() => work() catch e { panic("the test couldn't use the disk: {e}") })
 }
 

@@ -3,8 +3,6 @@
 import os
 import re
 import signal
-import subprocess
-import sys
 import time
 
 from helpers import *
@@ -155,17 +153,7 @@ def rotated_again_as_the_hold_ends():
     expect(0, "ok", "switched", "SIGHUP: worked", "switched", "SIGHUP: worked")
 
 
-CASES = {case.__name__: case for case in [
+run_cases([
     note_after_a_quiet_switch, stranger_on_the_old_file, child_on_the_old_file, killed,
     killed_with_a_short_hold, killed_beside_a_stranger, killed_with_a_stranger_on_the_new_file,
-    main_thread_has_ended, mended_by_hand_and_rotated_again, rotated_again_as_the_hold_ends]}
-
-if len(sys.argv) > 1:
-    CASES[sys.argv[1]]()
-else:
-    runs = {}
-    for name in CASES:
-        os.mkdir(name)
-        runs[name] = subprocess.Popen([sys.executable, os.path.abspath(__file__), name], cwd=name)
-    failed = [name for name, run in runs.items() if run.wait() != 0]
-    assert not failed, failed
+    main_thread_has_ended, mended_by_hand_and_rotated_again, rotated_again_as_the_hold_ends])

@@ -134,3 +134,16 @@ def rescue_files(name):
 
 def rescued(name):
     return "".join(read(file) for file in rescue_files(name))
+
+
+def run_cases(cases):
+    """Runs the cases side by side, each in a process and a folder of its own."""
+    by_name = {case.__name__: case for case in cases}
+    if len(sys.argv) > 1:
+        return by_name[sys.argv[1]]()
+    runs = {}
+    for name in by_name:
+        os.mkdir(name)
+        runs[name] = subprocess.Popen([sys.executable, os.path.abspath(sys.argv[0]), name], cwd=name)
+    failed = [name for name, run in runs.items() if run.wait() != 0]
+    assert not failed, failed
