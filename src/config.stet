@@ -20,6 +20,8 @@ pub data Service is Json {
   pid_file: Path? = none,
   // How long the service has to switch by itself after a rotation.
   grace: Period = Period { length: 30s },
+  // How much of a deleted file's end to rescue when it's found. None means all of it.
+  backlog: Backlog? = none,
   // The gentlest comes first.
   remedies: List<Remedy> = [],
 }
@@ -39,6 +41,7 @@ pub data Remedy is Json {
 
 // A service's name is also the name of its folder of rescued lines.
 pub type Name = Text where is_name(it), "must be letters, digits and . _ - @, and not start with ."
+pub type Backlog = Int where it >= 0, "must be a whole number of bytes, from 0"
 pub type CommandLine = List<Text> where not it.is_empty(), "needs a program"
 
 pub data Period { length: Duration } where length > 0s

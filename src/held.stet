@@ -121,6 +121,28 @@ pub fn last_line_end(file: io.File, from: Size, to: Size) -> Size? {
   none
 }
 
+// Returns the offset just after the first newline in the range.
+pub fn first_line_end(file: io.File, from: Size, to: Size) -> Size? {
+  require from <= to
+  claim if succeeds and result is some(end) { from < end <= to }
+  claim every contents: List<u8> {
+    if succeeds and reads_from(file.name, contents) {
+      if result is some(end) {
+        is_line_end(contents, end) and has_no_newline(contents, from, end - 1)
+      } else {
+        has_no_newline(contents, from, to)
+      }
+    }
+  }
+
+  for start in from..to by chunk_size {
+    chunk = read_range(file, start, min(start + chunk_size, to))
+    if chunk.find('\n') is some(index) { return start + index + 1 }
+  }
+
+  none
+}
+
 // Returns the offset of the first byte in the range that isn't zero, or else the range's end.
 pub fn skip_zeros(file: io.File, from: Size, to: Size) -> Size {
   require from <= to

@@ -40,6 +40,10 @@ fn show_config(config: Config) {
   for service in config.services {
     Console.print("{service.name}: has {service.grace} to switch by itself")
     for path in service.logs { Console.print("  log {path}") }
+    if service.backlog is some(size) {
+      Console.print("  backlog {report.plain_count(size, "byte")}")
+    }
+
     for index, remedy in service.remedies {
       Console.print("  remedy {index + 1}: {remedy.name()}, then wait {remedy.wait}")
     }

@@ -24,6 +24,12 @@ test "check shows each service's logs and remedies" with scenarios {
   expect check_services(service) == CommandResult { stdout: expected }
 }
 
+test "check shows a backlog that's set" with scenarios {
+  size = each(0, 1200, Int.max_value())
+  result = check_services(`{"name":"a","logs":["/a"],"backlog":` + "{size}" + "}")
+  expect result.exit_code == 0 and result.stdout.contains("\n  backlog {size} bytes\n")
+}
+
 const bad_configs: [(Str, Str)] = [
   ("", "needs at least one service"),
   (`{"name":"a","logs":[]}`, "needs at least one log"),
@@ -33,6 +39,9 @@ const bad_configs: [(Str, Str)] = [
   (`{"name":"a","logs":["/a"]},{"name":"b","logs":["/a"]}`, "lists a log twice"),
   (`{"name":"a","logs":["/a"],"grace":"0s"}`, "must be a time above zero"),
   (`{"name":"a","logs":["/a"],"graze":"5s"}`, "graze"),
+  (`{"name":"a","logs":["/a"],"backlog":-1}`, "must be a whole number of bytes"),
+  (`{"name":"a","logs":["/a"],"backlog":1.5}`, "backlog"),
+  (`{"name":"a","logs":["/a"],"backlog":"1MB"}`, "backlog"),
   (`{"name":"a","logs":["/a"],"remedies":[{}]}`, "needs either signal or run"),
   (`{"name":"a","logs":["/a"],"remedies":[{"run":[]}]}`, "needs a program"),
   (`{"name":"a","logs":["/a"],"remedies":[{"signal":"HUP"}]}`, "needs a pid_file"),

@@ -193,7 +193,7 @@ pub fn describe_old_file(file: OldFile) -> Text {
 }
 
 // Unlike `with_noun`, this puts no commas in the number.
-fn plain_count(count: Int, noun: Str) -> Text {
+pub fn plain_count(count: Int, noun: Str) -> Text {
   "{count} {noun}{if count == 1 { "" } else { "s" }}"
 }
 

@@ -5,6 +5,7 @@
 // rescue file back to what Progress counts, which is why no line comes out twice.
 import io
 import json { Json }
+import ./config { Backlog }
 import ./held { Extent, Held }
 
 pub data Progress is Json {
@@ -56,6 +57,35 @@ pub fn Rescue.resume(take progress: Progress, target: Path) -> Rescue {
 }
 
 pub spec fn Rescue.is_fresh(self) -> Bool { @searched == @progress.offset and not @is_saved }
+
+// Passes over the lines that begin before the file's last `backlog` bytes, but never over an
+// unfinished one. Returns how many bytes that was.
+pub fn Rescue.pass_over(edit self, source: Held, backlog: Backlog) -> Size {
+  claim @progress == Progress { ..old @progress, offset: @progress.offset }
+  claim if succeeds { @progress.offset == old @progress.offset + result }
+  claim every contents: List<u8> {
+    if succeeds and held.reads_from(source.file.name, contents) {
+      size = @progress.extent.size
+      start = @progress.offset
+
+      // It goes no further than the first line that begins within the backlog,
+      (result == 0
+          or (held.is_line_end(contents, start)
+            and held.has_no_newline(contents, size - backlog - 1, start - 1)))
+        // and only stops short of the backlog for the unfinished line.
+        and (start >= size - backlog or held.has_no_newline(contents, start, size))
+    }
+  }
+
+  (from, end) = (@progress.offset, @progress.extent.size)
+  if end - from <= backlog { return 0 }
+  before_backlog: Size = end - backlog - 1
+  offset = held.first_line_end(source.file, before_backlog, end)
+    else held.last_line_end(source.file, from, before_backlog)
+    else from
+  (@progress.offset, @searched) = (offset, offset)
+  offset - from
+}
 
 // Removes the part of a line that a crash may have left in a rescue file. Whole lines that weren't
 // counted stay, in case the retired file can no longer supply them.

@@ -1,6 +1,6 @@
 import io
 import system { FakeDisk }
-import ./held { Held }
+import ./held { Extent, Held }
 
 with Fs, Disk, FileInfo, FileControl = FakeDisk.new()
 
@@ -93,6 +93,43 @@ test "a full disk only delays the lines" {
   expect rig.catch_up() fails io.Error { reason: :full, .. }
   Fs.free_bytes = 1000
   expect rig.catch_up() == "one\ntwo\n"
+}
+
+// Returns what's rescued of a file that's found with this text, once its last line is complete, and
+// how many bytes were passed over.
+fn with_backlog(text: Str, backlog: Backlog) -> (Text, Size) {
+  var rig = Rig.new(text)
+  rig.rescue = Rescue.begin(rig.source, Extent {}, "rescued")
+  passed_over = rig.rescue.pass_over(rig.source, backlog)
+  rig.writer.add("!\n")
+  (rig.catch_up(), passed_over)
+}
+
+expect with_backlog("one\ntwo\nthree\n", 14) == ("one\ntwo\nthree\n!\n", 0)
+expect with_backlog("one\ntwo\nthree\n", 10) == ("two\nthree\n!\n", 4)
+expect with_backlog("one\ntwo\nthree\n", 9) == ("three\n!\n", 8)
+expect with_backlog("one\ntwo\nthree\n", 0) == ("!\n", 14)
+expect with_backlog("one\ntw", each(0, 1, 2)) == ("tw!\n", 4)
+expect with_backlog("x".repeat(600_000) + "\nlast", 599_000) == ("last!\n", 600_001)
+
+type Length = Int where 0 <= it <= 5
+type SmallBacklog = Int where 0 <= it <= 40
+
+test "a backlog keeps just the lines that begin within it, and the unfinished one" (
+  lines: List<Length>,
+  unfinished: Length,
+  backlog: SmallBacklog,
+) {
+  size = lines.sum(length => length + 1) + unfinished
+  var text = "", kept = ""
+  for length in lines {
+    line = "x".repeat(length) + "\n"
+    if size - text.size <= backlog { kept += line }
+    text += line
+  }
+
+  tail = "y".repeat(unfinished)
+  expect with_backlog(text + tail, backlog) == ("{kept}{tail}!\n", text.size - kept.size)
 }
 
 // `free_space` turns some of the bytes that are safely rescued into a hole.
