@@ -17,6 +17,11 @@ pub fn Identity.is_of(self, stat: io.Stat) -> Bool {
   @device == stat.device and @inode == stat.inode
 }
 
+// While either file is open, this means that they're the same.
+pub fn Identity.has_inode_of(self, other: Identity) -> Bool {
+  @device == other.device and @inode == other.inode
+}
+
 // Returns none if the path leads to no file, as when its links form a loop.
 pub fn stat_by_name(path: Path) -> io.Stat? {
   io.stat(path) catch io.Error { reason: :invalid, .. } { none }

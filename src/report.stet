@@ -150,7 +150,8 @@ fn Report.add_episode(edit self, episode: Episode, is_current: Bool) {
     any index, own in episode.attempts { own == attempt and outcome == verdict(episode, index) }
   }
 
-  @add(2, "retired {format_time(episode.retired_at)}: {episode.standing.label}")
+  event = if episode.was_found { "found" } else { "retired" }
+  @add(2, "{event} {format_time(episode.retired_at)}: {episode.standing.label}")
   if is_current {
     growth = if episode.last_growth is some(at) {
       "last grew {format_time(at)}"
@@ -172,6 +173,10 @@ fn Report.add_episode(edit self, episode: Episode, is_current: Bool) {
     @add(3, "{progress.lines.with_noun("line", "lines")} rescued to {@rescue_folder}/{name}")
   }
 
+  if episode.passed_over > 0 {
+    @add(3, "{plain_count(episode.passed_over, "earlier byte")} not rescued")
+  }
+
   if progress.extent.size > progress.offset {
     bytes = (progress.extent.size - progress.offset).with_noun("byte", "bytes")
     @add(3, "{bytes} not rescued{if is_current { " yet" } else { "" }}")
@@ -187,9 +192,10 @@ fn describe_attempt(attempt: Attempt, outcome: Verdict) -> Text {
 
 // Returns the file's line in a scan.
 pub fn describe_old_file(file: OldFile) -> Text {
-  path = if file.is_deleted { "{file.path} (deleted)" } else { file.path }
   size = plain_count(file.size, "byte")
-  printf.replace_control_chars("{file.service}: {path}: {size}, {describe_writers(file.pids)}")
+  printf.replace_control_chars(
+    "{file.service}: {file.description()}: {size}, {describe_writers(file.pids)}"
+  )
 }
 
 // Unlike `with_noun`, this puts no commas in the number.

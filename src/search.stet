@@ -6,7 +6,7 @@ import system
 import ./census { Census, Writer }
 import ./config { Service }
 import ./descriptor_names
-import ./held { Identity }
+import ./held { Held, Identity }
 import ./old_name
 import ./recovery
 import ./remedy
@@ -34,6 +34,10 @@ pub type OldFile {
   pub readonly file: Identity,
   pub readonly size: Int,
   pub readonly pids: List<Int>,
+  // Whether the pid file's process or a descendant is among those.
+  pub readonly is_open_in_service: Bool,
+  place: Place,
+  writers: List<Writer>,
 }
 
 pub type Search {
@@ -195,6 +199,47 @@ fn choose(candidates: [Candidate]) -> List<Candidate> {
 
 fn OldFile.of(candidate: Candidate, census: Census) -> OldFile {
   Candidate { place, path, is_deleted, file, size } = candidate
-  pids = census.pids_of(file)
-  OldFile { service: place.service, log: place.log, path, is_deleted, file, size, pids }
+  OldFile {
+    service: place.service,
+    log: place.log,
+    path,
+    is_deleted,
+    file,
+    size,
+    pids: census.pids_of(file),
+    is_open_in_service: candidate.is_open_in_service(census),
+    place,
+    writers: census.writers_of(file),
+  }
+}
+
+pub fn OldFile.description(self) -> Text {
+  if @is_deleted { "{@path} (deleted)" } else { @path }
+}
+
+// Returns none if the file has been closed or renamed since the search. Its descriptor and its
+// inode may both have gone to another file by now, so it's looked at again once it's held.
+pub fn OldFile.open(self) -> Held? {
+  for writer in @writers {
+    file = Held.open(writer.descriptor) catch io.Error {
+      reason: :missing | :not_file | :is_folder,
+      ..,
+    } {
+      continue
+    }
+
+    if file.identity.has_inode_of(@file) and @is_still_old(writer) { return file }
+  }
+
+  none
+}
+
+fn OldFile.is_still_old(self, writer: Writer) -> Bool {
+  if @is_deleted {
+    link = descriptor_names.read([writer.descriptor])[0]
+    return not candidates_behind(writer, link, [@place]).is_empty()
+  }
+
+  file_details.metadata(system.any_path(@path), follow: false) is some(entry)
+    and Identity.unopened(entry) == @file
 }

@@ -84,6 +84,7 @@ pub fn start_web(pid: Int = 100) -> Descriptor {
 pub fn exists(path: Path) -> Bool { on_disk(() => io.exists(path)) }
 pub fn move(from: Path, to: Path) { on_disk(() => io.rename(from, to)) }
 pub fn make_link(target: Path, at: Path) { on_disk(() => file_details.make_symlink(target, at)) }
+pub fn set_mode(path: Path, mode: Int) { on_disk(() => file_details.chmod(path, mode)) }
 pub fn delete(path: Path) { on_disk(() => io.remove_tree(path)) }
 
 // Renames a log and creates its successor, as logrotate does.

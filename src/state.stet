@@ -74,6 +74,10 @@ pub data LiveRecord is Json { file: Identity, extent: Extent, last_growth: Momen
 pub data Episode is Json {
   file: Identity,
   retired_at: Moment,
+  // Whether a search found it, and how many of the bytes that it had then are left out of the
+  // rescue.
+  was_found: Bool = false,
+  passed_over: Size = 0,
   // This is none for a file that was gone before the watcher could look at it again.
   rescue_name: Text?,
   progress: Progress,

@@ -2,11 +2,14 @@
 import error
 import io
 import ./census { Census }
+import ./config { Backlog }
 import ./events
 import ./held { Extent, Held, Identity }
+import ./history { Beginning, History }
 import ./recovery
 import ./rescue { Progress, Rescue }
 import ./retired { Retired, Timing }
+import ./search { OldFile }
 import ./sighting { Whereabouts }
 import ./state { Episode, LiveRecord, LogRecord, StateFolder }
 
@@ -18,8 +21,10 @@ pub type WatchedLog {
   pub readonly timing: Timing,
   live: Live? = none,
   pub retired: List<Retired> = [],
-  past: List<Episode> = [],
+  pub readonly past: List<Episode> = [],
   problem: Text? = none,
+  // Why a file that the latest search found couldn't be taken up.
+  search_problem: Text? = none,
 }
   claim every method { @timing == old @timing }
   // Once a rotation is over, nothing but a write to the log ends its alarm.
@@ -126,7 +131,7 @@ pub fn WatchedLog.record(self) -> LogRecord {
       extent: live.extent,
       last_growth: live.last_growth,
     }),
-    problem: @problem,
+    problem: @problem else @search_problem,
     retired: @retired.map(file => file.record()),
     past: @past,
   }
@@ -260,6 +265,64 @@ pub fn WatchedLog.open_successor(edit self, edit live_files: Set<Identity>) {
 
   // What a new file starts with may be a header, or a copy of the old one.
   @set_new_grown(false)
+}
+
+// Takes up the files that a search has found, and that no log holds.
+pub fn WatchedLog.take_up(
+  edit self,
+  found: [OldFile],
+  backlog: Backlog?,
+  history: History,
+  folder: StateFolder,
+) {
+  // The service's own files count as the newer, so that a stranger's lines in the others don't
+  // bring on a remedy.
+  var problem: Text? = none
+  for old in found.sorted_by(old => old.is_open_in_service) {
+    @retire_found(old, backlog, history, folder) catch e {
+      problem = "can't take up {old.path}: {e}"
+    }
+  }
+
+  events.note_problem(edit @search_problem, @subject(), problem)
+}
+
+fn WatchedLog.retire_found(
+  edit self,
+  found: OldFile,
+  backlog: Backlog?,
+  history: History,
+  folder: StateFolder,
+) {
+  // Its grace is the config's, and what it or the log already holds is neither growth nor use.
+  claim before Retired.new(_, _, episode, _, timing) {
+    timing == old @timing and episode.last_growth is none and not episode.has_new_grown
+  }
+
+  file = found.open() else return
+
+  // A file that still has a name keeps its earlier lines.
+  limit: Backlog? = if found.is_deleted { backlog } else { 0 }
+  new_name = retired.rescue_name(@service, @path, file.identity)
+  Beginning { rescue, rescue_name, passed_over } =
+    take history.begin_rescue(file, limit, new_name, folder)
+  episode = Episode {
+    file: file.identity,
+    retired_at: Clock.now(),
+    was_found: true,
+    passed_over,
+    rescue_name,
+    progress: rescue.progress,
+    old_writers: found.pids,
+  }
+
+  @retired.push(Retired.new(file, rescue, episode, @subject(), @timing))
+  events.announce(@subject(), "found {found.description()}")
+}
+
+pub fn WatchedLog.holds(self, file: Identity) -> Bool {
+  (@live_file() is some(live) and live.has_inode_of(file))
+    or @retired.any(old => old.held.identity.has_inode_of(file))
 }
 
 // Returns the files whose writers have to be known, oldest first.

@@ -3,10 +3,13 @@
 import sockets
 import ./census { Census }
 import ./config { Config }
+import ./descriptor_names
 import ./events
+import ./history { History }
 import ./remedy
 import ./rescue
 import ./retired { Retired }
+import ./search { Search }
 import ./state { LogRecord, State, StateFolder, save_period }
 import ./watched_log { WatchedLog }
 import ./watched_service { WatchedService }
@@ -14,12 +17,17 @@ import ./watched_service { WatchedService }
 // A census reads all of /proc, so it's taken less often than a look.
 const polls_per_census = 5
 
+// A search also reads the logs' folders. This leaves some room below the 30 that's promised.
+const polls_per_search = 25
+
 type Watcher {
   poll: Duration,
   folder: StateFolder,
   services: List<WatchedService>,
   next_census: MonotonicTime = MonotonicTime.distant_past(),
   has_warned_of_hidden_writers: Bool = false,
+  next_search: MonotonicTime = MonotonicTime.distant_past(),
+  search_problem: Text? = none,
   // What the state file is known to hold, apart from the sizes of healthy logs.
   saved: List<LogRecord>? = none,
   next_save: MonotonicTime = MonotonicTime.distant_past(),
@@ -28,8 +36,13 @@ type Watcher {
 
 // Watches until a signal arrives. Returns false if some lines or the state couldn't be saved then.
 pub fn run(config: Config, folder: StateFolder, stop: sockets.SignalQueue) -> Bool {
-  // Every signal and command goes through carry_out, whose callers prove that it's called for.
-  claim never uses programs except [watched_service.carry_out, remedy.Job.poll]
+  // Every signal and command goes through carry_out, whose callers prove that it's called for. The
+  // only other program is a search's readlink.
+  claim never uses programs except [
+    watched_service.carry_out,
+    remedy.Job.poll,
+    descriptor_names.read,
+  ]
 
   // Nothing else clears a rescue file for writing.
   claim never uses rescue.Rescue.note_saved except [Watcher.rescue_and_save]
@@ -49,7 +62,11 @@ pub fn run(config: Config, folder: StateFolder, stop: sockets.SignalQueue) -> Bo
   var watcher = Watcher { poll: config.poll.length, folder, services }
   if folder.load() is some(state) { watcher.resume(state) }
   loop {
+    // The look comes between, so that a log that has just been rotated is retired and not found,
+    // and what's written to a log during the search doesn't count for a found file.
+    search = watcher.search_if_due(config)
     watcher.look()
+    if search is some(finished) { watcher.take_up(finished) }
     watcher.take_census()
 
     // Remedies don't wait for a save, since they're needed most when the disk is full. One that a
@@ -100,6 +117,27 @@ fn Watcher.look(edit self) {
   var live_files = Set.of(@map_logs(log => log.live_file()).filter_map(file => file))
   each_log(edit @services, log => log.open_successor(edit live_files))
   each_log(edit @services, log => log.release_restored(live_files))
+}
+
+fn Watcher.search_if_due(edit self, config: Config) -> Search? {
+  now = Clock.monotonic()
+  if now < @next_search { return none }
+  @next_search = now + @poll * polls_per_search
+  search = Search.run(config.services)
+  problem: Text? = if search.problems.is_empty() { none } else { search.problems.join("; ") }
+  events.note_problem(edit @search_problem, "search", problem)
+  search
+}
+
+fn Watcher.take_up(edit self, search: Search) {
+  unheld = search.found.filter(found => not @map_logs(log => log.holds(found.file)).has(true))
+  history = History { listed: @map_logs(log => copy log.past).join([]) }
+  for edit service in @services {
+    for edit log in service.logs {
+      own = unheld.filter(found => found.log == log.path.display())
+      log.take_up(own, service.config.backlog, history, @folder)
+    }
+  }
 }
 
 fn Watcher.take_census(edit self) {

@@ -1,0 +1,53 @@
+// Decides where a found file's rescue begins, given what the watcher has done with it before.
+import ./config { Backlog }
+import ./held { Extent, Held }
+import ./rescue { Progress, Rescue }
+import ./state { Episode, StateFolder }
+
+// The rotations that are over, of every log.
+pub data History { listed: List<Episode> }
+
+pub data Beginning { rescue: Rescue, rescue_name: Text, passed_over: Size }
+
+// `new_name` is for a file that has no rescue file yet.
+pub fn History.begin_rescue(
+  self,
+  file: Held,
+  backlog: Backlog?,
+  new_name: Str,
+  folder: StateFolder,
+) -> Beginning {
+  extent = file.extent()
+  listed = @listed.filter(episode => is_about(episode, file, extent))
+  earlier = listed.max_by(episode => episode.retired_at)
+  rescue_name: Text = earlier?.rescue_name else new_name
+  var rescue = go_on(earlier, file, extent, folder.rescue_file(rescue_name))
+  passed_over = if listed.is_empty() and backlog is some(limit) {
+    rescue.pass_over(file, limit)
+  } else {
+    0
+  }
+
+  Beginning { rescue, rescue_name, passed_over }
+}
+
+// The device isn't compared, since a reboot can renumber it. Without a time of creation, only its
+// first bytes tell a file from a newer one in the same inode.
+fn is_about(episode: Episode, file: Held, extent: Extent) -> Bool {
+  episode.file.inode == file.identity.inode
+    and episode.file.created == file.identity.created
+    and (file.identity.created is not none or extent.kept_from(episode.progress.extent) > 0)
+}
+
+// An earlier rescue goes on in its own file, since a crash may have left lines there that it hadn't
+// counted. The next batch cuts those off.
+fn go_on(earlier: read Episode?, file: Held, extent: Extent, target: Path) -> Rescue {
+  episode = earlier else return Rescue.resume(Progress { extent, offset: 0 }, target)
+
+  // This one was lost track of while it had the log's name.
+  if episode.rescue_name is none { return Rescue.begin(file, episode.progress.extent, target) }
+
+  var rescue = Rescue.resume(Progress { ..episode.progress, lines: 0 }, target)
+  rescue.follow(extent)
+  rescue
+}
