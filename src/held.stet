@@ -41,6 +41,8 @@ pub fn Held.open(path: Path) -> Held {
   Held { file, identity: Identity { device: stat.device, inode: stat.inode, created } }
 }
 
+pub fn Held.is_deleted(self) -> Bool { file_details.metadata_of(@file).links == 0 }
+
 // A file's size and its first bytes. Those give away a file that was emptied and has grown again.
 pub data Extent is Json { size: Size = 0, head: List<u8> = [] }
 

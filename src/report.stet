@@ -140,16 +140,17 @@ fn Report.add_log(edit self, log: LogRecord) {
   @add(1, if log.live is none and log.problem is none { "{log.path} (missing)" } else { log.path })
   if log.problem is some(problem) { @add(2, "problem: {problem}") }
   for episode in reverse (log.past + log.retired).sorted_by(old => old.retired_at) {
-    @add_episode(episode, is_current: log.retired.has(episode) and not episode.is_held_in_case())
+    @add_episode(episode, is_held: log.retired.has(episode))
   }
 }
 
-fn Report.add_episode(edit self, episode: Episode, is_current: Bool) {
+fn Report.add_episode(edit self, episode: Episode, is_held: Bool) {
   // Each remedy is shown with its own verdict.
   claim before describe_attempt(attempt, outcome) {
     any index, own in episode.attempts { own == attempt and outcome == verdict(episode, index) }
   }
 
+  is_current = is_held and not episode.is_held_in_case()
   event = if episode.was_found { "found" } else { "retired" }
   @add(2, "{event} {format_time(episode.retired_at)}: {episode.standing.label}")
   if is_current {
@@ -162,6 +163,10 @@ fn Report.add_episode(edit self, episode: Episode, is_current: Bool) {
     @add(3, "old file: {describe_writers(episode.old_writers)}; {growth}")
     new_growth = if episode.has_new_grown { "has grown" } else { "hasn't grown" }
     @add(3, "new file: {describe_writers(episode.new_writers)}; {new_growth}")
+  }
+
+  if is_held and episode.is_deleted {
+    @add(3, "deleted file still open: {plain_count(episode.progress.extent.size, "byte")}")
   }
 
   for index, attempt in episode.attempts {

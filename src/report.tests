@@ -352,3 +352,22 @@ test "a command isn't shown as running for good, if its rotation is over first" 
     expect results()[0] == "restored, reload: no switch seen"
   })
 }
+
+test "a deleted file shows its size for as long as the watcher holds it, even once it has switched" {
+  with_pid_file([], hold: 1m, scene: () => {
+    web = start_web()
+    _ = start_watcher()
+    rotate()
+    web.write("x".repeat(1192) + "\n")
+    wait(2s)
+    web.open("/log/web.log")
+    wait(15s)
+    expect results() == ["switched"] and not run_report().stdout.contains("deleted")
+
+    delete("/log/web.log.1")
+    wait(1s)
+    expect_report(0, ["web: ok", "Z: switched\n      deleted file still open: 1200 bytes\n"])
+    wait(1m)
+    expect saved_log().retired.is_empty() and not run_report().stdout.contains("deleted")
+  })
+}

@@ -145,8 +145,11 @@ pub fn Retired.look(edit self) {
 
   now = Clock.monotonic()
   @was_readable = false
-  extent = @held.extent() catch e { return @note_problem("can't read the old file: {e}") }
-  @was_readable = true
+  (extent, is_deleted) = (@held.extent(), @held.is_deleted()) catch e {
+    return @note_problem("can't read the old file: {e}")
+  }
+
+  (@was_readable, @episode.is_deleted) = (true, is_deleted)
 
   if extent.size > extent.kept_from(@rescue.progress.extent) {
     (@grew_at, @episode.last_growth) = (now, Clock.now())

@@ -81,6 +81,7 @@ pub data Episode is Json {
   // This is none for a file that was gone before the watcher could look at it again.
   rescue_name: Text?,
   progress: Progress,
+  is_deleted: Bool = false,
   standing: Standing = :quiet,
   // The processes that have the old file and the new one open for writing.
   old_writers: List<Int> = [],

@@ -92,8 +92,9 @@ test "a switched rotation keeps its result for as long as its own file is left a
   })
 }
 
-// Returns the exit code and the report after each turn, without the time of the last save or the
-// rescue files' names. It skips the turns that would leave an old file with no writer ever seen, or
+// Returns the exit code and the report after each turn, without the time of the last save, the
+// rescue files' names, or the sizes of deleted files, which are held for longer if a writer may be
+// hidden. It skips the turns that would leave an old file with no writer ever seen, or
 // grow one with none in sight.
 fn reports(start: Pause, turns: Turns, sees_all: Bool) -> List<Text> {
   var seen = List<Text>()
@@ -106,7 +107,9 @@ fn reports(start: Pause, turns: Turns, sees_all: Bool) -> List<Text> {
 
       voyage.play(turn)
       report = run_report()
-      lines = report.stdout.lines()[1..].map(line => copy line.cut_text(" to state/").0)
+      lines = report.stdout.lines()[1..]
+        .filter(line => not line.contains("deleted file still open"))
+        .map(line => copy line.cut_text(" to state/").0)
       seen.push("{report.exit_code} {lines.join("\n")}")
     }
   })

@@ -217,6 +217,7 @@ fn WatchedLog.retire_live(edit self, folder: StateFolder) {
   live = @live else panic("the caller holds a live file")
   name = retired.rescue_name(@service, @path, live.held.identity)
   rescue = Rescue.begin(live.held, live.extent, folder.rescue_file(name))
+  is_deleted = live.held.is_deleted()
   extent = rescue.progress.extent
   if extent.size > extent.kept_from(live.extent) { @note_write(is_start_of_file: false) }
 
@@ -227,6 +228,7 @@ fn WatchedLog.retire_live(edit self, folder: StateFolder) {
     retired_at: Clock.now(),
     rescue_name: name,
     progress: rescue.progress,
+    is_deleted,
   }
 
   @retired.push(Retired.new(file, rescue, episode, @subject(), @timing))
@@ -313,6 +315,7 @@ fn WatchedLog.retire_found(
     passed_over,
     rescue_name,
     progress: rescue.progress,
+    is_deleted: found.is_deleted,
     old_writers: found.pids,
   }
 
