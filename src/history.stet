@@ -4,8 +4,22 @@ import ./held { Extent, Held }
 import ./rescue { Progress, Rescue }
 import ./state { Episode, StateFolder }
 
-// The rotations that are over, of every log.
-pub data History { listed: List<Episode> }
+// The rotations that are over, of every log: those in the report, and those that have left it.
+pub data History { listed: List<Episode>, unlisted: List<Episode> }
+
+// Keeps a rotation that has left the report, if finding its file could repeat some of its lines.
+// Only the latest is needed for each inode.
+pub fn remember(edit unlisted: List<Episode>, take episode: Episode) {
+  // A file that was still held, or was lost, may have had a batch that was never counted.
+  may_have_lines =
+    episode.progress.written > 0 or episode.ended_at is none or episode.standing is :lost
+  if episode.rescue_name is none or not may_have_lines { return }
+  if edit unlisted.first_where(other => other.file.has_inode_of(episode.file)) is some(other) {
+    if episode.retired_at >= other.retired_at { other = episode }
+  } else {
+    unlisted.push(episode)
+  }
+}
 
 pub data Beginning { rescue: Rescue, rescue_name: Text, passed_over: Size }
 
@@ -19,7 +33,8 @@ pub fn History.begin_rescue(
 ) -> Beginning {
   extent = file.extent()
   listed = @listed.filter(episode => is_about(episode, file, extent))
-  earlier = listed.max_by(episode => episode.retired_at)
+  episodes = listed + @unlisted.filter(episode => is_about(episode, file, extent))
+  earlier = episodes.max_by(episode => episode.retired_at)
   rescue_name: Text = earlier?.rescue_name else new_name
   var rescue = go_on(earlier, file, extent, folder.rescue_file(rescue_name))
   passed_over = if listed.is_empty() and backlog is some(limit) {

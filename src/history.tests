@@ -1,8 +1,8 @@
 // These run the watcher on files that it has to find. Only test/finds.py can find deleted ones.
 import server/scenarios { power_loss, wait, write_file }
 import ./ship {
-  Descriptor, expect_report, keep_writing, move, reload, rescued, restart, results, rotate,
-  rotations, saved_log, set_mode, start_watcher, start_web, with_pid_file,
+  Descriptor, delete, expect_report, keep_writing, move, reload, rescued, restart, results, rotate,
+  rotations, saved_log, saved_state, set_mode, start_watcher, start_web, with_pid_file,
 }
 
 with scenarios
@@ -147,5 +147,34 @@ test "whatever fails as a file is found again, each line is rescued once and in 
     wait(2s)
     power_loss()
     expect rescued() == ["one\ntwo\nthree\nfour\n"]
+  })
+}
+
+test "a file that has left the report is found like a new one, and remembered until it's gone" {
+  on_web(() => {
+    web = start_web()
+    watcher = start_watcher()
+    for generation in 1..=12 {
+      rotate(generation: generation)
+      if generation == 1 { web.write("one\n") }
+      web.open("/log/web.log")
+      wait(15s)
+    }
+
+    watcher.signal(:kill)
+    _ = start_watcher()
+    expect saved_state().unlisted.map(old => old.progress.lines) == [1]
+
+    web.open("/log/web.log.1")
+    web.write("two\n")
+    wait(30s)
+    web.write("three\n")
+    web.open("/log/web.log")
+    wait(15s)
+    expect rescued() == ["one\nthree\n"] and rotations().last()?.passed_over == 4
+
+    delete("/log/web.log.1")
+    wait(1m)
+    expect saved_state().unlisted.is_empty()
   })
 }

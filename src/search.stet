@@ -46,9 +46,12 @@ pub type Search {
   pub readonly census: Census,
   // Says where it couldn't look.
   pub readonly problems: List<Text>,
+  // The inodes of all that have an old file's name, or that the census shows a writer of.
+  inodes_in_sight: Set<Int>,
 }
 
-pub fn Search.run(services: [Service]) -> Search {
+// The census also covers the `remembered` files, for `may_turn_up`.
+pub fn Search.run(services: [Service], remembered: [Identity] = []) -> Search {
   var problems = List<Text>()
   places = places_of(services, edit problems)
   named = places.flat_map(place => place.named_candidates() catch e {
@@ -56,7 +59,9 @@ pub fn Search.run(services: [Service]) -> Search {
     []
   })
 
-  census = Census.of(named.map(candidate => candidate.file), with_deleted: true)
+  named_files = named.map(candidate => candidate.file)
+  unopened = remembered.map(file => Identity { ..file, created: none })
+  census = Census.of(named_files + unopened, with_deleted: true)
   deleted = deleted_candidates(census, places, edit problems)
   written = named.filter(candidate => candidate.is_open_in_service(census))
   eligible = without_live_files(written, services) catch e {
@@ -65,7 +70,15 @@ pub fn Search.run(services: [Service]) -> Search {
   }
 
   found = choose(deleted + eligible).map(chosen => OldFile.of(chosen, census))
-  Search { found, census, problems }
+  in_sight = named_files + census.writers.map(writer => writer.file)
+  Search { found, census, problems, inodes_in_sight: Set.of(in_sight.map(file => file.inode)) }
+}
+
+// Whether a later search may find this remembered file, whose writers were last known to be these.
+pub fn Search.may_turn_up(self, file: Identity, writers: [Int]) -> Bool {
+  not @problems.is_empty()
+    or @inodes_in_sight.has(file.inode)
+    or writers.any(pid => @census.may_have_missed(pid))
 }
 
 fn places_of(services: [Service], edit problems: List<Text>) -> List<Place> {

@@ -9,7 +9,7 @@ import server/scenarios {
 }
 import ./main
 import ./report
-import ./state { Episode, LogRecord, StateFolder }
+import ./state { Episode, LogRecord, State, StateFolder }
 
 with scenarios
 
@@ -101,11 +101,13 @@ pub fn rescued() -> List<Text> {
   })
 }
 
-// Returns what the watcher has saved about its first log.
-pub fn saved_log() -> LogRecord {
+pub fn saved_state() -> State {
   state = on_disk(() => StateFolder { path: "state" }.load() catch e { panic("{e}") })
-  state?.logs.first() else panic("nothing is saved")
+  state else panic("nothing is saved")
 }
+
+// Returns what the watcher has saved about its first log.
+pub fn saved_log() -> LogRecord { saved_state().logs[0] }
 
 // Returns the first log's rotations, oldest first.
 pub fn rotations() -> List<Episode> {

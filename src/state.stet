@@ -13,7 +13,13 @@ import ./standing { Standing }
 // killed and a log is rotated meanwhile, the lines since that save are taken for stranded.
 pub const save_period = 30s
 
-pub data State { saved_at: Moment, poll: time.Milliseconds, logs: List<LogRecord> }
+pub data State {
+  saved_at: Moment,
+  poll: time.Milliseconds,
+  logs: List<LogRecord>,
+  // Rotations that have left the report, and whose files may yet be found.
+  unlisted: List<Episode> = [],
+}
 
 pub State is Json { is_saved = true }
 

@@ -22,6 +22,8 @@ pub type WatchedLog {
   live: Live? = none,
   pub retired: List<Retired> = [],
   pub readonly past: List<Episode> = [],
+  // Those that have left `past`, until the watcher collects them.
+  pub dropped: List<Episode> = [],
   problem: Text? = none,
   // Why a file that the latest search found couldn't be taken up.
   search_problem: Text? = none,
@@ -438,7 +440,7 @@ fn WatchedLog.end_episode(edit self, take episode: Episode) {
   lines = episode.progress.lines.with_noun("line", "lines")
   events.announce(@subject(), "{episode.standing.label}, with {lines} rescued")
   episode.ended_at = episode.ended_at else Clock.now()
-  if @past.size >= max_past_episodes { forget_one(edit @past) }
+  if @past.size >= max_past_episodes { @dropped.push(forget_one(edit @past)) }
   @past.push(episode)
 }
 
@@ -447,14 +449,14 @@ spec fn has_alarm(episodes: [Episode]) -> Bool {
 }
 
 // Rotations that needed no remedy are forgotten first, and those that raise an alarm last.
-fn forget_one(edit past: List<Episode>) {
+fn forget_one(edit past: List<Episode>) -> Episode {
   require past.size >= 2
   claim has_alarm(past) == has_alarm(old past)
 
   index = past.find_where(old => old.attempts.is_empty() and not old.silence.is_alarming)
     else past.find_where(old => not old.silence.is_alarming)
     else 0
-  _ = past.remove(index)
+  past.remove(index)
 }
 
 fn WatchedLog.note_problem(edit self, take problem: Text?) {

@@ -10,7 +10,7 @@ import ./remedy
 import ./rescue
 import ./retired { Retired }
 import ./search { Search }
-import ./state { LogRecord, State, StateFolder, save_period }
+import ./state { Episode, LogRecord, State, StateFolder, save_period }
 import ./watched_log { WatchedLog }
 import ./watched_service { WatchedService }
 
@@ -24,6 +24,8 @@ type Watcher {
   poll: Duration,
   folder: StateFolder,
   services: List<WatchedService>,
+  // Rotations that have left the report, and whose files may yet be found.
+  unlisted: List<Episode> = [],
   next_census: MonotonicTime = MonotonicTime.distant_past(),
   has_warned_of_hidden_writers: Bool = false,
   next_search: MonotonicTime = MonotonicTime.distant_past(),
@@ -97,9 +99,11 @@ fn Watcher.resume(edit self, state: State) {
   census = Census.of(state.held_files())
   for edit service in @services { service.resume(state, census, @folder) }
 
+  @unlisted = state.unlisted
   paths = @map_logs(log => log.path.display())
   for record in state.logs.filter(record => not paths.has(record.path)) {
     events.announce(record.path, "is no longer in the config, so it's forgotten")
+    for episode in record.past + record.retired { history.remember(edit @unlisted, episode) }
   }
 }
 
@@ -123,7 +127,8 @@ fn Watcher.search_if_due(edit self, config: Config) -> Search? {
   now = Clock.monotonic()
   if now < @next_search { return none }
   @next_search = now + @poll * polls_per_search
-  search = Search.run(config.services)
+  search = Search.run(config.services, @unlisted.map(old => old.file))
+  @unlisted.retain(old => search.may_turn_up(old.file, old.old_writers + old.hidden_writers))
   problem: Text? = if search.problems.is_empty() { none } else { search.problems.join("; ") }
   events.note_problem(edit @search_problem, "search", problem)
   search
@@ -131,11 +136,20 @@ fn Watcher.search_if_due(edit self, config: Config) -> Search? {
 
 fn Watcher.take_up(edit self, search: Search) {
   unheld = search.found.filter(found => not @map_logs(log => log.holds(found.file)).has(true))
-  history = History { listed: @map_logs(log => copy log.past).join([]) }
+  @collect_dropped()
+  earlier = History { listed: @map_logs(log => copy log.past).join([]), unlisted: @unlisted }
   for edit service in @services {
     for edit log in service.logs {
       own = unheld.filter(found => found.log == log.path.display())
-      log.take_up(own, service.config.backlog, history, @folder)
+      log.take_up(own, service.config.backlog, earlier, @folder)
+    }
+  }
+}
+
+fn Watcher.collect_dropped(edit self) {
+  for edit service in @services {
+    for edit log in service.logs {
+      for episode in replace(edit log.dropped, []) { history.remember(edit @unlisted, episode) }
     }
   }
 }
@@ -187,6 +201,7 @@ fn Watcher.rescue_and_save(edit self) {
     log.judge_and_release()
   })
 
+  @collect_dropped()
   @save() catch e {
     return events.note_problem(edit @save_problem, "state", "can't be saved: {e}")
   }
@@ -204,7 +219,8 @@ fn Watcher.save(edit self) {
     }
   }
 
-  state = State { saved_at: Clock.now(), poll: @poll, logs: @map_logs(log => log.record()) }
+  logs = @map_logs(log => log.record())
+  state = State { saved_at: Clock.now(), poll: @poll, logs, unlisted: @unlisted }
   essentials = state.without_live_growth()
   now = Clock.monotonic()
   if @saved == essentials and now < @next_save { return }

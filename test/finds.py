@@ -48,6 +48,67 @@ def expect_scan(*lines):
     assert snapshot() == before
 
 
+def expect_report(exit_code, *parts):
+    def matches():
+        result = run_report()
+        return result.returncode == exit_code and all(part in result.stdout for part in parts)
+    wait_for((exit_code, parts), matches, 30)
+
+
+def stop(watcher):
+    watcher.kill()
+    watcher.wait()
+
+
+def never_twice(forget):
+    """Rescues a line of a.log.1, has the report forget that, and finds the file once it's deleted."""
+    service = start_service("a", "quiet")
+    configure(hold="200ms", grace="200ms", remedies=[])
+    watcher = start_watcher()
+    os.rename("a.log", "a.log.1")
+    write("a.log.1", "one\n")
+    wait_for("the first line", lambda: "1 line rescued" in report())
+    stop(forget(service, watcher))
+    assert "rescued" not in report()
+
+    hold_open("a.log.1", "two\n")
+    os.remove("a.log.1")
+    configure(remedies=[])
+    start_watcher()
+    wait_for("the second line", lambda: "rescued" in report())
+    assert rescued("a") == "one\ntwo\n"
+
+
+def change_the_config(_, watcher):
+    stop(watcher)
+    configure("b.log")
+    watcher = start_watcher()
+    time.sleep(2)
+    return watcher
+
+
+def rotate_ten_times(service, watcher):
+    for generation in range(2, 13):
+        service.send_signal(signal.SIGUSR1)
+        wait_for("the file to be let go", lambda: not saved_log()["retired"])
+        if generation < 12:
+            os.rename("a.log", f"a.log.{generation}")
+            expect_report(0, "a: quiet")
+    return watcher
+
+
+def saved_log():
+    return json.loads(read("state/state.json"))["logs"][0]
+
+
+def log_that_left_the_config():
+    never_twice(change_the_config)
+
+
+def file_that_left_the_report():
+    never_twice(rotate_ten_times)
+
+
 def quiet_on_a_deleted_log():
     service = start_service("a", "quiet")
     write("a.log", "one\ntwo\nthree\n")
@@ -122,4 +183,4 @@ def deleted_with_its_folder():
 
 run_cases([
     quiet_on_a_deleted_log, unfinished_line_in_a_renamed_log, other_files, several_files,
-    deleted_with_its_folder])
+    deleted_with_its_folder, log_that_left_the_config, file_that_left_the_report])
