@@ -1,6 +1,7 @@
 #!/usr/bin/env python3
 """Leaves real processes on old files before the watcher looks. Each case has a folder of its own."""
 import os
+import re
 import shutil
 import subprocess
 
@@ -53,6 +54,16 @@ def expect_report(exit_code, *parts):
         result = run_report()
         return result.returncode == exit_code and all(part in result.stdout for part in parts)
     wait_for((exit_code, parts), matches, 30)
+
+
+def entries():
+    return re.findall(r"^    (found|retired) \S+: (.*)", report(), re.M)
+
+
+def expect_numbered(text):
+    """Checks that the text has a service's every line from the first, once and in order."""
+    lines = text.split("\n")[:-1]
+    assert lines and lines == [f"main {number + 1}" for number in range(len(lines))], text
 
 
 def stop(watcher):
@@ -109,13 +120,55 @@ def file_that_left_the_report():
     never_twice(rotate_ten_times)
 
 
-def quiet_on_a_deleted_log():
+def busy_on_a_deleted_log():
+    start_service("a", "reopens")
+    os.rename("a.log", "a.log.1")
+    os.remove("a.log.1")
+    write("a.log", "")
+    configure()
+    time.sleep(0.5)
+    start_watcher()
+    time.sleep(4)
+    expect_report(0, "a: ok", "SIGHUP: worked")
+    assert entries() == [("found", "switched")] and read("a.signals") == "HUP\n"
+    expect_numbered(rescued("a") + read("a.log"))
+
+
+def quiet_on_a_deleted_log(lines="one\ntwo\nthree\n", passed_over=0, **settings):
     service = start_service("a", "quiet")
     write("a.log", "one\ntwo\nthree\n")
     os.remove("a.log")
     write("a.log", "a line\n")
-    configure()
+    configure(**settings)
     expect_scan(f"a.log (deleted): 14 bytes, open in pid {service.pid}")
+    for _ in range(2):
+        watcher = start_watcher()
+        time.sleep(4)
+        expect_report(0, "a: quiet", "deleted file still open: 14 bytes\n")
+        assert entries() == [("found", "quiet")] and not os.path.exists("a.signals")
+        assert [read(file) for file in rescue_files("a")] == ([lines] if lines else [])
+        counts = re.findall(r"(\d+) (?:lines? rescued|earlier bytes not rescued)", report())
+        assert counts == [str(count) for count in (lines.count("\n"), passed_over) if count]
+        stop(watcher)
+
+        # Changing the backlog doesn't affect a file that has been found.
+        configure()
+
+
+def backlog_of_14():
+    quiet_on_a_deleted_log(backlog=14)
+
+
+def backlog_of_10():
+    quiet_on_a_deleted_log("two\nthree\n", 4, backlog=10)
+
+
+def backlog_of_9():
+    quiet_on_a_deleted_log("three\n", 8, backlog=9)
+
+
+def backlog_of_0():
+    quiet_on_a_deleted_log("", 14, backlog=0)
 
 
 def unfinished_line_in_a_renamed_log():
@@ -124,6 +177,11 @@ def unfinished_line_in_a_renamed_log():
     os.rename("a.log", "a.log-20270101")
     configure()
     expect_scan(f"a.log-20270101: 6 bytes, open in pid {service.pid}")
+    start_watcher()
+    time.sleep(1)
+    write("a.log-20270101", "o\n")
+    expect_report(0, "1 line rescued", "4 earlier bytes not rescued")
+    assert rescued("a") == "two\n" and "deleted file" not in report()
 
 
 def other_files():
@@ -147,6 +205,75 @@ def other_files():
     wait_for("the stranger", lambda: read("a.log.1"))
     os.killpg(stranger.pid, signal.SIGSTOP)
     expect_scan()
+
+    os.killpg(stranger.pid, signal.SIGCONT)
+    start_watcher()
+    for _ in range(40):
+        for file in files:
+            file.write(b"a line\n")
+        time.sleep(0.1)
+    expect_report(0, "a: ok")
+    assert not entries() and not rescue_files("a") and not os.path.exists("a.signals")
+
+
+def start_stranger_on_a_deleted_file():
+    start_service("b", "ignores")
+    os.rename("b.log", "a.log.2")
+    os.remove("a.log.2")
+
+
+def stranger_on_a_deleted_file():
+    start_service("a", "reopens")
+    start_stranger_on_a_deleted_file()
+    configure()
+    start_watcher()
+    time.sleep(4)
+    expect_report(1, "a: partly switched", "lines rescued")
+    expect_numbered(rescued("a"))
+    assert not os.path.exists("a.signals") and not os.path.exists("b.signals")
+
+
+def stranger_beside_a_quiet_service():
+    start_service("a", "quiet")
+    os.remove("a.log")
+    start_stranger_on_a_deleted_file()
+    configure(remedies=[{"run": ["touch", "ran"]}])
+    start_watcher()
+    time.sleep(3)
+    assert len(entries()) == 2 and not os.path.exists("ran")
+
+
+def made_and_deleted_while_the_watcher_was_down():
+    service = start_service("a", "reopens")
+    configure()
+    watcher = start_watcher()
+    watcher.terminate()
+    watcher.wait()
+    os.rename("a.log", "a.log.1")
+    service.send_signal(signal.SIGUSR1)
+    wait_for("the new log", lambda: read("a.log"))
+    with open("a.log") as deleted:
+        os.remove("a.log")
+        start_watcher()
+        time.sleep(4)
+        expect_report(0, "a: ok", "SIGHUP: worked")
+        assert [event for event, _ in entries()] == ["found", "retired"]
+        assert read("a.signals") == "HUP\n"
+        suffix = f".{os.fstat(deleted.fileno()).st_ino}"
+        assert [read(file) for file in rescue_files("a") if file.endswith(suffix)] == [deleted.read()]
+
+
+def opened_again_after_it_was_let_go():
+    service = start_service("a", "reopens")
+    configure(hold="1s")
+    start_watcher()
+    os.rename("a.log", "a.log.1")
+    expect_report(0, "SIGHUP: worked")
+    wait_for("the file to be let go", lambda: not saved_log()["retired"])
+    earlier = rescued("a")
+    service.send_signal(signal.SIGUSR2)
+    wait_for("the late line", lambda: rescued("a").endswith("late\n"), 30)
+    assert earlier and rescued("a") == earlier + "late\n"
 
 
 def several_files():
@@ -182,5 +309,8 @@ def deleted_with_its_folder():
 
 
 run_cases([
+    busy_on_a_deleted_log, backlog_of_14, backlog_of_10, backlog_of_9, backlog_of_0,
+    stranger_on_a_deleted_file, stranger_beside_a_quiet_service,
+    made_and_deleted_while_the_watcher_was_down, opened_again_after_it_was_let_go,
     quiet_on_a_deleted_log, unfinished_line_in_a_renamed_log, other_files, several_files,
     deleted_with_its_folder, log_that_left_the_config, file_that_left_the_report])

@@ -10,8 +10,8 @@ import time
 PROGRAM = os.environ["PROGRAM"]
 HERE = os.getcwd()
 
-# Writes numbered lines to NAME.log, and always reopens it on SIGUSR1. It ends by itself, in case the
-# test is killed.
+# Writes numbered lines to NAME.log, and always reopens it on SIGUSR1. On SIGUSR2 it opens NAME.log.1
+# too, for one line. It ends by itself, in case the test is killed.
 SERVICE = r"""
 import ctypes, os, signal, sys, threading, time
 name, behavior = sys.argv[1:]
@@ -26,6 +26,9 @@ def on_hup(*_):
 def on_usr1(*_):
     global wants_reopen
     wants_reopen = True
+def on_usr2(*_):
+    os.write(os.open(name + ".log.1", os.O_WRONLY | os.O_APPEND), b"late\n")
+signal.signal(signal.SIGUSR2, on_usr2)
 signal.signal(signal.SIGHUP, on_hup)
 signal.signal(signal.SIGUSR1, on_usr1)
 log = open_log()
