@@ -118,6 +118,29 @@ pub fn Rescue.follow(edit self, take extent: Extent) {
 // Whether every line that was complete at the latest look has been rescued.
 pub fn Rescue.is_caught_up(self) -> Bool { @searched >= @progress.extent.size }
 
+// Steps over the next `batch_size` bytes if they're part of a hole, and returns whether it did.
+// `advance` would drop them too, but a whole hole at once, and one can be many gigabytes.
+pub fn Rescue.step_over_hole(edit self, source: Held, batch_size: Size) -> Bool {
+  claim @progress == Progress { ..old @progress, offset: @progress.offset }
+  claim @progress.offset == old @progress.offset + if succeeds and result { batch_size } else { 0 }
+  claim @searched == max(old @searched, @progress.offset)
+  claim every contents: List<u8> {
+    if held.reads_from(source.file.name, contents) {
+      held.is_all_zeros(contents, old @progress.offset, @progress.offset)
+    }
+  }
+
+  size = @progress.extent.size
+  if size - @progress.offset <= batch_size { return false }
+
+  // Zeros at the file's end may be room that its writer has yet to fill.
+  if held.skip_zeros(source.file, size - 1, size) == size { return false }
+  end: Size = @progress.offset + batch_size
+  if held.skip_zeros(source.file, @progress.offset, end) < end { return false }
+  (@progress.offset, @searched) = (end, max(@searched, end))
+  true
+}
+
 // Rescues the lines that end within the next `batch_size` bytes.
 pub fn Rescue.advance(edit self, source: Held, batch_size: Size) {
   // A line counts as rescued only once it's on the disk.

@@ -21,7 +21,7 @@ fn Rig.catch_up(edit self, batch_size: Size = 1 << 20) -> Text {
   @rescue.follow(@source.extent())
   while not @rescue.is_caught_up() {
     @rescue.note_saved()
-    @rescue.advance(@source, batch_size)
+    if not @rescue.step_over_hole(@source, batch_size) { @rescue.advance(@source, batch_size) }
   }
 
   io.read_text("rescued") catch io.Error { reason: :missing, .. } { "" }
@@ -58,6 +58,25 @@ test "the hole that's left by a writer that doesn't append is skipped" {
   rig.writer.resize(0)
   rig.writer.write_at(4, "two\n")
   expect rig.catch_up() == "one\ntwo\n"
+}
+
+test "a long hole is passed a batch at a time, wherever it begins" {
+  var rig = Rig.new("")
+  start = each("", "one\n")
+  rig.writer.add(start)
+  _ = rig.catch_up()
+  rig.writer.write_at(start.size + 100, "two\n")
+  rig.rescue.follow(rig.source.extent())
+  expect rig.rescue.step_over_hole(rig.source, 8) and rig.rescue.progress.offset == start.size + 8
+  expect rig.catch_up(8) == "{start}two\n"
+}
+
+test "room that's set aside at the file's end isn't passed as a hole" {
+  var rig = Rig.new("")
+  rig.writer.resize(100)
+  _ = rig.catch_up(8)
+  rig.writer.write_at(0, "x".repeat(100) + "\n")
+  expect rig.catch_up(8) == "x".repeat(100) + "\n"
 }
 
 test "a hole that's punched in the file's start doesn't have its lines rescued again" {

@@ -424,7 +424,7 @@ pub fn Retired.rescue_lines(edit self, folder: StateFolder) {
   if not @rescue.is_caught_up() {
     {
       if not io.exists(folder.rescue_folder()) { io.make_folders(folder.rescue_folder()) }
-      @rescue.advance(@held, batch_size)
+      if not @rescue.step_over_hole(@held, batch_size) { @rescue.advance(@held, batch_size) }
     } catch e {
       return @note_problem("can't rescue lines: {e}")
     }
