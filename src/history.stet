@@ -31,6 +31,35 @@ pub fn History.begin_rescue(
   new_name: Str,
   folder: StateFolder,
 ) -> Beginning {
+  // It never begins before where the latest rescue of that file stopped, unless the file has lost
+  // those bytes. If the report lists the file, nothing after that is passed over.
+  claim if succeeds {
+    any Held.extent returned extent {
+      (every episode in @listed {
+        if is_about(episode, file, extent) { result.passed_over == 0 }
+      })
+        and every episode in @listed + @unlisted {
+          if is_about(episode, file, extent) {
+            any latest in @listed + @unlisted {
+              is_about(latest, file, extent)
+                and latest.retired_at >= episode.retired_at
+                and goes_on_from(latest, extent, result)
+            }
+          }
+        }
+    }
+  }
+
+  // Any other file is rescued from its first line, unless there's a limit.
+  claim if succeeds and backlog is none { result.passed_over == 0 }
+  claim if succeeds {
+    any Held.extent returned extent {
+      if not any episode in @listed + @unlisted { is_about(episode, file, extent) } {
+        result.rescue.progress.offset == result.passed_over
+      }
+    }
+  }
+
   extent = file.extent()
   listed = @listed.filter(episode => is_about(episode, file, extent))
   episodes = listed + @unlisted.filter(episode => is_about(episode, file, extent))
@@ -44,6 +73,15 @@ pub fn History.begin_rescue(
   }
 
   Beginning { rescue, rescue_name, passed_over }
+}
+
+spec fn goes_on_from(episode: Episode, extent: Extent, beginning: Beginning) -> Bool {
+  if episode.rescue_name is some(name) {
+    stopped_at = min(episode.progress.offset, extent.kept_from(episode.progress.extent))
+    beginning.rescue_name == name
+      and beginning.rescue.progress.written == episode.progress.written
+      and beginning.rescue.progress.offset == stopped_at + beginning.passed_over
+  }
 }
 
 // The device isn't compared, since a reboot can renumber it. Without a time of creation, only its

@@ -145,7 +145,7 @@ pub fn Retired.look(edit self) {
 
   now = Clock.monotonic()
   @was_readable = false
-  (extent, is_deleted) = (@held.extent(), @held.is_deleted()) catch e {
+  (is_deleted, extent) = (@held.is_deleted(), @held.extent()) catch e {
     return @note_problem("can't read the old file: {e}")
   }
 
