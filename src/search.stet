@@ -54,10 +54,13 @@ pub type Search {
 pub fn Search.run(services: [Service], remembered: [Identity] = []) -> Search {
   var problems = List<Text>()
   places = places_of(services, edit problems)
-  named = places.flat_map(place => place.named_candidates() catch e {
-    problems.push("can't search for old files of {place.log}: {e}")
-    []
-  })
+  var named = List<Candidate>()
+  for folder, neighbors in places.group_by(place => copy place.folder) {
+    named += named_candidates(folder, neighbors) catch e {
+      problems.push("can't search {folder}: {e}")
+      []
+    }
+  }
 
   named_files = named.map(candidate => candidate.file)
   unopened = remembered.map(file => Identity { ..file, created: none })
@@ -126,14 +129,19 @@ fn real_folder(path: Path) -> Text? {
 
 fn join(folder: Str, name: Str) -> Text { "{folder.trim_suffix("/")}/{name}" }
 
-fn Place.named_candidates(self) -> List<Candidate> {
-  names = io.list_names(system.any_path(@folder)) catch io.Error {
+// Many logs often share one large folder, so it's listed once for all of its places.
+fn named_candidates(folder: Str, places: [Place]) -> List<Candidate> {
+  names = io.list_names(system.any_path(folder)) catch io.Error {
     reason: :missing | :not_folder,
     ..,
   } {
     return []
   }
 
+  places.flat_map(place => place.candidates_among(names))
+}
+
+fn Place.candidates_among(self, names: [Text]) -> List<Candidate> {
   names.filter(name => old_name.fits(name, @name)).filter_map(name => {
     path = join(@folder, name)
 
