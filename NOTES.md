@@ -4,6 +4,9 @@
 - **Is a file deleted if it has lost its name in the log's folder, but has a hard link elsewhere?** It
   counts as moved, so it's only found if the other name is an old file's too. The alternative is to
   take it for deleted, which would copy lines that still have a name.
+- **Should a search that couldn't look need attention?** A folder that can't be listed, or a missing
+  `readlink`, is only a warning, as hidden processes are. The alternative is "in trouble", and exit 2
+  from `scan`.
 
 ## Rules that must always hold
 1. Each complete stranded line is rescued once, in its file's order, even if the watcher is killed
@@ -85,21 +88,15 @@
   again with the next line. After a crash its last lines may be cut off and written again.
 - The report keeps ten finished rotations for each log, besides those whose files are still held,
   and forgets those with no remedy first, and those that raise an alarm last.
-- The watcher searches for old files when it starts, and every 25 polls. It takes up each that it
-  doesn't hold as if it had been retired then. Of those that are found together, the ones that the
-  service has open count as the newer.
+- Of the files that one search finds, those that the service has open count as the newer.
 - Each link that a log's name leads through counts with its own folder and name, as a pair. A file only
   goes to the longest name among the logs whose conditions it meets, including who has it open.
+- A deleted file's folder is the one that its writer sees, so a container's /var/log isn't the host's.
 - `scan` shows a path with the links in its folder resolved, and a file with several names once.
 - A folder that can't be listed is only a warning. So is a log's name that can't be looked up, and then
   only deleted files are found, since any other might be that log. A found file that the watcher can't
   open puts its service "in trouble".
-- A found file is rescued from its first line if it's deleted, within the service's `backlog`, and
-  otherwise from its unfinished line.
 - A file that the report lists and that's found again gets a second entry, and starts with the gentlest
-  remedy. It goes on from where its rescue stopped, in the same rescue file, whatever `backlog` says.
+  remedy. Its first entry stays as it was, and its lines go on in the same rescue file.
 - A file that has left the report is found like a new one, but never from before where its rescue
-  stopped. That's remembered for as long as each search sees it open for writing, or under an old file's
-  name.
-- Each deleted file that the watcher holds shows its size in the report, even if it's only held in case
-  of a hidden writer.
+  stopped. README.md says how long that's remembered.
