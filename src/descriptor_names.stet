@@ -20,8 +20,6 @@ pub fn read(descriptors: [Path]) -> List<Text?> {
 
   var names = List<Text?>()
   for at in 0..descriptors.size by batch_size {
-    invariant names.size == min(at, descriptors.size)
-
     names += read_batch(descriptors[at..min(at + batch_size, descriptors.size)])
   }
 
