@@ -127,7 +127,8 @@ test "so does one that was lost track of, without repeating the lines of a torn 
   })
 }
 
-test "whatever fails as a file is found again, each line is rescued once and in order" {
+// `search` passes the time in which the file is found.
+fn find_again_and_crash(search: fn()) {
   on_web(() => {
     web = start_web()
     watcher = start_watcher()
@@ -138,7 +139,7 @@ test "whatever fails as a file is found again, each line is rescued once and in 
     expect saved_log().retired.is_empty()
     web.open("/log/web.log.1")
     web.write("two\nthr")
-    simulate(() => wait(4s))
+    search()
     web.write("ee\n")
     wait(2s)
     watcher.signal(:kill)
@@ -147,6 +148,16 @@ test "whatever fails as a file is found again, each line is rescued once and in 
     wait(2s)
     power_loss()
     expect rescued() == ["one\ntwo\nthree\nfour\n"]
+  })
+}
+
+test "whatever fails as a file is found again, each line is rescued once and in order" {
+  find_again_and_crash(() => simulate(() => wait(4s)))
+}
+
+test "a descriptor that can't be looked at isn't taken for a deleted file's" {
+  find_again_and_crash(() => {
+    simulate(replay: "error(FileInfo.stat, 5, failed(other))", () => wait(4s))
   })
 }
 

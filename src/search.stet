@@ -158,8 +158,16 @@ fn deleted_candidates(
   places: [Place],
   edit problems: List<Text>,
 ) -> List<Candidate> {
-  // One that can't be looked at is reported below.
-  writers = census.writers.filter(writer => (writer.deleted_size() is not none) catch _ { true })
+  var writers = List<Writer>()
+  for writer in census.writers {
+    size = writer.deleted_size() catch e {
+      problems.push("can't tell whether a file is deleted: {e}")
+      continue
+    }
+
+    if size is not none { writers.push(writer) }
+  }
+
   links = descriptor_names.read(writers.map(writer => copy writer.descriptor)) catch e {
     problems.push("can't tell what deleted files were called: {e}")
     return []
