@@ -1,12 +1,9 @@
 # Notes
 
 ## Open questions
-- **Is a file deleted if it has lost its name in the log's folder, but has a hard link elsewhere?** It
-  counts as moved, so it's only found if the other name is an old file's too. The alternative is to
-  take it for deleted, which would copy lines that still have a name.
-- **Should a search that couldn't look need attention?** A folder that can't be listed, or a missing
-  `readlink`, is only a warning, as hidden processes are. The alternative is "in trouble", and exit 2
-  from `scan`.
+- **Should a quiet service get a remedy for a file that's over its limit?** It doesn't, by rule 2. The
+  report says "over its limit", and the space stays taken until the service writes again or someone
+  steps in.
 
 ## Rules that must always hold
 1. Each complete stranded line is rescued once, in its file's order, even if the watcher is killed
@@ -26,6 +23,8 @@
     copied, and never bring on a remedy.
 11. Finding a file never has a line rescued twice, however often the watcher is restarted.
 12. `scan` changes nothing and signals nobody.
+13. A file that still has a name, or has never been over a `deleted_limit`, gets its whole grace.
+14. The limit never changes which lines are rescued.
 
 ## Other rules
 - A line counts as stranded if it was completed after the watcher last saw the file under the log's
@@ -47,6 +46,12 @@
 - A service has left an old file if it's on any newer one alone, even one that has been rotated too.
   Only descriptors that are open for writing count. This is checked when a remedy is due, and the
   file's grace then starts over.
+- Going over the limit ends a file's grace, and never a remedy's wait. The growth that took it over
+  doesn't call for a remedy, and the grace doesn't come back if it shrinks, short of a restart. A file
+  keeps its grace while the service is seen to have left it, or has no remedies.
+- A service that closes an over-limit file before any remedy still has its whole grace to open the new
+  one. After a remedy it only has the wait. The file is then let go as usual if its writers were seen to
+  close it, and otherwise it's held to the end of the grace, unless it has switched.
 - A service has one remedy at a time, and it counts for all the retired files that it hasn't left. A
   file that's retired later starts again with the gentlest.
 - A remedy that fails still gets its wait, and then counts as tried. After the last remedy, lines are
@@ -93,9 +98,11 @@
   goes to the longest name among the logs whose conditions it meets, including who has it open.
 - A deleted file's folder is the one that its writer sees, so a container's /var/log isn't the host's.
 - `scan` shows a path with the links in its folder resolved, and a file with several names once.
-- A folder that can't be listed is only a warning. So is a log's name that can't be looked up, and then
-  only deleted files are found, since any other might be that log. A found file that the watcher can't
-  open puts its service "in trouble".
+- A log whose name can't be looked up counts as one whose folder can't be listed. Only deleted files are
+  then found, since any other might be that log. A found file that the watcher can't open puts its
+  service "in trouble".
+- `scan` can't learn deleted files' names at all if some are open and `readlink` names none of them, or
+  if /proc shows no process. Failing to name only some is a warning.
 - A file that the report lists and that's found again gets a second entry, and starts with the gentlest
   remedy. Its first entry stays as it was, and its lines go on in the same rescue file.
 - A file that has left the report is found like a new one, but never from before where its rescue
