@@ -21,7 +21,9 @@ pub data Service is Json {
   // How long the service has to switch by itself after a rotation.
   grace: Period = Period { length: 30s },
   // How much of a deleted file's end to rescue when it's found. None means all of it.
-  backlog: Backlog? = none,
+  backlog: ByteCount? = none,
+  // A deleted file that's larger than this doesn't get the rest of its grace. None means no limit.
+  deleted_limit: ByteCount? = none,
   // The gentlest comes first.
   remedies: List<Remedy> = [],
 }
@@ -41,7 +43,7 @@ pub data Remedy is Json {
 
 // A service's name is also the name of its folder of rescued lines.
 pub type Name = Text where is_name(it), "must be letters, digits and . _ - @, and not start with ."
-pub type Backlog = Int where it >= 0, "must be a whole number of bytes, from 0"
+pub type ByteCount = Int where it >= 0, "must be a whole number of bytes, from 0"
 pub type CommandLine = List<Text> where not it.is_empty(), "needs a program"
 
 pub data Period { length: Duration } where length > 0s

@@ -1,5 +1,5 @@
 // Decides where a found file's rescue begins, given what the watcher has done with it before.
-import ./config { Backlog }
+import ./config { ByteCount }
 import ./held { Extent, Held }
 import ./rescue { Progress, Rescue }
 import ./state { Episode, StateFolder }
@@ -27,7 +27,7 @@ pub data Beginning { rescue: Rescue, rescue_name: Text, passed_over: Size }
 pub fn History.begin_rescue(
   self,
   file: Held,
-  backlog: Backlog?,
+  backlog: ByteCount?,
   new_name: Str,
   folder: StateFolder,
 ) -> Beginning {

@@ -44,6 +44,10 @@ fn show_config(config: Config) {
       Console.print("  backlog {report.plain_count(size, "byte")}")
     }
 
+    if service.deleted_limit is some(size) {
+      Console.print("  deleted limit {report.plain_count(size, "byte")}")
+    }
+
     for index, remedy in service.remedies {
       Console.print("  remedy {index + 1}: {remedy.name()}, then wait {remedy.wait}")
     }

@@ -30,6 +30,22 @@ test "check shows a backlog that's set" with scenarios {
   expect result.exit_code == 0 and result.stdout.contains("\n  backlog {size} bytes\n")
 }
 
+test "check shows a deleted limit that's set, after the logs and the backlog" with scenarios {
+  (limit, shown) = each((1000, "1000 bytes"), (1, "1 byte"), (0, "0 bytes"))
+  service = `{"name":"a","deleted_limit":`
+    + "{limit}"
+    + `,"logs":["/a"],"backlog":5,"remedies":[{"run":["restart"]}]}`
+  expected = """
+    a: has 30s to switch by itself
+      log /a
+      backlog 5 bytes
+      deleted limit {shown}
+      remedy 1: restart, then wait 30s
+
+    """
+  expect check_services(service) == CommandResult { stdout: expected }
+}
+
 const bad_configs: [(Str, Str)] = [
   ("", "needs at least one service"),
   (`{"name":"a","logs":[]}`, "needs at least one log"),
@@ -42,6 +58,9 @@ const bad_configs: [(Str, Str)] = [
   (`{"name":"a","logs":["/a"],"backlog":-1}`, "must be a whole number of bytes"),
   (`{"name":"a","logs":["/a"],"backlog":1.5}`, "backlog"),
   (`{"name":"a","logs":["/a"],"backlog":"1MB"}`, "backlog"),
+  (`{"name":"a","logs":["/a"],"deleted_limit":-1}`, "must be a whole number of bytes"),
+  (`{"name":"a","logs":["/a"],"deleted_limit":1.5}`, "deleted_limit"),
+  (`{"name":"a","logs":["/a"],"deleted_limit":"1MB"}`, "deleted_limit"),
   (`{"name":"a","logs":["/a"],"remedies":[{}]}`, "needs either signal or run"),
   (`{"name":"a","logs":["/a"],"remedies":[{"run":[]}]}`, "needs a program"),
   (`{"name":"a","logs":["/a"],"remedies":[{"signal":"HUP"}]}`, "needs a pid_file"),

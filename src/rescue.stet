@@ -5,7 +5,7 @@
 // rescue file back to what Progress counts, which is why no line comes out twice.
 import io
 import json { Json }
-import ./config { Backlog }
+import ./config { ByteCount }
 import ./held { Extent, Held }
 
 pub data Progress is Json {
@@ -60,7 +60,7 @@ pub spec fn Rescue.is_fresh(self) -> Bool { @searched == @progress.offset and no
 
 // Passes over the lines that begin before the file's last `backlog` bytes, but never over an
 // unfinished one. Returns how many bytes that was.
-pub fn Rescue.pass_over(edit self, source: Held, backlog: Backlog) -> Size {
+pub fn Rescue.pass_over(edit self, source: Held, backlog: ByteCount) -> Size {
   claim @progress == Progress { ..old @progress, offset: @progress.offset }
   claim if succeeds { @progress.offset == old @progress.offset + result }
   claim every contents: List<u8> {

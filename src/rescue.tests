@@ -116,7 +116,7 @@ test "a full disk only delays the lines" {
 
 // Returns what's rescued of a file that's found with this text, once its last line is complete, and
 // how many bytes were passed over.
-fn with_backlog(text: Str, backlog: Backlog) -> (Text, Size) {
+fn with_backlog(text: Str, backlog: ByteCount) -> (Text, Size) {
   var rig = Rig.new(text)
   rig.rescue = Rescue.begin(rig.source, Extent {}, "rescued")
   passed_over = rig.rescue.pass_over(rig.source, backlog)

@@ -2,7 +2,7 @@
 import error
 import io
 import ./census { Census }
-import ./config { Backlog }
+import ./config { ByteCount }
 import ./events
 import ./held { Extent, Held, Identity }
 import ./history { Beginning, History }
@@ -275,7 +275,7 @@ pub fn WatchedLog.open_successor(edit self, edit live_files: Set<Identity>) {
 pub fn WatchedLog.take_up(
   edit self,
   found: [OldFile],
-  backlog: Backlog?,
+  backlog: ByteCount?,
   history: History,
   folder: StateFolder,
 ) {
@@ -294,7 +294,7 @@ pub fn WatchedLog.take_up(
 fn WatchedLog.retire_found(
   edit self,
   found: OldFile,
-  backlog: Backlog?,
+  backlog: ByteCount?,
   history: History,
   folder: StateFolder,
 ) {
@@ -306,7 +306,7 @@ fn WatchedLog.retire_found(
   file = found.open() else return
 
   // A file that still has a name keeps its earlier lines.
-  limit: Backlog? = if found.is_deleted { backlog } else { 0 }
+  limit: ByteCount? = if found.is_deleted { backlog } else { 0 }
   new_name = retired.rescue_name(@service, @path, file.identity)
   Beginning { rescue, rescue_name, passed_over } =
     take history.begin_rescue(file, limit, new_name, folder)
