@@ -10,6 +10,7 @@ pub table Health  | label: Str        | needs_attention: Bool {
   left_behind     | "left behind"     | true
   stopped         | "stopped writing" | true
   trouble         | "in trouble"      | true
+  over_limit      | "over its limit"  | true
   quiet           | "quiet"           | false
   ok              | "ok"              | false
 }
@@ -59,6 +60,14 @@ pub fn health(logs: [LogRecord]) -> Health {
     }
   }
 
+  // A file that's over its limit needs attention unless it has switched or stopped, and never hides
+  // anything worse.
+  claim if any log in logs { is_stuck_over_limit(log) } { result.needs_attention }
+  claim if result is :over_limit {
+    (any log in logs { is_stuck_over_limit(log) })
+      and every log in logs { not is_silent_since_remedy(log) and not has_trouble(log) }
+  }
+
   if logs.any(log => log.retired.any(old => old.standing is :partly_switched)) {
     return :partly_switched
   }
@@ -69,6 +78,7 @@ pub fn health(logs: [LogRecord]) -> Health {
 
   if logs.any(log => is_silent_since_remedy(log)) { return :stopped }
   if logs.any(log => has_trouble(log)) { return :trouble }
+  if logs.any(log => is_stuck_over_limit(log)) { return :over_limit }
   if logs.any(log => log.retired.any(old => old.standing is :quiet)) { :quiet } else { :ok }
 }
 
@@ -93,6 +103,12 @@ fn is_silent_since_remedy(log: LogRecord) -> Bool {
   log.past.any(old => old.silence.is_alarming) or log.retired.any(old => old.silence.is_alarming)
 }
 
+fn is_stuck_over_limit(log: LogRecord) -> Bool {
+  log.retired.any(
+    old => old.is_over(log.deleted_limit) and old.standing is not :switched | :stopped
+  )
+}
+
 fn has_trouble(log: LogRecord) -> Bool {
   log.problem is not none
     or (log.live is none and log.retired.all(old => old.is_held_in_case()))
@@ -108,7 +124,7 @@ pub type Report {
 // `warning` says why the state may be out of date.
 pub fn Report.of(state: State, warning: Str?, rescue_folder: Str) -> Report {
   claim every log in state.logs {
-    if is_silent_since_remedy(log) { result.needs_attention }
+    if is_silent_since_remedy(log) or is_stuck_over_limit(log) { result.needs_attention }
   }
 
   var report = Report { rescue_folder, needs_attention: warning is not none }
@@ -119,7 +135,9 @@ pub fn Report.of(state: State, warning: Str?, rescue_folder: Str) -> Report {
   prove every log in state.logs { services.get(log.service) is some(logs) and logs.has(log) }
   for name, logs in services {
     invariant every log in state.logs {
-      if is_silent_since_remedy(log) and not _rest.has(log.service) { report.needs_attention }
+      if (is_silent_since_remedy(log) or is_stuck_over_limit(log)) and not _rest.has(log.service) {
+        report.needs_attention
+      }
     }
 
     summary = health(logs)
@@ -140,11 +158,11 @@ fn Report.add_log(edit self, log: LogRecord) {
   @add(1, if log.live is none and log.problem is none { "{log.path} (missing)" } else { log.path })
   if log.problem is some(problem) { @add(2, "problem: {problem}") }
   for episode in reverse (log.past + log.retired).sorted_by(old => old.retired_at) {
-    @add_episode(episode, is_held: log.retired.has(episode))
+    @add_episode(episode, is_held: log.retired.has(episode), limit: log.deleted_limit)
   }
 }
 
-fn Report.add_episode(edit self, episode: Episode, is_held: Bool) {
+fn Report.add_episode(edit self, episode: Episode, is_held: Bool, limit: Int?) {
   // Each remedy is shown with its own verdict.
   claim before describe_attempt(attempt, outcome) {
     any index, own in episode.attempts { own == attempt and outcome == verdict(episode, index) }
@@ -166,7 +184,13 @@ fn Report.add_episode(edit self, episode: Episode, is_held: Bool) {
   }
 
   if is_held and episode.is_deleted {
-    @add(3, "deleted file still open: {plain_count(episode.progress.extent.size, "byte")}")
+    excess = if limit is some(size) and episode.is_over(size) {
+      ", over the limit of {size}"
+    } else {
+      ""
+    }
+
+    @add(3, "deleted file still open: {plain_count(episode.progress.extent.size, "byte")}{excess}")
   }
 
   for index, attempt in episode.attempts {

@@ -2,7 +2,7 @@
 import io
 import time
 import ./census { Census }
-import ./config { Remedy }
+import ./config { ByteCount, Remedy }
 import ./events
 import ./held { Extent, Held, Identity }
 import ./ladder { Ladder, Look }
@@ -16,7 +16,7 @@ import ./state { Attempt, Episode, StateFolder }
 const batch_size = 16 << 20
 
 // The config has the meaning of these.
-pub data Timing { grace: Duration, hold: Duration }
+pub data Timing { grace: Duration, hold: Duration, deleted_limit: ByteCount? }
 
 pub type Retired {
   pub readonly held: Held,

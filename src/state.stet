@@ -28,6 +28,8 @@ pub data LogRecord {
   path: Text,
   live: LiveRecord? = none,
   problem: Text? = none,
+  // The config's, since a report reads no config.
+  deleted_limit: Int? = none,
   // The retired files that are still held, and the latest of those that aren't. Oldest first.
   retired: List<Episode> = [],
   past: List<Episode> = [],
@@ -117,6 +119,13 @@ pub fn Episode.is_settled(self) -> Bool {
 
 // Whether the file is only held in case it has a writer that was never seen.
 pub fn Episode.is_held_in_case(self) -> Bool { @is_vacated and @ended_at is not none }
+
+// This only has a meaning for a file that's still held.
+pub fn Episode.is_over(self, limit: Int?) -> Bool {
+  claim result == (@is_deleted and limit is some(size) and @progress.extent.size > size)
+
+  @is_deleted and @progress.extent.size > (limit else return false)
+}
 
 pub fn Episode.note_log_write(edit self, is_start_of_file: Bool) {
   @silence = @silence.after_write(is_start_of_file)

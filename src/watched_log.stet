@@ -123,6 +123,7 @@ pub fn WatchedLog.live_file(self) -> Identity? { @live?.held.identity }
 
 pub fn WatchedLog.record(self) -> LogRecord {
   claim result.past == @past and result.retired.size == @retired.size
+  claim result.deleted_limit == @timing.deleted_limit
   claim every index, file in @retired { result.retired[index] == file.record() }
 
   LogRecord {
@@ -134,6 +135,7 @@ pub fn WatchedLog.record(self) -> LogRecord {
       last_growth: live.last_growth,
     }),
     problem: @problem else @search_problem,
+    deleted_limit: @timing.deleted_limit,
     retired: @retired.map(file => file.record()),
     past: @past,
   }

@@ -23,9 +23,11 @@ type Running { job: Job, step: Size }
 
 pub fn WatchedService.new(service: Service, hold: Duration) -> WatchedService {
   claim identical(result.config, service)
-  claim every log in result.logs { log.timing == Timing { grace: service.grace.length, hold } }
+  claim every log in result.logs {
+    log.timing == Timing { grace: service.grace.length, hold, deleted_limit: service.deleted_limit }
+  }
 
-  timing = Timing { grace: service.grace.length, hold }
+  timing = Timing { grace: service.grace.length, hold, deleted_limit: service.deleted_limit }
   logs = service.logs.map(path => WatchedLog.new(service.name, path, timing))
   WatchedService { config: service, logs }
 }

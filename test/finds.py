@@ -13,11 +13,6 @@ def configure(log="a.log", hold="24h", **settings):
                    "remedies": [{"signal": "HUP", "wait": "700ms"}], **settings}], hold)
 
 
-def write(name, text):
-    with open(name, "a") as file:
-        file.write(text)
-
-
 def hold_open(name, text=""):
     """Returns a process that keeps the file open for writing."""
     write(name, text)
@@ -49,26 +44,10 @@ def expect_scan(*lines):
     assert snapshot() == before
 
 
-def expect_report(exit_code, *parts):
-    def matches():
-        result = run_report()
-        return result.returncode == exit_code and all(part in result.stdout for part in parts)
-    wait_for((exit_code, parts), matches, 30)
-
-
-def entries():
-    return re.findall(r"^    (found|retired) \S+: (.*)", report(), re.M)
-
-
 def expect_numbered(text):
     """Checks that the text has a service's every line from the first, once and in order."""
     lines = text.split("\n")[:-1]
     assert lines and lines == [f"main {number + 1}" for number in range(len(lines))], text
-
-
-def stop(watcher):
-    watcher.kill()
-    watcher.wait()
 
 
 def never_twice(forget):
@@ -106,10 +85,6 @@ def rotate_ten_times(service, watcher):
             os.rename("a.log", f"a.log.{generation}")
             expect_report(0, "a: quiet")
     return watcher
-
-
-def saved_log():
-    return json.loads(read("state/state.json"))["logs"][0]
 
 
 def log_that_left_the_config():

@@ -2,6 +2,7 @@
 import atexit
 import json
 import os
+import re
 import signal
 import subprocess
 import sys
@@ -74,6 +75,11 @@ def read(name):
         return ""
 
 
+def write(name, text):
+    with open(name, "a") as file:
+        file.write(text)
+
+
 def wait_for(what, condition, seconds=60):
     end = time.monotonic() + seconds
     while not condition():
@@ -118,6 +124,15 @@ def start_watcher():
     return watcher
 
 
+def stop(watcher):
+    watcher.kill()
+    watcher.wait()
+
+
+def saved_log():
+    return json.loads(read("state/state.json"))["logs"][0]
+
+
 def run_report():
     return subprocess.run([PROGRAM, "report", "--state", "state"], capture_output=True, text=True)
 
@@ -128,6 +143,17 @@ def report():
 
 def report_on(name):
     return next((part for part in report().split("\n\n") if part.startswith(name + ":")), "")
+
+
+def expect_report(exit_code, *parts):
+    def matches():
+        result = run_report()
+        return result.returncode == exit_code and all(part in result.stdout for part in parts)
+    wait_for((exit_code, parts), matches, 30)
+
+
+def entries():
+    return re.findall(r"^    (found|retired) \S+: (.*)", report(), re.M)
 
 
 def rescue_files(name):
