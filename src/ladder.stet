@@ -53,6 +53,13 @@ pub fn Ladder.give_time(edit self, until: MonotonicTime) {
   self = Ladder { next_step: @next_step, deadline: max(@deadline, until) }
 }
 
+// Only growth that's seen from here on counts, so a quiet service stays in the clear.
+pub fn Ladder.bring_forward(edit self, deadline: MonotonicTime) {
+  claim @deadline == deadline and @looks.is_empty() and @next_step == old @next_step
+
+  self = Ladder { next_step: @next_step, deadline }
+}
+
 // Notes that the service has been given a remedy, perhaps on account of another file. A remedy that
 // is out of turn for this file gets its time too, but doesn't count as a step.
 pub fn Ladder.note_remedy(edit self, step: Size, until: MonotonicTime) {

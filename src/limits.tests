@@ -1,21 +1,22 @@
 // Tries the deleted limit. A simulated file isn't deleted while /proc shows a writer of it, so the
 // writers here are out of sight, and test/limits.py has those that can be seen.
+import exec { Script }
 import io
 import server/scenarios { HostProcess, wait }
 import ./ship {
-  delete, expect_report, on_disk, results, rotate, run_report, start_watcher, start_web,
-  with_remedies, write_config,
+  delete, expect_report, on_disk, reload, rescued, restart, results, rotate, run_report,
+  start_watcher, start_web, saved_log, with_pid_file, with_remedies, write_config,
 }
 
 with scenarios
 
 const grace = 1m
 
-// Some process can't be inspected, so old files are held for a day.
-fn configure(limit: Int?, remedies: [Str] = []) {
-  delete("/proc/1")
+// Unless the watcher sees all processes, it holds old files for a day.
+fn configure(limit: Int?, remedies: [Str] = [], sees_all: Bool = false) {
+  if not sees_all { delete("/proc/1") }
   setting = if limit is some(size) { `"deleted_limit":` + "{size}," } else { "" }
-  service = `{"name":"web","logs":["/log/web.log"],`
+  service = `{"name":"web","logs":["/log/web.log"],"pid_file":"/web.pid",`
     + setting
     + `"grace":"`
     + "{grace}"
@@ -117,4 +118,173 @@ test "a service that needs attention anyway keeps its summary" {
     wait(grace)
     expect_report(1, ["web: over its limit"])
   })
+}
+
+fn HiddenWriter.keep_writing(self, seconds: Int) {
+  for _ in 0..seconds {
+    @write("line\n")
+    wait(1s)
+  }
+}
+
+test "a file that's over the limit gets its remedies at once, and each of them gets its time" {
+  with_remedies(() => {
+    configure(0, [reload, restart])
+    Exec.register("reload", Script { steps: [:sleep(10s)] })
+    web = HiddenWriter()
+    _ = start_watcher()
+    rotate_and_delete()
+    web.keep_writing(40)
+    episode = saved_log().retired[0]
+
+    // It takes a second look to see growth. The command runs for 10 s, and its wait is 14 s.
+    seconds = episode.attempts.map(attempt => (attempt.at - episode.retired_at).seconds())
+    expect seconds == [1, 1 + 10 + 14 + 1]
+  })
+}
+
+test "a quiet service gets no remedy for a file that's over the limit, until it writes" {
+  with_remedies(() => {
+    configure(10, [reload])
+    web = HiddenWriter()
+    _ = start_watcher()
+    rotate_and_delete()
+    wait(2s)
+    web.keep_writing(1)
+    wait(each(5s, 10m))
+    expect Exec.calls.is_empty()
+    expect_report(1, ["12 bytes, over the limit of 10"])
+    web.keep_writing(1)
+    expect Exec.calls.size == 1
+  })
+}
+
+test "a service that has had no remedy keeps its whole grace to come back to the log" {
+  with_remedies(() => {
+    configure(0, [reload])
+    web = start_web()
+    _ = start_watcher()
+    rotate()
+    wait(2s)
+    web.close()
+    delete("/log/web.log.1")
+    wait(grace - 15s)
+    expect results() == ["stopped"]
+    web.open("/log/web.log")
+    wait(10s)
+    expect results() == ["switched"]
+  })
+}
+
+test "an early remedy doesn't lose the lines of a writer that no census can show" {
+  with_remedies(() => {
+    configure(each(none, some(0)), [reload], sees_all: true)
+    web = HiddenWriter()
+    _ = start_watcher()
+    rotate_and_delete()
+    web.keep_writing(3)
+    wait(grace - 10s)
+    web.keep_writing(1)
+    wait(20s)
+    expect rescued() == ["line\n".repeat(4)] and saved_log().retired.is_empty()
+  })
+}
+
+test "a stranger's file that's over the limit brings on no remedy, until the service goes missing" {
+  with_pid_file([], scene: () => {
+    configure(0, [reload])
+    (web, stranger) = (start_web(), HiddenWriter())
+    _ = start_watcher()
+    rotate()
+    web.open("/log/web.log")
+    delete("/log/web.log.1")
+    stranger.keep_writing(each(20, 80))
+    expect Exec.calls.is_empty()
+    web.close()
+    stranger.keep_writing(8)
+    expect Exec.calls.size == 1
+  })
+}
+
+// It's the oldest file with a name that is deleted, and the oldest of all that is emptied.
+type Event = nothing | rotate | delete | empty
+type Seconds = Int where 0 <= it <= 25
+data Turn { event: Event, seconds: Seconds, busy: Generation? }
+type Turns = List<Turn> where it.size <= 8
+type Generation = oldest | newest
+type Limit = Int where 0 <= it <= 100
+
+// An old file, as its writer knows it.
+type Stuck {
+  writer: HiddenWriter,
+  retired_at: MonotonicTime,
+  size: Int,
+  is_deleted: Bool = false,
+  has_been_over: Bool = false,
+  // When it last grew with no grace left.
+  late_write: MonotonicTime? = none,
+}
+
+// Checks each remedy's timing from the outside, and returns what was rescued.
+fn play(turns: Turns, limit: Limit?) -> List<Text> {
+  var lines = List<Text>()
+  with_remedies(() => {
+    configure(limit, [reload, restart, reload])
+    _ = start_watcher()
+    var files = List<Stuck>(), busy_until = MonotonicTime.distant_past(), number = 0
+    for turn in [Turn { event: :rotate, seconds: 0, busy: none }] + turns {
+      match turn.event {
+        :nothing => {}
+        :rotate => {
+          writer = HiddenWriter()
+          size = on_disk(() => writer.file.size())
+          rotate(generation: files.size)
+          files.push(Stuck { writer, retired_at: Clock.monotonic(), size })
+        }
+        :delete => if files.find_where(file => not file.is_deleted) is some(index) {
+          delete("/log/web.log.{index}")
+          files[index].is_deleted = true
+        }
+        :empty => {
+          on_disk(() => files[0].writer.file.resize(0))
+          files[0].size = 0
+        }
+      }
+
+      // The two quiet seconds let the watcher see each turn before the next.
+      for second in 0..turn.seconds + 2 {
+        (now, remedies_before) = (Clock.monotonic(), Exec.calls.size)
+        if second < turn.seconds and turn.busy is some(generation) {
+          edit file = files[if generation is :oldest { 0 } else { files.size - 1 }]
+          number += 1
+          file.writer.write("{number.zero_pad(4)}\n")
+          file.size += 5
+          if file.has_been_over or now >= file.retired_at + grace { file.late_write = now }
+        }
+
+        for edit file in files {
+          if file.is_deleted and limit is some(size) and file.size > size {
+            file.has_been_over = true
+          }
+        }
+
+        wait(1s)
+        if Exec.calls.size == remedies_before { continue }
+        expect files.any(file => file.late_write is some(at) and at >= busy_until)
+        busy_until = now + 14s
+      }
+    }
+
+    lines = rescued()
+  })
+
+  lines
+}
+
+test "the limit only hurries files that have been over it, and rescues the same lines" (
+  turns: Turns,
+  limit: Limit,
+) {
+  set_time_limit(120s)
+  expect play(turns, limit) == play(turns, none)
 }

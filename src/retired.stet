@@ -31,6 +31,10 @@ pub type Retired {
   grew_at: MonotonicTime? = none,
   // Whether it has had late growth that the ladder has forgotten, since it wasn't the service's.
   has_stray_growth: Bool = false,
+  // Whether the service was on a newer file alone when it was last looked for.
+  pub readonly is_left: Bool = false,
+  // When its grace would have ended, if that was cut short.
+  full_grace_end: MonotonicTime = MonotonicTime.distant_past(),
   was_readable: Bool = true,
   pub readonly has_had_census: Bool = false,
   // How many censuses in a row have found no writer since the file last grew, and how many in a row
@@ -39,10 +43,9 @@ pub type Retired {
   complete_censuses: Int = 0,
 }
   claim if @empty_censuses > 0 { @episode.old_writers.is_empty() }
-  // Time that a service has been given is never taken back.
-  claim every method {
-    @ladder.deadline >= old @ladder.deadline and @timing == old @timing
-  }
+  claim every method { @timing == old @timing }
+  // Time that a service has been given is only taken back for a file that's over the limit.
+  claim every method except [cut_grace] { @ladder.deadline >= old @ladder.deadline }
   // It only becomes switched while the new file is in use, and no writer is seen on the old one.
   // If that has grown since its deadline, it takes two censuses to show that it's closed.
   claim every method {
@@ -177,11 +180,39 @@ pub fn Retired.wait_until(edit self, time: MonotonicTime) {
   if @ladder.deadline < time { @ladder.give_time(time) }
 }
 
+pub fn Retired.is_over_limit(self) -> Bool { @record().is_over(@timing.deleted_limit) }
+
+// If the file is over the limit, its grace ends at `end`. Not if the service has left it, though,
+// since no remedy could follow, and `excuse_growth` would start the grace over at every poll.
+pub fn Retired.cut_grace(edit self, end: MonotonicTime) {
+  claim @ladder.deadline
+    == if @is_over_limit() and not @is_left {
+      min(old @ladder.deadline, end)
+    } else {
+      old @ladder.deadline
+    }
+
+  // A file that has a name, or is within the limit, keeps all that it had.
+  claim identical(self, old self)
+    or (@episode.is_deleted
+      and @timing.deleted_limit is some(limit)
+      and @rescue.progress.extent.size > limit)
+
+  // Being over the limit neither calls for a remedy nor passes one over, nor touches the rescue.
+  claim if @ladder.is_overdue { old @ladder.is_overdue }
+  claim @ladder.next_step == old @ladder.next_step
+  claim identical(@rescue, old @rescue) and @episode == old @episode
+
+  if @ladder.deadline <= end or @is_left or not @is_over_limit() { return }
+  @full_grace_end = @ladder.deadline
+  @ladder.bring_forward(end)
+}
+
 // The service has left this file, so its growth mustn't call for a remedy, now or later. The grace
 // starts over, which keeps a busy stranger from costing a census at every poll.
 pub fn Retired.excuse_growth(edit self) {
   if not @ladder.is_overdue { return }
-  @has_stray_growth = true
+  (@has_stray_growth, @is_left) = (true, true)
   @ladder.give_time(Clock.monotonic() + @timing.grace)
 }
 
@@ -350,6 +381,8 @@ pub fn Retired.note_whereabouts(edit self, whereabouts: Whereabouts) {
     @episode.sighting.is_missing == (old @episode.sighting is not :unseen)
   }
 
+  @is_left = whereabouts is :on_newer_file
+
   // A writer that has gone out of sight may be the service's.
   may_be_hidden = whereabouts is :on_neither and not @episode.hidden_writers.is_empty()
   @episode.sighting =
@@ -396,12 +429,21 @@ pub fn Retired.judge(edit self) {
 
   if @episode.ended_at is not none { return }
   if @episode.standing is not :switched { @episode.standing = @standing() }
-  has_stopped = @episode.standing is :stopped and Clock.monotonic() >= @ladder.deadline
+  has_stopped = @episode.standing is :stopped and Clock.monotonic() >= @time_to_reopen()
   if has_stopped { @episode.was_left_stopped = true }
   is_decided = has_stopped or @episode.standing is :switched
   if is_decided and @is_drained() { @episode.ended_at = Clock.now() }
   @episode.silence =
     silence.after_judging(@episode.silence, @episode.standing, @episode.ended_at is not none)
+}
+
+// The limit only hurries the remedies, so a service that has had none keeps its whole grace.
+fn Retired.time_to_reopen(self) -> MonotonicTime {
+  if @episode.attempts.is_empty() {
+    max(@ladder.deadline, @full_grace_end)
+  } else {
+    @ladder.deadline
+  }
 }
 
 // Whether no writer is in sight, and every line has been rescued.
@@ -416,7 +458,16 @@ pub fn Retired.is_finished(self) -> Bool {
     @episode.old_writers.is_empty() and @empty_censuses >= 2 and @was_readable
   }
 
-  @episode.ended_at is not none and @is_drained() and @has_no_hidden_writer()
+  @episode.ended_at is not none
+    and @is_drained()
+    and @has_no_hidden_writer()
+    and not @is_owed_grace()
+}
+
+// A writer that no census can show, as on another machine, has its lines rescued until the grace
+// ends. Cutting that short mustn't lose them.
+fn Retired.is_owed_grace(self) -> Bool {
+  @episode.standing is :stopped and not @episode.is_vacated and Clock.monotonic() < @full_grace_end
 }
 
 pub fn Retired.rescue_lines(edit self, folder: StateFolder) {

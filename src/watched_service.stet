@@ -103,6 +103,29 @@ pub fn WatchedService.follow_remedy(edit self) {
   }
 }
 
+// Ends the grace of each file that's over the limit. A remedy still gets all of its time.
+pub fn WatchedService.cut_graces(edit self) {
+  claim if (old self).has_given_time() { @has_given_time() }
+  claim @busy_until == old @busy_until
+  claim if not @config.remedies.is_empty() {
+    any Clock.monotonic returned now {
+      every log in @logs {
+        every file in log.retired {
+          if file.is_over_limit() and not file.is_left {
+            file.ladder.deadline <= max(now, @busy_until)
+          }
+        }
+      }
+    }
+  }
+
+  if @config.remedies.is_empty() { return }
+  end = max(Clock.monotonic(), @busy_until)
+  for edit log in @logs {
+    for edit file in log.retired { file.cut_grace(end) }
+  }
+}
+
 pub fn WatchedService.may_need_remedy(self) -> Bool {
   @running is none and due_step(@config, @logs, []) is not none
 }

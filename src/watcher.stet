@@ -173,7 +173,11 @@ fn Watcher.take_census(edit self) {
 }
 
 fn Watcher.escalate(edit self) {
-  for edit service in @services { service.follow_remedy() }
+  for edit service in @services {
+    service.follow_remedy()
+    service.cut_graces()
+  }
+
   files = @services.flat_map(service => if service.may_need_remedy() {
     service.files_to_count()
   } else {
