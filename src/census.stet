@@ -28,6 +28,8 @@ pub type Census {
   inspected: Set<Int> = Set(),
   // False if some process couldn't be inspected, so that a file may have other writers.
   pub readonly is_complete: Bool,
+  // False if /proc isn't mounted, or can't be listed.
+  pub readonly shows_processes: Bool = false,
 }
 
 pub fn Census.of(files: [Identity], with_deleted: Bool = false) -> Census {
@@ -37,6 +39,7 @@ pub fn Census.of(files: [Identity], with_deleted: Bool = false) -> Census {
   // Where /proc hides other users' processes, it hides init too.
   census.is_complete = names.has("1")
   for pid in names.filter_map(name => name.to_int()) {
+    census.shows_processes = true
     census.inspected.add(pid)
     census.inspect_process(pid, files) catch e { census.note_failure(pid, e) }
   }

@@ -92,13 +92,21 @@ fn scan(config: Config) -> u8 {
   claim never uses files except [files.read, descriptor_names.read]
   claim never uses programs except [descriptor_names.read]
 
+  // A search with a gap never passes for a whole one.
+  claim any Search.run(_, _) returned finished {
+    result == if finished.has_gap() { 2 } else if finished.found.is_empty() { 0 } else { 1 }
+  }
+
   search = Search.run(config.services)
-  for problem in search.problems { events.announce("leftbehind", problem) }
-  if not search.census.is_complete {
+  for problem in search.problems { events.announce("leftbehind", problem.message) }
+  if not search.census.shows_processes {
+    events.announce("leftbehind", "/proc shows no process, so no open file can be seen")
+  } else if not search.census.is_complete {
     events.announce("leftbehind", "some processes can't be inspected, so files may be missed")
   }
 
   for file in search.found { Console.print(report.describe_old_file(file)) }
+  if search.has_gap() { return 2 }
   if not search.found.is_empty() { return 1 }
   Console.print("nothing left behind")
   0

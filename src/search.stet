@@ -40,24 +40,29 @@ pub type OldFile {
   writers: List<Writer>,
 }
 
+// Says where a search couldn't look. A gap is a whole folder, or every deleted file.
+pub data Problem { message: Text, is_gap: Bool }
+
+fn gap(take message: Text) -> Problem { Problem { message, is_gap: true } }
+fn warning(take message: Text) -> Problem { Problem { message, is_gap: false } }
+
 pub type Search {
   // These are in the config's order of logs, then by path, then largest first.
   pub readonly found: List<OldFile>,
   pub readonly census: Census,
-  // Says where it couldn't look.
-  pub readonly problems: List<Text>,
+  pub readonly problems: List<Problem>,
   // The inodes of all that have an old file's name, or that the census shows a writer of.
   inodes_in_sight: Set<Int>,
 }
 
 // The census also covers the `remembered` files, for `may_turn_up`.
 pub fn Search.run(services: [Service], remembered: [Identity] = []) -> Search {
-  var problems = List<Text>()
+  var problems = List<Problem>()
   places = places_of(services, edit problems)
   var named = List<Candidate>()
   for folder, neighbors in places.group_by(place => copy place.folder) {
     named += named_candidates(folder, neighbors) catch e {
-      problems.push("can't search {folder}: {e}")
+      problems.push(gap("can't search {folder}: {e}"))
       []
     }
   }
@@ -68,13 +73,17 @@ pub fn Search.run(services: [Service], remembered: [Identity] = []) -> Search {
   deleted = deleted_candidates(census, places, edit problems)
   written = named.filter(candidate => candidate.is_open_in_service(census))
   eligible = without_live_files(written, services) catch e {
-    problems.push("can't tell old files from current ones: {e}")
+    problems.push(gap("can't tell old files from current ones: {e}"))
     []
   }
 
   found = choose(deleted + eligible).map(chosen => OldFile.of(chosen, census))
   in_sight = named_files + census.writers.map(writer => writer.file)
   Search { found, census, problems, inodes_in_sight: Set.of(in_sight.map(file => file.inode)) }
+}
+
+pub fn Search.has_gap(self) -> Bool {
+  @problems.any(problem => problem.is_gap) or not @census.shows_processes
 }
 
 // Whether a later search may find this remembered file, whose writers were last known to be these.
@@ -84,7 +93,7 @@ pub fn Search.may_turn_up(self, file: Identity, writers: [Int]) -> Bool {
     or writers.any(pid => @census.may_have_missed(pid))
 }
 
-fn places_of(services: [Service], edit problems: List<Text>) -> List<Place> {
+fn places_of(services: [Service], edit problems: List<Problem>) -> List<Place> {
   var places = List<Place>(), rank: Size = 0
   for service in services {
     for log in service.logs {
@@ -101,7 +110,7 @@ fn places_of(services: [Service], edit problems: List<Text>) -> List<Place> {
           })
         }
       } catch e {
-        problems.push("can't search for old files of {log}: {e}")
+        problems.push(gap("can't search for old files of {log}: {e}"))
       }
 
       rank += 1
@@ -156,12 +165,12 @@ fn Place.candidates_among(self, names: [Text]) -> List<Candidate> {
 fn deleted_candidates(
   census: Census,
   places: [Place],
-  edit problems: List<Text>,
+  edit problems: List<Problem>,
 ) -> List<Candidate> {
   var writers = List<Writer>()
   for writer in census.writers {
     size = writer.deleted_size() catch e {
-      problems.push("can't tell whether a file is deleted: {e}")
+      problems.push(warning("can't tell whether a file is deleted: {e}"))
       continue
     }
 
@@ -169,14 +178,15 @@ fn deleted_candidates(
   }
 
   links = descriptor_names.read(writers.map(writer => copy writer.descriptor)) catch e {
-    problems.push("can't tell what deleted files were called: {e}")
+    problems.push(gap("can't tell what deleted files were called: {e}"))
     return []
   }
 
   var candidates = List<Candidate>()
   for index, writer in writers {
     candidates += candidates_behind(writer, links[index], places) catch e {
-      problems.push("can't tell what a deleted file was called: {e}")
+      is_gap = links.all(link => link is none)
+      problems.push(Problem { message: "can't tell what a deleted file was called: {e}", is_gap })
       []
     }
   }

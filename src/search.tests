@@ -2,8 +2,8 @@
 import unix { Machine, ProcessInfo }
 import server/scenarios { CommandResult, main_host, run_command, write_file }
 import ./ship {
-  Descriptor, delete, exists, make_link, move, on_disk, rotate, start_web, with_pid_file,
-  write_config,
+  Descriptor, delete, exists, expect_report, make_link, move, on_disk, rotate, set_mode,
+  start_watcher, start_web, with_pid_file, write_config,
 }
 
 with scenarios
@@ -81,7 +81,7 @@ test "a link's target counts with its own folder and name, and so does the link"
   })
 }
 
-test "what can't be looked at is a warning, and leaves the exit code alone" {
+test "a hidden process is only a warning, and a log that can't be looked up is an error" {
   on_web(() => {
     _ = start_web()
     rotate()
@@ -94,8 +94,40 @@ test "what can't be looked at is a warning, and leaves the exit code alone" {
     // The mail log could be a link to the web log's old file.
     main_host().edit_disk(disk => disk.denied.push("/mail/mail.log"))
     unsure = scan()
-    expect unsure.stdout == nothing.stdout and unsure.exit_code == 0
+    expect unsure.stdout == "" and unsure.exit_code == 2
     expect unsure.stderr.contains("/mail/mail.log")
+  })
+}
+
+test "a folder that can't be listed makes scan exit with 2, after it has listed the rest" {
+  on_web(() => {
+    web = start_web()
+    rotate()
+    write_config(service("mail", "/mail/mail.log") + "," + service("web", "/log/web.log"))
+    found = listing(["web: /log/web.log.1: 7 bytes, open in pid 100"])
+    expect scan() == found  // A folder that doesn't exist is no problem.
+
+    write_file("/mail/mail.log", "")
+    set_mode("/mail", 0o300)
+    partial = scan()
+    expect partial == CommandResult { ..found, exit_code: 2, stderr: partial.stderr }
+    expect partial.stderr.contains("can't search /mail: ")
+
+    web.close()
+    expect scan() == CommandResult { exit_code: 2, stderr: partial.stderr }
+
+    // For the watcher, it's only a warning.
+    watcher = start_watcher()
+    expect watcher.stderr().contains("search: can't search /mail: ")
+    expect_report(0, ["mail: ok", "web: ok"])
+  })
+}
+
+test "scan exits with 2 if there's no /proc to learn any file's name from" {
+  on_web(() => {
+    delete(each("/proc", "/proc/1"))
+    result = scan()
+    expect result.exit_code == 2 and result.stdout == "" and result.stderr.contains("/proc")
   })
 }
 

@@ -129,7 +129,8 @@ fn Watcher.search_if_due(edit self, config: Config) -> Search? {
   @next_search = now + @poll * polls_per_search
   search = Search.run(config.services, @unlisted.map(old => old.file))
   @unlisted.retain(old => search.may_turn_up(old.file, old.old_writers + old.hidden_writers))
-  problem: Text? = if search.problems.is_empty() { none } else { search.problems.join("; ") }
+  messages = search.problems.map(each => copy each.message)
+  problem: Text? = if messages.is_empty() { none } else { messages.join("; ") }
   events.note_problem(edit @search_problem, "search", problem)
   search
 }

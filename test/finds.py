@@ -283,9 +283,33 @@ def deleted_with_its_folder():
     expect_scan(line)
 
 
+def without_readlink():
+    be_the_service()
+    os.mkdir("bin")
+    named, deleted = open_to_write("a.log.1"), open_to_write("a.log.2")
+    named.write(b"one\n")
+    os.remove(deleted.name)
+
+    def expect_gap(output):
+        result = subprocess.run([PROGRAM, "scan", "config.json"], capture_output=True, text=True,
+                                env={"PATH": path("bin")})
+        assert (result.returncode, result.stdout) == (2, output), result
+        assert "can't tell what" in result.stderr, result
+
+    expect_gap(f"a: {HERE}/a.log.1: 4 bytes, open in pid {os.getpid()}\n")
+    named.close()
+    expect_gap("")
+
+    # This one runs, but can read none of the descriptors' links.
+    write("bin/readlink", "#!/bin/sh\nfor link; do [ $link = /proc/self/root ] && printf '/\\0'; done\n")
+    os.chmod("bin/readlink", 0o755)
+    expect_gap("")
+
+
 run_cases([
     busy_on_a_deleted_log, backlog_of_14, backlog_of_10, backlog_of_9, backlog_of_0,
     stranger_on_a_deleted_file, stranger_beside_a_quiet_service,
     made_and_deleted_while_the_watcher_was_down, opened_again_after_it_was_let_go,
     quiet_on_a_deleted_log, unfinished_line_in_a_renamed_log, other_files, several_files,
-    deleted_with_its_folder, log_that_left_the_config, file_that_left_the_report])
+    deleted_with_its_folder, log_that_left_the_config, file_that_left_the_report,
+    without_readlink])
