@@ -104,6 +104,12 @@ fn is_silent_since_remedy(log: LogRecord) -> Bool {
 }
 
 fn is_stuck_over_limit(log: LogRecord) -> Bool {
+  claim result == any episode in log.retired {
+    episode.is_over(log.deleted_limit)
+      and episode.standing is not :switched
+      and episode.standing is not :stopped
+  }
+
   log.retired.any(
     old => old.is_over(log.deleted_limit) and old.standing is not :switched | :stopped
   )

@@ -180,7 +180,14 @@ pub fn Retired.wait_until(edit self, time: MonotonicTime) {
   if @ladder.deadline < time { @ladder.give_time(time) }
 }
 
-pub fn Retired.is_over_limit(self) -> Bool { @record().is_over(@timing.deleted_limit) }
+pub fn Retired.is_over_limit(self) -> Bool {
+  claim result
+    == (@episode.is_deleted
+      and @timing.deleted_limit is some(limit)
+      and @rescue.progress.extent.size > limit)
+
+  @record().is_over(@timing.deleted_limit)
+}
 
 // If the file is over the limit, its grace ends at `end`. Not if the service has left it, though,
 // since no remedy could follow, and `excuse_growth` would start the grace over at every poll.
