@@ -78,3 +78,88 @@ These are among README.md's limits already, and are as it says:
 - `a: ok` for a killed service once a stranger writes to its log. With no pid file, the deadly remedy
   "worked" as soon as a stranger opened the log.
 - An old file of identical lines that was emptied and refilled between two looks lost all 60 new ones.
+
+## 2027-01-09, at f39d149
+The code hasn't changed since the review above, so its bugs stand. I ran the release build on real
+processes, as root, on a machine that hides some processes. The setup is as above, but with a grace of
+500ms and no `deleted_limit`.
+
+**Tried, with no bug:** six runs of 260 random steps on two logs, with moved links, restored files, kills
+and refused writes to the state folder; injected "disk full" errors; 200 workers on 500 logs; odd process
+names, file times and descriptors; SIGCHLD ignored; paths with `..` after a link; a log's folder replaced
+by a file. **Not tried:** a disk that's really full, another user, a container or a network disk.
+
+### Bugs, worst first
+**1. A command's timeout kills the service that it restarted, and the report says "ok".** The one remedy
+is `sh restart.sh`, with a timeout of 5s.
+- **Input.** restart.sh is `kill $(cat a.pid); sh svc.sh 2>&1 | cat >> start.out`. svc.sh starts the service
+  with `&`, which opens a.log and updates the pid file. The script then hangs, since the service has the
+  pipe. Delete a.log. It's the same with `sh svc.sh & sleep 60`.
+- **Right answer.** A service that's on its new file alone isn't signaled (rules 4 and 7). If a remedy
+  does silence it, it reads "stopped writing", with exit 1 (rule 8).
+- **What it did.** The new service wrote to the new log until the timeout, when the watcher killed it
+  along with the script. 7 s later it was still dead, and the report said `a: ok` and
+  `sh restart.sh: worked`, with exit 0. Only the watcher's own log said that the command was stopped.
+  The report is the same if a command has the service reopen, kills it 2 s later and exits with 1.
+
+**2. A chrooted service's deleted log isn't found.** The review above suspected this.
+- **Input.** The service opens D/a.log, and then chroots to a jail that has an empty folder D of its own,
+  as one with a /var/log does. Delete a.log. Then start the watcher, and run `scan`.
+- **Right answer.** The file is found and rescued, as it is when the jail has no such folder. It meets
+  all of README.md's conditions, and /proc calls it `D/a.log (deleted)`.
+- **What it did.** With 12,200 bytes in the file and more coming, it rescued nothing. The report said
+  `a: ok`, and `scan` said `nothing left behind`, both with exit 0.
+
+**3. A restart after a rotation takes minutes in a large folder, and lines are lost meanwhile.** The poll
+is 1s.
+- **Input.** One folder has 500 logs, and 365 archives of each, such as s0.log-20260001.gz. Stop the
+  watcher, rename each log to NAME-20270109, and start it. 5 s later a writer opens the new s0.log, which
+  is deleted after another 5 s. It writes 40 lines there over 40 s, and closes it.
+- **Right answer.** It's watching again within seconds, and rescues the 40 lines (rule 1). With no
+  rotation the restart takes 0.4 s, and `scan` takes 0.3 s.
+- **What it did.** Its first save came after 167 s. It rescued none of the 40 lines, never listed their
+  file, and said `s0: ok`. 300 logs with 120 archives each took 18 s.
+
+**4. A service that has reopened only one of its logs reads "quiet".**
+- **Input.** The service also has b.log open, and doesn't write to it, as with an error log. Rename both
+  logs to NAME.1. SIGHUP only reopens a.log.
+- **Right answer.** `a: partly switched`, with exit 1. By README.md, "a service that has reopened only
+  some of its logs is partly switched too", and SPEC.md has the report show those.
+- **What it did.** It said `a: quiet`, with exit 0, above a.log's "switched" and b.log's
+  `old file: open in pid P`.
+
+**5. After a year of rotations, rescuing 75 KB writes 900 MB.**
+- **Input.** Rotate 100 logs 365 times under the watcher, each just after a line of 300 bytes, and keep the
+  archives as NAME-DATE, uncompressed. (I used a poll of 10ms for that.) Restart it with a poll of 1s.
+  Then delete the log of one more service, which has no remedies.
+- **Right answer.** The work is in proportion to that one file. The archives were closed long ago.
+- **What it did.** state.json had grown steadily to 32 MB, and was rewritten at every poll. That was
+  907 MB of writes in 30 s, or 2.6 TB a day for as long as one file is left behind.
+
+**6. Removing the state folder lets a second watcher in, and lines are rescued twice.**
+- **Input.** `rm -r state` under a running watcher, and start another on the same folder. The one remedy
+  is a command that has the service reopen after 1 s. Delete a.log.
+- **Right answer.** One of the two watchers stops, or is refused as usual.
+- **What it did.** Both ran. All 42 lines were rescued twice, and the command ran twice, though the report
+  showed one of each. A lone watcher that's rescuing lines makes the folder again and saves there, but
+  `report` then says `the watcher isn't running`, which invites the second one. So does `mv state old`.
+
+### For the owner to decide
+I saw each of these. README.md and NOTES.md allow them or don't say, but they could hurt a user.
+- **Putting lines back in a rescue file loses them.** I moved one away at 100 lines, added the 13 from its
+  replacement, and moved it back. The watcher cut it to 13 lines and went on, with no warning.
+- **`scan` doesn't say that it can't read a pid file.** With one that's missing, empty or garbled, it says
+  `nothing left behind`, with exit 0, while the service writes to a.log.1. Should that be a warning?
+- **A remedy that failed while the watcher was down "worked".** The service ignored SIGHUP, and wrote to
+  the old file for 5 s after the watcher was stopped. It was then restarted by hand, and so was the watcher.
+- **Commands that time out stall the watcher for 2 s each, if they ignore SIGTERM.** With 60 at once,
+  another service waited 119 s for its signal. It also stalled for 42 s on a rotated log that had half a
+  line after a hole of 100 GB.
+- **The default `hold` can use up the watcher's descriptors,** where any process is hidden. Under
+  `ulimit -n 1024`, 24 rotations of 45 logs did. It then missed a deletion, and couldn't save, so the
+  report still had exit 0.
+- **A service's own copy of its log counts as an old file.** A child that took 5 s to copy a.log to a.log.1
+  had 110 lines "rescued", and the service was signaled.
+- **A log that's deleted, and whose folder is then renamed and replaced, isn't found.** `scan` says
+  `nothing left behind`, though README.md counts the folder that it was in "when deleted".
+- **A UTF-16LE log's rescue file is garbled,** since the zero byte after each batch's last newline is dropped.
