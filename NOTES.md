@@ -1,15 +1,13 @@
 # Notes
 
 ## Open questions
-- **Should a quiet service get a remedy for a file that's over its limit?** It doesn't, by rule 2. The
-  report says "over its limit", and the space stays taken until the service writes again or someone
-  steps in.
+None.
 
 ## Rules that must always hold
 1. Each complete stranded line is rescued once, in its file's order, even if the watcher is killed
    or the disk fills up.
-2. A service that is merely quiet is never signaled or restarted. README.md says when someone else's
-   lines can't be told from its own.
+2. A service that is merely quiet is never signaled or restarted, even over its limit. README.md says
+   when someone else's lines can't be told from its own.
 3. A stronger remedy is used only if the old file kept growing after the gentler one had its time.
 4. A signal never goes to a process that has nothing to do with the old file.
 5. The watcher never changes a log, and lets go of an old file once its writers are gone and its
