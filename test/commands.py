@@ -1,0 +1,65 @@
+#!/usr/bin/env python3
+"""Has real commands restart a real service, and then hang."""
+import shlex
+
+from service_a import *
+
+SERVICE_LINE = shlex.join(command_for())
+
+
+def is_there(pid):
+    """This is also true of a process that has ended, and hasn't been collected."""
+    return os.path.exists(f"/proc/{pid}")
+
+
+def expect_growth(name):
+    size = os.path.getsize(name)
+    wait_for(f"{name} to grow", lambda: os.path.getsize(name) > size, 10)
+
+
+def restart_that_hangs(script):
+    """Returns the watcher, and the pids of the script's shell and of the new service."""
+    write("svc.sh", SERVICE_LINE + " &\n")
+    write("restart.sh", f"echo $$ > restart.pid; kill $(cat a.pid); {script}\n")
+    atexit.register(lambda: read("restart.pid") and kill_group(int(read("restart.pid"))))
+    start_a()
+    watcher = watch_a(remedy={"run": ["sh", "restart.sh"], "timeout": "3s", "wait": "700ms"})
+    delete("a")
+    wait_for("the timeout", lambda: "took too long" in read("watcher.err"))
+    time.sleep(4)
+    expect_growth("a.log")
+    expect(0, "ok", "switched", "sh restart.sh: worked")
+    assert read("a.signals") == ""
+    return watcher, int(read("restart.pid")), int(read("a.pid"))
+
+
+def hangs_on_a_pipe(script="sh svc.sh 2>&1 | cat >> start.out"):
+    _, shell, service = restart_that_hangs(script)
+    assert is_there(service) and not is_there(shell)
+
+
+def sleeps():
+    hangs_on_a_pipe("sh svc.sh & sleep 20")
+
+
+def passes_signals_on():
+    hangs_on_a_pipe("trap 'kill 0' TERM; sh svc.sh; sleep 20 & wait")
+
+
+def becomes_the_service():
+    _, shell, service = restart_that_hangs("exec " + SERVICE_LINE)
+    assert shell == service
+    os.kill(service, signal.SIGKILL)
+    wait_for("the watcher to collect it", lambda: not is_there(service), 10)
+
+
+def becomes_the_service_and_outlives_the_watcher():
+    watcher, _, _ = restart_that_hangs("exec " + SERVICE_LINE)
+    watcher.terminate()
+    assert watcher.wait(30) == 0
+    expect_growth("a.log")
+
+
+run_cases([
+    hangs_on_a_pipe, sleeps, passes_signals_on, becomes_the_service,
+    becomes_the_service_and_outlives_the_watcher])
