@@ -162,6 +162,10 @@ fn start_command(words: CommandLine, timeout: Duration) -> Start {
 
 // Returns none while the command is running. One that's over its time is stopped.
 pub fn Job.poll(self) -> Outcome? {
+  // Whatever the command has started runs on, since that may be the service.
+  claim before Exec.signal(_, _, group) { not group }
+  claim never uses ProcessControl
+
   if not Exec.has_ended(@child) {
     if Clock.monotonic() < @time_limit { return none }
     _ = exec.stop(@child, :term, 2s)
