@@ -23,6 +23,7 @@ None.
 12. `scan` changes nothing and signals nobody.
 13. A file that still has a name, or has never been over a `deleted_limit`, gets its whole grace.
 14. The limit never changes which lines are rescued.
+15. A command's timeout never stops the service. README.md says when it can't be told from the command.
 
 ## Other rules
 - A line counts as stranded if it was completed after the watcher last saw the file under the log's
@@ -81,6 +82,8 @@ None.
   left the config leaves the report. A remedy that the watcher was killed before saving is forgotten,
   and raises no alarm.
 - A remedy's command shares the watcher's output, and goes on if the watcher stops.
+- A command that times out gets SIGTERM, and SIGKILL 2 s later. If the pid file has come to name another
+  process meanwhile, it gets SIGKILL at once, which it can't pass on to the service.
 - /proc is searched every five polls. A file counts as closed once two searches in a row have found
   no writer, with no growth between them. So one whose writer is on another machine, or outside the
   watcher's pid namespace, is only held while it keeps growing.

@@ -11,8 +11,18 @@ import ./held { Identity }
 pub type Outcome = done | failed(Text)
 pub type Start = ended(Outcome) | running(Job)
 
-// A remedy's command that hasn't ended yet.
-pub type Job { child: exec.ChildId, time_limit: MonotonicTime }
+// A remedy's command.
+pub type Job {
+  child: exec.ChildId,
+  pid_file: Path?,
+  // What the pid file named before the command began.
+  earlier_service: Int?,
+  time_limit: MonotonicTime,
+  has_had_sigterm: Bool = false,
+}
+
+// The time between a command's SIGTERM and its SIGKILL.
+const time_to_stop = 2s
 
 type Refusal { reason: Text }
 
@@ -22,7 +32,7 @@ pub fn start(remedy: Remedy, pid_file: Path?, old_files: [Identity]) -> Start {
   claim before send_signal(_, _, files) { files == old_files }
 
   match remedy.action() {
-    :run(words) => start_command(words, remedy.timeout.length)
+    :run(words) => start_command(words, remedy.timeout.length, pid_file)
     :signal(signal) => {
       path = pid_file else panic("a service with a signal has a pid file")
       send_signal(signal, path, old_files) catch e { return :ended(:failed(e.reason)) }
@@ -65,6 +75,13 @@ fn read_pid(pid_file: Path) -> Int {
   (first_line, _) = contents.cut('\n')
   if first_line.trim().to_int() is some(pid) and 1 < pid <= i32.max_value() { return pid }
   fail Refusal { reason: "{pid_file.display()} doesn't hold a service's pid" }
+}
+
+fn named_pid(pid_file: Path?) -> Int? {
+  claim if pid_file is not none { read_pid called }
+  claim after read_pid(_) returned pid { result == pid }
+
+  read_pid(try pid_file) catch _ { none }
 }
 
 // Returns those of the files that a service is seen to have open for writing. Without a pid, it
@@ -149,33 +166,74 @@ spec fn is_parent_of_one(pid: Int, children: Set<Int>) -> Bool {
   any Machine.process(child) returned :ok(process) { children.has(child) and process.parent == pid }
 }
 
-fn start_command(words: CommandLine, timeout: Duration) -> Start {
+fn start_command(words: CommandLine, timeout: Duration, pid_file: Path?) -> Start {
+  earlier_service = named_pid(pid_file)
+
   // The command is detached, since a restart that died with the watcher could leave the service
   // down. Its output doesn't go to a file, since the disk may be full.
   options = exec.Start { output: :inherit, error: :inherit, group: :new_session }
   match exec.start_detached(exec.any_program(words[0], words[1..]), options) {
-    :started(child) => :running(Job { child, time_limit: Clock.monotonic() + timeout })
+    :started(child) => {
+      :running(Job { child, pid_file, earlier_service, time_limit: Clock.monotonic() + timeout })
+    }
     :not_runnable => :ended(:failed("it isn't a program"))
     :failed(reason) => :ended(:failed("it didn't start: {reason}"))
   }
 }
 
-// Returns none while the command is running. One that's over its time is stopped.
-pub fn Job.poll(self) -> Outcome? {
+// Returns none while the command is running. One that's over its time is stopped, unless it has
+// become the service.
+pub fn Job.poll(edit self) -> Outcome? {
   // Whatever the command has started runs on, since that may be the service.
   claim before Exec.signal(_, _, group) { not group }
   claim never uses ProcessControl
 
-  if not Exec.has_ended(@child) {
-    if Clock.monotonic() < @time_limit { return none }
-    _ = exec.stop(@child, :term, 2s)
-    return :failed("it took too long, and was stopped")
+  // Nor is the command's own process signaled if the pid file names it.
+  claim before named_pid(pid_file) { identical(pid_file, old @pid_file) }
+  claim before Exec.signal(child, _, _) {
+    last named_pid returned service
+      and last Exec.pid(asked) returned own
+      and identical(asked, child)
+      and service != own
   }
 
+  stopped = Outcome.failed("it took too long, and was stopped")
+  if Exec.has_ended(@child) {
+    return if @has_had_sigterm { stopped } else { @outcome() }
+  }
+
+  if Clock.monotonic() < @time_limit { return none }
+
+  service = named_pid(@pid_file)
+  if service == Exec.pid(@child) {
+    return :failed("it took too long, and runs on as the service")
+  }
+
+  // A command could pass SIGTERM on to a service that it has started, as `su` does.
+  if @has_had_sigterm or (service is not none and service != @earlier_service) {
+    _ = Exec.signal(@child, :kill, group: false)
+    return stopped
+  }
+
+  _ = Exec.signal(@child, :term, group: false)
+  (@has_had_sigterm, @time_limit) = (true, Clock.monotonic() + time_to_stop)
+  none
+}
+
+fn Job.outcome(self) -> Outcome {
   match exec.wait_for_end(@child) {
     :exited(0) => :done
     :exited(code) => :failed("it exited with code {code}")
     :killed(number) => :failed("it was killed by signal {number}")
-    :gone | :timed_out => panic("a child that has ended is only waited for here")
+    :gone | :timed_out => panic("a child that has ended is first waited for here")
   }
+}
+
+// Frees the pid of a command that has had its outcome. Returns false if its process is still there.
+pub fn Job.collect(self) -> Bool {
+  claim never uses programs except [Exec.has_ended, exec.wait_for_end]
+
+  if not Exec.has_ended(@child) { return false }
+  _ = exec.wait_for_end(@child)
+  true
 }

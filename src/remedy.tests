@@ -3,7 +3,9 @@ import file_details
 import io
 import system { Disks, FakeDisk }
 import tasks
-import unix { Children, Process, FakeMachine, FakeProcess, Machine, ProcessControl, ProcessInfo }
+import unix {
+  Children, Process, FakeMachine, FakeProcess, Machine, ProcessControl, ProcessInfo, SignalKind,
+}
 import ./config { Period, Remedy, Signal }
 import ./held { Held }
 
@@ -53,10 +55,18 @@ fn run_script(script: Script) -> Outcome {
   remedy = Remedy { run: ["restart", "web"], timeout: Period { length: 1m } }
   match start(remedy, none, []) {
     :ended(outcome) => outcome
-    :running(job) => loop {
-      if job.poll() is some(outcome) { return outcome }
-      _ = tasks.sleep(1s)
-    }
+    :running(job) => poll_to_end(job, _ => {})
+  }
+}
+
+// `each_second` is given the time since the start.
+fn poll_to_end(take job: Job, each_second: fn(Int)) -> Outcome {
+  var second = 0
+  loop {
+    each_second(second)
+    if job.poll() is some(outcome) { return outcome }
+    _ = tasks.sleep(1s)
+    second += 1
   }
 }
 
@@ -67,4 +77,30 @@ test "a command's outcome says how it ended" {
   expect run_script(Script { runnable: false }) == :failed("it isn't a program")
   expect run_script(Script { steps: [:sleep(1h)], ignores_signals: true })
     == :failed("it took too long, and was stopped")
+}
+
+// What the pid file comes to name while a command hangs.
+type NewService = unchanged | removed | another_process | the_command
+
+test "a timeout stops the command alone, and never once the pid file names it" {
+  (new_service, changes_at) = (each(NewService.all), each(0, 60, 61, 62))
+  Exec.register("restart", Script { steps: [:sleep(1h)], ignores_signals: true })
+  io.save("/pid", "50\n")
+  remedy = Remedy { run: ["restart"], timeout: Period { length: 1m } }
+  :running(job) = start(remedy, "/pid", []) else panic("it has a script")
+  outcome = poll_to_end(copy job, second => if second == changes_at {
+    match new_service {
+      :unchanged => {}
+      :removed => io.remove("/pid")
+      :another_process => io.save("/pid", "60\n")
+      :the_command => io.save("/pid", "{Exec.pid(job.child)}\n")
+    }
+  })
+
+  expect outcome is :failed(reason) and reason.starts_with("it took too long")
+  var expected = List<SignalKind>()
+  if changes_at > 60 or new_service is :unchanged | :removed { expected.push(:term) }
+  if new_service is not :the_command { expected.push(:kill) }
+  expect Exec.signals == expected and Exec.signal.calls.all(call => not call.args.group)
+  expect job.collect() == (new_service is not :the_command)
 }

@@ -14,6 +14,8 @@ pub type WatchedService {
   pub readonly config: Service,
   pub logs: List<WatchedLog>,
   running: Running? = none,
+  // Commands that are over, until their processes have gone. One that timed out may be the service.
+  uncollected: List<Job> = [],
   // When the latest remedy's time is up.
   busy_until: MonotonicTime = MonotonicTime.distant_past(),
 }
@@ -148,12 +150,14 @@ pub fn WatchedService.note_census(edit self, census: Census) {
 }
 
 fn WatchedService.follow_job(edit self) {
-  Running { job, step } = @running else return
-  outcome = job.poll()
+  @uncollected.retain(job => not job.collect())
+  edit running = @running else return
+  (step, outcome) = (running.step, running.job.poll())
 
   // A command's time only begins to run out once it has ended.
   @busy_until = Clock.monotonic() + @config.remedies[step].wait.length
   if outcome is some(ended) {
+    if not running.job.collect() { @uncollected.push(running.job) }
     @running = none
     @note_outcome(step, ended)
   }

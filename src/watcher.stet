@@ -43,6 +43,7 @@ pub fn run(config: Config, folder: StateFolder, stop: sockets.SignalQueue) -> Bo
   claim never uses programs except [
     watched_service.carry_out,
     remedy.Job.poll,
+    remedy.Job.collect,
     descriptor_names.read,
   ]
 
