@@ -1,5 +1,5 @@
 #!/usr/bin/env python3
-"""Has real commands restart a real service, and then hang."""
+"""Has real commands restart a real service and then hang, or kill it."""
 import shlex
 
 from service_a import *
@@ -60,6 +60,22 @@ def becomes_the_service_and_outlives_the_watcher():
     expect_growth("a.log")
 
 
+def kills_it_after_the_switch():
+    start_a()
+    # On a busy machine, two seconds may not be enough for the switch to be seen.
+    write("reload.sh", "kill -USR1 $(cat a.pid); sleep 2; until [ -e seen ]; do sleep 0.05; done; "
+                       "kill $(cat a.pid); exit 1")
+    watch_a(remedy={"run": ["sh", "reload.sh"], "timeout": "1m", "wait": "700ms"})
+    delete("a")
+    try:
+        expect(0, "ok", "switched", "sh reload.sh: worked")
+    finally:
+        write("seen", "")
+    expect(1, "stopped writing", "switched", "sh reload.sh: worked")
+    start_a()
+    expect(0, "ok", "switched", "sh reload.sh: worked")
+
+
 run_cases([
     hangs_on_a_pipe, sleeps, passes_signals_on, becomes_the_service,
-    becomes_the_service_and_outlives_the_watcher])
+    becomes_the_service_and_outlives_the_watcher, kills_it_after_the_switch])
