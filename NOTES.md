@@ -61,6 +61,9 @@ None.
 - Anyone's write to the file that has the log's name ends "stopped writing", and a write to an old
   file doesn't, unless it may have come just before the rotation. What a new log starts with only
   counts once the remedy's wait is over. During that wait, opening the new log is enough.
+- A service has also stopped writing if the pid file's process is gone when a command's wait ends, and
+  none of its logs was written to during that wait. A pid file that can't be read counts as gone. The
+  alarm is on each log that the command counted for, and a switched rotation's entry stays as it was.
 - A rotation that's lost or restored after a remedy, with no write to the log since, raises "stopped
   writing". A lost one doesn't if the log has a writer when the watcher starts, and a restored one
   doesn't if it still has a writer once the remedy's time is up. A stranger doesn't count there, if the

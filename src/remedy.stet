@@ -84,6 +84,12 @@ fn named_pid(pid_file: Path?) -> Int? {
   read_pid(try pid_file) catch _ { none }
 }
 
+// A service with no pid file is never known to have ended. One whose pid file has gone is taken to.
+pub fn has_ended(pid_file: Path?) -> Bool {
+  pid = read_pid(pid_file else return false) catch _ { return true }
+  Machine.process(pid) is :failed(:missing)
+}
+
 // Returns those of the files that a service is seen to have open for writing. Without a pid, it
 // can't be seen at all.
 pub fn files_in_use(pid_file: Path?, files: [Identity], census: Census) -> List<Identity> {

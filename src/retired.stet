@@ -258,12 +258,10 @@ pub fn Retired.note_outcome(edit self, failure: Text?) {
       == if @episode.is_settled() { attempt.failure } else { failure }
   }
 
-  is_settled = @episode.is_settled()
-  if edit @episode.attempts.last() is some(attempt) and attempt.is_running {
-    attempt.is_running = false
-    if not is_settled { attempt.failure = failure }
-  }
+  @episode.note_outcome(failure)
 }
+
+pub fn Retired.end_vigil(edit self, has_died: Bool) { @episode.end_vigil(has_died) }
 
 // Puts a resumed file back on the step that it had reached, apart from remedies that the config has
 // changed. How much of its time a remedy has had isn't known, so it gets all of it again. Returns

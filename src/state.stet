@@ -131,6 +131,32 @@ pub fn Episode.note_log_write(edit self, is_start_of_file: Bool) {
   @silence = @silence.after_write(is_start_of_file)
 }
 
+pub fn Episode.note_outcome(edit self, failure: Text?) {
+  is_settled = @is_settled()
+  if edit @attempts.last() is some(attempt) and attempt.is_running {
+    attempt.is_running = false
+    if not is_settled { attempt.failure = failure }
+  }
+}
+
+// A command that has killed the service raises the alarm, even if the rotation had switched.
+pub fn Episode.end_vigil(edit self, has_died: Bool) {
+  claim @silence
+    == if has_died and any attempt in old @attempts { attempt.is_under_vigil } {
+      :confirmed
+    } else {
+      old @silence
+    }
+
+  claim if old @is_settled() { @was_left_stopped == old @was_left_stopped }
+
+  if not @attempts.any(attempt => attempt.is_under_vigil) { return }
+  for edit attempt in @attempts { attempt.is_under_vigil = false }
+  if not has_died { return }
+  @silence = :confirmed
+  if not @is_settled() { @was_left_stopped = true }
+}
+
 // Returns the last record of a file that's been lost or restored. `has_writer` says whether anyone
 // is seen on the log.
 pub fn Episode.cut_short(self, standing: Standing, has_writer: Bool) -> Episode {
@@ -156,6 +182,8 @@ pub data Attempt is Json {
   failure: Text? = none,
   // Whether the file went on growing after the remedy had had its time.
   was_outlasted: Bool = false,
+  // Whether it's a command, and the service is still to be looked for when its wait ends.
+  is_under_vigil: Bool = false,
 }
 
 pub fn State.held_files(self) -> List<Identity> {

@@ -24,6 +24,8 @@ pub type WatchedLog {
   pub readonly past: List<Episode> = [],
   // Those that have left `past`, until the watcher collects them.
   pub dropped: List<Episode> = [],
+  // The writes that have been seen, until the service collects them.
+  pub writes: List<Write> = [],
   problem: Text? = none,
   // Why a file that the latest search found couldn't be taken up.
   search_problem: Text? = none,
@@ -37,6 +39,8 @@ pub type WatchedLog {
 // `extent` is from the latest time that the file was known to have the log's name. `writers` is
 // only kept up while there's a retired file.
 type Live { held: Held, extent: Extent, last_growth: Moment? = none, writers: List<Int> = [] }
+
+pub data Write { is_start_of_file: Bool }
 
 pub fn WatchedLog.new(service: Str, path: Path, timing: Timing) -> WatchedLog {
   WatchedLog { service, path, timing }
@@ -208,6 +212,26 @@ fn WatchedLog.set_new_grown(edit self, has_grown: Bool) {
 fn WatchedLog.note_write(edit self, is_start_of_file: Bool) {
   for edit file in @retired { file.note_log_write(is_start_of_file) }
   for edit episode in @past { episode.note_log_write(is_start_of_file) }
+  @writes.push(Write { is_start_of_file })
+}
+
+// Notes what has been written to the live file since the latest look.
+pub fn WatchedLog.catch_up(edit self) {
+  if @live is none { return }
+  _ = @follow_live(is_first_look: false) catch e { @note_problem("can't look at the log: {e}") }
+}
+
+// Returns the rotations that are in the report.
+pub fn WatchedLog.episodes(self) -> List<Episode> { @past + @retired.map(old => old.record()) }
+
+pub fn WatchedLog.note_outcome(edit self, failure: Text?) {
+  for edit file in @retired { file.note_outcome(failure) }
+  for edit episode in @past { episode.note_outcome(failure) }
+}
+
+pub fn WatchedLog.end_vigil(edit self, has_died: Bool) {
+  for edit file in @retired { file.end_vigil(has_died) }
+  for edit episode in @past { episode.end_vigil(has_died) }
 }
 
 fn WatchedLog.retire_live(edit self, folder: StateFolder) {
@@ -257,7 +281,7 @@ pub fn WatchedLog.open_successor(edit self, edit live_files: Set<Identity>) {
 
   // A file that has got its name back has been dealt with up to here already, even if it was let
   // go.
-  episodes = @past + @retired.map(old => old.record())
+  episodes = @episodes()
   extent = episodes.last_where(old => old.file == file.identity)?.progress.extent else Extent {}
   @live = Live { held: file, extent }
 
@@ -392,10 +416,7 @@ pub fn WatchedLog.note_census(edit self, census: Census, in_use: List<Identity>?
   if not (have_writers_gone or @retired.any(file => file.episode.sighting is :missed)) { return }
 
   // They may have written a last line since the latest look.
-  if @live is not none {
-    _ = @follow_live(is_first_look: false) catch e { @note_problem("can't look at the log: {e}") }
-  }
-
+  @catch_up()
   for edit file in @retired {
     if have_writers_gone or file.episode.sighting is :missed { file.discount_dying_lines() }
   }

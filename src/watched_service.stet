@@ -8,7 +8,7 @@ import ./ladder
 import ./remedy { Job, Outcome }
 import ./retired { Retired, Timing }
 import ./state { Attempt, State, StateFolder }
-import ./watched_log { WatchedLog }
+import ./watched_log { WatchedLog, Write }
 
 pub type WatchedService {
   pub readonly config: Service,
@@ -18,10 +18,14 @@ pub type WatchedService {
   uncollected: List<Job> = [],
   // When the latest remedy's time is up.
   busy_until: MonotonicTime = MonotonicTime.distant_past(),
+  vigil: Vigil? = none,
 }
   claim every method { identical(@config, old @config) }
 
 type Running { job: Job, step: Size }
+
+// A command's wait. Unless a log is written to in it, the service is looked for at its end.
+data Vigil { from: MonotonicTime, until: MonotonicTime }
 
 pub fn WatchedService.new(service: Service, hold: Duration) -> WatchedService {
   claim identical(result.config, service)
@@ -49,7 +53,52 @@ pub fn WatchedService.resume(edit self, state: State, census: Census, folder: St
     log.resume(record, census, in_use, folder)
   }
 
+  @resume_vigil()
   @replay_attempts(Clock.monotonic())
+}
+
+fn WatchedService.needs_vigil(self, step: Size) -> Bool {
+  @config.remedies[step].run is not none and @config.pid_file is not none
+}
+
+// It starts over, even if the command's rotations have ended.
+fn WatchedService.resume_vigil(edit self) {
+  attempts = @logs.flat_map(log => log.episodes().flat_map(episode => copy episode.attempts))
+  attempt = attempts.filter(each => each.is_under_vigil).max_by(each => each.at) else return
+  if @config.remedies.get(attempt.step) is some(chosen) and chosen.name() == attempt.remedy {
+    may_be_running = attempt.is_running or attempt.is_end_unseen
+    from = Clock.monotonic() + if may_be_running { chosen.timeout.length } else { 0s }
+    @vigil = Vigil { from, until: from + chosen.wait.length }
+  } else {
+    @end_vigil(has_died: false)
+  }
+}
+
+// Call this before the files are judged.
+pub fn WatchedService.collect_writes(edit self) {
+  var writes = List<Write>()
+  for edit log in @logs { writes += replace(edit log.writes, []) }
+  is_sign_of_life = writes.any(write => not write.is_start_of_file)
+  if is_sign_of_life and @vigil is some(vigil) and Clock.monotonic() >= vigil.from {
+    @end_vigil(has_died: false)
+  }
+}
+
+// Tells the writes up to this moment from those that follow it.
+fn WatchedService.catch_up(edit self) {
+  for edit log in @logs { log.catch_up() }
+  @collect_writes()
+}
+
+pub fn WatchedService.keep_vigil(edit self) {
+  if not (@vigil is some(vigil) and Clock.monotonic() >= vigil.until) { return }
+  @catch_up()
+  if @vigil is not none { @end_vigil(has_died: remedy.has_ended(@config.pid_file)) }
+}
+
+fn WatchedService.end_vigil(edit self, has_died: Bool) {
+  @vigil = none
+  for edit log in @logs { log.end_vigil(has_died) }
 }
 
 // A remedy is the whole service's, so its other files wait for it too.
@@ -245,7 +294,9 @@ pub fn WatchedService.escalate(edit self, census: Census) {
 
   chosen = @config.remedies[step]
   @busy_until = Clock.monotonic() + chosen.wait.length
-  attempt = Attempt { step, remedy: chosen.name(), at: Clock.now() }
+  is_under_vigil = @needs_vigil(step)
+  if is_under_vigil { @vigil = none }
+  attempt = Attempt { step, remedy: chosen.name(), at: Clock.now(), is_under_vigil }
   for edit log in @logs {
     for edit file in log.retired {
       if not left.has(file.held.identity) { file.note_attempt(attempt, @busy_until) }
@@ -363,7 +414,8 @@ fn WatchedService.note_outcome(edit self, step: Size, outcome: Outcome) {
     events.announce(@config.name, "{@config.remedies[step].name()} failed: {reason}")
   }
 
-  for edit log in @logs {
-    for edit file in log.retired { file.note_outcome(failure) }
-  }
+  for edit log in @logs { log.note_outcome(failure) }
+  if not @needs_vigil(step) { return }
+  @catch_up()
+  @vigil = Vigil { from: Clock.monotonic(), until: @busy_until }
 }

@@ -176,6 +176,7 @@ fn Watcher.take_census(edit self) {
 
 fn Watcher.escalate(edit self) {
   for edit service in @services {
+    service.keep_vigil()
     service.follow_remedy()
     service.cut_graces()
   }
@@ -202,6 +203,7 @@ fn Watcher.rescue_and_save(edit self) {
   claim before Retired.note_saved(_) { last Watcher.save returned _ }
   claim before Retired.rescue_lines(_, _) { not Watcher.save called }
 
+  for edit service in @services { service.collect_writes() }
   each_log(edit @services, log => {
     for edit file in log.retired { file.rescue_lines(@folder) }
     log.judge_and_release()
