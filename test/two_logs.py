@@ -1,0 +1,55 @@
+#!/usr/bin/env python3
+"""Checks the report on a real service whose two logs fare differently."""
+from service_a import *
+
+BOTH = ("a", "b")
+
+
+def reopen_all(service):
+    service.send_signal(signal.SIGUSR1)
+
+
+def wait_for_signal():
+    wait_for("the signal", lambda: read("a.signals"))
+
+
+def expect_credit_for_a_alone():
+    expect(0, "ok", "switched", "SIGHUP: worked", "switched", "SIGHUP: didn't help")
+    assert read("a.signals") == "HUP\n"
+
+
+def hurried_by_the_limit(**behavior):
+    """b.log's old file still has its grace when a.log's brings on the signal."""
+    service = start_a(busy=BOTH, **behavior)
+    watch_a(BOTH, grace="1m", deleted_limit=1000)
+    rotate("b")
+    wait_for("the rotation", lambda: "retired" in report())
+    delete("a")
+    wait_for_signal()
+    time.sleep(4)
+    return service
+
+
+def grows_after_the_wait():
+    reopen_all(hurried_by_the_limit())
+    expect_credit_for_a_alone()
+
+
+def rotated_later_and_grows_after_the_wait():
+    service = start_a(busy=BOTH)
+    watch_a(BOTH, grace="4s")
+    rotate("a")
+    time.sleep(3.5)
+    rotate("b")
+    time.sleep(3)
+    reopen_all(service)
+    expect_credit_for_a_alone()
+
+
+def killed_and_started_by_hand():
+    hurried_by_the_limit(dies_on_hup=True)
+    start_a(busy=BOTH)
+    expect(0, "ok", "stopped", "SIGHUP: no switch seen", "switched", "SIGHUP: no switch seen")
+
+
+run_cases([grows_after_the_wait, rotated_later_and_grows_after_the_wait, killed_and_started_by_hand])
