@@ -1,0 +1,76 @@
+// The web log brings on a remedy, which also counts for the error log's old file. That may have any
+// amount of its grace left. All times here are in seconds.
+import exec { Script }
+import server/scenarios { wait }
+import ./report { Verdict }
+import ./ship {
+  Descriptor, keep_writing, rotate, saved_state, start_watcher, start_web, with_pid_file,
+  write_config,
+}
+
+with scenarios
+
+const grace = 60
+const wait_length = 20
+
+// What the service does with its error log after the remedy. The times count from the wait's end.
+table Conduct           | writes_at: Int? | is_killed: Bool | reopens_at: Int | verdict: Verdict {
+  switches_in_time      | none            | false           | -10             | :worked
+  switches_late         | none            | false           | 8               | :worked
+  writes_in_the_wait    | -1              | false           | 8               | :worked
+  writes_after_the_wait | 0               | false           | 8               | :outlasted
+  writes_well_after_it  | 6               | false           | 8               | :outlasted
+  comes_back_in_time    | none            | true            | -6              | :worked
+  comes_back_just_late  | none            | true            | 0               | :unproven
+  comes_back_late       | none            | true            | 8               | :unproven
+}
+
+// The error log is rotated `lead` seconds before the remedy. Returns the verdict under that log.
+fn play(lead: Int, conduct: Conduct, command_length: Int, restarts_at: Int? = none) -> Verdict {
+  Exec.register("reload", Script { steps: [:sleep(1s * command_length - 100ms)] })
+  write_config(
+    `{"name":"web","logs":["/log/web.log","/log/error.log"],"pid_file":"/web.pid","grace":"60s",`
+      + `"remedies":[{"run":["reload"],"wait":"20s"}]}`
+  )
+
+  (web, errors) = (start_web(), Descriptor { pid: 100, number: 4 })
+  errors.open("/log/error.log")
+  errors.write("before\n")
+  var watcher = start_watcher()
+  rotate()
+  keep_writing([web], grace + 2 - lead)
+  rotate("/log/error.log")
+  keep_writing([web], lead)
+  expect Exec.calls.size == 1
+
+  if conduct.is_killed {
+    for descriptor in [web, errors] { descriptor.close() }
+  } else {
+    web.open("/log/web.log")
+  }
+
+  for second in -(command_length + wait_length)..conduct.reopens_at {
+    if second == restarts_at { watcher.signal(:kill) }
+    if second == conduct.writes_at { errors.write("line\n") }
+    if second == restarts_at { watcher = start_watcher() }
+    wait(1s)
+  }
+
+  errors.open("/log/error.log")
+  keep_writing([errors], 15)
+  log = saved_state().logs[1]
+  report.verdict((log.past + log.retired)[0], 0)
+}
+
+test "growth after the wait, or being left stopped, costs a remedy its credit, whatever the grace" {
+  with_pid_file([], sees_all: each(false, true), scene: () => {
+    conduct = each(Conduct.all)
+    expect play(each(3, 36, grace), conduct, command_length: each(1, 10)) == conduct.verdict
+  })
+}
+
+test "a wait that's over doesn't start again for the credit when the watcher is restarted" {
+  with_pid_file([], scene: () => {
+    expect play(each(3, grace), :writes_well_after_it, 1, restarts_at: each(2, 6)) is :outlasted
+  })
+}
