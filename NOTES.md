@@ -12,7 +12,8 @@ None.
 4. A signal never goes to a process that has nothing to do with the old file.
 5. The watcher never changes a log, and lets go of an old file once its writers are gone and its
    lines are safe.
-6. The report never says that a remedy worked unless the service moved to the new file.
+6. The report never says that a remedy worked unless the service moved to the new file, nor for a file
+   that was seen growing after the remedy's wait.
 7. A service that's seen to be on the new file alone is never signaled or restarted for someone
    else's lines.
 8. A service that a remedy has silenced needs attention until its log is written to again.
@@ -57,7 +58,8 @@ None.
   still rescued, but nothing more is tried for that file.
 - Lines are rescued from a service with no remedies too.
 - The last remedy gets the credit for a switch, however late, unless it failed, the old file grew
-  after its wait, or the service had stopped by then.
+  after its wait, or the service was left stopped after it. It makes no difference that the file has
+  grace left, or that the watcher was restarted once the wait was over.
 - Anyone's write to the file that has the log's name ends "stopped writing", and a write to an old
   file doesn't, unless it may have come just before the rotation. What a new log starts with only
   counts once the remedy's wait is over. During that wait, opening the new log is enough.

@@ -35,6 +35,8 @@ pub type Retired {
   pub readonly is_left: Bool = false,
   // When its grace would have ended, if that was cut short.
   full_grace_end: MonotonicTime = MonotonicTime.distant_past(),
+  // When the wait of its own latest remedy ends. The ladder's deadline may be later.
+  wait_end: MonotonicTime = MonotonicTime.distant_past(),
   was_readable: Bool = true,
   pub readonly has_had_census: Bool = false,
   // How many censuses in a row have found no writer since the file last grew, and how many in a row
@@ -142,8 +144,16 @@ pub fn Retired.look(edit self) {
     @episode.standing is :quiet and @episode.ended_at is none
   }
 
-  claim if @ladder.is_overdue and not old @ladder.is_overdue {
-    if @episode.attempts.last() is some(attempt) { attempt.was_outlasted }
+  claim if @rescue.progress.extent.size > old @rescue.progress.extent.size {
+    if old @episode.attempts.last() is some(attempt) and attempt.is_wait_over {
+      @episode.attempts.last()?.was_outlasted == true
+    }
+  }
+
+  claim if @was_readable and @episode.attempts.last() is some(attempt) {
+    attempt.is_wait_over
+      or attempt.is_running
+      or any Clock.monotonic returned now { now < @wait_end }
   }
 
   now = Clock.monotonic()
@@ -154,18 +164,24 @@ pub fn Retired.look(edit self) {
 
   (@was_readable, @episode.is_deleted) = (true, is_deleted)
 
-  if extent.size > extent.kept_from(@rescue.progress.extent) {
+  has_grown = extent.size > extent.kept_from(@rescue.progress.extent)
+  if has_grown {
     (@grew_at, @episode.last_growth) = (now, Clock.now())
     @empty_censuses = 0
     @unsettle()
   }
 
+  // As for the ladder, it takes two late looks to show late growth.
+  if edit @episode.attempts.last() is some(attempt) {
+    if has_grown and attempt.is_wait_over { attempt.was_outlasted = true }
+    if not attempt.is_running and now >= @wait_end { attempt.is_wait_over = true }
+  }
+
   was_overdue = @ladder.is_overdue
   @ladder.observe(Look { at: now, size: extent.size })
   @rescue.follow(extent)
-  if @ladder.is_overdue and not was_overdue {
-    if not @has_stray_growth { events.announce(@subject, "the old file is still growing") }
-    if edit @episode.attempts.last() is some(attempt) { attempt.was_outlasted = true }
+  if @ladder.is_overdue and not was_overdue and not @has_stray_growth {
+    events.announce(@subject, "the old file is still growing")
   }
 }
 
@@ -252,12 +268,16 @@ pub fn Retired.note_attempt(edit self, attempt: Attempt, until: MonotonicTime) {
   @ladder.note_remedy(attempt.step, until)
 }
 
-pub fn Retired.note_outcome(edit self, failure: Text?) {
+pub fn Retired.note_outcome(edit self, failure: Text?, wait_end: MonotonicTime) {
   claim if old @episode.attempts.last() is some(attempt) and attempt.is_running {
-    @episode.attempts.last()?.failure
-      == if @episode.is_settled() { attempt.failure } else { failure }
+    @wait_end == wait_end
+      and @episode.attempts.last()?.failure
+        == if @episode.is_settled() { attempt.failure } else { failure }
+  } else {
+    @wait_end == old @wait_end
   }
 
+  if @episode.attempts.last()?.is_running == true { @wait_end = wait_end }
   @episode.note_outcome(failure)
 }
 
@@ -292,7 +312,8 @@ pub fn Retired.replay_attempts(edit self, remedies: [Remedy], now: MonotonicTime
     if remedies.get(attempt.step) is some(remedy) and remedy.name() == attempt.remedy {
       may_be_running = attempt.is_end_unseen and not attempt.was_outlasted
       time_to_end = if may_be_running { remedy.timeout.length } else { 0s }
-      until = max(until, now + time_to_end + remedy.wait.length)
+      @wait_end = now + time_to_end + remedy.wait.length
+      until = max(until, @wait_end)
       @ladder.note_remedy(attempt.step, until)
     }
   }
@@ -425,7 +446,12 @@ pub fn Retired.judge(edit self) {
   claim if old @episode.is_settled() { @episode.standing == old @episode.standing }
   claim @episode.attempts == old @episode.attempts
   claim @episode.was_left_stopped == old @episode.was_left_stopped
-    or (@episode.was_left_stopped and @episode.standing is :stopped)
+    or (@episode.was_left_stopped and @is_without_service() and not old @episode.is_settled())
+
+  // A service that's missing after the wait costs the remedy its credit, even within the grace.
+  claim if old @episode.ended_at is none and @episode.attempts.last()?.is_wait_over == true {
+    if @episode.standing is :stopped { @episode.was_left_stopped }
+  }
 
   // A stop after a remedy raises the alarm.
   claim if old @episode.ended_at is none and old @episode.silence is not :absent {
@@ -435,11 +461,18 @@ pub fn Retired.judge(edit self) {
   if @episode.ended_at is not none { return }
   if @episode.standing is not :switched { @episode.standing = @standing() }
   has_stopped = @episode.standing is :stopped and Clock.monotonic() >= @time_to_reopen()
-  if has_stopped { @episode.was_left_stopped = true }
+  is_wait_over = @episode.attempts.last()?.is_wait_over == true
+  if has_stopped or (is_wait_over and @is_without_service()) { @episode.was_left_stopped = true }
   is_decided = has_stopped or @episode.standing is :switched
   if is_decided and @is_drained() { @episode.ended_at = Clock.now() }
   @episode.silence =
     silence.after_judging(@episode.silence, @episode.standing, @episode.ended_at is not none)
+}
+
+// Strangers can keep a rotation from reading as stopped.
+fn Retired.is_without_service(self) -> Bool {
+  @episode.standing is :stopped
+    or (@episode.standing is not :switched and @episode.sighting is :gone)
 }
 
 // The limit only hurries the remedies, so a service that has had none keeps its whole grace.

@@ -201,3 +201,16 @@ test "a killed service needs attention until its log is written to, whoever has 
     expect run_report().exit_code == 0 and not has_worked()
   })
 }
+
+test "a remedy that left the service stopped gets no credit, though strangers were on both files" {
+  with_remedy_begun(web => {
+    stranger(false).open("/log/web.log.1")
+    stranger(true).open("/log/web.log")
+    web.close()
+    wait(1m)
+    stranger(false).close()
+    web.open("/log/web.log")
+    keep_writing([web], 20)
+    expect results() == ["switched, restart: no switch seen"]
+  })
+}

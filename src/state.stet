@@ -180,6 +180,8 @@ pub data Attempt is Json {
   // Whether a watcher stopped while its command ran. The command goes on, and its end isn't seen.
   is_end_unseen: Bool = false,
   failure: Text? = none,
+  // Whether the file has been looked at since the remedy's wait ended.
+  is_wait_over: Bool = false,
   // Whether the file went on growing after the remedy had had its time.
   was_outlasted: Bool = false,
   // Whether it's a command, and the service is still to be looked for when its wait ends.

@@ -224,8 +224,8 @@ pub fn WatchedLog.catch_up(edit self) {
 // Returns the rotations that are in the report.
 pub fn WatchedLog.episodes(self) -> List<Episode> { @past + @retired.map(old => old.record()) }
 
-pub fn WatchedLog.note_outcome(edit self, failure: Text?) {
-  for edit file in @retired { file.note_outcome(failure) }
+pub fn WatchedLog.note_outcome(edit self, failure: Text?, wait_end: MonotonicTime) {
+  for edit file in @retired { file.note_outcome(failure, wait_end) }
   for edit episode in @past { episode.note_outcome(failure) }
 }
 

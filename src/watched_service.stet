@@ -409,12 +409,14 @@ fn overdue_files(logs: [WatchedLog]) -> List<Identity> {
 }
 
 fn WatchedService.note_outcome(edit self, step: Size, outcome: Outcome) {
+  claim before Retired.note_outcome(_, _, wait_end) { wait_end == old @busy_until }
+
   failure: Text? = if outcome is :failed(reason) { reason } else { none }
   if failure is some(reason) {
     events.announce(@config.name, "{@config.remedies[step].name()} failed: {reason}")
   }
 
-  for edit log in @logs { log.note_outcome(failure) }
+  for edit log in @logs { log.note_outcome(failure, @busy_until) }
   if not @needs_vigil(step) { return }
   @catch_up()
   @vigil = Vigil { from: Clock.monotonic(), until: @busy_until }
