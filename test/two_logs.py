@@ -52,4 +52,39 @@ def killed_and_started_by_hand():
     expect(0, "ok", "stopped", "SIGHUP: no switch seen", "switched", "SIGHUP: no switch seen")
 
 
-run_cases([grows_after_the_wait, rotated_later_and_grows_after_the_wait, killed_and_started_by_hand])
+def keeps_its_idle_log():
+    service = start_a(idle=["b"])
+    watch_a(BOTH)
+    rotate("b", "a")
+    wait_for_signal()
+    time.sleep(3)
+    expect(1, "partly switched", "switched", "SIGHUP: worked", "quiet", "SIGHUP: no switch seen")
+    reopen_all(service)
+    wait_for("the switch", lambda: summary()[:2] == (0, "ok"), 30)
+    assert read("a.signals") == "HUP\n"
+
+
+def only_the_idle_log_is_rotated():
+    start_a(idle=["b"])
+    watch_a(BOTH)
+    rotate("b")
+    time.sleep(4)
+    expect(0, "quiet", "quiet")
+    assert read("a.signals") == ""
+
+
+def the_idle_log_is_rotated_after_a_switch():
+    start_a(idle=["b"])
+    watch_a(BOTH)
+    rotate("a")
+    expect(0, "ok", "switched", "SIGHUP: worked")
+    time.sleep(3)
+    rotate("b")
+    time.sleep(4)
+    expect(0, "quiet", "switched", "SIGHUP: worked", "quiet")
+    assert read("a.signals") == "HUP\n"
+
+
+run_cases([
+    grows_after_the_wait, rotated_later_and_grows_after_the_wait, killed_and_started_by_hand,
+    keeps_its_idle_log, only_the_idle_log_is_rotated, the_idle_log_is_rotated_after_a_switch])
