@@ -371,3 +371,49 @@ test "a deleted file shows its size for as long as the watcher holds it, even on
     expect saved_log().retired.is_empty() and not run_report().stdout.contains("deleted")
   })
 }
+
+// Who has the error log's old file open.
+table Holder | pid: Int | is_service: Bool {
+  main       | 100      | true
+  child      | 101      | true
+  stranger   | 200      | false
+}
+
+// When the web log switches, if it does. Its rotation only ends some seconds after that.
+type Switch = none_at_all | long_before | just_before | afterward
+
+test "a quiet old file makes its service partly switched exactly if it has reopened another since" {
+  with_pid_file([reload], sees_all: each(false, true), has_error_log: true, scene: () => {
+    (holder, switch) = (each(Holder.all), each(Switch.all))
+    (web, errors) = (start_web(), Descriptor { pid: holder.pid, number: 4 })
+    errors.open("/log/error.log")
+    errors.write("before\n")
+    watcher = start_watcher()
+    if switch is :afterward { rotate("/log/error.log") }
+    if switch is not :none_at_all {
+      rotate()
+      web.open("/log/web.log")
+      wait(if switch is :just_before { 1s } else { 1m })
+      expect results() == ["switched"]
+    }
+
+    if switch is not :afterward { rotate("/log/error.log") }
+    if each(false, true) {
+      wait(2s)
+      watcher.signal(:kill)
+      _ = start_watcher()
+    }
+
+    keep_writing([web], 30)
+    if holder.is_service and switch is :afterward {
+      expect_report(1, ["web: partly switched", "Z: quiet\n"])
+    } else {
+      expect_report(0, ["web: quiet", "Z: quiet\n"])
+    }
+
+    errors.open("/log/error.log")
+    wait(15s)
+    expect_report(0, ["web: ok"])
+    expect Exec.calls.is_empty()
+  })
+}
