@@ -75,6 +75,8 @@ None.
   stopped, whoever else has them open. So a restart has to keep the pid file up to date.
 - If the service goes missing after a remedy, or the new file's writers all go, before the rotation is
   shown as switched, what was written there so far counts as neither a switch nor a sign of life.
+- In a service's summary, a log switched when the watcher first showed it so, which can be two searches
+  of /proc after the service reopened it.
 - A switched rotation stays so even if its file vanishes or gets the log's name again, or its
   remedy's command then fails.
 - A restart looks for a file under the log's name, among writers' descriptors, and in the log's folder

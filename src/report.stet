@@ -53,6 +53,16 @@ pub fn health(logs: [LogRecord]) -> Health {
     result is :left_behind | :partly_switched
   }
 
+  // A service that has reopened one log, and keeps another's old file, is partly switched however
+  // quiet that is. No other quiet file makes it so.
+  claim if any log in logs { keeps_quiet_file(log, logs) } { result is :partly_switched }
+  claim if result is :partly_switched {
+    any log in logs {
+      keeps_quiet_file(log, logs)
+        or any episode in log.retired { episode.standing is :left_behind | :partly_switched }
+    }
+  }
+
   // No other rotation can hide one whose remedy silenced the service.
   claim every log in logs {
     every episode in log.past + log.retired {
@@ -72,28 +82,36 @@ pub fn health(logs: [LogRecord]) -> Health {
     return :partly_switched
   }
 
-  if logs.any(log => log.retired.any(old => old.standing is :left_behind)) {
-    return if has_switched_only_some(logs) { :partly_switched } else { :left_behind }
-  }
-
+  if has_switched_only_some(logs) { return :partly_switched }
+  if logs.any(log => log.retired.any(old => old.standing is :left_behind)) { return :left_behind }
   if logs.any(log => is_silent_since_remedy(log)) { return :stopped }
   if logs.any(log => has_trouble(log)) { return :trouble }
   if logs.any(log => is_stuck_over_limit(log)) { return :over_limit }
   if logs.any(log => log.retired.any(old => old.standing is :quiet)) { :quiet } else { :ok }
 }
 
-// Whether one log is left behind, and another has switched since that one was retired.
+spec fn keeps_quiet_file(log: LogRecord, logs: [LogRecord]) -> Bool {
+  any episode in log.retired {
+    episode.standing is :quiet and episode.is_open_in_service and any other in logs {
+      other.path != log.path and has_switched_since(other, episode.retired_at)
+    }
+  }
+}
+
+// Whether the service is still on one log's old file, and another has switched since that one was
+// retired.
 fn has_switched_only_some(logs: [LogRecord]) -> Bool {
   logs.any(log => log.retired.any(stuck => {
-    stuck.standing is :left_behind
+    (stuck.standing is :left_behind or (stuck.standing is :quiet and stuck.is_open_in_service))
       and logs.any(other => other.path != log.path and has_switched_since(other, stuck.retired_at))
   }))
 }
 
+// An earlier version only saved when a rotation ended.
 fn has_switched_since(log: LogRecord, since: Moment) -> Bool {
-  (log.past + log.retired).any(
-    old => old.standing is :switched and (old.ended_at else since) >= since
-  )
+  [log.past[..], log.retired[..]].any(episodes => episodes.any(old => {
+    old.standing is :switched and (old.switched_at else old.ended_at else since) >= since
+  }))
 }
 
 fn is_silent_since_remedy(log: LogRecord) -> Bool {

@@ -402,12 +402,20 @@ pub fn Retired.note_census(edit self, census: Census, successor: Identity?) {
 
 // Call this after `note_census`.
 pub fn Retired.note_whereabouts(edit self, whereabouts: Whereabouts) {
-  claim @episode == Episode { ..old @episode, sighting: @episode.sighting }
+  claim @episode == Episode {
+    ..old @episode,
+    sighting: @episode.sighting,
+    is_open_in_service: whereabouts is :on_file,
+    switched_at: if whereabouts is :on_file { none } else { old @episode.switched_at },
+  }
+
   claim if whereabouts is :on_neither and @episode.hidden_writers.is_empty() {
     @episode.sighting.is_missing == (old @episode.sighting is not :unseen)
   }
 
   @is_left = whereabouts is :on_newer_file
+  @episode.is_open_in_service = whereabouts is :on_file
+  if whereabouts is :on_file { @episode.switched_at = none }
 
   // A writer that has gone out of sight may be the service's.
   may_be_hidden = whereabouts is :on_neither and not @episode.hidden_writers.is_empty()
@@ -460,6 +468,7 @@ pub fn Retired.judge(edit self) {
 
   if @episode.ended_at is not none { return }
   if @episode.standing is not :switched { @episode.standing = @standing() }
+  if @episode.standing is :switched { @episode.switched_at = @episode.switched_at else Clock.now() }
   has_stopped = @episode.standing is :stopped and Clock.monotonic() >= @time_to_reopen()
   is_wait_over = @episode.attempts.last()?.is_wait_over == true
   if has_stopped or (is_wait_over and @is_without_service()) { @episode.was_left_stopped = true }

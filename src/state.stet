@@ -97,6 +97,8 @@ pub data Episode is Json {
   // Those that were seen writing the old file, and can no longer be inspected.
   hidden_writers: List<Int> = [],
   sighting: Sighting = :unseen,
+  // Whether the pid file's process or a descendant is among the old file's writers.
+  is_open_in_service: Bool = false,
   // Whether it had writers in sight, they have all closed it, and it hasn't grown since.
   is_vacated: Bool = false,
   last_growth: Moment? = none,
@@ -106,6 +108,8 @@ pub data Episode is Json {
   // Whether the service had stopped when its last remedy's time was up.
   was_left_stopped: Bool = false,
   problem: Text? = none,
+  // When it was first shown as switched, since the service was last seen on the old file.
+  switched_at: Moment? = none,
   // When the rotation was over. Its file may be held for longer, in case of a hidden writer.
   ended_at: Moment? = none,
 }
