@@ -1,5 +1,6 @@
 """What the scripts share: real services, a real watcher, and waiting for things to happen."""
 import atexit
+import fcntl
 import json
 import os
 import re
@@ -10,6 +11,10 @@ import time
 
 PROGRAM = os.environ["PROGRAM"]
 HERE = os.getcwd()
+
+# The scripts run side by side, apart from those that call `wait_to_run_alone`.
+TURN = open(__file__)
+fcntl.flock(TURN, fcntl.LOCK_SH)
 
 # Writes numbered lines to NAME.log, and always reopens it on SIGUSR1. On SIGUSR2 it opens NAME.log.1
 # too, for one line. It ends by itself, in case the test is killed.
@@ -63,6 +68,11 @@ while time.monotonic() < end:
 """
 
 
+def wait_to_run_alone():
+    """For a script that times the watcher, or that would slow down the others' searches of /proc."""
+    fcntl.flock(TURN, fcntl.LOCK_EX)
+
+
 def path(name):
     return os.path.join(HERE, name)
 
@@ -109,10 +119,10 @@ def start_service(name, behavior):
     return process
 
 
-def write_config(services, hold="1s"):
+def write_config(services, hold="1s", poll="50ms"):
     # The usual hold is short, since a test's user may not be able to inspect every process.
     with open("config.json", "w") as file:
-        json.dump({"poll": "50ms", "hold": hold, "services": services}, file)
+        json.dump({"poll": poll, "hold": hold, "services": services}, file)
 
 
 def start_watcher():
@@ -163,6 +173,20 @@ def rescue_files(name):
 
 def rescued(name):
     return "".join(read(file) for file in rescue_files(name))
+
+
+def expect_rescue_from_a_brief_log(name):
+    """Only a watcher that keeps looking sees this file, which has the log's name for five seconds."""
+    os.remove(name + ".log")
+    lines = [f"stranded {number}\n" for number in range(20)]
+    with open(name + ".log", "a", buffering=1) as log:
+        time.sleep(5)
+        os.remove(name + ".log")
+        write(name + ".log", "")
+        for line in lines:
+            log.write(line)
+            time.sleep(0.5)
+    wait_for("the stranded lines", lambda: rescued(name) == "".join(lines), 10)
 
 
 def run_cases(cases):
