@@ -175,6 +175,9 @@ fn Watcher.take_census(edit self) {
 }
 
 fn Watcher.escalate(edit self) {
+  // However many remedies are due, all of /proc is searched once at most.
+  claim Census.of.calls.size <= 1
+
   for edit service in @services {
     service.keep_vigil()
     service.follow_remedy()
