@@ -9,7 +9,7 @@ None.
 2. A service that is merely quiet is never signaled or restarted, even over its limit. README.md says
    when someone else's lines can't be told from its own.
 3. A stronger remedy is used only if the old file kept growing after the gentler one had its time.
-4. A signal never goes to a process that has nothing to do with the old file.
+4. However many signals are due, none goes to a process that has nothing to do with the old file.
 5. The watcher never changes a log, and lets go of an old file once its writers are gone and its
    lines are safe.
 6. The report never says that a remedy worked unless the service moved to the new file, nor for a file

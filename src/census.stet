@@ -10,6 +10,9 @@ pub data Writer {
   file: Identity,
   // The file can be opened by this path even after it has been deleted.
   descriptor: Path,
+  // The folder of the process or its thread in /proc, and the descriptor's number.
+  folder: Path,
+  number: Int,
 }
 
 // Returns the file's size, if it's deleted and the descriptor still leads to it. /proc also says
@@ -45,6 +48,30 @@ pub fn Census.of(files: [Identity], with_deleted: Bool = false) -> Census {
   }
 
   census
+}
+
+// Looks again at the descriptors that were writing these files, and at no others. The result only
+// has those that are seen to be writing one still.
+pub fn Census.recheck(self, files: [Identity]) -> Census {
+  claim every writer in result.writers { is_seen_on_one_of(writer, files) }
+
+  var fresh = Census { has_deleted: false, is_complete: false }
+  for writer in @writers.filter(writer => files.has(writer.file)) {
+    invariant not fresh.has_deleted
+      and every seen in fresh.writers { is_seen_on_one_of(seen, files) }
+
+    fresh.inspect_descriptor(writer.pid, writer.folder, writer.number, files) catch e {
+      fresh.note_failure(writer.pid, e)
+    }
+  }
+
+  fresh
+}
+
+spec fn is_seen_on_one_of(writer: Writer, files: [Identity]) -> Bool {
+  files.has(writer.file) and any io.stat(path) returned some(stat) {
+    identical(path, writer.descriptor) and writer.file.is_of(stat)
+  }
 }
 
 pub fn Census.writers_of(self, file: Identity) -> List<Writer> {
@@ -96,6 +123,14 @@ fn Census.inspect_thread(edit self, pid: Int, folder: Path, files: [Identity]) -
 fn numbers_in(folder: Path) -> List<Int> { io.list_names(folder).filter_map(name => name.to_int()) }
 
 fn Census.inspect_descriptor(edit self, pid: Int, folder: Path, number: Int, files: [Identity]) {
+  claim @has_deleted == old @has_deleted
+  claim if not @has_deleted {
+    identical(@writers, old @writers)
+      or (@writers.last() is some(writer)
+        and identical(@writers, old @writers + [writer])
+        and is_seen_on_one_of(writer, files))
+  }
+
   // This is a link that leads out of /proc, which an ordinary Path wouldn't follow.
   descriptor = system.any_path("{folder.display()}/fd/{number}")
   found = io.stat(descriptor) catch e {
@@ -109,7 +144,9 @@ fn Census.inspect_descriptor(edit self, pid: Int, folder: Path, number: Int, fil
   file =
     files.first_where(file => file.is_of(stat)) else @deleted_file(descriptor, stat) else return
   flags = descriptor_field(folder, number, "flags:", 8) else fail io.error(descriptor, :invalid)
-  if (flags & access_mode_mask) != read_only { @writers.push(Writer { pid, file, descriptor }) }
+  if (flags & access_mode_mask) != read_only {
+    @writers.push(Writer { pid, file, descriptor, folder, number })
+  }
 }
 
 fn Census.deleted_file(self, descriptor: Path, stat: io.Stat) -> Identity? {

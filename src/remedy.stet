@@ -26,25 +26,26 @@ const time_to_stop = 2s
 
 type Refusal { reason: Text }
 
-// `old_files` are the retired files that call for the remedy.
-pub fn start(remedy: Remedy, pid_file: Path?, old_files: [Identity]) -> Start {
+// `old_files` are the retired files that call for the remedy. `census` covers them, and may be out
+// of date.
+pub fn start(remedy: Remedy, pid_file: Path?, old_files: [Identity], census: Census) -> Start {
   claim never uses ProcessControl except [send_signal]
-  claim before send_signal(_, _, files) { files == old_files }
+  claim before send_signal(_, _, files, _) { files == old_files }
 
   match remedy.action() {
     :run(words) => start_command(words, remedy.timeout.length, pid_file)
     :signal(signal) => {
       path = pid_file else panic("a service with a signal has a pid file")
-      send_signal(signal, path, old_files) catch e { return :ended(:failed(e.reason)) }
+      send_signal(signal, path, old_files, census) catch e { return :ended(:failed(e.reason)) }
       :ended(:done)
     }
   }
 }
 
-fn send_signal(signal: Signal, pid_file: Path, old_files: [Identity]) {
+fn send_signal(signal: Signal, pid_file: Path, old_files: [Identity], census: Census) {
   // A stale pid file may name any process, and most signals would kill it.
   claim before ProcessControl.signal_exact(target, _, _) {
-    last is_behind_a_writer(target, old_files) returned true
+    last is_behind_a_writer(target, old_files, _) returned true
   }
 
   claim never uses ProcessControl except [ProcessControl.signal_exact]
@@ -52,7 +53,7 @@ fn send_signal(signal: Signal, pid_file: Path, old_files: [Identity]) {
   pid = read_pid(pid_file)
   :ok(process) = Machine.process(pid) else fail Refusal { reason: "process {pid} isn't running" }
   start_time = process.start_time else fail Refusal { reason: "process {pid} can't be identified" }
-  if not is_behind_a_writer(pid, old_files) {
+  if not is_behind_a_writer(pid, old_files, census) {
     fail Refusal {
       reason: "neither process {pid} nor a descendant was seen with the old file open",
     }
@@ -112,14 +113,15 @@ pub fn locate(pid_file: Path?, files: [Identity], census: Census) -> List<Identi
   if census.may_have_missed(pid) { none } else { files_written_by(pid, files, census) }
 }
 
-fn is_behind_a_writer(pid: Int, files: [Identity]) -> Bool {
+// Since the census, a writer may have closed the file, or its pid gone to another process.
+fn is_behind_a_writer(pid: Int, files: [Identity], census: Census) -> Bool {
   claim if result {
-    any Census.of(_) returned census {
-      any file in files { is_seen_writing(pid, file, census) }
+    any Census.recheck(_, _) returned fresh {
+      any file in files { is_seen_writing(pid, file, fresh) }
     }
   }
 
-  not files_written_by(pid, files, Census.of(files)).is_empty()
+  not files_written_by(pid, files, census.recheck(files)).is_empty()
 }
 
 // Whether the census shows the process or a descendant writing the file.

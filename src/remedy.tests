@@ -6,6 +6,7 @@ import tasks
 import unix {
   Children, Process, FakeMachine, FakeProcess, Machine, ProcessControl, ProcessInfo, SignalKind,
 }
+import ./census { Census }
 import ./config { Period, Remedy, Signal }
 import ./held { Held }
 
@@ -25,8 +26,8 @@ with Fs, Disk, Disks, FileInfo, FileControl = FakeDisk.new(),
   Machine = machine(),
   Net = FakeStreams.new()
 
-// Only the worker has the old file open.
-fn signal_with_pid_file(contents: Str?) -> Outcome {
+// Only the worker has the old file open. `meanwhile` comes between the census and the signal.
+fn signal_with_pid_file(contents: Str?, meanwhile: fn() fails io.Error) -> Outcome {
   for folder in ["fd", "fdinfo"] { io.make_folders("/proc/51/{folder}") }
   io.save("/old", "")
   io.save("/proc/51/fdinfo/3", "flags:\t01\n")
@@ -34,26 +35,47 @@ fn signal_with_pid_file(contents: Str?) -> Outcome {
   if contents is some(text) { io.save("/pid", text) }
 
   remedy = Remedy { signal: Signal { kind: :hup } }
-  :ended(outcome) = start(remedy, "/pid", [Held.open("/old").identity]) else panic("it has no job")
+  files = [Held.open("/old").identity]
+  census = Census.of(files)
+  meanwhile()
+  :ended(outcome) = start(remedy, "/pid", files, census) else panic("it has no job")
   outcome
 }
 
 test "a signal goes to the process in the pid file, if it's a writer or a writer's ancestor" {
   pid = each(50, 51)
-  expect signal_with_pid_file("{pid}\n") == :done
+  expect signal_with_pid_file("{pid}\n", () => {}) == :done
   expect ProcessControl.sent_signals.map(sent => (sent.pid, sent.what)) == [(pid, :hup)]
 }
 
 test "a stale, damaged or missing pid file gets nobody signaled" {
   contents: Str? = each(none, "60", "61", "1", "0", "-1", "", "fifty", "99999999999")
-  expect signal_with_pid_file(contents) is :failed(_)
+  expect signal_with_pid_file(contents, () => {}) is :failed(_)
   expect ProcessControl.sent_signals.is_empty()
+}
+
+// What becomes of the worker's descriptor, or of the worker.
+type Change = closed | leads_elsewhere | only_reads | hidden | has_another_parent
+
+test "nor does a census that's out of date" {
+  change = each(Change.all)
+  outcome = signal_with_pid_file("50\n", () => match change {
+    :closed => io.remove("/proc/51/fd/3")
+    :leads_elsewhere => io.save("/proc/51/fd/3", "")
+    :only_reads => io.save("/proc/51/fdinfo/3", "flags:\t00\n")
+    :hidden => Fs.denied = ["/proc/51"]
+    :has_another_parent => {
+      Machine.processes[51] = ProcessInfo { name: "fake", parent: 60, memory: none, start_time: 8 }
+    }
+  })
+
+  expect outcome is :failed(_) and ProcessControl.sent_signals.is_empty()
 }
 
 fn run_script(script: Script) -> Outcome {
   Exec.register("restart", script)
   remedy = Remedy { run: ["restart", "web"], timeout: Period { length: 1m } }
-  match start(remedy, none, []) {
+  match start(remedy, none, [], Census.of([])) {
     :ended(outcome) => outcome
     :running(job) => poll_to_end(job, _ => {})
   }
@@ -87,7 +109,7 @@ test "a timeout stops the command alone, and never once the pid file names it" {
   Exec.register("restart", Script { steps: [:sleep(1h)], ignores_signals: true })
   io.save("/pid", "50\n")
   remedy = Remedy { run: ["restart"], timeout: Period { length: 1m } }
-  :running(job) = start(remedy, "/pid", []) else panic("it has a script")
+  :running(job) = start(remedy, "/pid", [], Census.of([])) else panic("it has a script")
   outcome = poll_to_end(copy job, second => if second == changes_at {
     match new_service {
       :unchanged => {}

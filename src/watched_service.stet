@@ -218,7 +218,7 @@ pub fn WatchedService.escalate(edit self, census: Census) {
   proved require @has_given_time()
 
   // No remedy starts while a command is running, or without growth after the last one's time.
-  claim before carry_out(service, step, logs, _) {
+  claim before carry_out(service, step, logs, _, _) {
     identical(service, old @config) and old @running is none and any log in logs {
       any file in log.retired {
         file.ladder.next_step == step and ladder.grew_after(file.ladder.looks, old @busy_until)
@@ -227,7 +227,7 @@ pub fn WatchedService.escalate(edit self, census: Census) {
   }
 
   // The file that calls for it isn't one that the service has left, by the census that's given.
-  claim before carry_out(_, step, logs, _) {
+  claim before carry_out(_, step, logs, _, _) {
     last remedy.files_in_use returned in_use and any log in logs {
       any index, file in log.retired {
         ladder.calls_for(file.ladder, step) and not log.has_left(index, in_use)
@@ -242,13 +242,13 @@ pub fn WatchedService.escalate(edit self, census: Census) {
   }
 
   // So a service that's on its new files alone gets no remedy, whatever is written to the old ones.
-  claim before carry_out(_, _, logs, _) {
+  claim before carry_out(_, _, logs, _, _) {
     last remedy.files_in_use returned in_use
       and not every log in logs { is_on_new_file_alone(log, in_use) }
   }
 
   claim carry_out.calls.size <= 1
-  claim after carry_out(_, step, _, _) returned started {
+  claim after carry_out(_, step, _, _, _) returned started {
     @is_waiting_for(step) and if started is :running(_) { @running?.step == step }
   }
 
@@ -258,7 +258,7 @@ pub fn WatchedService.escalate(edit self, census: Census) {
 
   // It goes on record as the remedy that was started, and never for a file that had been left.
   claim before Retired.note_attempt(file, attempt, _) {
-    any carry_out(service, step, _, left) returned _ {
+    any carry_out(service, step, _, left, _) returned _ {
       attempt.step == step
         and service.remedies.get(step) is some(chosen)
         and attempt.remedy == chosen.name()
@@ -290,7 +290,7 @@ pub fn WatchedService.escalate(edit self, census: Census) {
   @excuse_growth(left)
 
   step = due_step(@config, @logs, left) else return
-  started = carry_out(@config, step, @logs, left)
+  started = carry_out(@config, step, @logs, left, census)
 
   chosen = @config.remedies[step]
   @busy_until = Clock.monotonic() + chosen.wait.length
@@ -374,7 +374,13 @@ fn due_step(service: Service, logs: [WatchedLog], left: [Identity]) -> Size? {
   ladder.due_step(ladders, service.remedies.size)
 }
 
-fn carry_out(service: Service, step: Size, logs: [WatchedLog], left: [Identity]) -> remedy.Start {
+fn carry_out(
+  service: Service,
+  step: Size,
+  logs: [WatchedLog],
+  left: [Identity],
+  census: Census,
+) -> remedy.Start {
   // One of the old files that the service hasn't left has had every gentler remedy, and grew after
   // its time was up.
   proved require step < service.remedies.size
@@ -384,7 +390,7 @@ fn carry_out(service: Service, step: Size, logs: [WatchedLog], left: [Identity])
     }
   }
 
-  claim before remedy.start(chosen, pid_file, old_files) {
+  claim before remedy.start(chosen, pid_file, old_files, _) {
     identical(chosen, service.remedies[step])
       and identical(pid_file, service.pid_file)
       and every old_file in old_files {
@@ -399,7 +405,7 @@ fn carry_out(service: Service, step: Size, logs: [WatchedLog], left: [Identity])
     service.name,
     "trying remedy {step + 1} of {service.remedies.size}, {chosen.name()}",
   )
-  remedy.start(chosen, service.pid_file, overdue_files(logs))
+  remedy.start(chosen, service.pid_file, overdue_files(logs), census)
 }
 
 fn overdue_files(logs: [WatchedLog]) -> List<Identity> {
