@@ -175,14 +175,14 @@ def rescued(name):
     return "".join(read(file) for file in rescue_files(name))
 
 
-def expect_rescue_from_a_brief_log(name):
+def expect_rescue_from_a_brief_log(name, log_name):
     """Only a watcher that keeps looking sees this file, which has the log's name for five seconds."""
-    os.remove(name + ".log")
+    os.remove(log_name)
     lines = [f"stranded {number}\n" for number in range(20)]
-    with open(name + ".log", "a", buffering=1) as log:
+    with open(log_name, "a", buffering=1) as log:
         time.sleep(5)
-        os.remove(name + ".log")
-        write(name + ".log", "")
+        os.remove(log_name)
+        write(log_name, "")
         for line in lines:
             log.write(line)
             time.sleep(0.5)

@@ -52,7 +52,7 @@ for name in NAMES:
     write(name + ".log", "")
 wait_for("the first signal", lambda: any(signal_times()))
 time.sleep(5)
-expect_rescue_from_a_brief_log("q")
+expect_rescue_from_a_brief_log("q", "q.log")
 
 assert all(len(times) == 1 for times in signal_times()), signal_times()
 delay = max(times[0] for times in signal_times()) - rotated_at
