@@ -1,6 +1,8 @@
+import unix { Machine }
 import server/scenarios { main_host, power_loss, read_file, run_command, wait, write_file }
 import ./ship {
-  delete, make_link, move, on_ship, plain_web, rescued, rotate, saved_log, start_watcher, start_web,
+  Descriptor, delete, make_link, move, on_ship, plain_web, rescued, rotate, saved_log, saved_state,
+  start_watcher, start_web, write_config,
 }
 
 with scenarios
@@ -154,4 +156,60 @@ test "whatever fails, each stranded line is rescued once and in order" {
     power_loss()
     expect rescued() == ["one\ntwo\nthree\nfour\nfive\n"]
   })
+}
+
+// How each of many services names its log, which is in one folder with all the others.
+type Naming = directly | by_a_link | by_a_linked_folder
+
+// What becomes of each one's file while the watcher is down.
+type Fate = stays | renamed | renamed_and_closed | removed
+
+fn log_name(naming: Naming, number: Int) -> Path {
+  file: Path = "/log/{number}.log"
+  write_file(file.display(), "before\n")
+  write_file("/{number}/pid", "{100 + number}\n")
+  match naming {
+    :directly => file
+    :by_a_link => {
+      make_link("../log/{number}.log", "/{number}/current")
+      "/{number}/current"
+    }
+    :by_a_linked_folder => {
+      make_link("/log", "/{number}/logs")
+      "/{number}/logs/{number}.log"
+    }
+  }
+}
+
+test "a restart's work is in proportion to the services, however their logs share a folder" {
+  (naming, fate, count) = (each(Naming.all), each(Fate.all), 30)
+  on_ship(plain_web, () => {
+    var services = List<Text>()
+    for number in 0..count {
+      log = log_name(naming, number).display()
+      services.push("\{\"name\":\"s{number}\",\"logs\":[\"{log}\"],\"pid_file\":\"/{number}/pid\"}")
+      Descriptor { pid: 100 + number }.open("/log/{number}.log")
+    }
+
+    write_config(services.join(","))
+    start_watcher().signal(:term)
+    wait(1s)
+    for number in 0..count {
+      if fate is not :stays { rotate("/log/{number}.log") }
+      if fate is :renamed_and_closed | :removed { Descriptor { pid: 100 + number }.close() }
+      if fate is :removed { delete("/log/{number}.log.1") }
+    }
+
+    (listings, lookups) = (entries_listed(), Machine.process.calls.size)
+    _ = start_watcher()
+    expect entries_listed() - listings <= 4 * count
+    expect Machine.process.calls.size - lookups <= 10 * count
+    lost = saved_state().logs.count(log => log.past.any(old => old.standing is :lost))
+    expect lost == if fate is :removed { count } else { 0 }
+  })
+}
+
+// Returns how many files have been looked up by listing their folder.
+fn entries_listed() -> Int {
+  Fs.list_with_stat.calls.sum(call => if call.result is :ok(entries) { entries.size } else { 0 })
 }
