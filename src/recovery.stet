@@ -5,18 +5,40 @@ import system
 import ./census { Census }
 import ./held { Extent, Held, Identity }
 
-// Looks under the log's name, among other processes' open files, and in the log's folder and those
-// that its links lead to. Returns none if the file is in none of those places, and fails if one of
+// A file that an earlier run held for a log.
+pub data Wanted { log: Path, file: Identity, extent: Extent }
+
+// The files that have been found again, by the identities that they were saved with.
+pub type Recovered = Map<Identity, Held>
+
+// Looks under each log's name, among other processes' open files, and in the log's folder and those
+// that its links lead to. Leaves out a file that's in none of those places, and fails if one of
 // them can't be read, since the file may be there.
-pub fn find_again(log: Path, file: Identity, extent: Extent, census: Census) -> Held? {
+pub fn find_again(files: [Wanted], census: Census) -> Recovered {
+  var recovered = Map<Identity, Held>(), missing = List<Wanted>()
+  for wanted in files {
+    if find_in_use(wanted, census) is some(found) {
+      recovered[wanted.file] = found
+    } else {
+      missing.push(wanted)
+    }
+  }
+
+  // The folders come last, so that a listing also has the logs that were rotated just now.
+  var listings = Listings { inodes: Set.of(missing.map(wanted => wanted.file.inode)) }
+  for wanted in missing {
+    if listings.find(wanted) is some(found) { recovered[wanted.file] = found }
+  }
+
+  recovered
+}
+
+fn find_in_use(wanted: Wanted, census: Census) -> Held? {
+  Wanted { log, file, extent } = wanted
   if open_if_same(log, file) is some(found) { return found }
 
   for path in census.writers_of(file).map(writer => writer.descriptor) {
     if open_if_same(path, file) is some(found) and is_certain(found, extent) { return found }
-  }
-
-  for folder in names_of(log).filter_map(name => name.parent()) {
-    if find_in(folder, file, extent) is some(found) { return found }
   }
 
   none
@@ -47,18 +69,37 @@ pub fn names_of(log: Path) -> List<Path> {
   names
 }
 
-fn find_in(folder: Path, file: Identity, extent: Extent) -> Held? {
-  names = io.list(folder) catch io.Error { reason: :missing | :not_folder | :invalid, .. } {
-    return none
-  }
+// Many logs often share one large folder, so it's listed once, whichever paths lead to it.
+type Listings {
+  inodes: Set<Int>,
+  // Each folder's files that have one of those inodes, by its own device and inode.
+  by_folder: Map<(Int, Int), List<io.Entry>> = Map(),
+}
 
-  for entry in names.filter(entry => entry.stat.inode == file.inode and entry.stat.kind is :file) {
-    if open_if_same("{folder}/{entry.name}", file) is some(found) and is_certain(found, extent) {
-      return found
+fn Listings.find(edit self, wanted: Wanted) -> Held? {
+  Wanted { log, file, extent } = wanted
+  for folder in names_of(log).filter_map(name => name.parent()) {
+    for entry in @entries_of(folder).filter(entry => entry.stat.inode == file.inode) {
+      if open_if_same("{folder}/{entry.name}", file) is some(found) and is_certain(found, extent) {
+        return found
+      }
     }
   }
 
   none
+}
+
+fn Listings.entries_of(edit self, folder: Path) -> List<io.Entry> {
+  stat = held.stat_by_name(folder) else return []
+  key = (stat.device, stat.inode)
+  if @by_folder.get(key) is some(known) { return known }
+  all = io.list(folder) catch io.Error { reason: :missing | :not_folder | :invalid, .. } {
+    return []
+  }
+
+  entries = all.filter(entry => entry.stat.kind is :file and @inodes.has(entry.stat.inode))
+  @by_folder[key] = entries
+  entries
 }
 
 // The device isn't compared, since a reboot can renumber it.

@@ -1,3 +1,4 @@
+import system
 import unix { Machine }
 import server/scenarios { main_host, power_loss, read_file, run_command, wait, write_file }
 import ./ship {
@@ -171,7 +172,7 @@ fn log_name(naming: Naming, number: Int) -> Path {
   match naming {
     :directly => file
     :by_a_link => {
-      make_link("../log/{number}.log", "/{number}/current")
+      make_link(system.any_path("../log/{number}.log"), "/{number}/current")
       "/{number}/current"
     }
     :by_a_linked_folder => {
@@ -202,7 +203,9 @@ test "a restart's work is in proportion to the services, however their logs shar
 
     (listings, lookups) = (entries_listed(), Machine.process.calls.size)
     _ = start_watcher()
-    expect entries_listed() - listings <= 4 * count
+
+    // Each service has two files in /log and two in its own folder, and /log has web.log too.
+    expect entries_listed() - listings <= 4 * count + 1
     expect Machine.process.calls.size - lookups <= 10 * count
     lost = saved_state().logs.count(log => log.past.any(old => old.standing is :lost))
     expect lost == if fate is :removed { count } else { 0 }

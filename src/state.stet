@@ -192,8 +192,9 @@ pub data Attempt is Json {
   is_under_vigil: Bool = false,
 }
 
-pub fn State.held_files(self) -> List<Identity> {
-  @logs.filter_map(log => log.live?.file) + @logs.flat_map(log => log.retired.map(old => old.file))
+pub fn State.record_of(self, log: Path) -> read LogRecord? {
+  name = log.display()
+  @logs.first_where(record => record.path == name)
 }
 
 // Whether a running watcher should have saved again by now, with a minute to spare.

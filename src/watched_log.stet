@@ -6,12 +6,12 @@ import ./config { ByteCount }
 import ./events
 import ./held { Extent, Held, Identity }
 import ./history { Beginning, History }
-import ./recovery
+import ./recovery { Recovered, Wanted }
 import ./rescue { Progress, Rescue }
 import ./retired { Retired, Timing }
 import ./search { OldFile }
 import ./sighting { Whereabouts }
-import ./state { Episode, LiveRecord, LogRecord, StateFolder }
+import ./state { Episode, LiveRecord, LogRecord, State, StateFolder }
 
 const max_past_episodes = 10
 
@@ -46,11 +46,24 @@ pub fn WatchedLog.new(service: Str, path: Path, timing: Timing) -> WatchedLog {
   WatchedLog { service, path, timing }
 }
 
+// Returns the files that an earlier run held for this log.
+pub fn WatchedLog.wanted_files(self, state: State) -> List<Wanted> {
+  record = state.record_of(@path) else return []
+  var files =
+    record.retired.map(old => Wanted { log: @path, file: old.file, extent: old.progress.extent })
+  if record.live is some(live) {
+    files.push(Wanted { log: @path, file: live.file, extent: live.extent })
+  }
+
+  files
+}
+
 // Takes up where an earlier run left off. Each service's time to switch starts again. `in_use` is
 // as for `note_census`.
 pub fn WatchedLog.resume(
   edit self,
   record: LogRecord,
+  edit recovered: Recovered,
   census: Census,
   in_use: List<Identity>?,
   folder: StateFolder,
@@ -63,14 +76,14 @@ pub fn WatchedLog.resume(
 
   @past += record.past
   for episode in record.retired {
-    if not @resume_episode(episode, census, folder) {
+    if not @resume_episode(episode, edit recovered, folder) {
       @end_episode(as_lost(episode, record.live?.file, census, in_use))
     }
   }
 
   // If the live file has been rotated meanwhile, the next look retires it in the usual way.
   LiveRecord { file, extent, last_growth } = record.live else return
-  if recovery.find_again(@path, file, extent, census) is some(found) {
+  if recovered.swap_remove(file) is some(found) {
     // If its writers have gone meanwhile, the first census has to notice.
     writers = record.retired.last()?.new_writers else []
     @live = Live { held: found, extent, last_growth, writers }
@@ -90,7 +103,7 @@ pub fn WatchedLog.resume(
 fn WatchedLog.resume_episode(
   edit self,
   episode: Episode,
-  census: Census,
+  edit recovered: Recovered,
   folder: StateFolder,
 ) -> Bool {
   // The rescue carries on from where it was saved.
@@ -103,9 +116,7 @@ fn WatchedLog.resume_episode(
     events.announce(@subject(), "a rescue file may end in part of a line: {e}")
   }
 
-  found =
-    recovery.find_again(@path, episode.file, episode.progress.extent, census) else return false
-
+  found = recovered.swap_remove(episode.file) else return false
   resumed = Episode { ..episode, file: found.identity, problem: none }
   @retired.push(
     Retired.new(found, Rescue.resume(episode.progress, target), resumed, @subject(), @timing)

@@ -5,6 +5,7 @@ import ./config { Service }
 import ./events
 import ./held { Identity }
 import ./ladder
+import ./recovery { Recovered }
 import ./remedy { Job, Outcome }
 import ./retired { Retired, Timing }
 import ./state { Attempt, State, StateFolder }
@@ -38,7 +39,13 @@ pub fn WatchedService.new(service: Service, hold: Duration) -> WatchedService {
   WatchedService { config: service, logs }
 }
 
-pub fn WatchedService.resume(edit self, state: State, census: Census, folder: StateFolder) {
+pub fn WatchedService.resume(
+  edit self,
+  state: State,
+  edit recovered: Recovered,
+  census: Census,
+  folder: StateFolder,
+) {
   claim if succeeds {
     any Clock.monotonic returned now {
       every log in @logs {
@@ -47,10 +54,11 @@ pub fn WatchedService.resume(edit self, state: State, census: Census, folder: St
     }
   }
 
-  in_use = remedy.locate(@config.pid_file, state.held_files(), census)
+  own_files = @logs.flat_map(log => log.wanted_files(state).map(wanted => wanted.file))
+  in_use = remedy.locate(@config.pid_file, own_files, census)
   for edit log in @logs {
-    record = state.logs.first_where(record => record.path == log.path.display()) else continue
-    log.resume(record, census, in_use, folder)
+    record = state.record_of(log.path) else continue
+    log.resume(record, edit recovered, census, in_use, folder)
   }
 
   @resume_vigil()

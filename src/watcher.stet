@@ -6,6 +6,7 @@ import ./config { Config }
 import ./descriptor_names
 import ./events
 import ./history { History }
+import ./recovery
 import ./remedy
 import ./rescue
 import ./retired { Retired }
@@ -97,8 +98,10 @@ fn Watcher.any_retired(self, test: fn(Retired) -> Bool) -> Bool {
 }
 
 fn Watcher.resume(edit self, state: State) {
-  census = Census.of(state.held_files())
-  for edit service in @services { service.resume(state, census, @folder) }
+  files = @map_logs(log => log.wanted_files(state)).join([])
+  census = Census.of(files.map(wanted => wanted.file))
+  var recovered = recovery.find_again(files, census)
+  for edit service in @services { service.resume(state, edit recovered, census, @folder) }
 
   @unlisted = state.unlisted
   paths = @map_logs(log => log.path.display())
