@@ -85,6 +85,31 @@ def the_idle_log_is_rotated_after_a_switch():
     assert read("a.signals") == "HUP\n"
 
 
+STOPPED = ("stopped", "SIGTERM: no switch seen") * 2
+
+
+def killed_with_an_idle_log():
+    start_a(idle=["b"])
+    watch_a(BOTH, remedy={"signal": "TERM", "wait": "700ms"})
+    rotate("b", "a")
+    wait_for("both rotations to end", lambda: read("watcher.err").count(": stopped, with") == 2)
+    expect(1, "stopped writing", *STOPPED)
+
+
+def comes_back_to_both_logs():
+    killed_with_an_idle_log()
+    start_a(idle=["b"])
+    expect(0, "ok", *STOPPED)
+
+
+def never_comes_back_to_its_idle_log():
+    killed_with_an_idle_log()
+    start_a()
+    time.sleep(3)
+    assert summary() == (1, "stopped writing", *STOPPED)
+
+
 run_cases([
     grows_after_the_wait, rotated_later_and_grows_after_the_wait, killed_and_started_by_hand,
-    keeps_its_idle_log, only_the_idle_log_is_rotated, the_idle_log_is_rotated_after_a_switch])
+    keeps_its_idle_log, only_the_idle_log_is_rotated, the_idle_log_is_rotated_after_a_switch,
+    comes_back_to_both_logs, never_comes_back_to_its_idle_log])
