@@ -2,7 +2,7 @@
 import server/scenarios { HostProcess, wait, write_file }
 import ./ship {
   Descriptor, append_note, delete, exists, expect_report, keep_writing, move, restart, rotate,
-  run_report, saved_log, start_watcher, with_pid_file,
+  run_report, saved_log, saved_state, start_watcher, with_pid_file,
 }
 
 with scenarios
@@ -174,5 +174,77 @@ test "an alarm isn't forgotten to make room for later rotations that had remedie
 
     expect Exec.calls.size == 12 and saved_log().past.size == 10
     expect_report(1, ["web: stopped writing"])
+  })
+}
+
+// What may follow the death of a service with both logs rotated. None writes to the error log.
+type Step = open_errors(by: Opener) | close_errors | write_web | rotate_errors | restart_watcher
+
+table Opener | pid: Int {
+  service    | 100
+  child      | 101
+  stranger   | 200
+}
+
+type Steps = List<Step> where it.size <= 6
+
+fn has_error_log_alarm() -> Bool {
+  log = saved_state().logs[1]
+  (log.past + log.retired).any(old => old.silence.is_alarming)
+}
+
+fn Opener.descriptor(self) -> Descriptor { Descriptor { pid: @pid, number: 4 } }
+
+test "an idle log's alarm ends exactly when the service has it open, and has written to another" (
+  steps: Steps,
+  sees_all: Bool,
+) {
+  with_pid_file([restart], sees_all: sees_all, has_error_log: true, scene: () => {
+    var wreck = Wreck.begin(:renamed, :renamed)
+    wreck.play(Turn { log: :web, event: :nothing, is_watcher_down: false, pause: :long }, true)
+    var has_written = false, is_open = false, has_ended = false
+
+    // Each run ends with the service back on both logs.
+    for index, step in steps + [:open_errors(:service), :write_web] {
+      match step {
+        :open_errors(opener) => {
+          opener.descriptor().open("/log/error.log")
+          if opener is not :stranger { is_open = true }
+        }
+        :close_errors => {
+          for opener in Opener.all { opener.descriptor().close() }
+          is_open = false
+        }
+        :write_web => {
+          append_note("/log/web.log")
+          has_written = true
+        }
+        :rotate_errors => {
+          rotate("/log/error.log", index + 2)
+          is_open = false
+        }
+        :restart_watcher => {
+          wreck.watcher.signal(:kill)
+          wreck.watcher = start_watcher()
+        }
+      }
+
+      wait(7s)
+      if has_written and is_open { has_ended = true }
+      expect has_error_log_alarm() == not has_ended
+    }
+
+    expect not run_report().stdout.contains("stopped writing")
+  })
+}
+
+test "a dying service's last line in one log doesn't count for the other's alarm" {
+  with_pid_file([restart], sees_all: each(false, true), has_error_log: true, scene: () => {
+    var wreck = Wreck.begin(:renamed, :renamed)
+    append_note("/log/web.log")
+    wreck.play(Turn { log: :web, event: :nothing, is_watcher_down: false, pause: :long }, true)
+    LogName.errors.descriptor().open("/log/error.log")
+    wait(30s)
+    expect has_error_log_alarm()
   })
 }
