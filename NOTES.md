@@ -16,7 +16,8 @@ None.
    that was seen growing after the remedy's wait.
 7. A service that's seen to be on the new file alone is never signaled or restarted for someone
    else's lines.
-8. A service that a remedy has silenced needs attention until its log is written to again.
+8. A service that a remedy has silenced needs attention until its log is written to again, or it's seen
+   with that log open for writing and has written to another of its logs since.
 9. Later rotations and their remedies never change the result of a rotation that has switched.
 10. Nothing but an old file of a configured log is ever found. A service's other files are never
     copied, and never bring on a remedy.
@@ -63,6 +64,8 @@ None.
 - Anyone's write to the file that has the log's name ends "stopped writing", and a write to an old
   file doesn't, unless it may have come just before the rotation. What a new log starts with only
   counts once the remedy's wait is over. During that wait, opening the new log is enough.
+- A write to another of the service's logs counts toward ending a log's alarm by the same rules, but only
+  once that alarm has been raised. So a dying service's last lines don't.
 - A service has also stopped writing if the pid file's process is gone when a command's wait ends, and
   none of its logs was written to during that wait. A pid file that can't be read counts as gone. The
   alarm is on each log that the command counted for, and a switched rotation's entry stays as it was.

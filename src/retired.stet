@@ -72,13 +72,13 @@ pub type Retired {
     @episode.new_writers == old @episode.new_writers
       and @episode.old_writers == old @episode.old_writers
   }
-  // Only a write or a switch ends an alarm, or the chance of one.
-  claim every method except [note_log_write] {
+  // Only a write, a switch or the service's return ends an alarm, or the chance of one.
+  claim every method except [note_log_write, note_reopened] {
     @episode.standing is :switched
       or ((@episode.silence.is_alarming or not old @episode.silence.is_alarming)
         and (@episode.silence is not :absent or old @episode.silence is :absent))
   }
-  claim every method except [note_log_write] {
+  claim every method except [note_log_write, note_reopened] {
     if old @episode.silence is :confirmed { @episode.silence is :confirmed }
   }
 
@@ -362,13 +362,19 @@ spec fn Retired.is_awaiting_sign_of_life(self) -> Bool {
 }
 
 fn Retired.await_sign_of_life(edit self) {
-  @episode.has_new_grown = false
+  (@episode.has_new_grown, @episode.has_written_elsewhere) = (false, false)
   @episode.silence = @episode.silence.after_remedy()
 }
 
 pub fn Retired.note_log_write(edit self, is_start_of_file: Bool) {
   @episode.note_log_write(is_start_of_file)
 }
+
+pub fn Retired.note_service_write(edit self, is_start_of_file: Bool) {
+  @episode.note_service_write(is_start_of_file)
+}
+
+pub fn Retired.note_reopened(edit self) { @episode.note_reopened() }
 
 pub fn Retired.note_census(edit self, census: Census, successor: Identity?) {
   claim @has_had_census

@@ -40,7 +40,7 @@ pub fn Silence.after_write(self, is_start_of_file: Bool) -> Silence {
   if is_start_of_file and self is not :confirmed { self } else { :absent }
 }
 
-// A stop raises the alarm exactly if it follows a remedy. Only a write ends it, or a switch that
+// A stop raises the alarm exactly if it follows a remedy. Judging only ends it for a switch that
 // comes before the rotation has ended.
 claim every silence: Silence, standing: Standing, has_ended: Bool {
   after_judging(silence, standing, has_ended).is_alarming == match standing {

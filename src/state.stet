@@ -105,6 +105,8 @@ pub data Episode is Json {
   has_new_grown: Bool = false,
   attempts: List<Attempt> = [],
   silence: Silence = :absent,
+  // Whether another of the service's logs has been written to since the alarm was raised.
+  has_written_elsewhere: Bool = false,
   // Whether the service had stopped when its last remedy's time was up.
   was_left_stopped: Bool = false,
   problem: Text? = none,
@@ -135,6 +137,27 @@ pub fn Episode.note_log_write(edit self, is_start_of_file: Bool) {
   @silence = @silence.after_write(is_start_of_file)
 }
 
+// The write may be to any of the service's logs. One to this log has ended the alarm already.
+pub fn Episode.note_service_write(edit self, is_start_of_file: Bool) {
+  if @silence.is_alarming and @silence.after_write(is_start_of_file) is :absent {
+    @has_written_elsewhere = true
+  }
+}
+
+// Whether its alarm ends as soon as the service is seen with the log open.
+pub fn Episode.awaits_reopening(self) -> Bool { @silence.is_alarming and @has_written_elsewhere }
+
+pub fn Episode.note_reopened(edit self) {
+  claim self
+    == if old @silence is :suspected | :confirmed and old @has_written_elsewhere {
+      Episode { ..old self, silence: :absent }
+    } else {
+      old self
+    }
+
+  if @awaits_reopening() { @silence = :absent }
+}
+
 pub fn Episode.note_outcome(edit self, failure: Text?) {
   is_settled = @is_settled()
   if edit @attempts.last() is some(attempt) and attempt.is_running {
@@ -157,7 +180,7 @@ pub fn Episode.end_vigil(edit self, has_died: Bool) {
   if not @attempts.any(attempt => attempt.is_under_vigil) { return }
   for edit attempt in @attempts { attempt.is_under_vigil = false }
   if not has_died { return }
-  @silence = :confirmed
+  (@silence, @has_written_elsewhere) = (:confirmed, false)
   if not @is_settled() { @was_left_stopped = true }
 }
 

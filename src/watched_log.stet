@@ -31,9 +31,11 @@ pub type WatchedLog {
   search_problem: Text? = none,
 }
   claim every method { @timing == old @timing }
-  // Once a rotation is over, nothing but a write to the log ends its alarm.
+  // Once a rotation is over, nothing but a write to the log or the service's return ends its alarm.
   claim every method {
-    if has_alarm(old @past) { has_alarm(@past) or Episode.note_log_write called }
+    if has_alarm(old @past) {
+      has_alarm(@past) or Episode.note_log_write called or Episode.note_reopened called
+    }
   }
 
 // `extent` is from the latest time that the file was known to have the log's name. `writers` is
@@ -224,6 +226,27 @@ fn WatchedLog.note_write(edit self, is_start_of_file: Bool) {
   for edit file in @retired { file.note_log_write(is_start_of_file) }
   for edit episode in @past { episode.note_log_write(is_start_of_file) }
   @writes.push(Write { is_start_of_file })
+}
+
+pub fn WatchedLog.note_service_write(edit self, is_start_of_file: Bool) {
+  for edit file in @retired { file.note_service_write(is_start_of_file) }
+  for edit episode in @past { episode.note_service_write(is_start_of_file) }
+}
+
+// Returns the live file, if an alarm ends once the service is seen with that open.
+pub fn WatchedLog.file_to_reopen(self) -> Identity? {
+  is_awaited =
+    @past.any(old => old.awaits_reopening()) or @retired.any(old => old.episode.awaits_reopening())
+  if is_awaited { @live_file() } else { none }
+}
+
+// `in_use` has the files that the service is seen to have open.
+pub fn WatchedLog.end_alarms_if_reopened(edit self, in_use: [Identity]) {
+  claim before Episode.note_reopened(_) { old @live_file() is some(live) and in_use.has(live) }
+
+  if not (@file_to_reopen() is some(live) and in_use.has(live)) { return }
+  for edit file in @retired { file.note_reopened() }
+  for edit episode in @past { episode.note_reopened() }
 }
 
 // Notes what has been written to the live file since the latest look.

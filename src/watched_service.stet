@@ -86,8 +86,10 @@ fn WatchedService.resume_vigil(edit self) {
 pub fn WatchedService.collect_writes(edit self) {
   var writes = List<Write>()
   for edit log in @logs { writes += replace(edit log.writes, []) }
-  is_sign_of_life = writes.any(write => not write.is_start_of_file)
-  if is_sign_of_life and @vigil is some(vigil) and Clock.monotonic() >= vigil.from {
+  if writes.is_empty() { return }
+  is_start_of_file = writes.all(write => write.is_start_of_file)
+  for edit log in @logs { log.note_service_write(is_start_of_file) }
+  if not is_start_of_file and @vigil is some(vigil) and Clock.monotonic() >= vigil.from {
     @end_vigil(has_died: false)
   }
 }
@@ -199,11 +201,18 @@ pub fn WatchedService.files_to_count(self) -> List<Identity> {
   @logs.flat_map(log => log.files_to_count())
 }
 
+pub fn WatchedService.files_for_census(self) -> List<Identity> {
+  @files_to_count() + @logs.filter_map(log => log.file_to_reopen())
+}
+
 pub fn WatchedService.note_census(edit self, census: Census) {
-  files = @files_to_count()
+  files = @files_for_census()
   if files.is_empty() { return }
   in_use = remedy.locate(@config.pid_file, files, census)
-  for edit log in @logs { log.note_census(census, in_use) }
+  for edit log in @logs {
+    log.note_census(census, in_use)
+    log.end_alarms_if_reopened(in_use else [])
+  }
 }
 
 fn WatchedService.follow_job(edit self) {

@@ -62,6 +62,9 @@ pub fn run(config: Config, folder: StateFolder, stop: sockets.SignalQueue) -> Bo
     WatchedLog.retire_live,
   ]
 
+  // Nor that the service is back on one.
+  claim never uses state.Episode.note_reopened except [WatchedLog.end_alarms_if_reopened]
+
   services = config.services.map(service => WatchedService.new(service, config.hold.length))
   var watcher = Watcher { poll: config.poll.length, folder, services }
   if folder.load() is some(state) { watcher.resume(state) }
@@ -160,7 +163,7 @@ fn Watcher.collect_dropped(edit self) {
 }
 
 fn Watcher.take_census(edit self) {
-  files = @map_logs(log => log.files_to_count()).join([])
+  files = @services.flat_map(service => service.files_for_census())
   has_newcomer = @any_retired(file => not file.has_had_census)
   if files.is_empty() or not (has_newcomer or Clock.monotonic() >= @next_census) { return }
 
