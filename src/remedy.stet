@@ -194,7 +194,7 @@ fn start_command(words: CommandLine, timeout: Duration, pid_file: Path?) -> Star
 pub fn Job.poll(edit self) -> Outcome? {
   // Whatever the command has started runs on, since that may be the service.
   claim before Exec.signal(_, _, group) { not group }
-  claim never uses ProcessControl
+  claim never uses programs except [Exec.signal, Exec.has_ended, Exec.pid, exec.wait_for_end]
 
   // Nor is the command's own process signaled if the pid file names it.
   claim before named_pid(pid_file) { identical(pid_file, old @pid_file) }
