@@ -68,7 +68,8 @@ None.
   once that alarm has been raised. So a dying service's last lines don't.
 - A service has also stopped writing if the pid file's process is gone when a command's wait ends, and
   none of its logs was written to during that wait. A pid file that can't be read counts as gone. The
-  alarm is on each log that the command counted for, and a switched rotation's entry stays as it was.
+  alarm is on each log that the command counted for. A switched rotation's entry stays as it was, and
+  for any other the command loses its credit.
 - A rotation that's lost or restored after a remedy, with no write to the log since, raises "stopped
   writing". A lost one doesn't if the log has a writer when the watcher starts, and a restored one
   doesn't if it still has a writer once the remedy's time is up. A stranger doesn't count there, if the
@@ -85,6 +86,8 @@ None.
 - A restart looks for a file under the log's name, among writers' descriptors, and in the log's folder
   and those that its links lead to. Anywhere else, it's "lost track", until a search finds it. If one
   of those places is there and can't be read, the watcher exits with 2, and forgets nothing.
+- A restart of the watcher doesn't skip the look for the service after a command. That wait starts over,
+  even if the rotation has ended.
 - After a restart of the watcher, each grace and wait starts over, and all of a service's files wait
   for the remedies of any that's still held. A command whose end was never seen gets its timeout too,
   at every restart, until the file has outlasted it.

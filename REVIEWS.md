@@ -1,4 +1,7 @@
 # Reviews
+**Still open:** the first review's bugs 1 and 4, and the second's bugs 2, 5 and 6. The other five have been
+fixed. Of the points for the owner, a quiet service over its limit is to get no remedy, and commands that
+time out no longer stall the watcher.
 
 ## 2027-01-08, at 91bd564
 I read the code and ran the built program on real processes, as root, on a machine that hides some
