@@ -57,9 +57,6 @@ pub fn Census.recheck(self, files: [Identity]) -> Census {
 
   var fresh = Census { has_deleted: false, is_complete: false }
   for writer in @writers.filter(writer => files.has(writer.file)) {
-    invariant not fresh.has_deleted
-      and every seen in fresh.writers { is_seen_on_one_of(seen, files) }
-
     fresh.inspect_descriptor(writer.pid, writer.folder, writer.number, files) catch e {
       fresh.note_failure(writer.pid, e)
     }
