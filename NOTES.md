@@ -28,96 +28,96 @@ None.
 15. A command's timeout never stops the service. README.md says when it can't be told from the command.
 
 ## Other rules
+
+### Rescue
 - A line counts as stranded if it was completed after the watcher last saw the file under the log's
-  name. So a few lines from just before a rotation may be rescued too. If the watcher was down, that
-  goes back to its last save.
-- Rescued lines never go into the new log, where they would look like growth.
+  name, or after its last save if it was down. So a few lines from just before a rotation may be rescued
+  too. Zero bytes at a line's start may be dropped, since they can't be told from a hole.
+- Lines are rescued from a service that has no remedies, or none left. They never go into the new log,
+  where they would look like growth.
 - If the state folder's disk is full, remedies go on, but a deleted log stays open, and so keeps its
   space, until its lines have been rescued.
-- A last line with no newline isn't rescued. The report gives its size.
-- Zero bytes at the start of a line may be dropped, since they can't be told from a hole.
 - A log that's truncated in place (copytruncate) hasn't been retired.
 - A retired file whose first 256 bytes change counts as emptied, and is read from the top again. One
   that shrinks and keeps them counts as only cut short. If they only turn to zeros, and it hasn't
   shrunk, it has gained a hole, and the rescue goes on from where it was.
-- A retired file that gets a watched log's name again is no longer retired. What it already held isn't
-  a write to the log, as long as its rotation is still in the report.
-- Only growth that the watcher saw after the grace or the wait had ended calls for a remedy. Any
-  writer's growth counts, unless the service is seen to have left the file.
+- Rescue files are private to the watcher's user, and are never removed. One that's taken away starts
+  again with the next line. After a crash its last lines may be cut off and written again.
+
+### Who has a file open
+- /proc is searched every five polls, and only descriptors that are open for writing count. A file is
+  closed once two searches in a row have found no writer, with no growth between them. So one whose
+  writer is on another machine, or outside the watcher's pid namespace, is only held while it keeps
+  growing. Lines that come before the first search to find a writer gone are put down to that writer.
+- A writer that was seen, and can no longer be inspected, hasn't closed the file until it ends, or the
+  file has been quiet for `hold`.
 - A service has left an old file if it's on any newer one alone, even one that has been rotated too.
-  Only descriptors that are open for writing count. This is checked when a remedy is due, and the
-  file's grace then starts over.
-- Going over the limit ends a file's grace, and never a remedy's wait. The growth that took it over
-  doesn't call for a remedy, and the grace doesn't come back if it shrinks, short of a restart. A file
-  keeps its grace while the service is seen to have left it, or has no remedies.
+  This is checked when a remedy is due, and the file's grace then starts over.
+
+### Remedies
+- Only growth that the watcher saw after the grace or the wait had ended calls for a remedy.
+- A service has one remedy at a time, and it counts for all the retired files that it hasn't left. A
+  file that's retired later starts again with the gentlest. A remedy that fails still gets its wait, and
+  then counts as tried. After the last, nothing more is tried for that file.
+- A command shares the watcher's output, and goes on if the watcher stops. One that times out gets
+  SIGTERM, and SIGKILL 2 s later. If the pid file has come to name another process meanwhile, it gets
+  SIGKILL at once, which it can't pass on to the service.
+- Going over the limit ends a file's grace, unless the service is seen to have left it, or has no
+  remedies. The growth that took it over doesn't call for a remedy, and the grace doesn't come back if it
+  shrinks, short of a restart.
 - A service that closes an over-limit file before any remedy still has its whole grace to open the new
   one. After a remedy it only has the wait. The file is then let go as usual if its writers were seen to
   close it, and otherwise it's held to the end of the grace, unless it has switched.
-- A service has one remedy at a time, and it counts for all the retired files that it hasn't left. A
-  file that's retired later starts again with the gentlest.
-- A remedy that fails still gets its wait, and then counts as tried. After the last remedy, lines are
-  still rescued, but nothing more is tried for that file.
-- Lines are rescued from a service with no remedies too.
+
+### The report
+- Once a service has been seen on an old file and has had a remedy, it has only switched if it's seen
+  on a newer one, or can no longer be inspected. If two searches in a row find it on neither, it has
+  stopped, whoever else has them open. If it goes missing, or the new file's writers all go, before the
+  rotation is shown as switched, what was written there so far is neither a switch nor a sign of life.
 - The last remedy gets the credit for a switch, however late, unless it failed, the old file grew
   after its wait, or the service was left stopped after it. It makes no difference that the file has
   grace left, or that the watcher was restarted once the wait was over.
-- Anyone's write to the file that has the log's name ends "stopped writing", and a write to an old
-  file doesn't, unless it may have come just before the rotation. What a new log starts with only
-  counts once the remedy's wait is over. During that wait, opening the new log is enough.
-- A write to another of the service's logs counts toward ending a log's alarm by the same rules, but only
-  once that alarm has been raised. So a dying service's last lines don't.
-- A service has also stopped writing if the pid file's process is gone when a command's wait ends, and
-  none of its logs was written to during that wait. A pid file that can't be read counts as gone. The
-  alarm is on each log that the command counted for. A switched rotation's entry stays as it was, and
-  for any other the command loses its credit.
-- A rotation that's lost or restored after a remedy, with no write to the log since, raises "stopped
-  writing". A lost one doesn't if the log has a writer when the watcher starts, and a restored one
-  doesn't if it still has a writer once the remedy's time is up. A stranger doesn't count there, if the
-  service is seen to be missing.
-- Once a service has been seen on an old file and has had a remedy, it has only switched if it's seen
-  on a newer one, or can no longer be inspected. If two searches in a row find it on neither, it has
-  stopped, whoever else has them open. So a restart has to keep the pid file up to date.
-- If the service goes missing after a remedy, or the new file's writers all go, before the rotation is
-  shown as switched, what was written there so far counts as neither a switch nor a sign of life.
-- In a service's summary, a log switched when the watcher first showed it so, which can be two searches
-  of /proc after the service reopened it.
 - A switched rotation stays so even if its file vanishes or gets the log's name again, or its
-  remedy's command then fails.
+  remedy's command then fails. A log switched when the watcher first showed it so, which can be two
+  searches of /proc after the service reopened it.
+- "Stopped writing" is an alarm on one log, and only a remedy that counted for that log can raise it.
+  - **It's raised** if, with no write to the log since the remedy, the rotation is stopped, lost or
+    restored. A lost one is spared if the log has a writer when the watcher starts, and a restored one if
+    it still has a writer once the remedy's time is up. A stranger doesn't count there, if the service is
+    seen to be missing.
+  - **It's also raised,** even after a switch, if the pid file's process is gone when a command's wait
+    ends, and none of the service's logs was written to during that wait. A pid file that can't be read
+    counts as gone. The command loses its credit, except for a rotation that had switched.
+  - **It ends** as rule 8 says, or when the service opens the new log during the remedy's wait. A write
+    to another log only counts once the alarm has been raised, so a dying service's last lines don't.
+  - **A write** is anyone's, to the file that has a log's name, or to an old file if it may have come just
+    before the rotation. What a new log starts with only counts once the remedy's wait is over. What a
+    restored file already held doesn't count, as long as its rotation is still in the report.
+- The report keeps ten finished rotations for each log, besides those whose files are still held,
+  and forgets those with no remedy first, and those that raise an alarm last.
+
+### Restarts of the watcher
 - A restart looks for a file under the log's name, among writers' descriptors, and in the log's folder
   and those that its links lead to. Anywhere else, it's "lost track", until a search finds it. If one
   of those places is there and can't be read, the watcher exits with 2, and forgets nothing.
-- A restart of the watcher doesn't skip the look for the service after a command. That wait starts over,
-  even if the rotation has ended.
-- After a restart of the watcher, each grace and wait starts over, and all of a service's files wait
-  for the remedies of any that's still held. A command whose end was never seen gets its timeout too,
-  at every restart, until the file has outlasted it.
+- Each grace and wait starts over, and all of a service's files wait for the remedies of any that's still
+  held. A command whose end was never seen gets its timeout too, at every restart, until the file has
+  outlasted it. The look for the service after a command still comes after that timeout and wait, even if
+  the file has outlasted it or the rotation has ended.
 - A remedy whose signal or command has changed in the config counts as not tried, and a log that has
   left the config leaves the report. A remedy that the watcher was killed before saving is forgotten,
   and raises no alarm.
-- A remedy's command shares the watcher's output, and goes on if the watcher stops.
-- A command that times out gets SIGTERM, and SIGKILL 2 s later. If the pid file has come to name another
-  process meanwhile, it gets SIGKILL at once, which it can't pass on to the service.
-- /proc is searched every five polls. A file counts as closed once two searches in a row have found
-  no writer, with no growth between them. So one whose writer is on another machine, or outside the
-  watcher's pid namespace, is only held while it keeps growing.
-- A writer that was seen, and can no longer be inspected, hasn't closed the file until it ends, or the
-  file has been quiet for `hold`. Lines that come before the first search to find a writer gone are put
-  down to that writer.
-- Rescue files are private to the watcher's user, and are never removed. One that's taken away starts
-  again with the next line. After a crash its last lines may be cut off and written again.
-- The report keeps ten finished rotations for each log, besides those whose files are still held,
-  and forgets those with no remedy first, and those that raise an alarm last.
-- Of the files that one search finds, those that the service has open count as the newer.
+
+### Finding files
 - Each link that a log's name leads through counts with its own folder and name, as a pair. A file only
   goes to the longest name among the logs whose conditions it meets, including who has it open.
 - A deleted file's folder is the one that its writer sees, so a container's /var/log isn't the host's.
-- `scan` shows a path with the links in its folder resolved, and a file with several names once.
+- Of the files that one search finds, those that the service has open count as the newer.
 - A log whose name can't be looked up counts as one whose folder can't be listed. Only deleted files are
-  then found, since any other might be that log. A found file that the watcher can't open puts its
-  service "in trouble".
-- `scan` can't learn deleted files' names at all if some are open and `readlink` names none of them, or
-  if /proc shows no process. Failing to name only some is a warning.
+  then found, since any other might be that log.
+- `scan` shows a path with the links in its folder resolved, and a file with several names once. It can't
+  learn deleted files' names at all if some are open and `readlink` names none of them, or if /proc shows
+  no process. Failing to name only some is a warning.
 - A file that the report lists and that's found again gets a second entry, and starts with the gentlest
-  remedy. Its first entry stays as it was, and its lines go on in the same rescue file.
-- A file that has left the report is found like a new one, but never from before where its rescue
-  stopped. README.md says how long that's remembered.
+  remedy. Its first entry stays as it was, and its lines go on in the same rescue file. One that has left
+  the report is found like a new one, but never from before where its rescue stopped.
