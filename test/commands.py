@@ -1,10 +1,14 @@
 #!/usr/bin/env python3
 """Has real commands restart a real service and then hang, or kill it."""
+import atexit
+import os
 import shlex
+import signal
+import time
 
-from service_a import *
+from helpers import *
 
-SERVICE_LINE = shlex.join(command_for())
+SERVICE_LINE = shlex.join(service_command(lines=20))
 
 
 def is_there(pid):
@@ -22,14 +26,14 @@ def restart_that_hangs(script):
     write("svc.sh", SERVICE_LINE + " &\n")
     write("restart.sh", f"echo $$ > restart.pid; kill $(cat a.pid); {script}\n")
     atexit.register(lambda: read("restart.pid") and kill_group(int(read("restart.pid"))))
-    start_a()
-    watcher = watch_a(remedy={"run": ["sh", "restart.sh"], "timeout": "3s", "wait": "700ms"})
-    delete("a")
+    start_service(lines=20)
+    watcher = watch(remedies=[{"run": ["sh", "restart.sh"], "timeout": "3s", "wait": "700ms"}])
+    delete()
     wait_for("the timeout", lambda: "took too long" in read("watcher.err"))
     time.sleep(4)
     expect_growth("a.log")
     expect(0, "ok", "switched", "sh restart.sh: worked")
-    assert read("a.signals") == ""
+    assert not hups()
     return watcher, int(read("restart.pid")), int(read("a.pid"))
 
 
@@ -61,18 +65,18 @@ def becomes_the_service_and_outlives_the_watcher():
 
 
 def kills_it_after_the_switch():
-    start_a()
+    start_service(lines=20)
     # On a busy machine, two seconds may not be enough for the switch to be seen.
     write("reload.sh", "kill -USR1 $(cat a.pid); sleep 2; until [ -e seen ]; do sleep 0.05; done; "
                        "kill $(cat a.pid); exit 1")
-    watch_a(remedy={"run": ["sh", "reload.sh"], "timeout": "1m", "wait": "700ms"})
-    delete("a")
+    watch(remedies=[{"run": ["sh", "reload.sh"], "timeout": "1m", "wait": "700ms"}])
+    delete()
     try:
         expect(0, "ok", "switched", "sh reload.sh: worked")
     finally:
         write("seen", "")
     expect(1, "stopped writing", "switched", "sh reload.sh: worked")
-    start_a()
+    start_service(lines=20)
     expect(0, "ok", "switched", "sh reload.sh: worked")
 
 

@@ -1,5 +1,6 @@
 #!/usr/bin/env python3
 """Checks how real services' rotations end. Each case has a folder and a watcher of its own."""
+import functools
 import os
 import re
 import signal
@@ -7,90 +8,62 @@ import time
 
 from helpers import *
 
-HUP = {"signal": "HUP", "wait": "2s"}
 TERM = {"signal": "TERM", "wait": "2s"}
 COMMAND = {"run": ["touch", "ran"], "wait": "2s"}
 
-
-def begin(behavior, remedies, grace="2s", hold="24h"):
-    service = start_service("web", behavior)
-    write_config([{"name": "web", "logs": [path("web.log")], "pid_file": path("web.pid"),
-                   "grace": grace, "remedies": remedies}], hold)
-    return service, start_watcher()
-
-
-def rotate(generation, create=False):
-    os.rename("web.log", f"web.log.{generation}")
-    if create:
-        open("web.log", "a").close()
-
-
-def reopen(service):
-    service.send_signal(signal.SIGUSR1)
-
-
-def append_note():
-    with open("web.log.1", "a") as old:
-        old.write("a note\n")
-
-
-def summary():
-    """The exit code, the service's health, and each rotation's standing and remedies, newest first."""
-    result = run_report()
-    found = re.findall(r"^(?:web: | +retired \S+ | +remedy \d+ at \S+ )(.*)", result.stdout, re.M)
-    return (result.returncode, *found)
-
-
-def expect(*expected):
-    wait_for(expected, lambda: summary() == expected, 30)
+watch = functools.partial(watch, grace="2s", hold="24h")
 
 
 def note_after_a_quiet_switch():
-    service, _ = begin("quiet", [COMMAND])
-    rotate(1)
-    reopen(service)
+    service = start_service(**QUIET)
+    watch(remedies=[COMMAND])
+    rotate(create=False)
+    reopen_all(service)
     expect(0, "ok", "switched")
     time.sleep(3)
-    append_note()
-    wait_for("the note", lambda: rescued("web") == "a note\n")
+    write("a.log.1", "a note\n")
+    wait_for("the note", lambda: rescued("a") == "a note\n")
     time.sleep(3)
     assert not os.path.exists("ran") and "remedy" not in report()
 
 
 def stranger_on_the_old_file():
-    service, _ = begin("reopens", [HUP, COMMAND])
+    service = start_service()
+    watch(remedies=[SLOW_HUP, COMMAND])
     lines = [f"stranger {number}\n" for number in range(30)]
-    with open("web.log", "a", buffering=1) as old:
-        rotate(1)
-        reopen(service)
+    with open("a.log", "a", buffering=1) as old:
+        rotate(create=False)
+        reopen_all(service)
         for line in lines:
             time.sleep(0.2)
             old.write(line)
         expect(1, "partly switched", "partly switched")
         assert f"old file: open in pid {os.getpid()};" in report()
     expect(0, "ok", "switched")
-    assert re.findall(r"stranger.*\n", rescued("web")) == lines
-    assert not os.path.exists("ran") and not os.path.exists("web.signals")
+    assert re.findall(r"stranger.*\n", rescued("a")) == lines
+    assert not os.path.exists("ran") and not hups()
 
 
 def child_on_the_old_file():
-    service, _ = begin("forks and ignores", [HUP, COMMAND])
-    rotate(1)
-    reopen(service)
+    service = start_service(has_worker=True, on_hup="ignore")
+    watch(remedies=[SLOW_HUP, COMMAND])
+    rotate(create=False)
+    reopen_all(service)
     expect(1, "partly switched", "partly switched", "SIGHUP: didn't help", "touch ran: didn't help")
-    assert os.path.exists("ran") and read("web.signals") == "HUP\n"
+    assert os.path.exists("ran") and len(hups()) == 1
 
 
 def killed(hold="24h"):
-    begin("ignores", [TERM], hold=hold)
-    rotate(1, create=True)
+    start_service()
+    watch(remedies=[TERM], hold=hold)
+    rotate()
     expect(1, "stopped writing", "stopped", "SIGTERM: no switch seen")
     time.sleep(3)
-    rotate(2, create=True)
+    rotate(generation=2)
     wait_for("the second rotation", lambda: report().count("retired") == 2)
     time.sleep(4)
     assert summary()[:2] == (1, "stopped writing")
-    start_service("web", "ignores")
+    start_service()
     wait_for("the alarm to end", lambda: summary()[:2] == (0, "ok"), 10)
     assert summary()[-2:] == ("stopped", "SIGTERM: no switch seen")
 
@@ -99,40 +72,43 @@ def killed_with_a_short_hold():
     killed("1s")
 
 
-def killed_beside_a_stranger(stranger_file="web.log.1"):
-    begin("ignores", [TERM])
-    rotate(1, create=True)
+def killed_beside_a_stranger(stranger_file="a.log.1"):
+    start_service()
+    watch(remedies=[TERM])
+    rotate()
     with open(stranger_file, "a"):
         expect(1, "stopped writing", "stopped", "SIGTERM: no switch seen")
         time.sleep(3)
         assert summary()[:2] == (1, "stopped writing")
-    start_service("web", "ignores")
+    start_service()
     wait_for("the alarm to end", lambda: summary()[:2] == (0, "ok"), 10)
     assert summary()[-1] == "SIGTERM: no switch seen"
 
 
 def killed_with_a_stranger_on_the_new_file():
-    killed_beside_a_stranger("web.log")
+    killed_beside_a_stranger("a.log")
 
 
 def main_thread_has_ended():
-    service, _ = begin("only a thread", [TERM], grace="500ms", hold="1s")
-    rotate(1, create=True)
+    service = start_service(has_main_thread=False, **QUIET)
+    watch(remedies=[TERM], grace="500ms", hold="1s")
+    rotate()
     wait_for("the rotation", lambda: "retired" in report())
     time.sleep(3)
-    open("web.go", "w").close()
-    wait_for("the thread's line", lambda: rescued("web") == "late\n", 30)
+    write("a.go", "")
+    wait_for("the thread's line", lambda: rescued("a") == "late\n", 30)
     assert service.wait(30) == -signal.SIGTERM
 
 
 def mended_by_hand_and_rotated_again():
-    service, watcher = begin("ignores", [HUP])
-    rotate(1)
+    service = start_service(on_hup="ignore")
+    watcher = watch(remedies=[SLOW_HUP])
+    rotate(create=False)
     expect(1, "left behind", "left behind", "SIGHUP: didn't help")
-    start_service("web", "reopens")
+    start_service()
     service.kill()
     expect(0, "ok", "switched", "SIGHUP: didn't help")
-    rotate(2)
+    rotate(generation=2, create=False)
     both = (0, "ok", "switched", "SIGHUP: worked", "switched", "SIGHUP: didn't help")
     expect(*both)
     watcher.terminate()
@@ -143,11 +119,12 @@ def mended_by_hand_and_rotated_again():
 
 
 def rotated_again_as_the_hold_ends():
-    begin("reopens", [HUP], grace="3s", hold="6s")
-    rotate(1)
+    start_service()
+    watch(remedies=[SLOW_HUP], grace="3s", hold="6s")
+    rotate(create=False)
     time.sleep(7.5)
     expect(0, "ok", "switched", "SIGHUP: worked")
-    rotate(2)
+    rotate(generation=2, create=False)
     expect(1, "left behind", "left behind", "switched", "SIGHUP: worked")
     time.sleep(10)
     expect(0, "ok", "switched", "SIGHUP: worked", "switched", "SIGHUP: worked")

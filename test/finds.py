@@ -1,16 +1,18 @@
 #!/usr/bin/env python3
 """Leaves real processes on old files before the watcher looks. Each case has a folder of its own."""
+import atexit
+import functools
 import os
 import re
 import shutil
+import signal
 import subprocess
+import time
 
 from helpers import *
+from service import Service, open_to_write
 
-
-def configure(log="a.log", hold="24h", **settings):
-    write_config([{"name": "a", "logs": [path(log)], "pid_file": path("a.pid"), "grace": "500ms",
-                   "remedies": [{"signal": "HUP", "wait": "700ms"}], **settings}], hold)
+configure = functools.partial(configure, hold="24h")
 
 
 def hold_open(name, text=""):
@@ -18,17 +20,6 @@ def hold_open(name, text=""):
     write(name, text)
     with open(name, "a") as file:
         return start(["sleep", "300"], stdout=file)
-
-
-def be_the_service():
-    """Makes this process the service. It only records a SIGHUP."""
-    signal.signal(signal.SIGHUP, lambda *_: write("a.signals", "HUP\n"))
-    write("a.pid", f"{os.getpid()}\n")
-    configure()
-
-
-def open_to_write(name):
-    return open(name, "ab", buffering=0)
 
 
 def snapshot():
@@ -46,16 +37,16 @@ def expect_scan(*lines):
 
 def expect_numbered(text):
     """Checks that the text has a service's every line from the first, once and in order."""
-    lines = text.split("\n")[:-1]
-    assert lines and lines == [f"main {number + 1}" for number in range(len(lines))], text
+    numbers = numbers_in(text)
+    assert numbers and numbers == list(range(1, len(numbers) + 1)), text
 
 
 def never_twice(forget):
     """Rescues a line of a.log.1, has the report forget that, and finds the file once it's deleted."""
-    service = start_service("a", "quiet")
+    service = start_service(**QUIET)
     configure(hold="200ms", grace="200ms", remedies=[])
     watcher = start_watcher()
-    os.rename("a.log", "a.log.1")
+    rotate(create=False)
     write("a.log.1", "one\n")
     wait_for("the first line", lambda: "1 line rescued" in report())
     stop(forget(service, watcher))
@@ -71,7 +62,7 @@ def never_twice(forget):
 
 def change_the_config(_, watcher):
     stop(watcher)
-    configure("b.log")
+    configure(logs=["b.log"])
     watcher = start_watcher()
     time.sleep(2)
     return watcher
@@ -79,10 +70,10 @@ def change_the_config(_, watcher):
 
 def rotate_ten_times(service, watcher):
     for generation in range(2, 13):
-        service.send_signal(signal.SIGUSR1)
+        reopen_all(service)
         wait_for("the file to be let go", lambda: not saved_log()["retired"])
         if generation < 12:
-            os.rename("a.log", f"a.log.{generation}")
+            rotate(generation=generation, create=False)
             expect_report(0, "a: quiet")
     return watcher
 
@@ -96,8 +87,8 @@ def file_that_left_the_report():
 
 
 def busy_on_a_deleted_log():
-    start_service("a", "reopens")
-    os.rename("a.log", "a.log.1")
+    start_service()
+    rotate(create=False)
     os.remove("a.log.1")
     write("a.log", "")
     configure()
@@ -105,12 +96,12 @@ def busy_on_a_deleted_log():
     start_watcher()
     time.sleep(4)
     expect_report(0, "a: ok", "SIGHUP: worked")
-    assert entries() == [("found", "switched")] and read("a.signals") == "HUP\n"
+    assert entries() == [("found", "switched")] and len(hups()) == 1
     expect_numbered(rescued("a") + read("a.log"))
 
 
 def quiet_on_a_deleted_log(lines="one\ntwo\nthree\n", passed_over=0, **settings):
-    service = start_service("a", "quiet")
+    service = start_service(**QUIET)
     write("a.log", "one\ntwo\nthree\n")
     os.remove("a.log")
     write("a.log", "a line\n")
@@ -120,7 +111,7 @@ def quiet_on_a_deleted_log(lines="one\ntwo\nthree\n", passed_over=0, **settings)
         watcher = start_watcher()
         time.sleep(4)
         expect_report(0, "a: quiet", "deleted file still open: 14 bytes\n")
-        assert entries() == [("found", "quiet")] and not os.path.exists("a.signals")
+        assert entries() == [("found", "quiet")] and not hups()
         assert [read(file) for file in rescue_files("a")] == ([lines] if lines else [])
         counts = re.findall(r"(\d+) (?:lines? rescued|earlier bytes not rescued)", report())
         assert counts == [str(count) for count in (lines.count("\n"), passed_over) if count]
@@ -147,7 +138,7 @@ def backlog_of_0():
 
 
 def unfinished_line_in_a_renamed_log():
-    service = start_service("a", "quiet")
+    service = start_service(**QUIET)
     write("a.log", "one\ntw")
     os.rename("a.log", "a.log-20270101")
     configure()
@@ -160,7 +151,8 @@ def unfinished_line_in_a_renamed_log():
 
 
 def other_files():
-    be_the_service()
+    _service = Service(**QUIET)
+    configure()
     os.mkdir("other")
     named = ["a.log", "a.log.lock", "a.log.1.gz", "a.log2", "a.log.4 (deleted)"]
     deleted = ["cache.tmp", "other/a.log", "a.log.5.gz", "a.log.6 (deleted)", "a.log.7"]
@@ -188,28 +180,28 @@ def other_files():
             file.write(b"a line\n")
         time.sleep(0.1)
     expect_report(0, "a: ok")
-    assert not entries() and not rescue_files("a") and not os.path.exists("a.signals")
+    assert not entries() and not rescue_files("a") and not hups()
 
 
 def start_stranger_on_a_deleted_file():
-    start_service("b", "ignores")
+    start_service("b", on_hup="ignore")
     os.rename("b.log", "a.log.2")
     os.remove("a.log.2")
 
 
 def stranger_on_a_deleted_file():
-    start_service("a", "reopens")
+    start_service()
     start_stranger_on_a_deleted_file()
     configure()
     start_watcher()
     time.sleep(4)
     expect_report(1, "a: partly switched", "lines rescued")
     expect_numbered(rescued("a"))
-    assert not os.path.exists("a.signals") and not os.path.exists("b.signals")
+    assert not hups() and not hups("b")
 
 
 def stranger_beside_a_quiet_service():
-    start_service("a", "quiet")
+    start_service(**QUIET)
     os.remove("a.log")
     start_stranger_on_a_deleted_file()
     configure(remedies=[{"run": ["touch", "ran"]}])
@@ -219,13 +211,13 @@ def stranger_beside_a_quiet_service():
 
 
 def made_and_deleted_while_the_watcher_was_down():
-    service = start_service("a", "reopens")
+    service = start_service()
     configure()
     watcher = start_watcher()
     watcher.terminate()
     watcher.wait()
-    os.rename("a.log", "a.log.1")
-    service.send_signal(signal.SIGUSR1)
+    rotate(create=False)
+    reopen_all(service)
     wait_for("the new log", lambda: read("a.log"))
     with open("a.log") as deleted:
         os.remove("a.log")
@@ -233,16 +225,16 @@ def made_and_deleted_while_the_watcher_was_down():
         time.sleep(4)
         expect_report(0, "a: ok", "SIGHUP: worked")
         assert [event for event, _ in entries()] == ["found", "retired"]
-        assert read("a.signals") == "HUP\n"
+        assert len(hups()) == 1
         suffix = f".{os.fstat(deleted.fileno()).st_ino}"
         assert [read(file) for file in rescue_files("a") if file.endswith(suffix)] == [deleted.read()]
 
 
 def opened_again_after_it_was_let_go():
-    service = start_service("a", "reopens")
+    service = start_service()
     configure(hold="1s")
     start_watcher()
-    os.rename("a.log", "a.log.1")
+    rotate(create=False)
     expect_report(0, "SIGHUP: worked")
     wait_for("the file to be let go", lambda: not saved_log()["retired"])
     earlier = rescued("a")
@@ -261,7 +253,7 @@ def several_files():
     os.remove("a.log")
 
     # Some tools rotate a log by making a hard link.
-    service = start_service("a", "quiet")
+    service = start_service(**QUIET)
     os.link("a.log", "a.log.0")
     os.remove("a.log")
     expect_scan(f"a.log (deleted): 1200 bytes, open in pid {large[0]}, {large[1]}",
@@ -274,7 +266,7 @@ def deleted_with_its_folder():
     os.makedirs("logs/web")
     os.symlink("logs/", "alias")
     os.symlink("alias/web/b.log", "current")
-    configure("current")
+    configure(logs=["current"])
     writer = hold_open("logs/web/b.log")
     line = f"logs/web/b.log (deleted): 0 bytes, open in pid {writer.pid}"
     shutil.rmtree("logs")
@@ -284,7 +276,8 @@ def deleted_with_its_folder():
 
 
 def without_readlink():
-    be_the_service()
+    _service = Service(**QUIET)
+    configure()
     os.mkdir("bin")
     named, deleted = open_to_write("a.log.1"), open_to_write("a.log.2")
     named.write(b"one\n")

@@ -16,56 +16,11 @@ HERE = os.getcwd()
 TURN = open(__file__)
 fcntl.flock(TURN, fcntl.LOCK_SH)
 
-# Writes numbered lines to NAME.log, and always reopens it on SIGUSR1. On SIGUSR2 it opens NAME.log.1
-# too, for one line. It ends by itself, in case the test is killed.
-SERVICE = r"""
-import ctypes, os, signal, sys, threading, time
-name, behavior = sys.argv[1:]
-def open_log():
-    return os.open(name + ".log", os.O_WRONLY | os.O_APPEND | os.O_CREAT, 0o644)
-wants_reopen = False
-def on_hup(*_):
-    global wants_reopen
-    with open(name + ".signals", "a") as signals:
-        signals.write("HUP\n")
-    wants_reopen = behavior in ("reopens", "forks")
-def on_usr1(*_):
-    global wants_reopen
-    wants_reopen = True
-def on_usr2(*_):
-    os.write(os.open(name + ".log.1", os.O_WRONLY | os.O_APPEND), b"late\n")
-signal.signal(signal.SIGUSR2, on_usr2)
-signal.signal(signal.SIGHUP, on_hup)
-signal.signal(signal.SIGUSR1, on_usr1)
-log = open_log()
-tag = "main"
-if behavior in ("forks", "forks and ignores") and os.fork() == 0:
-    tag = "worker"
-else:
-    with open(name + ".new", "w") as pid_file:
-        pid_file.write(f"{os.getpid()}\n")
-    os.rename(name + ".new", name + ".pid")
-end = time.monotonic() + 300
-number = 0
-if behavior == "only a thread":
-    def write_late():
-        while time.monotonic() < end:
-            if os.path.exists(name + ".go"):
-                os.remove(name + ".go")
-                os.write(log, b"late\n")
-            time.sleep(0.01)
-    threading.Thread(target=write_late).start()
-    ctypes.CDLL(None).pthread_exit(None)
-while time.monotonic() < end:
-    if wants_reopen:
-        wants_reopen = False
-        os.close(log)
-        log = open_log()
-    if behavior != "quiet":
-        number += 1
-        os.write(log, f"{tag} {number}\n".encode())
-    time.sleep(0.01)
-"""
+# These are the options of a service that writes nothing by itself, and stays on its old file.
+QUIET = {"is_quiet": True, "on_hup": "ignore"}
+
+HUP = {"signal": "HUP", "wait": "700ms"}
+SLOW_HUP = {"signal": "HUP", "wait": "2s"}
 
 
 def wait_to_run_alone():
@@ -111,18 +66,66 @@ def start(command, **options):
     return process
 
 
-def start_service(name, behavior):
-    with open("service.py", "w") as file:
-        file.write(SERVICE)
-    process = start([sys.executable, "service.py", name, behavior])
+def service_command(**options):
+    """The options are those of `service.Service`."""
+    return [sys.executable, os.path.join(os.path.dirname(os.path.abspath(__file__)), "run_service.py"),
+            json.dumps(options)]
+
+
+def start_service(name="a", **options):
+    process = start(service_command(name=name, **options))
     wait_for(f"{name} to start", lambda: read(name + ".pid") == f"{process.pid}\n")
     return process
+
+
+def reopen_all(process):
+    process.send_signal(signal.SIGUSR1)
+
+
+def hups(name="a"):
+    """Returns the time of each SIGHUP that the service has had."""
+    return [float(each) for each in read(name + ".signals").split()]
+
+
+def numbers_in(text):
+    """Returns the numbers of a service's complete lines, once it has checked that each is intact."""
+    lines = text.split("\n")[:-1]
+    assert all(len(each) == 99 for each in lines), text
+    return [int(each) for each in lines]
+
+
+def rotate(name="a", generation=1, create=True):
+    os.rename(name + ".log", f"{name}.log.{generation}")
+    if create:
+        write(name + ".log", "")
+
+
+def delete(name="a"):
+    os.remove(name + ".log")
+    write(name + ".log", "")
+
+
+def entry(name="a", logs=None, **settings):
+    """Returns one service's config. A setting of None is left out."""
+    service = {"name": name, "logs": [path(log) for log in logs or [name + ".log"]],
+               "pid_file": path(name + ".pid"), "grace": "500ms", "remedies": [HUP], **settings}
+    return {key: value for key, value in service.items() if value is not None}
+
+
+def plain_entry(name, logs=None):
+    """This one has only what a config requires."""
+    return entry(name, logs, pid_file=None, grace=None, remedies=None)
 
 
 def write_config(services, hold="1s", poll="50ms"):
     # The usual hold is short, since a test's user may not be able to inspect every process.
     with open("config.json", "w") as file:
         json.dump({"poll": poll, "hold": hold, "services": services}, file)
+
+
+def configure(hold="1s", **settings):
+    """Writes a config that has service `a` alone."""
+    write_config([entry(**settings)], hold)
 
 
 def start_watcher():
@@ -137,6 +140,11 @@ def start_watcher():
 def stop(watcher):
     watcher.kill()
     watcher.wait()
+
+
+def watch(**settings):
+    configure(**settings)
+    return start_watcher()
 
 
 def saved_log():
@@ -160,6 +168,17 @@ def expect_report(exit_code, *parts):
         result = run_report()
         return result.returncode == exit_code and all(part in result.stdout for part in parts)
     wait_for((exit_code, parts), matches, 30)
+
+
+def summary():
+    """The exit code, a's health, and each log's standings and remedies, newest rotation first."""
+    result = run_report()
+    found = re.findall(r"^(?:a: | +retired \S+ | +remedy \d+ at \S+ )(.*)", result.stdout, re.M)
+    return (result.returncode, *found)
+
+
+def expect(*expected):
+    wait_for(expected, lambda: summary() == expected, 30)
 
 
 def entries():

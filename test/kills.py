@@ -7,7 +7,7 @@ import time
 from helpers import *
 
 log = open("busy.log", "ab", buffering=0)
-write_config([{"name": "busy", "logs": [path("busy.log")]}])
+write_config([plain_entry("busy")])
 watcher = start_watcher()
 os.remove("busy.log")
 
@@ -20,8 +20,7 @@ while written < len(text):
     written += log.write(piece)
     time.sleep(0.005)
     if rng.random() < 0.08:
-        watcher.kill()
-        watcher.wait()
+        stop(watcher)
         watcher = start_watcher()
 
 wait_for("every line", lambda: "100,000 lines rescued" in report())

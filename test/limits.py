@@ -3,104 +3,63 @@
 
 The grace is far longer than any wait here, so a remedy that comes at all has come early.
 """
+import functools
 import os
-import signal
-import time
 
 from helpers import *
+from service import Service
+
+configure = functools.partial(configure, grace="10m", deleted_limit=1000)
 
 
-def configure(**settings):
-    service = {"name": "a", "logs": [path("a.log")], "pid_file": path("a.pid"), "grace": "10m",
-               "deleted_limit": 1000, "remedies": [{"signal": "HUP", "wait": "700ms"}], **settings}
-    write_config([{name: value for name, value in service.items() if value is not None}])
+def begin(lines=20, on_hup="reopen", **settings):
+    configure(**settings)
+    return Service(lines=lines, period=0.04, on_hup=on_hup)
 
 
-class Service:
-    """Writes numbered lines of 100 bytes, and reopens its log on SIGHUP."""
-
-    def __init__(self, lines=20, **settings):
-        self.log = open("a.log", "ab", buffering=0)
-        self.lines = self.signals = 0
-        signal.pthread_sigmask(signal.SIG_BLOCK, [signal.SIGHUP])
-        write("a.pid", f"{os.getpid()}\n")
-        configure(**settings)
-        for _ in range(lines):
-            self.write_line()
-
-    def write_line(self):
-        self.lines += 1
-        self.log.write(b"%099d\n" % self.lines)
-
-    def pause(self, seconds):
-        if signal.sigtimedwait([signal.SIGHUP], seconds):
-            self.signals += 1
-            self.on_signal()
-
-    def on_signal(self):
-        self.log.close()
-        self.log = open("a.log", "ab", buffering=0)
-
-    def write_for(self, seconds):
-        end = time.monotonic() + seconds
-        while time.monotonic() < end:
-            self.write_line()
-            self.pause(0.04)
-
-    def write_until(self, part):
-        def is_shown():
-            self.write_for(0.1)
-            return part in report()
-        wait_for(part, is_shown, 30)
-
-    def expect_one_remedy(self, event="retired"):
-        self.write_until("SIGHUP: worked")
-        self.write_for(1)
-        expect_report(0, "a: ok")
-        assert self.signals == 1 and entries() == [(event, "switched")]
+def write_until(service, part):
+    wait_for(part, lambda: service.run(0.1) or part in report(), 30)
 
 
-def numbers_in(text):
-    return [int(line) for line in text.splitlines()]
-
-
-def delete_log():
-    os.remove("a.log")
-    write("a.log", "")
+def expect_one_remedy(service, event="retired"):
+    write_until(service, "SIGHUP: worked")
+    service.run(1)
+    expect_report(0, "a: ok")
+    assert len(hups()) == 1 and entries() == [(event, "switched")]
 
 
 def large_when_deleted():
-    service = Service()
+    service = begin()
     start_watcher()
-    delete_log()
-    service.expect_one_remedy()
+    delete()
+    expect_one_remedy(service)
     assert numbers_in(rescued("a") + read("a.log")) == list(range(21, service.lines + 1))
 
 
 def no_limit_until_a_restart():
-    service = Service(deleted_limit=None)
+    service = begin(deleted_limit=None)
     watcher = start_watcher()
-    delete_log()
-    service.write_for(3)
+    delete()
+    service.run(3)
     expect_report(1, "a: left behind")
-    assert service.signals == 0 and "the limit" not in report()
+    assert not hups() and "the limit" not in report()
     stop(watcher)
     configure()
     start_watcher()
-    service.expect_one_remedy()
+    expect_one_remedy(service)
     assert numbers_in(rescued("a") + read("a.log")) == list(range(21, service.lines + 1))
 
 
 def with_a_name(keep=lambda: os.rename("a.log", "a.log.1"), name="a.log.1"):
-    service = Service()
+    service = begin()
     start_watcher()
     keep()
     write("a.log", "")
-    service.write_for(3)
+    service.run(3)
     expect_report(1, "a: left behind")
-    assert service.signals == 0 and "the limit" not in report()
+    assert not hups() and "the limit" not in report()
     os.remove(name)
-    service.expect_one_remedy()
+    expect_one_remedy(service)
 
 
 def with_a_hard_link_elsewhere():
@@ -109,51 +68,50 @@ def with_a_hard_link_elsewhere():
 
 
 def grows_past_the_limit():
-    service = Service(lines=0, deleted_limit=5000)
+    service = begin(lines=0, deleted_limit=5000)
     start_watcher()
-    delete_log()
+    delete()
     for _ in range(50):
         service.write_line()
         service.pause(0.04)
     service.pause(2)
     expect_report(1, "deleted file still open: 5000 bytes\n")
-    assert service.signals == 0
-    service.expect_one_remedy()
+    assert not hups()
+    expect_one_remedy(service)
 
 
 def large_when_found():
-    service = Service(backlog=0)
-    delete_log()
+    service = begin(backlog=0)
+    delete()
     start_watcher()
-    service.expect_one_remedy("found")
+    expect_one_remedy(service, "found")
 
 
 def quiet_with_a_remedy():
-    service = Service()
+    service = begin()
     start_watcher()
-    delete_log()
+    delete()
     service.pause(3)
     expect_report(1, "a: over its limit")
-    assert service.signals == 0
+    assert not hups()
 
 
 def silenced_by_an_early_remedy():
     """Coming back after the wait isn't the remedy's doing, even within the grace."""
-    service = Service()
-    service.on_signal = service.log.close
+    service = begin(on_hup="close")
     start_watcher()
-    delete_log()
-    wait_for("the signal", lambda: service.write_line() or service.pause(0.04) or service.signals)
-    wait_for("the file to be let go", lambda: saved_log()["past"], 30)
+    delete()
+    wait_for("the signal", lambda: service.run(0.04) or hups())
+    wait_for("the file to be let go", lambda: service.pause(0) or saved_log()["past"], 30)
     expect_report(1, "a: stopped writing")
-    Service.on_signal(service)
-    service.write_until("a: ok")
+    service.reopen()
+    write_until(service, "a: ok")
     assert entries() == [("retired", "stopped")] and "worked" not in report()
 
 
 def quiet_over_the_limit():
-    _service = Service(lines=12, remedies=[])
-    delete_log()
+    _service = begin(lines=12, remedies=[])
+    delete()
     watcher = start_watcher()
     expect_report(1, "a: over its limit\n", "deleted file still open: 1200 bytes, over the limit of 1000\n")
     stop(watcher)

@@ -1,6 +1,9 @@
 #!/usr/bin/env python3
 """Restarts the watcher after a rotation of 500 logs, in a folder with a year of their archives."""
+import atexit
+import os
 import shutil
+import time
 
 from helpers import *
 
@@ -12,7 +15,7 @@ for name in NAMES:
     write(f"logs/{name}.log", "line\n")
     for day in range(365):
         open(f"logs/{name}.log-{20260001 + day}.gz", "w").close()
-write_config([{"name": name, "logs": [path(f"logs/{name}.log")]} for name in NAMES], poll="1s")
+write_config([plain_entry(name, [f"logs/{name}.log"]) for name in NAMES], poll="1s")
 
 wait_to_run_alone()
 watcher = start_watcher()

@@ -1,39 +1,30 @@
 #!/usr/bin/env python3
 """Rotates the logs of 200 services at once, on a machine with 50,000 open sockets."""
+import atexit
+import os
+import signal
 import socket
+import time
 
 from helpers import *
+from service import Service
 
 NAMES = [f"s{number}" for number in range(200)]
-
-
-def serve(name):
-    signal.pthread_sigmask(signal.SIG_BLOCK, [signal.SIGHUP])
-    _sockets = [socket.socket(socket.AF_UNIX) for _ in range(250)]
-    log = open(name + ".log", "ab", buffering=0)
-    write(name + ".pid", f"{os.getpid()}\n")
-
-    # It ends by itself, in case the test is killed.
-    end = time.monotonic() + 120
-    while time.monotonic() < end:
-        log.write(b"line\n")
-        if signal.sigtimedwait([signal.SIGHUP], 0.2):
-            write(name + ".signals", f"{time.monotonic()}\n")
-            log = open(name + ".log", "ab", buffering=0)
 
 
 def start_fork(name):
     pid = os.fork()
     if pid == 0:
         try:
-            serve(name)
+            _sockets = [socket.socket(socket.AF_UNIX) for _ in range(250)]
+            Service(name, period=0.2).run(120)
         finally:
             os._exit(0)
     atexit.register(os.kill, pid, signal.SIGKILL)
 
 
 def signal_times():
-    return [[float(line) for line in read(name + ".signals").split()] for name in NAMES]
+    return [hups(name) for name in NAMES]
 
 
 wait_to_run_alone()
@@ -41,15 +32,13 @@ for name in NAMES:
     start_fork(name)
 wait_for("the services to start", lambda: all(read(name + ".pid") for name in NAMES))
 write("q.log", "")
-services = [{"name": name, "logs": [path(name + ".log")], "pid_file": path(name + ".pid"),
-             "grace": "1s", "remedies": [{"signal": "HUP"}]} for name in NAMES]
-write_config(services + [{"name": "q", "logs": [path("q.log")]}], hold="24h", poll="1s")
+services = [entry(name, grace="1s", remedies=[{"signal": "HUP"}]) for name in NAMES]
+write_config(services + [plain_entry("q")], hold="24h", poll="1s")
 start_watcher()
 
 rotated_at = time.monotonic()
 for name in NAMES:
-    os.rename(name + ".log", name + ".log.1")
-    write(name + ".log", "")
+    rotate(name)
 wait_for("the first signal", lambda: any(signal_times()))
 time.sleep(5)
 expect_rescue_from_a_brief_log("q", "q.log")

@@ -2,20 +2,13 @@
 """Rotates the logs of several real services at once, and checks what happens to each."""
 import atexit
 import os
-import sys
+import shlex
 
 from helpers import *
 
-
-def entry(name, *stronger):
-    remedies = [{"signal": "HUP", "wait": "2s"}, *stronger]
-    return {"name": name, "logs": [path(name + ".log")], "pid_file": path(name + ".pid"),
-            "grace": "500ms", "remedies": remedies}
-
-
-behaviors = {"polite": "reopens", "deaf": "ignores", "idle": "quiet", "split": "forks",
-             "stale": "ignores"}
-services = {name: start_service(name, behavior) for name, behavior in behaviors.items()}
+options = {"polite": {}, "deaf": {"on_hup": "ignore"}, "idle": QUIET, "split": {"has_worker": True},
+           "stale": {"on_hup": "ignore"}}
+services = {name: start_service(name, **options[name]) for name in options}
 
 # This pid file names a bystander, which SIGHUP would kill.
 bystander = start(["sleep", "300"])
@@ -23,15 +16,15 @@ with open("stale.pid", "w") as file:
     file.write(f"{bystander.pid}\n")
 
 restart = (f"kill {services['deaf'].pid}; echo $$ > restart.pid; umask > restart.umask; "
-           f"{sys.executable} service.py deaf reopens > /dev/null 2>&1 &")
+           f"{shlex.join(service_command(name='deaf'))} > /dev/null 2>&1 &")
 atexit.register(lambda: read("restart.pid") and kill_group(int(read("restart.pid"))))
-write_config([entry("polite"), entry("deaf", {"run": ["sh", "-c", restart], "wait": "10s"}),
-              entry("idle"), entry("split"), entry("stale")])
+stronger = {"deaf": [{"run": ["sh", "-c", restart], "wait": "10s"}]}
+write_config([entry(name, remedies=[SLOW_HUP, *stronger.get(name, [])]) for name in services])
 os.umask(0o022)
 watcher = start_watcher()
 
 for name in ["polite", "idle", "split", "stale"]:
-    os.rename(name + ".log", name + ".log.1")
+    rotate(name, create=False)
 deleted = open("deaf.log")
 os.remove("deaf.log")
 
@@ -45,7 +38,7 @@ assert report_on("stale").startswith("stale: left behind")
 assert report_on("idle").startswith("idle: quiet")
 
 for name, signals in {"polite": 1, "deaf": 1, "split": 1, "idle": 0, "stale": 0}.items():
-    assert read(name + ".signals") == "HUP\n" * signals, name
+    assert len(hups(name)) == signals, name
 assert bystander.poll() is None
 assert read("restart.umask") == "0022\n"
 
