@@ -11,11 +11,6 @@ from helpers import *
 SERVICE_LINE = shlex.join(service_command(lines=20))
 
 
-def is_there(pid):
-    """This is also true of a process that has ended, and hasn't been collected."""
-    return os.path.exists(f"/proc/{pid}")
-
-
 def expect_growth(name):
     size = os.path.getsize(name)
     wait_for(f"{name} to grow", lambda: os.path.getsize(name) > size, 10)

@@ -53,6 +53,11 @@ def wait_for(what, condition, seconds=60):
         time.sleep(0.05)
 
 
+def is_there(pid):
+    """This is also true of a process that has ended, and hasn't been collected."""
+    return os.path.exists(f"/proc/{pid}")
+
+
 def kill_group(leader):
     try:
         os.killpg(leader, signal.SIGKILL)
