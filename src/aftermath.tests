@@ -3,7 +3,8 @@ import exec { Script }
 import unix { Machine }
 import server/scenarios { HostProcess, wait }
 import ./ship {
-  Descriptor, expect_report, keep_writing, results, rotate, start_watcher, start_web, with_pid_file,
+  Descriptor, error_descriptor, expect_report, keep_writing, open_error_log, restart_watcher,
+  results, rotate, start_watcher, start_web, with_pid_file,
 }
 
 with scenarios
@@ -13,7 +14,7 @@ const command_end = 25
 const wait_end = 39
 
 const web = Descriptor { pid: 100 }
-const errors = Descriptor { pid: 100, number: 4 }
+const errors = error_descriptor()
 
 // The scene begins half a second after the command. With a long `hold`, the old file is still held
 // when that ends.
@@ -22,7 +23,7 @@ fn with_switch(has_long_hold: Bool, scene: fn(HostProcess)) {
   with_pid_file([remedy], sees_all: not has_long_hold, has_error_log: true, scene: () => {
     Exec.register("restart", Script { steps: [:sleep(1s * command_end - 100ms)], code: 1 })
     _ = start_web()
-    errors.open("/log/error.log")
+    _ = open_error_log()
     watcher = start_watcher()
     rotate()
     keep_writing([web], 12)
@@ -73,10 +74,7 @@ test "a restart of the watcher neither hides that, nor blames the command for a 
     (restarts_at, dies_at) = (each(15, 30, 45), each(20, 42, 100))
     for second in 0..110 {
       if second == dies_at { kill_service() }
-      if second == restarts_at {
-        watcher.signal(:kill)
-        _ = start_watcher()
-      }
+      if second == restarts_at { _ = restart_watcher(watcher) }
 
       wait(1s)
     }

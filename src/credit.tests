@@ -4,8 +4,8 @@ import exec { Script }
 import server/scenarios { wait }
 import ./report { Verdict }
 import ./ship {
-  Descriptor, keep_writing, rotate, saved_state, start_watcher, start_web, with_pid_file,
-  write_config,
+  Descriptor, keep_writing, open_error_log, rotate, saved_state, start_watcher, start_web,
+  with_pid_file, with_watcher_down, write_config,
 }
 
 with scenarios
@@ -25,6 +25,10 @@ table Conduct           | writes_at: Int? | is_killed: Bool | reopens_at: Int | 
   comes_back_late       | none            | true            | 8               | :unproven
 }
 
+fn Conduct.write_if_due(self, errors: Descriptor, second: Int) {
+  if second == @writes_at { errors.write("line\n") }
+}
+
 // The error log is rotated `lead` seconds before the remedy. Returns the verdict under that log.
 fn play(lead: Int, conduct: Conduct, command_length: Int, restarts_at: Int? = none) -> Verdict {
   Exec.register("reload", Script { steps: [:sleep(1s * command_length - 100ms)] })
@@ -33,10 +37,9 @@ fn play(lead: Int, conduct: Conduct, command_length: Int, restarts_at: Int? = no
       + `"remedies":[{"run":["reload"],"wait":"20s"}]}`
   )
 
-  (web, errors) = (start_web(), Descriptor { pid: 100, number: 4 })
-  errors.open("/log/error.log")
+  (web, errors) = (start_web(), open_error_log())
   errors.write("before\n")
-  var watcher = start_watcher()
+  watcher = start_watcher()
   rotate()
   keep_writing([web], grace + 2 - lead)
   rotate("/log/error.log")
@@ -50,9 +53,12 @@ fn play(lead: Int, conduct: Conduct, command_length: Int, restarts_at: Int? = no
   }
 
   for second in -(command_length + wait_length)..conduct.reopens_at {
-    if second == restarts_at { watcher.signal(:kill) }
-    if second == conduct.writes_at { errors.write("line\n") }
-    if second == restarts_at { watcher = start_watcher() }
+    if second == restarts_at {
+      _ = with_watcher_down(watcher, meanwhile: () => conduct.write_if_due(errors, second))
+    } else {
+      conduct.write_if_due(errors, second)
+    }
+
     wait(1s)
   }
 

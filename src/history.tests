@@ -1,8 +1,9 @@
 // These run the watcher on files that it has to find. Only test/finds.py can find deleted ones.
 import server/scenarios { power_loss, wait, write_file }
 import ./ship {
-  Descriptor, delete, expect_report, keep_writing, move, reload, rescued, restart, results, rotate,
-  rotations, saved_log, saved_state, set_mode, start_watcher, start_web, with_pid_file,
+  Descriptor, delete, expect_report, keep_writing, move, reload, rescued, restart, restart_watcher,
+  results, rotate, rotations, saved_log, saved_state, set_mode, start_watcher, start_web,
+  with_pid_file, with_watcher_down,
 }
 
 with scenarios
@@ -91,7 +92,7 @@ test "a file that was let go and is opened again goes on from where its rescue s
     wait(15s)
     expect saved_log().retired.is_empty()
 
-    late = Descriptor { pid: 100, number: 4 }
+    late = Descriptor { ..web, number: web.number + 1 }
     late.open("/log/web.log.1")
     late.write("late\n")
     wait(30s)
@@ -109,15 +110,16 @@ test "so does one that was lost track of, without repeating the lines of a torn 
     if was_retired { rotate() }
     web.write("one\ntw")
     wait(31s)
-    watcher.signal(:kill)
-    web.write("o\nthree\n")
-    if saved_log().retired.first()?.rescue_name is some(name) {
-      write_file("state/rescued/{name}", "one\ntwo\nthr")
-    }
+    _ = with_watcher_down(watcher, meanwhile: () => {
+      web.write("o\nthree\n")
+      if saved_log().retired.first()?.rescue_name is some(name) {
+        write_file("state/rescued/{name}", "one\ntwo\nthr")
+      }
 
-    web.close()
-    move(if was_retired { "/log/web.log.1" } else { "/log/web.log" }, "/away")
-    _ = start_watcher()
+      web.close()
+      move(if was_retired { "/log/web.log.1" } else { "/log/web.log" }, "/away")
+    })
+
     expect rotations()[0].standing == :lost
 
     move("/away", "/log/web.log.2")
@@ -142,9 +144,7 @@ fn find_again_and_crash(search: fn()) {
     search()
     web.write("ee\n")
     wait(2s)
-    watcher.signal(:kill)
-    web.write("four\n")
-    _ = start_watcher()
+    _ = with_watcher_down(watcher, meanwhile: () => web.write("four\n"))
     wait(2s)
     power_loss()
     expect rescued() == ["one\ntwo\nthree\nfour\n"]
@@ -172,8 +172,7 @@ test "a file that has left the report is found like a new one, and remembered un
       wait(15s)
     }
 
-    watcher.signal(:kill)
-    _ = start_watcher()
+    _ = restart_watcher(watcher)
     expect saved_state().unlisted.map(old => old.progress.lines) == [1]
 
     web.open("/log/web.log.1")

@@ -4,8 +4,8 @@ import exec { Script }
 import io
 import server/scenarios { HostProcess, wait }
 import ./ship {
-  delete, expect_report, on_disk, reload, rescued, restart, results, rotate, run_report,
-  start_watcher, start_web, saved_log, with_pid_file, with_remedies, write_config,
+  delete, expect_report, on_disk, reload, rescued, restart, restart_watcher, results, rotate,
+  run_report, saved_log, start_watcher, start_web, with_pid_file, with_remedies, write_config,
 }
 
 with scenarios
@@ -37,11 +37,6 @@ fn HiddenWriter.write(self, text: Str) { on_disk(() => @file.add(text)) }
 fn rotate_and_delete(generation: Int = 1) {
   rotate(generation: generation)
   delete("/log/web.log.{generation}")
-}
-
-fn restart_watcher(watcher: HostProcess) -> HostProcess {
-  watcher.signal(:kill)
-  start_watcher()
 }
 
 fn expect_no_limit_in_report() { expect not run_report().stdout.contains("limit") }

@@ -2,8 +2,8 @@ import system
 import unix { Machine }
 import server/scenarios { main_host, power_loss, read_file, run_command, wait, write_file }
 import ./ship {
-  Descriptor, delete, make_link, move, on_ship, plain_web, rescued, rotate, saved_log, saved_state,
-  start_watcher, start_web, write_config,
+  Descriptor, between_watchers, delete, make_link, move, on_ship, plain_web, rescued, rotate,
+  saved_log, saved_state, start_watcher, start_web, with_watcher_down, write_config,
 }
 
 with scenarios
@@ -16,10 +16,11 @@ test "a rescue goes on after a restart, with the lines that came meanwhile" {
     if each(false, true) { delete("/log/web.log.1") }
     web.write("one\ntw")
     wait(2s)
-    watcher.signal(each(:term, :kill))
-    wait(1s)
-    web.write("o\n")
-    _ = start_watcher()
+    _ = with_watcher_down(watcher, each(:term, :kill), () => {
+      wait(1s)
+      web.write("o\n")
+    })
+
     expect rescued() == ["one\ntwo\n"]
   })
 }
@@ -27,12 +28,12 @@ test "a rescue goes on after a restart, with the lines that came meanwhile" {
 test "a rotation while the watcher was down is caught up on, even if the writer has gone" {
   on_ship(plain_web, () => {
     web = start_web()
-    start_watcher().signal(:term)
-    wait(1s)
-    rotate()
-    web.write("one\n")
-    web.close()
-    _ = start_watcher()
+    between_watchers(() => {
+      rotate()
+      web.write("one\n")
+      web.close()
+    })
+
     expect rescued() == ["one\n"]
   })
 }
@@ -44,13 +45,14 @@ test "a file that vanished while the watcher was down is reported, and its rescu
     delete("/log/web.log")
     web.write("one\n")
     wait(2s)
-    watcher.signal(:kill)
-    web.close()
+    _ = with_watcher_down(watcher, meanwhile: () => {
+      web.close()
 
-    // The watcher was in the middle of a batch.
-    name = saved_log().retired[0].rescue_name else panic("a held file has one")
-    write_file("state/rescued/{name}", "one\ntwo\nthr")
-    _ = start_watcher()
+      // The watcher was in the middle of a batch.
+      name = saved_log().retired[0].rescue_name else panic("a held file has one")
+      write_file("state/rescued/{name}", "one\ntwo\nthr")
+    })
+
     expect saved_log().past[0].standing == :lost and rescued() == ["one\ntwo\n"]
   })
 }
@@ -61,19 +63,19 @@ test "one log's broken path doesn't keep a restarted watcher from the others" {
   on_ship(web_and_mail, () => {
     write_file("/mail/mail.log", "before\n")
     web = start_web()
-    start_watcher().signal(:term)
-    wait(1s)
-    if each(false, true) {
-      delete("/mail")
-      write_file("/mail", "")
-    } else {
-      delete("/mail/mail.log")
-      make_link("/mail/mail.log", "/mail/mail.log")
-    }
+    between_watchers(() => {
+      if each(false, true) {
+        delete("/mail")
+        write_file("/mail", "")
+      } else {
+        delete("/mail/mail.log")
+        make_link("/mail/mail.log", "/mail/mail.log")
+      }
 
-    rotate()
-    web.write("one\n")
-    _ = start_watcher()
+      rotate()
+      web.write("one\n")
+    })
+
     expect rescued() == ["one\n"]
   })
 }
@@ -83,12 +85,12 @@ test "a log that's named by a link is caught up on too, in the folder that it le
     write_file("/links/other", "")
     make_link("/log/web.log", "/links/current")
     web = start_web()
-    start_watcher().signal(:term)
-    wait(1s)
-    rotate()
-    web.write("one\n")
-    web.close()
-    _ = start_watcher()
+    between_watchers(() => {
+      rotate()
+      web.write("one\n")
+      web.close()
+    })
+
     expect rescued() == ["one\n"]
   })
 }
@@ -110,21 +112,20 @@ test "a file that's renamed in its folder is found again, whatever names or succ
     make_link("relative", "/links/chained")
     make_link("/log", "/alias")
     web = start_web()
-    start_watcher().signal(:term)
-    wait(1s)
+    between_watchers(() => {
+      move("/log/web.log", "/log/web.log.1")
+      match successor {
+        :nothing => {}
+        :file => write_file("/log/web.log", "")
+        :folder => write_file("/log/web.log/inside", "")
+        :broken_link => make_link("/nowhere/web.log", "/log/web.log")
+        :circular_link => make_link("web.log", "/log/web.log")
+      }
 
-    move("/log/web.log", "/log/web.log.1")
-    match successor {
-      :nothing => {}
-      :file => write_file("/log/web.log", "")
-      :folder => write_file("/log/web.log/inside", "")
-      :broken_link => make_link("/nowhere/web.log", "/log/web.log")
-      :circular_link => make_link("web.log", "/log/web.log")
-    }
+      web.write("one\n")
+      if not has_writer { web.close() }
+    })
 
-    web.write("one\n")
-    if not has_writer { web.close() }
-    _ = start_watcher()
     expect rescued() == ["one\n"]
   })
 }
@@ -150,9 +151,7 @@ test "whatever fails, each stranded line is rescued once and in order" {
     simulate(() => wait(3s))
     web.write("ee\nfour\n")
     wait(2s)
-    watcher.signal(:kill)
-    web.write("five\n")
-    _ = start_watcher()
+    _ = with_watcher_down(watcher, meanwhile: () => web.write("five\n"))
     wait(2s)
     power_loss()
     expect rescued() == ["one\ntwo\nthree\nfour\nfive\n"]
@@ -193,16 +192,16 @@ test "a restart's work is in proportion to the services, however their logs shar
     }
 
     write_config(services.join(","))
-    start_watcher().signal(:term)
-    wait(1s)
-    for number in 0..count {
-      if fate is not :stays { rotate("/log/{number}.log") }
-      if fate is :renamed_and_closed | :removed { Descriptor { pid: 100 + number }.close() }
-      if fate is :removed { delete("/log/{number}.log.1") }
-    }
+    var listings = 0, lookups = 0
+    between_watchers(() => {
+      for number in 0..count {
+        if fate is not :stays { rotate("/log/{number}.log") }
+        if fate is :renamed_and_closed | :removed { Descriptor { pid: 100 + number }.close() }
+        if fate is :removed { delete("/log/{number}.log.1") }
+      }
 
-    (listings, lookups) = (entries_listed(), Machine.process.calls.size)
-    _ = start_watcher()
+      (listings, lookups) = (entries_listed(), Machine.process.calls.size)
+    })
 
     // Each service has two files in /log and two in its own folder, and /log has web.log too.
     expect entries_listed() - listings <= 4 * count + 1

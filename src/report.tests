@@ -1,8 +1,9 @@
 import exec { Script }
 import server/scenarios { CommandResult, set_disk_fault, wait, write_file }
 import ./ship {
-  Descriptor, append_note, delete, expect_report, keep_writing, move, reload, rescued, restart,
-  results, rotate, run_report, saved_log, start_watcher, start_web, with_pid_file, with_remedies,
+  Descriptor, append_note, delete, expect_report, keep_writing, move, open_error_log, reload,
+  rescued, restart, restart_watcher, results, rotate, run_report, saved_log, start_watcher,
+  start_web, with_pid_file, with_remedies, with_watcher_down,
 }
 
 with scenarios
@@ -10,8 +11,7 @@ with scenarios
 // The web service has both of its logs open, and the watcher is running.
 fn with_web(scene: fn(Descriptor, Descriptor)) {
   with_remedies(() => {
-    (web, errors) = (start_web(), Descriptor { pid: 100, number: 4 })
-    errors.open("/log/error.log")
+    (web, errors) = (start_web(), open_error_log())
     _ = start_watcher()
     scene(web, errors)
   })
@@ -141,9 +141,7 @@ test "a switched rotation stays so if its file is removed while the watcher is d
     keep_writing([web], 13)
     web.open("/log/web.log")
     keep_writing([web], 20)
-    watcher.signal(:kill)
-    delete("/log/web.log.1")
-    _ = start_watcher()
+    _ = with_watcher_down(watcher, meanwhile: () => delete("/log/web.log.1"))
     expect results() == ["switched, reload: worked"]
   })
 }
@@ -268,8 +266,7 @@ test "a rotation that was mended by hand doesn't gain the next one's remedy" {
     keep_writing([web], 40)
     expected: List<Text> = ["switched, reload: didn't help", "switched, reload: worked"]
     expect results() == expected
-    watcher.signal(:term)
-    _ = start_watcher()
+    _ = restart_watcher(watcher, :term)
     keep_writing([web], 40)
     expect results() == expected
   })
@@ -313,10 +310,7 @@ test "a partly switched service's dying lines don't pass for a switch" {
     web.open("/log/web.log")
     keep_writing([web, worker], 13)
     for process in [web, worker] { process.close() }
-    if each(false, true) {
-      watcher.signal(:kill)
-      _ = start_watcher()
-    }
+    if each(false, true) { _ = restart_watcher(watcher) }
 
     wait(1m)
     expect results() == ["stopped, restart: no switch seen"]
@@ -333,8 +327,7 @@ test "a restart doesn't take a pause in a hidden writer's lines for a switch" {
     web.open("/log/web.log")
     web.hide()
     keep_writing([web, worker], 14)
-    watcher.signal(:kill)
-    _ = start_watcher()
+    _ = restart_watcher(watcher)
     expect results() == ["partly switched, reload: no switch seen"]
   })
 }
@@ -385,8 +378,7 @@ type Switch = none_at_all | long_before | just_before | afterward
 test "a quiet old file makes its service partly switched exactly if it has reopened another since" {
   with_pid_file([reload], sees_all: each(false, true), has_error_log: true, scene: () => {
     (holder, switch) = (each(Holder.all), each(Switch.all))
-    (web, errors) = (start_web(), Descriptor { pid: holder.pid, number: 4 })
-    errors.open("/log/error.log")
+    (web, errors) = (start_web(), open_error_log(holder.pid))
     errors.write("before\n")
     watcher = start_watcher()
     if switch is :afterward { rotate("/log/error.log") }
@@ -400,8 +392,7 @@ test "a quiet old file makes its service partly switched exactly if it has reope
     if switch is not :afterward { rotate("/log/error.log") }
     if each(false, true) {
       wait(2s)
-      watcher.signal(:kill)
-      _ = start_watcher()
+      _ = restart_watcher(watcher)
     }
 
     keep_writing([web], 30)

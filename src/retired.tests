@@ -1,7 +1,10 @@
 // Draws restarts of the watcher, and times each remedy against the config from the outside.
 import exec { Script }
 import server/scenarios { HostProcess, wait }
-import ./ship { Descriptor, keep_writing, rotate, start_watcher, start_web, with_pid_file }
+import ./ship {
+  Descriptor, error_descriptor, keep_writing, open_error_log, restart_watcher, rotate,
+  start_watcher, start_web, with_pid_file,
+}
 
 with scenarios
 
@@ -30,8 +33,6 @@ type Climb {
   started_at: MonotonicTime = MonotonicTime.distant_past(),
 }
 
-const error_writer = Descriptor { pid: 100, number: 4 }
-
 // The web log has just been rotated under the service.
 fn with_climb(command_length: Duration, scene: fn(edit Climb)) {
   remedies = Rung.all.map(rung => rung.config()).join(",")
@@ -41,8 +42,7 @@ fn with_climb(command_length: Duration, scene: fn(edit Climb)) {
     }
 
     web = start_web()
-    error_writer.open("/log/error.log")
-    error_writer.write("before\n")
+    open_error_log().write("before\n")
     watcher = start_watcher()
     rotate()
     files: List<Stuck> = [Stuck { writer: web, retired_at: Clock.monotonic() }]
@@ -54,13 +54,13 @@ fn with_climb(command_length: Duration, scene: fn(edit Climb)) {
 fn Climb.rotate_error_log(edit self) {
   if @files.size == 2 { return }
   rotate("/log/error.log")
-  @files.push(Stuck { writer: error_writer, retired_at: Clock.monotonic() })
+  @files.push(Stuck { writer: error_descriptor(), retired_at: Clock.monotonic() })
 }
 
-fn Climb.restart_watcher(edit self) {
-  @watcher.signal(:kill)
+// Each grace starts over.
+fn Climb.start_over(edit self) {
   @started_at = Clock.monotonic()
-  @watcher = start_watcher()
+  @watcher = restart_watcher(@watcher)
 }
 
 // Lets one second pass at a time, and checks any remedy that starts in it.
@@ -102,7 +102,7 @@ test "a remedy only follows growth after the grace and the last one's time, acro
     for turn in turns {
       match turn.event {
         :nothing => {}
-        :restart_watcher => climb.restart_watcher()
+        :restart_watcher => climb.start_over()
         :rotate_error_log => climb.rotate_error_log()
       }
 
@@ -118,7 +118,7 @@ test "a remedy only follows growth after the grace and the last one's time, acro
 test "a command that outlives the watcher gets its time after a second restart too" {
   with_climb(35s, climb => {
     climb.pass(13, is_busy: true)
-    for _ in 0..2 { climb.restart_watcher() }
+    for _ in 0..2 { climb.start_over() }
     climb.pass(50, is_busy: true)
     expect climb.tried == [:reload]
   })
@@ -128,7 +128,7 @@ test "a restart doesn't let a newer file cut into the time of another file's rem
   with_climb(0s, climb => {
     climb.pass(13, is_busy: true)
     climb.rotate_error_log()
-    climb.restart_watcher()
+    climb.start_over()
     climb.pass(24, is_busy: true)
     expect climb.tried == [:reload]
   })

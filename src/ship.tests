@@ -3,7 +3,7 @@ import exec { Script }
 import file_details
 import io
 import sim
-import unix { Machine, ProcessInfo }
+import unix { Machine, ProcessInfo, SignalKind }
 import server/scenarios {
   CommandResult, HostProcess, main_host, run_command, start_command, wait, write_file,
 }
@@ -36,6 +36,29 @@ pub fn start_watcher() -> HostProcess {
   watcher = launch_watcher()
   wait(1500ms)
   watcher
+}
+
+// Ends the watcher, and returns the one that's started after `meanwhile`.
+pub fn with_watcher_down(
+  watcher: HostProcess,
+  signal: SignalKind = :kill,
+  meanwhile: fn(),
+) -> HostProcess {
+  watcher.signal(signal)
+  meanwhile()
+  start_watcher()
+}
+
+pub fn restart_watcher(watcher: HostProcess, signal: SignalKind = :kill) -> HostProcess {
+  with_watcher_down(watcher, signal, () => {})
+}
+
+// Runs a watcher for long enough to save the logs, and stops it. Another starts after `meanwhile`.
+pub fn between_watchers(meanwhile: fn()) {
+  _ = with_watcher_down(start_watcher(), :term, () => {
+    wait(1s)
+    meanwhile()
+  })
 }
 
 pub fn on_disk<R: Owned>(work: fn() -> R fails io.Error) -> R {
@@ -79,6 +102,15 @@ pub fn start_web(pid: Int = 100) -> Descriptor {
   web = Descriptor { pid }
   web.open("/log/web.log")
   web
+}
+
+// The descriptor that a process uses for the error log.
+pub fn error_descriptor(pid: Int = 100) -> Descriptor { Descriptor { pid, number: 4 } }
+
+pub fn open_error_log(pid: Int = 100) -> Descriptor {
+  errors = error_descriptor(pid)
+  errors.open("/log/error.log")
+  errors
 }
 
 pub fn exists(path: Path) -> Bool { on_disk(() => io.exists(path)) }

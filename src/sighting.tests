@@ -2,8 +2,8 @@
 import unix { Machine, ProcessInfo }
 import server/scenarios { HostProcess, wait }
 import ./ship {
-  Descriptor, append_note, delete, exists, expect_report, keep_writing, restart, results, rotate,
-  run_report, start_watcher, start_web, with_pid_file,
+  Descriptor, append_note, delete, exists, expect_report, keep_writing, restart, restart_watcher,
+  results, rotate, run_report, start_watcher, start_web, with_pid_file, with_watcher_down,
 }
 
 with scenarios
@@ -77,9 +77,7 @@ test "a stranger on the new log doesn't hide a death while the watcher was down"
     delete("/log/web.log.1")
     _ = start_web(200)
     keep_writing([web], 12)
-    watcher.signal(:kill)
-    web.close()
-    _ = start_watcher()
+    _ = with_watcher_down(watcher, meanwhile: () => web.close())
     expect_report(1, ["web: stopped writing", "lost track"])
   })
 }
@@ -115,10 +113,7 @@ fn Crowd.play(edit self, turn: Turn) {
     :open_new_file => stranger(turn.is_second).open("/log/web.log")
     :close => stranger(turn.is_second).close()
     :add_line => append_note("/log/web.log")
-    :restart_watcher => {
-      @watcher.signal(:kill)
-      @watcher = start_watcher()
-    }
+    :restart_watcher => @watcher = restart_watcher(@watcher)
   }
 
   wait(turn.pause.length)

@@ -1,8 +1,9 @@
 // Draws what happens to a service's two logs from the moment of a remedy that kills it.
 import server/scenarios { HostProcess, wait, write_file }
 import ./ship {
-  Descriptor, append_note, delete, exists, expect_report, keep_writing, move, restart, rotate,
-  run_report, saved_log, saved_state, start_watcher, with_pid_file,
+  Descriptor, append_note, delete, error_descriptor, exists, expect_report, keep_writing, move,
+  open_error_log, restart, restart_watcher, rotate, run_report, saved_log, saved_state,
+  start_watcher, with_pid_file, with_watcher_down,
 }
 
 with scenarios
@@ -12,7 +13,9 @@ table LogName | path: Path       | first_rotation: Path {
   errors      | "/log/error.log" | "/log/error.log.1"
 }
 
-fn LogName.descriptor(self) -> Descriptor { Descriptor { pid: 100, number: 3 + Int(self) } }
+fn LogName.descriptor(self) -> Descriptor {
+  if self is :web { Descriptor { pid: 100 } } else { error_descriptor() }
+}
 
 // How a log loses its name. An empty file may take its place.
 type Loss = renamed | deleted | replaced
@@ -56,7 +59,16 @@ fn Wreck.begin(web_loss: Loss, errors_loss: Loss?) -> Wreck {
 }
 
 fn Wreck.play(edit self, turn: Turn, does_service_die: Bool) {
-  if turn.is_watcher_down { @watcher.signal(:kill) }
+  if turn.is_watcher_down {
+    @watcher = with_watcher_down(copy @watcher, meanwhile: () => @act(turn, does_service_die))
+  } else {
+    @act(turn, does_service_die)
+  }
+
+  wait(turn.pause.length)
+}
+
+fn Wreck.act(edit self, turn: Turn, does_service_die: Bool) {
   if does_service_die {
     for log in LogName.all { log.descriptor().close() }
   }
@@ -76,9 +88,6 @@ fn Wreck.play(edit self, turn: Turn, does_service_die: Bool) {
     // A note that comes back with its file can't be told from a write to the log.
     :move_back => if exists(old_file) and not @noted.has(turn.log) { move(old_file, turn.log.path) }
   }
-
-  if turn.is_watcher_down { @watcher = start_watcher() }
-  wait(turn.pause.length)
 }
 
 test "whatever follows the remedy that kills a service, only writes to its logs end the alarm" (
@@ -193,8 +202,6 @@ fn has_error_log_alarm() -> Bool {
   (log.past + log.retired).any(old => old.silence.is_alarming)
 }
 
-fn Opener.descriptor(self) -> Descriptor { Descriptor { pid: @pid, number: 4 } }
-
 test "an idle log's alarm ends exactly when the service has it open, and has written to another" (
   steps: Steps,
   sees_all: Bool,
@@ -208,11 +215,11 @@ test "an idle log's alarm ends exactly when the service has it open, and has wri
     for index, step in steps + [:open_errors(:service), :write_web] {
       match step {
         :open_errors(opener) => {
-          opener.descriptor().open("/log/error.log")
+          _ = open_error_log(opener.pid)
           if opener is not :stranger { is_open = true }
         }
         :close_errors => {
-          for opener in Opener.all { opener.descriptor().close() }
+          for opener in Opener.all { error_descriptor(opener.pid).close() }
           is_open = false
         }
         :write_web => {
@@ -223,10 +230,7 @@ test "an idle log's alarm ends exactly when the service has it open, and has wri
           rotate("/log/error.log", index + 2)
           is_open = false
         }
-        :restart_watcher => {
-          wreck.watcher.signal(:kill)
-          wreck.watcher = start_watcher()
-        }
+        :restart_watcher => wreck.watcher = restart_watcher(wreck.watcher)
       }
 
       wait(7s)
@@ -243,7 +247,7 @@ test "a dying service's last line in one log doesn't count for the other's alarm
     var wreck = Wreck.begin(:renamed, :renamed)
     append_note("/log/web.log")
     wreck.play(Turn { log: :web, event: :nothing, is_watcher_down: false, pause: :long }, true)
-    LogName.errors.descriptor().open("/log/error.log")
+    _ = open_error_log()
     wait(30s)
     expect has_error_log_alarm()
   })

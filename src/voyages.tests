@@ -2,8 +2,8 @@
 import exec
 import server/scenarios { HostProcess, wait }
 import ./ship {
-  Descriptor, append_note, delete, exists, keep_writing, launch_watcher, reload, restart, results,
-  rotate, run_report, start_watcher, start_web, with_pid_file,
+  Descriptor, append_note, delete, exists, keep_writing, launch_watcher, reload, restart,
+  restart_watcher, results, rotate, run_report, start_watcher, start_web, with_pid_file,
 }
 
 with scenarios
@@ -55,10 +55,7 @@ fn Voyage.play(edit self, turn: Turn) {
       @rotations += 1
       rotate(generation: @rotations)
     }
-    :restart_watcher => {
-      @watcher.signal(:kill)
-      @watcher = start_watcher()
-    }
+    :restart_watcher => @watcher = restart_watcher(@watcher)
     :add_note => if exists("/log/web.log.1") { append_note("/log/web.log.1") }
     :remove_file => delete("/log/web.log.1")
   }

@@ -2,8 +2,9 @@
 import exec { Script }
 import server/scenarios { main_host, remove_file, wait, write_file }
 import ./ship {
-  Descriptor, append_note, expect_report, keep_writing, reload, rescued, restart, rotate, saved_log,
-  start_watcher, start_web, web_service, with_pid_file, with_remedies,
+  Descriptor, append_note, expect_report, keep_writing, open_error_log, reload, rescued, restart,
+  rotate, saved_log, start_watcher, start_web, web_service, with_pid_file, with_remedies,
+  with_watcher_down,
 }
 
 with scenarios
@@ -71,8 +72,7 @@ test "a slow command's time starts when it ends, and a failed one still gets its
 
 test "two logs that are left behind together share each remedy" {
   with_remedies(() => {
-    (web, errors) = (start_web(), Descriptor { pid: 100, number: 4 })
-    errors.open("/log/error.log")
+    (web, errors) = (start_web(), open_error_log())
     _ = start_watcher()
     rotate()
     rotate("/log/error.log")
@@ -103,15 +103,13 @@ test "a restarted watcher goes on from the same remedy, unless the config has ch
     watcher = start_watcher()
     rotate()
     keep_writing([web], 15)
-    watcher.signal(:kill)
 
     is_changed = each(false, true)
-    if is_changed {
+    _ = with_watcher_down(watcher, meanwhile: () => if is_changed {
       Exec.register("reopen", Script {})
       write_file("config.json", `{"services":[` + web_service.replace("reload", "reopen") + "]}")
-    }
+    })
 
-    _ = start_watcher()
     keep_writing([web], 18)
     expect remedies_run() == if is_changed { "reload reopen" } else { "reload" }
     keep_writing([web], 18)
