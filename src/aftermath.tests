@@ -3,8 +3,8 @@ import exec { Script }
 import unix { Machine }
 import server/scenarios { HostProcess, wait }
 import ./ship {
-  Descriptor, error_descriptor, expect_report, keep_writing, open_error_log, restart_watcher,
-  results, rotate, start_watcher, start_web, with_pid_file,
+  Descriptor, command, error_descriptor, expect_report, keep_writing, open_error_log,
+  restart_watcher, results, rotate, start_watcher, start_web, with_pid_file,
 }
 
 with scenarios
@@ -19,7 +19,7 @@ const errors = error_descriptor()
 // The scene begins half a second after the command. With a long `hold`, the old file is still held
 // when that ends.
 fn with_switch(has_long_hold: Bool, scene: fn(HostProcess)) {
-  remedy = `{"run":["restart"],"wait":"14s","timeout":"40s"}`
+  remedy = command("restart", 14s, timeout: 40s)
   with_pid_file([remedy], sees_all: not has_long_hold, has_error_log: true, scene: () => {
     Exec.register("restart", Script { steps: [:sleep(1s * command_end - 100ms)], code: 1 })
     _ = start_web()

@@ -4,8 +4,8 @@ import exec { Script }
 import server/scenarios { wait }
 import ./report { Verdict }
 import ./ship {
-  Descriptor, keep_writing, open_error_log, rotate, saved_state, start_watcher, start_web,
-  with_pid_file, with_watcher_down, write_config,
+  Descriptor, command, keep_writing, open_error_log, rotate, saved_state, start_watcher, start_web,
+  with_pid_file, with_watcher_down,
 }
 
 with scenarios
@@ -29,14 +29,20 @@ fn Conduct.write_if_due(self, errors: Descriptor, second: Int) {
   if second == @writes_at { errors.write("line\n") }
 }
 
+fn with_long_grace(sees_all: Bool, scene: fn()) {
+  with_pid_file(
+    [command("reload", 1s * wait_length)],
+    5m,
+    sees_all,
+    has_error_log: true,
+    grace: 1s * grace,
+    scene: scene,
+  )
+}
+
 // The error log is rotated `lead` seconds before the remedy. Returns the verdict under that log.
 fn play(lead: Int, conduct: Conduct, command_length: Int, restarts_at: Int? = none) -> Verdict {
   Exec.register("reload", Script { steps: [:sleep(1s * command_length - 100ms)] })
-  write_config(
-    `{"name":"web","logs":["/log/web.log","/log/error.log"],"pid_file":"/web.pid","grace":"60s",`
-      + `"remedies":[{"run":["reload"],"wait":"20s"}]}`
-  )
-
   (web, errors) = (start_web(), open_error_log())
   errors.write("before\n")
   watcher = start_watcher()
@@ -69,14 +75,14 @@ fn play(lead: Int, conduct: Conduct, command_length: Int, restarts_at: Int? = no
 }
 
 test "growth after the wait, or being left stopped, costs a remedy its credit, whatever the grace" {
-  with_pid_file([], sees_all: each(false, true), scene: () => {
+  with_long_grace(sees_all: each(false, true), scene: () => {
     conduct = each(Conduct.all)
     expect play(each(3, 36, grace), conduct, command_length: each(1, 10)) == conduct.verdict
   })
 }
 
 test "a wait that's over doesn't start again for the credit when the watcher is restarted" {
-  with_pid_file([], scene: () => {
+  with_long_grace(sees_all: false, scene: () => {
     expect play(each(3, grace), :writes_well_after_it, 1, restarts_at: each(2, 6)) is :outlasted
   })
 }

@@ -3,27 +3,26 @@
 import exec { Script }
 import io
 import server/scenarios { HostProcess, wait }
+import ./config { ByteCount, Remedy, Service }
 import ./ship {
   delete, expect_report, on_disk, reload, rescued, restart, restart_watcher, results, rotate,
-  run_report, saved_log, start_watcher, start_web, with_pid_file, with_remedies, write_config,
+  run_report, saved_log, start_watcher, start_web, web_service, with_commands, with_processes,
+  write_config,
 }
 
 with scenarios
 
 const grace = 1m
 
-// Unless the watcher sees all processes, it holds old files for a day.
-fn configure(limit: Int?, remedies: [Str] = [], sees_all: Bool = false) {
-  if not sees_all { delete("/proc/1") }
-  setting = if limit is some(size) { `"deleted_limit":` + "{size}," } else { "" }
-  service = `{"name":"web","logs":["/log/web.log"],"pid_file":"/web.pid",`
-    + setting
-    + `"grace":"`
-    + "{grace}"
-    + `","remedies":[`
-    + remedies.join(",")
-    + "]}"
-  write_config(service, hold: 24h)
+const hold = 24h
+
+fn limited(limit: ByteCount?, remedies: [Remedy] = []) -> Service {
+  Service { ..web_service(remedies, grace: grace), pid_file: "/web.pid", deleted_limit: limit }
+}
+
+// The pid file is missing. Unless the watcher sees all processes, it holds old files for a day.
+fn with_limit(limit: ByteCount?, remedies: [Remedy] = [], sees_all: Bool = false, scene: fn()) {
+  with_commands([limited(limit, remedies)], hold, sees_all, scene)
 }
 
 type HiddenWriter { file: io.File }
@@ -42,8 +41,7 @@ fn rotate_and_delete(generation: Int = 1) {
 fn expect_no_limit_in_report() { expect not run_report().stdout.contains("limit") }
 
 test "a quiet service is over its limit once the file is both deleted and larger" {
-  with_remedies(() => {
-    configure(1000)
+  with_limit(1000, scene: () => {
     HiddenWriter().write("x".repeat(1193))
     watcher = start_watcher()
     rotate()
@@ -57,12 +55,12 @@ test "a quiet service is over its limit once the file is both deleted and larger
     expect_report(1, ["web: over its limit\n", line])
 
     // The limit is that of the running watcher.
-    configure(1200)
+    write_config([limited(1200)], hold)
     wait(1m)
     expect_report(1, [line])
 
     // With no writer in sight, a restart loses the file, which is then no longer over the limit.
-    configure(1000)
+    write_config([limited(1000)], hold)
     _ = restart_watcher(watcher)
     expect results() == ["lost track"]
     expect_no_limit_in_report()
@@ -70,8 +68,7 @@ test "a quiet service is over its limit once the file is both deleted and larger
 }
 
 test "each file counts alone" {
-  with_remedies(() => {
-    configure(7)
+  with_limit(7, scene: () => {
     _ = start_watcher()
     rotate_and_delete()
     HiddenWriter().write("second\n")
@@ -84,8 +81,7 @@ test "each file counts alone" {
 }
 
 test "a file that has switched or stopped shows that it's over the limit, and needs no attention" {
-  with_remedies(() => {
-    configure(0)
+  with_limit(0, scene: () => {
     web = start_web()
     _ = start_watcher()
     rotate()
@@ -101,8 +97,7 @@ test "a file that has switched or stopped shows that it's over the limit, and ne
 }
 
 test "a service that needs attention anyway keeps its summary" {
-  with_remedies(() => {
-    configure(0)
+  with_limit(0, scene: () => {
     web = HiddenWriter()
     _ = start_watcher()
     rotate_and_delete()
@@ -123,8 +118,7 @@ fn HiddenWriter.keep_writing(self, seconds: Int) {
 }
 
 test "a file that's over the limit gets its remedies at once, and each of them gets its time" {
-  with_remedies(() => {
-    configure(0, [reload, restart])
+  with_limit(0, [reload, restart], scene: () => {
     Exec.register("reload", Script { steps: [:sleep(10s)] })
     web = HiddenWriter()
     _ = start_watcher()
@@ -139,8 +133,7 @@ test "a file that's over the limit gets its remedies at once, and each of them g
 }
 
 test "a quiet service gets no remedy for a file that's over the limit, until it writes" {
-  with_remedies(() => {
-    configure(10, [reload])
+  with_limit(10, [reload], scene: () => {
     web = HiddenWriter()
     _ = start_watcher()
     rotate_and_delete()
@@ -155,8 +148,7 @@ test "a quiet service gets no remedy for a file that's over the limit, until it 
 }
 
 test "a service that has had no remedy keeps its whole grace to come back to the log" {
-  with_remedies(() => {
-    configure(0, [reload])
+  with_limit(0, [reload], scene: () => {
     web = start_web()
     _ = start_watcher()
     rotate()
@@ -172,8 +164,7 @@ test "a service that has had no remedy keeps its whole grace to come back to the
 }
 
 test "an early remedy doesn't lose the lines of a writer that no census can show" {
-  with_remedies(() => {
-    configure(each(none, some(0)), [reload], sees_all: true)
+  with_limit(each(none, some(0)), [reload], sees_all: true, scene: () => {
     web = HiddenWriter()
     _ = start_watcher()
     rotate_and_delete()
@@ -186,8 +177,7 @@ test "an early remedy doesn't lose the lines of a writer that no census can show
 }
 
 test "a stranger's file that's over the limit brings on no remedy, until the service goes missing" {
-  with_pid_file([], scene: () => {
-    configure(0, [reload])
+  with_processes([limited(0, [reload])], hold, sees_all: false, scene: () => {
     (web, stranger) = (start_web(), HiddenWriter())
     _ = start_watcher()
     rotate()
@@ -223,8 +213,7 @@ type Stuck {
 // Checks each remedy's timing from the outside, and returns what was rescued.
 fn play(turns: Turns, limit: Limit?) -> List<Text> {
   var lines = List<Text>()
-  with_remedies(() => {
-    configure(limit, [reload, restart, reload])
+  with_limit(limit, [reload, restart, reload], scene: () => {
     _ = start_watcher()
     var files = List<Stuck>(), busy_until = MonotonicTime.distant_past(), number = 0
     for turn in [Turn { event: :rotate, seconds: 0, busy: none }] + turns {

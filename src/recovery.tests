@@ -2,14 +2,14 @@ import system
 import unix { Machine }
 import server/scenarios { main_host, power_loss, read_file, run_command, wait, write_file }
 import ./ship {
-  Descriptor, between_watchers, delete, make_link, move, on_ship, plain_web, rescued, rotate,
-  saved_log, saved_state, start_watcher, start_web, with_watcher_down, write_config,
+  Descriptor, between_watchers, delete, make_link, move, on_ship, rescued, rotate, saved_log,
+  saved_state, service, start_watcher, start_web, web_service, with_watcher_down,
 }
 
 with scenarios
 
 test "a rescue goes on after a restart, with the lines that came meanwhile" {
-  on_ship(plain_web, () => {
+  on_ship([web_service()], scene: () => {
     web = start_web()
     watcher = start_watcher()
     rotate()
@@ -26,7 +26,7 @@ test "a rescue goes on after a restart, with the lines that came meanwhile" {
 }
 
 test "a rotation while the watcher was down is caught up on, even if the writer has gone" {
-  on_ship(plain_web, () => {
+  on_ship([web_service()], scene: () => {
     web = start_web()
     between_watchers(() => {
       rotate()
@@ -39,7 +39,7 @@ test "a rotation while the watcher was down is caught up on, even if the writer 
 }
 
 test "a file that vanished while the watcher was down is reported, and its rescued lines stay" {
-  on_ship(plain_web, () => {
+  on_ship([web_service()], scene: () => {
     web = start_web()
     watcher = start_watcher()
     delete("/log/web.log")
@@ -57,10 +57,8 @@ test "a file that vanished while the watcher was down is reported, and its rescu
   })
 }
 
-const web_and_mail = plain_web + `,{"name":"mail","logs":["/mail/mail.log"]}`
-
 test "one log's broken path doesn't keep a restarted watcher from the others" {
-  on_ship(web_and_mail, () => {
+  on_ship([web_service(), service("mail", "/mail/mail.log")], scene: () => {
     write_file("/mail/mail.log", "before\n")
     web = start_web()
     between_watchers(() => {
@@ -81,7 +79,7 @@ test "one log's broken path doesn't keep a restarted watcher from the others" {
 }
 
 test "a log that's named by a link is caught up on too, in the folder that it leads to" {
-  on_ship(`{"name":"web","logs":["/links/current"]}`, () => {
+  on_ship([service("web", "/links/current")], scene: () => {
     write_file("/links/other", "")
     make_link("/log/web.log", "/links/current")
     web = start_web()
@@ -105,7 +103,7 @@ type Successor = nothing | file | folder | broken_link | circular_link
 test "a file that's renamed in its folder is found again, whatever names or succeeds the log" {
   (name, successor, has_writer) =
     (names[each(0..names.size)], each(Successor.all), each(false, true))
-  on_ship(`{"name":"web","logs":["` + name + `"]}`, () => {
+  on_ship([service("web", system.any_path(name))], scene: () => {
     write_file("/links/other", "")
     make_link("/log/web.log", "/links/absolute")
     make_link("../log/web.log", "/links/relative")
@@ -131,7 +129,7 @@ test "a file that's renamed in its folder is found again, whatever names or succ
 }
 
 test "a damaged state file stops the watcher, and is left alone" {
-  on_ship(plain_web, () => {
+  on_ship([web_service()], scene: () => {
     write_file("state/state.json", "[1")
     result = run_command("watch config.json --state state")
     expect result.exit_code == 2 and result.stderr.contains("damaged")
@@ -140,7 +138,7 @@ test "a damaged state file stops the watcher, and is left alone" {
 }
 
 test "whatever fails, each stranded line is rescued once and in order" {
-  on_ship(plain_web, () => {
+  on_ship([web_service()], scene: () => {
     web = start_web()
     watcher = start_watcher()
     rotate()
@@ -164,34 +162,34 @@ type Naming = directly | by_a_link | by_a_linked_folder
 // What becomes of each one's file while the watcher is down.
 type Fate = stays | renamed | renamed_and_closed | removed
 
-fn log_name(naming: Naming, number: Int) -> Path {
-  file: Path = "/log/{number}.log"
-  write_file(file.display(), "before\n")
+fn Naming.log_name(self, number: Int) -> Path {
+  match self {
+    :directly => "/log/{number}.log"
+    :by_a_link => "/{number}/current"
+    :by_a_linked_folder => "/{number}/logs/{number}.log"
+  }
+}
+
+fn set_up_service(naming: Naming, number: Int) {
+  write_file("/log/{number}.log", "before\n")
   write_file("/{number}/pid", "{100 + number}\n")
   match naming {
-    :directly => file
-    :by_a_link => {
-      make_link(system.any_path("../log/{number}.log"), "/{number}/current")
-      "/{number}/current"
-    }
-    :by_a_linked_folder => {
-      make_link("/log", "/{number}/logs")
-      "/{number}/logs/{number}.log"
-    }
+    :directly => {}
+    :by_a_link => make_link(system.any_path("../log/{number}.log"), "/{number}/current")
+    :by_a_linked_folder => make_link("/log", "/{number}/logs")
   }
+
+  Descriptor { pid: 100 + number }.open("/log/{number}.log")
 }
 
 test "a restart's work is in proportion to the services, however their logs share a folder" {
   (naming, fate, count) = (each(Naming.all), each(Fate.all), 30)
-  on_ship(plain_web, () => {
-    var services = List<Text>()
-    for number in 0..count {
-      log = log_name(naming, number).display()
-      services.push("\{\"name\":\"s{number}\",\"logs\":[\"{log}\"],\"pid_file\":\"/{number}/pid\"}")
-      Descriptor { pid: 100 + number }.open("/log/{number}.log")
-    }
+  services = List.filled_by(count, number => {
+    service("s{number}", naming.log_name(number), "/{number}/pid")
+  })
 
-    write_config(services.join(","))
+  on_ship(services, scene: () => {
+    for number in 0..count { set_up_service(naming, number) }
     var listings = 0, lookups = 0
     between_watchers(() => {
       for number in 0..count {

@@ -2,7 +2,7 @@
 import exec { Script }
 import server/scenarios { HostProcess, wait }
 import ./ship {
-  Descriptor, error_descriptor, keep_writing, open_error_log, restart_watcher, rotate,
+  Descriptor, command, error_descriptor, keep_writing, open_error_log, restart_watcher, rotate,
   start_watcher, start_web, with_pid_file,
 }
 
@@ -14,10 +14,6 @@ table Rung | wait: Duration {
   reload   | 25s
   restart  | 14s
   reboot   | 18s
-}
-
-fn Rung.config(self) -> Text {
-  `{"run":["` + @name + `"],"timeout":"40s","wait":"` + "{@wait}" + `"}`
 }
 
 // An old file, as the service knows it.
@@ -35,8 +31,8 @@ type Climb {
 
 // The web log has just been rotated under the service.
 fn with_climb(command_length: Duration, scene: fn(edit Climb)) {
-  remedies = Rung.all.map(rung => rung.config()).join(",")
-  with_pid_file([remedies], has_error_log: true, scene: () => {
+  remedies = Rung.all.map(rung => command(rung.name, rung.wait, timeout: 40s))
+  with_pid_file(remedies, has_error_log: true, grace: grace, scene: () => {
     for rung in Rung.all {
       Exec.register(rung.name, Script { steps: [:sleep(command_length)] })
     }

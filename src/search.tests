@@ -1,24 +1,32 @@
 // The simulated disk can't show a deleted file in /proc, so test/finds.py tries those.
+import system
 import unix { Machine, ProcessInfo }
 import server/scenarios { CommandResult, main_host, run_command, write_file }
+import ./config { Name }
 import ./ship {
-  Descriptor, delete, exists, expect_report, make_link, move, on_disk, rotate, set_mode,
-  start_watcher, start_web, with_pid_file, write_config,
+  Descriptor, delete, exists, expect_report, make_link, move, on_disk, rotate, service, set_mode,
+  start_watcher, start_web, with_processes,
 }
 
 with scenarios
 
-fn on_web(scene: fn()) { with_pid_file([], sees_all: true, scene: scene) }
+// Each service has the web service's pid file.
+fn with_logs(logs: [(Name, Path)], scene: fn()) {
+  with_processes(logs.map(((name, log)) => service(name, log, "/web.pid")), scene: scene)
+}
+
+fn on_web(scene: fn()) { with_logs([("web", "/log/web.log")], scene) }
+
+fn on_mail_and_web(scene: fn()) {
+  with_logs([("mail", "/mail/mail.log"), ("web", "/log/web.log")], scene)
+}
+
 fn scan() -> CommandResult { run_command("scan config.json") }
 
 const nothing = CommandResult { stdout: "nothing left behind\n" }
 
 fn listing(lines: [Str]) -> CommandResult {
   CommandResult { exit_code: 1, stdout: lines.join("\n") + "\n" }
-}
-
-fn service(name: Str, log: Str, pid_file: Str = "/web.pid") -> Text {
-  `{"name":"` + name + `","logs":["` + log + `"],"pid_file":"` + pid_file + `"}`
 }
 
 test "scan lists a renamed log that the service has open, with all its writers" {
@@ -54,22 +62,20 @@ test "a service's other files aren't listed" {
 }
 
 test "nor is a file that has any log's name, even through a link" {
-  on_web(() => {
+  other: Path = each("/log/web.log.1", "/current")
+  with_logs([("web", "/log/web.log"), ("mail", other)], () => {
     _ = start_web()
     rotate()
     make_link("/log/web.log.1", "/current")
-    other = each("/log/web.log.1", "/current")
-    write_config(service("web", "/log/web.log") + "," + service("mail", other))
     expect scan() == nothing
   })
 }
 
 test "a link's target counts with its own folder and name, and so does the link" {
-  on_web(() => {
+  with_logs([("web", "/links/current")], () => {
     write_file("/links/other", "")
     make_link("/log", "/alias")
     make_link("../alias/web.log", "/links/current")
-    write_config(service("web", "/links/current"))
     _ = start_web()
     move("/log/web.log", "/log/web.log.1")
     others: [Path] = ["/links/current.1", "/links/web.log.1", "/log/current.1"]
@@ -82,11 +88,10 @@ test "a link's target counts with its own folder and name, and so does the link"
 }
 
 test "a hidden process is only a warning, and a log that can't be looked up is an error" {
-  on_web(() => {
+  on_mail_and_web(() => {
     _ = start_web()
     rotate()
     write_file("/mail/mail.log", "")
-    write_config(service("mail", "/mail/mail.log") + "," + service("web", "/log/web.log"))
     delete("/proc/1")
     result = scan()
     expect result.exit_code == 1 and result.stderr.contains("some processes can't be inspected")
@@ -100,10 +105,9 @@ test "a hidden process is only a warning, and a log that can't be looked up is a
 }
 
 test "a folder that can't be listed makes scan exit with 2, after it has listed the rest" {
-  on_web(() => {
+  on_mail_and_web(() => {
     web = start_web()
     rotate()
-    write_config(service("mail", "/mail/mail.log") + "," + service("web", "/log/web.log"))
     found = listing(["web: /log/web.log.1: 7 bytes, open in pid 100"])
     expect scan() == found  // A folder that doesn't exist is no problem.
 
@@ -133,7 +137,7 @@ test "scan exits with 2 if there's no /proc to learn any file's name from" {
 
 test "scan refuses a bad config" {
   on_web(() => {
-    write_config("")
+    write_file("config.json", `{"services":[]}`)
     expect scan().exit_code == 2
   })
 }
@@ -174,15 +178,14 @@ test "scan lists exactly the old files, each under the right log" (
   second: Stem,
   files: Files,
 ) {
-  on_web(() => {
+  services = [
+    service("web", "/log/{first.text}", "/web.pid"),
+    service("mail", system.any_path("/log//{second.text}"), "/mail.pid"),
+  ]
+
+  with_processes(services, scene: () => {
     Machine.processes[200] = ProcessInfo { name: "mail", parent: 1, memory: none, start_time: 7 }
     write_file("/mail.pid", "200\n")
-    write_config(
-      service("web", "/log/{first.text}")
-        + ","
-        + service("mail", "/log//{second.text}", "/mail.pid")
-    )
-
     var openers = Map<Text, List<Int>>()
     for number, file in files {
       name = "{file.stem.text}{file.ending.text}"

@@ -2,31 +2,105 @@
 import exec { Script }
 import file_details
 import io
+import json
 import sim
 import unix { Machine, ProcessInfo, SignalKind }
 import server/scenarios {
   CommandResult, HostProcess, main_host, run_command, start_command, wait, write_file,
 }
+import ./config { Config, Name, Period, Remedy, Service }
 import ./main
 import ./report
 import ./state { Episode, LogRecord, State, StateFolder }
 
 with scenarios
 
-// The settings of a service that has one log, no remedies and 10 s of grace.
-pub const plain_web = `{"name":"web","logs":["/log/web.log"],"grace":"10s"}`
+fn period(length: Duration) -> Period { Period { length } }
 
-pub fn write_config(services: Str, hold: Duration = 5m) {
-  write_file("config.json", `{"hold":"` + "{hold}" + `","services":[` + services + "]}")
+// A remedy that runs the program, with no arguments.
+pub fn command(program: Str, wait: Duration, timeout: Duration? = none) -> Remedy {
+  var remedy = Remedy { run: [copy program], wait: period(wait) }
+  if timeout is some(length) { remedy.timeout = period(length) }
+  remedy
 }
 
-pub fn on_ship(services: Str, scene: fn()) {
+// These commands do nothing, so each test plays their effect itself.
+pub const reload = command("reload", 14s)
+pub const restart = command("restart", 14s)
+
+// A service that has one log, and the defaults.
+pub fn service(name: Name, log: Path, pid_file: Path? = none) -> Service {
+  Service { name, logs: [log], pid_file }
+}
+
+pub fn web_service(
+  remedies: [Remedy] = [],
+  has_error_log: Bool = false,
+  grace: Duration = 10s,
+) -> Service {
+  var web = Service { ..service("web", "/log/web.log"), grace: period(grace), remedies }
+  if has_error_log { web.logs.push("/log/error.log") }
+  web
+}
+
+pub fn write_config(services: [Service], hold: Duration = 5m) {
+  write_file("config.json", json.encode(Config { services, hold: period(hold) }))
+}
+
+// Unless `sees_all` is true, some process can't be inspected.
+pub fn on_ship(services: [Service], hold: Duration = 5m, sees_all: Bool = true, scene: fn()) {
   files: [(Str, [u8])] = [("/log/web.log", "before\n"), ("/proc/1/status", "PPid:\t0\n")]
 
   scenarios.run(main.main, autostart: false, files: files, () => {
-    write_config(services)
+    write_config(services, hold)
+    if not sees_all { delete("/proc/1") }
     scene()
   })
+}
+
+// The ship also has the programs `reload` and `restart`.
+pub fn with_commands(services: [Service], hold: Duration = 5m, sees_all: Bool = true, scene: fn()) {
+  sim.set_max_delay(0ms)  // The tests count on rounds that come at whole seconds.
+  on_ship(services, hold, sees_all, () => {
+    for program in ["reload", "restart"] { Exec.register(program, Script {}) }
+    scene()
+  })
+}
+
+// It also has process 100, which /web.pid names, and its child 101.
+pub fn with_processes(
+  services: [Service],
+  hold: Duration = 5m,
+  sees_all: Bool = true,
+  scene: fn(),
+) {
+  with_commands(services, hold, sees_all, () => {
+    write_file("/web.pid", "100\n")
+    for (pid, parent) in [(100, 1), (101, 100)] {
+      Machine.processes[pid] = ProcessInfo { name: "web", parent, memory: none, start_time: 7 }
+    }
+
+    scene()
+  })
+}
+
+// The web service has both logs and no pid file.
+pub fn with_remedies(scene: fn()) {
+  remedies = [command("reload", 20s), command("restart", 20s)]
+  with_commands([web_service(remedies, has_error_log: true)], scene: scene)
+}
+
+// The web service is process 100. Some process can't be inspected, unless the test says otherwise.
+pub fn with_pid_file(
+  remedies: [Remedy],
+  hold: Duration = 24h,
+  sees_all: Bool = false,
+  has_error_log: Bool = false,
+  grace: Duration = 10s,
+  scene: fn(),
+) {
+  web = Service { ..web_service(remedies, has_error_log, grace), pid_file: "/web.pid" }
+  with_processes([web], hold, sees_all, scene)
 }
 
 pub fn launch_watcher() -> HostProcess { start_command("watch config.json --state state") }
@@ -156,48 +230,6 @@ pub fn results() -> List<Text> {
     }
 
     result
-  })
-}
-
-// The remedies are commands that do nothing, so each test plays their effect itself.
-pub const web_service = `{"name":"web","logs":["/log/web.log","/log/error.log"],"grace":"10s",`
-  + `"remedies":[{"run":["reload"],"wait":"20s"},{"run":["restart"],"wait":"20s"}]}`
-
-pub fn with_remedies(scene: fn()) {
-  sim.set_max_delay(0ms)  // The tests count on rounds that come at whole seconds.
-  on_ship(web_service, () => {
-    for program in ["reload", "restart"] { Exec.register(program, Script {}) }
-    scene()
-  })
-}
-
-pub const reload = `{"run":["reload"],"wait":"14s"}`
-pub const restart = `{"run":["restart"],"wait":"14s"}`
-
-// The pid file names process 100, whose child is 101. Some process can't be inspected, unless the
-// test says otherwise.
-pub fn with_pid_file(
-  remedies: [Str],
-  hold: Duration = 24h,
-  sees_all: Bool = false,
-  has_error_log: Bool = false,
-  scene: fn(),
-) {
-  with_remedies(() => {
-    logs = if has_error_log { `["/log/web.log","/log/error.log"]` } else { `["/log/web.log"]` }
-    service = `{"name":"web","pid_file":"/web.pid","grace":"10s","logs":`
-      + logs
-      + `,"remedies":[`
-      + remedies.join(",")
-      + "]}"
-    write_config(service, hold)
-    write_file("/web.pid", "100\n")
-    for (pid, parent) in [(100, 1), (101, 100)] {
-      Machine.processes[pid] = ProcessInfo { name: "web", parent, memory: none, start_time: 7 }
-    }
-
-    if not sees_all { delete("/proc/1") }
-    scene()
   })
 }
 

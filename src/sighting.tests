@@ -2,8 +2,9 @@
 import unix { Machine, ProcessInfo }
 import server/scenarios { HostProcess, wait }
 import ./ship {
-  Descriptor, append_note, delete, exists, expect_report, keep_writing, restart, restart_watcher,
-  results, rotate, run_report, start_watcher, start_web, with_pid_file, with_watcher_down,
+  Descriptor, append_note, command, delete, exists, expect_report, keep_writing, restart,
+  restart_watcher, results, rotate, run_report, start_watcher, start_web, with_pid_file,
+  with_watcher_down,
 }
 
 with scenarios
@@ -159,7 +160,7 @@ test "a remedy has worked exactly if the service switched, whatever others do wi
 type Death = silent | with_last_words | on_deleted_file
 
 // Its time is up within 30 s, even after a restart of the watcher.
-const quick_restart = `{"run":["restart"],"wait":"14s","timeout":"5s"}`
+const quick_restart = command("restart", 14s, timeout: 5s)
 
 test "a killed service needs attention until its log is written to, whoever has its files open" (
   before: Turns,

@@ -2,9 +2,9 @@
 import exec { Script }
 import server/scenarios { main_host, remove_file, wait, write_file }
 import ./ship {
-  Descriptor, append_note, expect_report, keep_writing, open_error_log, reload, rescued, restart,
-  rotate, saved_log, start_watcher, start_web, web_service, with_pid_file, with_remedies,
-  with_watcher_down,
+  Descriptor, append_note, command, expect_report, keep_writing, open_error_log, reload, rescued,
+  restart, rotate, saved_log, start_watcher, start_web, web_service, with_pid_file, with_remedies,
+  with_watcher_down, write_config,
 }
 
 with scenarios
@@ -107,7 +107,8 @@ test "a restarted watcher goes on from the same remedy, unless the config has ch
     is_changed = each(false, true)
     _ = with_watcher_down(watcher, meanwhile: () => if is_changed {
       Exec.register("reopen", Script {})
-      write_file("config.json", `{"services":[` + web_service.replace("reload", "reopen") + "]}")
+      remedies = [command("reopen", 20s), command("restart", 20s)]
+      write_config([web_service(remedies, has_error_log: true)], hold: 24h)
     })
 
     keep_writing([web], 18)

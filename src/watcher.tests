@@ -1,13 +1,14 @@
 import sim
 import server/scenarios { read_file, run_command, set_disk_fault, wait, write_file }
+import ./config { Service }
 import ./ship {
-  delete, move, on_ship, plain_web, rescued, rotate, saved_log, start_watcher, start_web,
+  delete, move, on_ship, rescued, rotate, saved_log, start_watcher, start_web, web_service,
 }
 
 with scenarios
 
 test "lines are rescued from a renamed or deleted log, and not from a live one" {
-  on_ship(plain_web, () => {
+  on_ship([web_service()], scene: () => {
     web = start_web()
     _ = start_watcher()
     web.write("live\n")
@@ -23,7 +24,7 @@ test "lines are rescued from a renamed or deleted log, and not from a live one" 
 }
 
 test "each generation of a log has a rescue file of its own" {
-  on_ship(plain_web, () => {
+  on_ship([web_service()], scene: () => {
     first = start_web()
     _ = start_watcher()
     rotate()
@@ -38,7 +39,7 @@ test "each generation of a log has a rescue file of its own" {
 }
 
 test "a log that's truncated in place strands nothing" {
-  on_ship(plain_web, () => {
+  on_ship([web_service()], scene: () => {
     web = start_web()
     _ = start_watcher()
     write_file("/log/web.log", "")
@@ -49,7 +50,7 @@ test "a log that's truncated in place strands nothing" {
 }
 
 test "a rotation that's undone ends the rescue" {
-  on_ship(plain_web, () => {
+  on_ship([web_service()], scene: () => {
     web = start_web()
     _ = start_watcher()
     rotate()
@@ -63,7 +64,7 @@ test "a rotation that's undone ends the rescue" {
 }
 
 test "the last lines are rescued before the watcher stops" {
-  on_ship(plain_web, () => {
+  on_ship([web_service()], scene: () => {
     web = start_web()
     watcher = start_watcher()
     rotate()
@@ -74,7 +75,7 @@ test "the last lines are rescued before the watcher stops" {
 }
 
 test "lines wait for a full disk, and the trouble is logged once" {
-  on_ship(plain_web, () => {
+  on_ship([web_service()], scene: () => {
     web = start_web()
     watcher = start_watcher()
     rotate()
@@ -88,7 +89,7 @@ test "lines wait for a full disk, and the trouble is logged once" {
 }
 
 test "a second watcher can't share the state folder" {
-  on_ship(plain_web, () => {
+  on_ship([web_service()], scene: () => {
     _ = start_watcher()
     second = run_command("watch config.json --state state")
     expect second.exit_code == 2 and second.stderr.contains("another watcher")
@@ -96,7 +97,7 @@ test "a second watcher can't share the state folder" {
 }
 
 test "the old file's growth is compared with the new one's" {
-  on_ship(plain_web, () => {
+  on_ship([web_service()], scene: () => {
     (first, second) = (start_web(100), start_web(101))
     _ = start_watcher()
     rotate()
@@ -121,7 +122,7 @@ test "the old file's growth is compared with the new one's" {
 }
 
 test "a file is held for as long as a quiet writer has it open" {
-  on_ship(plain_web, () => {
+  on_ship([web_service()], scene: () => {
     web = start_web()
     _ = start_watcher()
     delete("/log/web.log")
@@ -134,8 +135,7 @@ test "a file is held for as long as a quiet writer has it open" {
 }
 
 test "if writers may be hidden, a file is held until it has been quiet for the config's time" {
-  on_ship(plain_web, () => {
-    delete("/proc/1")
+  on_ship([web_service()], sees_all: false, scene: () => {
     watcher = start_watcher()
     rotate()
     wait(4m)
@@ -146,7 +146,7 @@ test "if writers may be hidden, a file is held until it has been quiet for the c
 }
 
 test "a line that's written just before the close is rescued, wherever the watcher is in its round" {
-  on_ship(plain_web.replace("10s", "1s"), () => {
+  on_ship([web_service(grace: 1s)], scene: () => {
     web = start_web()
     _ = start_watcher()
     delete("/log/web.log")
@@ -169,7 +169,7 @@ test "a line that's written just before the close is rescued, wherever the watch
 }
 
 test "a successor that's rotated just as it's opened isn't taken for a restored file" {
-  on_ship(plain_web, () => {
+  on_ship([web_service()], scene: () => {
     web = start_web()
     _ = start_watcher()
     rotate()
@@ -183,7 +183,7 @@ test "a successor that's rotated just as it's opened isn't taken for a restored 
 }
 
 test "two names for one file don't have its lines rescued twice" {
-  on_ship(`{"name":"web","logs":["/log/web.log","/log//web.log"]}`, () => {
+  on_ship([Service { name: "web", logs: ["/log/web.log", "/log//web.log"] }], scene: () => {
     web = start_web()
     watcher = start_watcher()
     rotate()
@@ -194,8 +194,7 @@ test "two names for one file don't have its lines rescued twice" {
 }
 
 test "a writer's last line doesn't pass for a hidden one's, wherever the watcher is in its round" {
-  on_ship(plain_web, () => {
-    delete("/proc/1")
+  on_ship([web_service()], sees_all: false, scene: () => {
     web = start_web()
     _ = start_watcher()
     rotate()
