@@ -1,15 +1,121 @@
-// The web log brings on a remedy, which also counts for the error log's old file. That may have any
-// amount of its grace left. All times here are in seconds.
+// Tries which remedy gets the credit for a switch.
 import exec { Script }
 import server/scenarios { wait }
 import ./report { Verdict }
 import ./ship {
-  Descriptor, command, keep_writing, open_error_log, rotate, saved_state, start_watcher, start_web,
-  with_pid_file, with_watcher_down,
+  Descriptor, command, delete, expect_report, keep_writing, move, open_error_log, reload,
+  restart_watcher, results, rotate, saved_state, start_watcher, start_web, with_pid_file,
+  with_watcher_down, with_web,
 }
 
 with scenarios
 
+test "a remedy that kills the service hasn't worked" {
+  with_web((web, _) => {
+    rotate()
+    keep_writing([web], 13)
+    web.close()
+    wait(1m)
+    expect_report(1, ["web: stopped writing", "reload: no switch seen"])
+
+    web.open("/log/web.log")
+    keep_writing([web], 31)
+    expect_report(0, ["web: ok", "reload: no switch seen"])
+  })
+}
+
+test "a switch that comes after the last remedy's time isn't put down to it" {
+  with_web((web, _) => {
+    rotate()
+    keep_writing([web], 70)
+    web.open("/log/web.log")
+    wait(15s)
+    expect_report(0, ["web: ok", "Z: switched\n", "reload: didn't help", "restart: didn't help"])
+  })
+}
+
+test "the next rotation doesn't take away a remedy's credit" {
+  with_pid_file([reload], hold: 2m, scene: () => {
+    web = start_web()
+    _ = start_watcher()
+    rotate()
+    keep_writing([web], 13)
+    web.open("/log/web.log")
+    keep_writing([web], 115)
+    rotate(generation: 2)
+    keep_writing([web], 9)
+    expect results() == ["switched, reload: worked", "left behind"]
+    keep_writing([web], 4)
+    web.open("/log/web.log")
+    keep_writing([web], 150)
+    expect results() == ["switched, reload: worked", "switched, reload: worked"]
+  })
+}
+
+test "a switched rotation stays so if its file is removed while the watcher is down" {
+  with_pid_file([reload], scene: () => {
+    web = start_web()
+    watcher = start_watcher()
+    rotate()
+    keep_writing([web], 13)
+    web.open("/log/web.log")
+    keep_writing([web], 20)
+    _ = with_watcher_down(watcher, meanwhile: () => delete("/log/web.log.1"))
+    expect results() == ["switched, reload: worked"]
+  })
+}
+
+test "a command that fails after the switch doesn't rewrite the result" {
+  with_pid_file([reload], scene: () => {
+    Exec.register("reload", Script { steps: [:sleep(30s)], code: 1 })
+    web = start_web()
+    _ = start_watcher()
+    rotate()
+    keep_writing([web], 13)
+    web.open("/log/web.log")
+    keep_writing([web], 20)
+    expect results() == ["switched, reload: worked"]
+    keep_writing([web], 20)
+    expect results() == ["switched, reload: worked"]
+  })
+}
+
+test "a rotation that was mended by hand doesn't gain the next one's remedy" {
+  with_pid_file([reload], scene: () => {
+    web = start_web()
+    watcher = start_watcher()
+    rotate()
+    keep_writing([web], 50)
+    web.open("/log/web.log")
+    keep_writing([web], 60)
+    rotate(generation: 2)
+    keep_writing([web], 13)
+    web.open("/log/web.log")
+    keep_writing([web], 40)
+    expected: List<Text> = ["switched, reload: didn't help", "switched, reload: worked"]
+    expect results() == expected
+    _ = restart_watcher(watcher, :term)
+    keep_writing([web], 40)
+    expect results() == expected
+  })
+}
+
+test "a command isn't shown as running for good, if its rotation is over first" {
+  with_pid_file([reload], scene: () => {
+    Exec.register("reload", Script { steps: [:sleep(30s)] })
+    web = start_web()
+    _ = start_watcher()
+    rotate()
+    keep_writing([web], 13)
+    expect results() == ["left behind, reload: running"]
+    move("/log/web.log.1", "/log/web.log")
+    wait(1m)
+    expect results()[0] == "restored, reload: no switch seen"
+  })
+}
+
+// In the rest, the web log brings on a remedy, which also counts for the error log's old file. That
+// may have any amount of its grace left. Their times are in seconds.
 const grace = 60
 const wait_length = 20
 

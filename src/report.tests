@@ -1,21 +1,11 @@
-import exec { Script }
-import server/scenarios { CommandResult, set_disk_fault, wait, write_file }
+import server/scenarios { CommandResult, set_disk_fault, wait }
 import ./ship {
-  Descriptor, append_note, delete, expect_report, keep_writing, move, open_error_log, reload,
-  rescued, restart, restart_watcher, results, rotate, run_report, saved_log, start_watcher,
-  start_web, with_pid_file, with_remedies, with_watcher_down,
+  append_note, delete, expect_report, keep_writing, open_error_log, reload, rescued, restart,
+  restart_watcher, results, rotate, run_report, saved_log, start_watcher, start_web, with_pid_file,
+  with_remedies, with_web,
 }
 
 with scenarios
-
-// The web service has both of its logs open, and the watcher is running.
-fn with_web(scene: fn(Descriptor, Descriptor)) {
-  with_remedies(() => {
-    (web, errors) = (start_web(), open_error_log())
-    _ = start_watcher()
-    scene(web, errors)
-  })
-}
 
 test "the report shows which remedy worked" {
   with_web((web, _) => {
@@ -67,30 +57,6 @@ test "so is one that has reopened only one of its logs" {
   })
 }
 
-test "a remedy that kills the service hasn't worked" {
-  with_web((web, _) => {
-    rotate()
-    keep_writing([web], 13)
-    web.close()
-    wait(1m)
-    expect_report(1, ["web: stopped writing", "reload: no switch seen"])
-
-    web.open("/log/web.log")
-    keep_writing([web], 31)
-    expect_report(0, ["web: ok", "reload: no switch seen"])
-  })
-}
-
-test "a switch that comes after the last remedy's time isn't put down to it" {
-  with_web((web, _) => {
-    rotate()
-    keep_writing([web], 70)
-    web.open("/log/web.log")
-    wait(15s)
-    expect_report(0, ["web: ok", "Z: switched\n", "reload: didn't help", "restart: didn't help"])
-  })
-}
-
 test "a quiet service needs no attention, and a missing log does" {
   with_web((_, errors) => {
     rotate()
@@ -115,52 +81,6 @@ test "the report says when it's out of date" {
   })
 }
 
-test "the next rotation doesn't take away a remedy's credit" {
-  with_pid_file([reload], hold: 2m, scene: () => {
-    web = start_web()
-    _ = start_watcher()
-    rotate()
-    keep_writing([web], 13)
-    web.open("/log/web.log")
-    keep_writing([web], 115)
-    rotate(generation: 2)
-    keep_writing([web], 9)
-    expect results() == ["switched, reload: worked", "left behind"]
-    keep_writing([web], 4)
-    web.open("/log/web.log")
-    keep_writing([web], 150)
-    expect results() == ["switched, reload: worked", "switched, reload: worked"]
-  })
-}
-
-test "a switched rotation stays so if its file is removed while the watcher is down" {
-  with_pid_file([reload], scene: () => {
-    web = start_web()
-    watcher = start_watcher()
-    rotate()
-    keep_writing([web], 13)
-    web.open("/log/web.log")
-    keep_writing([web], 20)
-    _ = with_watcher_down(watcher, meanwhile: () => delete("/log/web.log.1"))
-    expect results() == ["switched, reload: worked"]
-  })
-}
-
-test "a command that fails after the switch doesn't rewrite the result" {
-  with_pid_file([reload], scene: () => {
-    Exec.register("reload", Script { steps: [:sleep(30s)], code: 1 })
-    web = start_web()
-    _ = start_watcher()
-    rotate()
-    keep_writing([web], 13)
-    web.open("/log/web.log")
-    keep_writing([web], 20)
-    expect results() == ["switched, reload: worked"]
-    keep_writing([web], 20)
-    expect results() == ["switched, reload: worked"]
-  })
-}
-
 test "a log's earlier switch doesn't make a service partly switched at the next rotation" {
   with_web((web, errors) => {
     delete("/proc/1")
@@ -171,64 +91,6 @@ test "a log's earlier switch doesn't make a service partly switched at the next 
     rotate("/log/error.log")
     keep_writing([web, errors], 5)
     expect_report(1, ["web: left behind", "Z: switched\n"])
-  })
-}
-
-test "a service that a remedy has killed has stopped writing, until its log is written to" {
-  with_pid_file([restart], hold: each(20s, 24h), scene: () => {
-    web = start_web()
-    _ = start_watcher()
-    rotate()
-    keep_writing([web], 13)
-    web.close()
-    wait(1m)
-    expect_report(1, ["web: stopped writing"])
-    expect results() == ["stopped, restart: no switch seen"]
-
-    rotate(generation: 2)
-    wait(80s)
-    expect_report(1, ["web: stopped writing"])
-
-    web.open("/log/web.log")
-    keep_writing([web], 2)
-    expect_report(0, ["web: ok"])
-    expect results()[0] == "stopped, restart: no switch seen"
-  })
-}
-
-test "a service that comes back within its remedy's time isn't silenced, even if it's quiet" {
-  with_web((web, _) => {
-    rotate()
-    keep_writing([web], 13)
-    web.close()
-    wait(11s)
-    expect_report(1, ["web: stopped writing"])
-    web.open("/log/web.log")
-    wait(1m)
-    expect_report(0, ["web: ok", "reload: worked"])
-  })
-}
-
-test "nor is one that wrote to its new log just before that was rotated too" {
-  with_web((web, _) => {
-    rotate()
-    keep_writing([web], 13)
-    web.open("/log/web.log")
-    keep_writing([web], 1)
-    rotate(generation: 2)
-    wait(1m)
-    expect_report(0, ["web: quiet"])
-  })
-}
-
-test "what a new log starts with, during a remedy's time, isn't a sign of life" {
-  with_web((web, _) => {
-    delete("/log/web.log")
-    keep_writing([web], 13)
-    web.close()
-    write_file("/log/web.log", "a header\n")
-    wait(1m)
-    expect_report(1, ["web: stopped writing"])
   })
 }
 
@@ -252,26 +114,6 @@ test "a service that's mended by hand has switched, and its old file is still he
   })
 }
 
-test "a rotation that was mended by hand doesn't gain the next one's remedy" {
-  with_pid_file([reload], scene: () => {
-    web = start_web()
-    watcher = start_watcher()
-    rotate()
-    keep_writing([web], 50)
-    web.open("/log/web.log")
-    keep_writing([web], 60)
-    rotate(generation: 2)
-    keep_writing([web], 13)
-    web.open("/log/web.log")
-    keep_writing([web], 40)
-    expected: List<Text> = ["switched, reload: didn't help", "switched, reload: worked"]
-    expect results() == expected
-    _ = restart_watcher(watcher, :term)
-    keep_writing([web], 40)
-    expect results() == expected
-  })
-}
-
 test "a service that can't be inspected is only quiet, even if it once could be" {
   with_pid_file([restart], scene: () => {
     (web, is_seen_at_first) = (start_web(), each(false, true))
@@ -287,37 +129,6 @@ test "a service that can't be inspected is only quiet, even if it once could be"
   })
 }
 
-test "a line that comes just before a rotation ends the silence too" {
-  with_web((web, _) => {
-    rotate()
-    keep_writing([web], 13)
-    web.close()
-    wait(1m)
-    web.open("/log/web.log")
-    web.write("back\n")
-    rotate(generation: 2)
-    web.open("/log/web.log")
-    wait(15s)
-    expect_report(0, ["web: ok"])
-  })
-}
-
-test "a partly switched service's dying lines don't pass for a switch" {
-  with_pid_file([restart], sees_all: each(false, true), scene: () => {
-    (web, worker) = (start_web(100), start_web(101))
-    watcher = start_watcher()
-    rotate()
-    web.open("/log/web.log")
-    keep_writing([web, worker], 13)
-    for process in [web, worker] { process.close() }
-    if each(false, true) { _ = restart_watcher(watcher) }
-
-    wait(1m)
-    expect results() == ["stopped, restart: no switch seen"]
-    expect_report(1, ["web: stopped writing"])
-  })
-}
-
 test "a restart doesn't take a pause in a hidden writer's lines for a switch" {
   with_pid_file([reload], scene: () => {
     (web, worker) = (start_web(100), start_web(101))
@@ -329,20 +140,6 @@ test "a restart doesn't take a pause in a hidden writer's lines for a switch" {
     keep_writing([web, worker], 14)
     _ = restart_watcher(watcher)
     expect results() == ["partly switched, reload: no switch seen"]
-  })
-}
-
-test "a command isn't shown as running for good, if its rotation is over first" {
-  with_pid_file([reload], scene: () => {
-    Exec.register("reload", Script { steps: [:sleep(30s)] })
-    web = start_web()
-    _ = start_watcher()
-    rotate()
-    keep_writing([web], 13)
-    expect results() == ["left behind, reload: running"]
-    move("/log/web.log.1", "/log/web.log")
-    wait(1m)
-    expect results()[0] == "restored, reload: no switch seen"
   })
 }
 

@@ -90,6 +90,15 @@ pub fn with_remedies(scene: fn()) {
   with_commands([web_service(remedies, has_error_log: true)], scene: scene)
 }
 
+// It has both of them open, and the watcher is running.
+pub fn with_web(scene: fn(Descriptor, Descriptor)) {
+  with_remedies(() => {
+    (web, errors) = (start_web(), open_error_log())
+    _ = start_watcher()
+    scene(web, errors)
+  })
+}
+
 // The web service is process 100. Some process can't be inspected, unless the test says otherwise.
 pub fn with_pid_file(
   remedies: [Remedy],

@@ -1,13 +1,103 @@
-// Draws what happens to a service's two logs from the moment of a remedy that kills it.
+// Tries what raises the "stopped writing" alarm, and what ends it.
 import server/scenarios { HostProcess, wait, write_file }
 import ./ship {
   Descriptor, append_note, delete, error_descriptor, exists, expect_report, keep_writing, move,
-  open_error_log, restart, restart_watcher, rotate, run_report, saved_log, saved_state,
-  start_watcher, with_pid_file, with_watcher_down,
+  open_error_log, restart, restart_watcher, results, rotate, run_report, saved_log, saved_state,
+  start_watcher, start_web, with_pid_file, with_watcher_down, with_web,
 }
 
 with scenarios
 
+test "a service that a remedy has killed has stopped writing, until its log is written to" {
+  with_pid_file([restart], hold: each(20s, 24h), scene: () => {
+    web = start_web()
+    _ = start_watcher()
+    rotate()
+    keep_writing([web], 13)
+    web.close()
+    wait(1m)
+    expect_report(1, ["web: stopped writing"])
+    expect results() == ["stopped, restart: no switch seen"]
+
+    rotate(generation: 2)
+    wait(80s)
+    expect_report(1, ["web: stopped writing"])
+
+    web.open("/log/web.log")
+    keep_writing([web], 2)
+    expect_report(0, ["web: ok"])
+    expect results()[0] == "stopped, restart: no switch seen"
+  })
+}
+
+test "a service that comes back within its remedy's time isn't silenced, even if it's quiet" {
+  with_web((web, _) => {
+    rotate()
+    keep_writing([web], 13)
+    web.close()
+    wait(11s)
+    expect_report(1, ["web: stopped writing"])
+    web.open("/log/web.log")
+    wait(1m)
+    expect_report(0, ["web: ok", "reload: worked"])
+  })
+}
+
+test "nor is one that wrote to its new log just before that was rotated too" {
+  with_web((web, _) => {
+    rotate()
+    keep_writing([web], 13)
+    web.open("/log/web.log")
+    keep_writing([web], 1)
+    rotate(generation: 2)
+    wait(1m)
+    expect_report(0, ["web: quiet"])
+  })
+}
+
+test "what a new log starts with, during a remedy's time, isn't a sign of life" {
+  with_web((web, _) => {
+    delete("/log/web.log")
+    keep_writing([web], 13)
+    web.close()
+    write_file("/log/web.log", "a header\n")
+    wait(1m)
+    expect_report(1, ["web: stopped writing"])
+  })
+}
+
+test "a line that comes just before a rotation ends the silence too" {
+  with_web((web, _) => {
+    rotate()
+    keep_writing([web], 13)
+    web.close()
+    wait(1m)
+    web.open("/log/web.log")
+    web.write("back\n")
+    rotate(generation: 2)
+    web.open("/log/web.log")
+    wait(15s)
+    expect_report(0, ["web: ok"])
+  })
+}
+
+test "a partly switched service's dying lines don't pass for a switch" {
+  with_pid_file([restart], sees_all: each(false, true), scene: () => {
+    (web, worker) = (start_web(100), start_web(101))
+    watcher = start_watcher()
+    rotate()
+    web.open("/log/web.log")
+    keep_writing([web, worker], 13)
+    for process in [web, worker] { process.close() }
+    if each(false, true) { _ = restart_watcher(watcher) }
+
+    wait(1m)
+    expect results() == ["stopped, restart: no switch seen"]
+    expect_report(1, ["web: stopped writing"])
+  })
+}
+
+// The rest draw what happens to a service's two logs from the moment of a remedy that kills it.
 table LogName | path: Path       | first_rotation: Path {
   web         | "/log/web.log"   | "/log/web.log.1"
   errors      | "/log/error.log" | "/log/error.log.1"
