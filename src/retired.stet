@@ -10,7 +10,7 @@ import ./rescue { Rescue }
 import ./sighting { Whereabouts }
 import ./silence
 import ./standing { OldFile, Standing }
-import ./state { Attempt, Episode, StateFolder }
+import ./state { Attempt, Episode, News, StateFolder }
 
 // A longer backlog takes several rounds, so that it doesn't hold up the other logs.
 const batch_size = 16 << 20
@@ -73,14 +73,14 @@ pub type Retired {
       and @episode.old_writers == old @episode.old_writers
   }
   // Only a write, a switch or the service's return ends an alarm, or the chance of one.
-  claim every method except [note_log_write, note_reopened] {
-    @episode.standing is :switched
-      or ((@episode.silence.is_alarming or not old @episode.silence.is_alarming)
-        and (@episode.silence is not :absent or old @episode.silence is :absent))
-  }
-  claim every method except [note_log_write, note_reopened] {
-    if old @episode.silence is :confirmed { @episode.silence is :confirmed }
-  }
+  claim every method except [note] { keeps_alarm(old @episode, @episode) }
+
+spec fn keeps_alarm(before: Episode, after: Episode) -> Bool {
+  (after.standing is :switched
+      or ((after.silence.is_alarming or not before.silence.is_alarming)
+        and (after.silence is not :absent or before.silence is :absent)))
+    and if before.silence is :confirmed { after.silence is :confirmed }
+}
 
 // Returns a name that sorts by time, and that no other retired file gets.
 pub fn rescue_name(service: Str, log: Path, file: Identity) -> Text {
@@ -268,8 +268,11 @@ pub fn Retired.note_attempt(edit self, attempt: Attempt, until: MonotonicTime) {
   @ladder.note_remedy(attempt.step, until)
 }
 
-pub fn Retired.note_outcome(edit self, failure: Text?, wait_end: MonotonicTime) {
-  claim if old @episode.attempts.last() is some(attempt) and attempt.is_running {
+pub fn Retired.note(edit self, news: News) {
+  claim news.may_end_alarm() or keeps_alarm(old @episode, @episode)
+  claim if news is :remedy_ended(failure, wait_end)
+      and old @episode.attempts.last() is some(attempt)
+      and attempt.is_running {
     @wait_end == wait_end
       and @episode.attempts.last()?.failure
         == if @episode.is_settled() { attempt.failure } else { failure }
@@ -277,11 +280,12 @@ pub fn Retired.note_outcome(edit self, failure: Text?, wait_end: MonotonicTime) 
     @wait_end == old @wait_end
   }
 
-  if @episode.attempts.last()?.is_running == true { @wait_end = wait_end }
-  @episode.note_outcome(failure)
-}
+  if news is :remedy_ended(_, wait_end) and @episode.attempts.last()?.is_running == true {
+    @wait_end = wait_end
+  }
 
-pub fn Retired.end_vigil(edit self, has_died: Bool) { @episode.end_vigil(has_died) }
+  @episode.note(news)
+}
 
 // Puts a resumed file back on the step that it had reached, apart from remedies that the config has
 // changed. How much of its time a remedy has had isn't known, so it gets all of it again. Returns
@@ -362,19 +366,9 @@ spec fn Retired.is_awaiting_sign_of_life(self) -> Bool {
 }
 
 fn Retired.await_sign_of_life(edit self) {
-  (@episode.has_new_grown, @episode.has_written_elsewhere) = (false, false)
-  @episode.silence = @episode.silence.after_remedy()
+  @episode.has_new_grown = false
+  silence.note_remedy(edit @episode)
 }
-
-pub fn Retired.note_log_write(edit self, is_start_of_file: Bool) {
-  @episode.note_log_write(is_start_of_file)
-}
-
-pub fn Retired.note_service_write(edit self, is_start_of_file: Bool) {
-  @episode.note_service_write(is_start_of_file)
-}
-
-pub fn Retired.note_reopened(edit self) { @episode.note_reopened() }
 
 pub fn Retired.note_census(edit self, census: Census, successor: Identity?) {
   claim @has_had_census
@@ -480,8 +474,7 @@ pub fn Retired.judge(edit self) {
   if has_stopped or (is_wait_over and @is_without_service()) { @episode.was_left_stopped = true }
   is_decided = has_stopped or @episode.standing is :switched
   if is_decided and @is_drained() { @episode.ended_at = Clock.now() }
-  @episode.silence =
-    silence.after_judging(@episode.silence, @episode.standing, @episode.ended_at is not none)
+  silence.note_judgment(edit @episode)
 }
 
 // Strangers can keep a rotation from reading as stopped.

@@ -6,7 +6,7 @@ import time
 import ./held { Extent, Identity }
 import ./rescue { Progress }
 import ./sighting { Sighting }
-import ./silence { Silence }
+import ./silence { Silence, Write }
 import ./standing { Standing }
 
 // A watcher saves at least this often. The sizes of healthy logs are only saved then, so if it's
@@ -104,8 +104,9 @@ pub data Episode is Json {
   last_growth: Moment? = none,
   has_new_grown: Bool = false,
   attempts: List<Attempt> = [],
+  // These two are the "stopped writing" alarm, whose rules are in silence.stet. The second says
+  // whether another of the service's logs has been written to since it was raised.
   silence: Silence = :absent,
-  // Whether another of the service's logs has been written to since the alarm was raised.
   has_written_elsewhere: Bool = false,
   // Whether the service had stopped when its last remedy's time was up.
   was_left_stopped: Bool = false,
@@ -133,55 +134,48 @@ pub fn Episode.is_over(self, limit: Int?) -> Bool {
   @is_deleted and @progress.extent.size > (limit else return false)
 }
 
-pub fn Episode.note_log_write(edit self, is_start_of_file: Bool) {
-  @silence = @silence.after_write(is_start_of_file)
-}
+// What a log passes on to all of its rotations, whether or not their files are still held.
+pub type News =
+  | log_write(Write)
+  // This one is to any of the service's logs.
+  | service_write(Write)
+  // The service is seen with the log's current file open.
+  | reopened
+  | remedy_ended(failure: Text?, wait_end: MonotonicTime)
+  | vigil_ended(has_died: Bool)
 
-// The write may be to any of the service's logs. One to this log has ended the alarm already.
-pub fn Episode.note_service_write(edit self, is_start_of_file: Bool) {
-  if @silence.is_alarming and @silence.after_write(is_start_of_file) is :absent {
-    @has_written_elsewhere = true
+pub spec fn News.may_end_alarm(self) -> Bool { self is :log_write(_) | :reopened }
+
+pub fn Episode.note(edit self, news: News) {
+  claim before silence.note_log_write(_, _) { news is :log_write(_) }
+  claim before silence.note_reopened(_) { news is :reopened }
+
+  // A command that has killed the service raises the alarm, even if the rotation had switched.
+  claim if news is :vigil_ended(has_died) {
+    @silence
+      == if has_died and any attempt in old @attempts { attempt.is_under_vigil } {
+        :confirmed
+      } else {
+        old @silence
+      }
   }
-}
-
-// Whether its alarm ends as soon as the service is seen with the log open.
-pub fn Episode.awaits_reopening(self) -> Bool { @silence.is_alarming and @has_written_elsewhere }
-
-pub fn Episode.note_reopened(edit self) {
-  claim self
-    == if old @silence is :suspected | :confirmed and old @has_written_elsewhere {
-      Episode { ..old self, silence: :absent }
-    } else {
-      old self
-    }
-
-  if @awaits_reopening() { @silence = :absent }
-}
-
-pub fn Episode.note_outcome(edit self, failure: Text?) {
-  is_settled = @is_settled()
-  if edit @attempts.last() is some(attempt) and attempt.is_running {
-    attempt.is_running = false
-    if not is_settled { attempt.failure = failure }
-  }
-}
-
-// A command that has killed the service raises the alarm, even if the rotation had switched.
-pub fn Episode.end_vigil(edit self, has_died: Bool) {
-  claim @silence
-    == if has_died and any attempt in old @attempts { attempt.is_under_vigil } {
-      :confirmed
-    } else {
-      old @silence
-    }
 
   claim if old @is_settled() { @was_left_stopped == old @was_left_stopped }
 
-  if not @attempts.any(attempt => attempt.is_under_vigil) { return }
-  for edit attempt in @attempts { attempt.is_under_vigil = false }
-  if not has_died { return }
-  (@silence, @has_written_elsewhere) = (:confirmed, false)
-  if not @is_settled() { @was_left_stopped = true }
+  is_settled = @is_settled()
+  match news {
+    :log_write(write) => silence.note_log_write(edit self, write)
+    :service_write(write) => silence.note_service_write(edit self, write)
+    :reopened => silence.note_reopened(edit self)
+    :remedy_ended(failure, _) => if edit @attempts.last() is some(attempt) and attempt.is_running {
+      attempt.is_running = false
+      if not is_settled { attempt.failure = failure }
+    }
+    :vigil_ended(has_died) => {
+      was_killed = silence.end_vigil(edit self, has_died)
+      if was_killed and not is_settled { @was_left_stopped = true }
+    }
+  }
 }
 
 // Returns the last record of a file that's been lost or restored. `has_writer` says whether anyone
@@ -194,8 +188,9 @@ pub fn Episode.cut_short(self, standing: Standing, has_writer: Bool) -> Episode 
   }
 
   if @is_settled() { return self }
-  is_service_seen = has_writer and not @sighting.is_missing
-  Episode { ..self, standing, silence: @silence.after_cut_short(is_service_seen) }
+  var ended = Episode { ..self, standing }
+  silence.note_cut_short(edit ended, has_writer)
+  ended
 }
 
 // A remedy that a service was given while it had a retired file open.

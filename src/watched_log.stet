@@ -11,7 +11,8 @@ import ./rescue { Progress, Rescue }
 import ./retired { Retired, Timing }
 import ./search { OldFile }
 import ./sighting { Whereabouts }
-import ./state { Episode, LiveRecord, LogRecord, State, StateFolder }
+import ./silence { Write }
+import ./state { Episode, LiveRecord, LogRecord, News, State, StateFolder }
 
 const max_past_episodes = 10
 
@@ -34,15 +35,13 @@ pub type WatchedLog {
   // Once a rotation is over, nothing but a write to the log or the service's return ends its alarm.
   claim every method {
     if has_alarm(old @past) {
-      has_alarm(@past) or Episode.note_log_write called or Episode.note_reopened called
+      has_alarm(@past) or any Episode.note(_, news) returned _ { news.may_end_alarm() }
     }
   }
 
 // `extent` is from the latest time that the file was known to have the log's name. `writers` is
 // only kept up while there's a retired file.
 type Live { held: Held, extent: Extent, last_growth: Moment? = none, writers: List<Int> = [] }
-
-pub data Write { is_start_of_file: Bool }
 
 pub fn WatchedLog.new(service: Str, path: Path, timing: Timing) -> WatchedLog {
   WatchedLog { service, path, timing }
@@ -222,31 +221,35 @@ fn WatchedLog.set_new_grown(edit self, has_grown: Bool) {
   for edit file in @retired { file.set_new_grown(has_grown) }
 }
 
-fn WatchedLog.note_write(edit self, is_start_of_file: Bool) {
-  for edit file in @retired { file.note_log_write(is_start_of_file) }
-  for edit episode in @past { episode.note_log_write(is_start_of_file) }
-  @writes.push(Write { is_start_of_file })
+pub fn WatchedLog.note(edit self, news: News) {
+  claim before Episode.note(_, passed_on) { passed_on == news }
+
+  for edit file in @retired { file.note(news) }
+  for edit episode in @past { episode.note(news) }
 }
 
-pub fn WatchedLog.note_service_write(edit self, is_start_of_file: Bool) {
-  for edit file in @retired { file.note_service_write(is_start_of_file) }
-  for edit episode in @past { episode.note_service_write(is_start_of_file) }
+fn WatchedLog.note_write(edit self, is_start_of_file: Bool) {
+  claim before WatchedLog.note(_, news) { news is :log_write(_) }
+
+  write = Write { is_start_of_file }
+  @note(:log_write(write))
+  @writes.push(write)
 }
 
 // Returns the live file, if an alarm ends once the service is seen with that open.
 pub fn WatchedLog.file_to_reopen(self) -> Identity? {
-  is_awaited =
-    @past.any(old => old.awaits_reopening()) or @retired.any(old => old.episode.awaits_reopening())
+  is_awaited = @past.any(old => silence.awaits_reopening(old))
+    or @retired.any(old => silence.awaits_reopening(old.episode))
   if is_awaited { @live_file() } else { none }
 }
 
 // `in_use` has the files that the service is seen to have open.
 pub fn WatchedLog.end_alarms_if_reopened(edit self, in_use: [Identity]) {
-  claim before Episode.note_reopened(_) { old @live_file() is some(live) and in_use.has(live) }
+  claim before WatchedLog.note(_, news) {
+    news is :reopened and old @live_file() is some(live) and in_use.has(live)
+  }
 
-  if not (@file_to_reopen() is some(live) and in_use.has(live)) { return }
-  for edit file in @retired { file.note_reopened() }
-  for edit episode in @past { episode.note_reopened() }
+  if @file_to_reopen() is some(live) and in_use.has(live) { @note(:reopened) }
 }
 
 // Notes what has been written to the live file since the latest look.
@@ -257,16 +260,6 @@ pub fn WatchedLog.catch_up(edit self) {
 
 // Returns the rotations that are in the report.
 pub fn WatchedLog.episodes(self) -> List<Episode> { @past + @retired.map(old => old.record()) }
-
-pub fn WatchedLog.note_outcome(edit self, failure: Text?, wait_end: MonotonicTime) {
-  for edit file in @retired { file.note_outcome(failure, wait_end) }
-  for edit episode in @past { episode.note_outcome(failure) }
-}
-
-pub fn WatchedLog.end_vigil(edit self, has_died: Bool) {
-  for edit file in @retired { file.end_vigil(has_died) }
-  for edit episode in @past { episode.end_vigil(has_died) }
-}
 
 fn WatchedLog.retire_live(edit self, folder: StateFolder) {
   claim before Rescue.begin(_, last_live, _) { last_live == old @live?.extent }

@@ -8,8 +8,9 @@ import ./ladder
 import ./recovery { Recovered }
 import ./remedy { Job, Outcome }
 import ./retired { Retired, Timing }
-import ./state { Attempt, State, StateFolder }
-import ./watched_log { WatchedLog, Write }
+import ./silence { Vigil, Write }
+import ./state { Attempt, News, State, StateFolder }
+import ./watched_log { WatchedLog }
 
 pub type WatchedService {
   pub readonly config: Service,
@@ -24,9 +25,6 @@ pub type WatchedService {
   claim every method { identical(@config, old @config) }
 
 type Running { job: Job, step: Size }
-
-// A command's wait. Unless a log is written to in it, the service is looked for at its end.
-data Vigil { from: MonotonicTime, until: MonotonicTime }
 
 pub fn WatchedService.new(service: Service, hold: Duration) -> WatchedService {
   claim identical(result.config, service)
@@ -87,9 +85,9 @@ pub fn WatchedService.collect_writes(edit self) {
   var writes = List<Write>()
   for edit log in @logs { writes += replace(edit log.writes, []) }
   if writes.is_empty() { return }
-  is_start_of_file = writes.all(write => write.is_start_of_file)
-  for edit log in @logs { log.note_service_write(is_start_of_file) }
-  if not is_start_of_file and @vigil is some(vigil) and Clock.monotonic() >= vigil.from {
+  write = Write { is_start_of_file: writes.all(each => each.is_start_of_file) }
+  @tell_logs(:service_write(write))
+  if @vigil is some(vigil) and vigil.is_ended_by(write, Clock.monotonic()) {
     @end_vigil(has_died: false)
   }
 }
@@ -108,7 +106,15 @@ pub fn WatchedService.keep_vigil(edit self) {
 
 fn WatchedService.end_vigil(edit self, has_died: Bool) {
   @vigil = none
-  for edit log in @logs { log.end_vigil(has_died) }
+  @tell_logs(:vigil_ended(has_died))
+}
+
+// Only a log itself can say that it has been written to or reopened.
+fn WatchedService.tell_logs(edit self, news: News) {
+  proved require not news.may_end_alarm()
+  claim before WatchedLog.note(_, passed_on) { passed_on == news }
+
+  for edit log in @logs { log.note(news) }
 }
 
 // A remedy is the whole service's, so its other files wait for it too.
@@ -432,14 +438,16 @@ fn overdue_files(logs: [WatchedLog]) -> List<Identity> {
 }
 
 fn WatchedService.note_outcome(edit self, step: Size, outcome: Outcome) {
-  claim before Retired.note_outcome(_, _, wait_end) { wait_end == old @busy_until }
+  claim before Retired.note(_, news) {
+    if news is :remedy_ended(_, wait_end) { wait_end == old @busy_until }
+  }
 
   failure: Text? = if outcome is :failed(reason) { reason } else { none }
   if failure is some(reason) {
     events.announce(@config.name, "{@config.remedies[step].name()} failed: {reason}")
   }
 
-  for edit log in @logs { log.note_outcome(failure, @busy_until) }
+  @tell_logs(:remedy_ended(failure, @busy_until))
   if not @needs_vigil(step) { return }
   @catch_up()
   @vigil = Vigil { from: Clock.monotonic(), until: @busy_until }

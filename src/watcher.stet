@@ -11,6 +11,7 @@ import ./remedy
 import ./rescue
 import ./retired { Retired }
 import ./search { Search }
+import ./silence
 import ./state { Episode, LogRecord, State, StateFolder, save_period }
 import ./watched_log { WatchedLog }
 import ./watched_service { WatchedService }
@@ -57,13 +58,16 @@ pub fn run(config: Config, folder: StateFolder, stop: sockets.SignalQueue) -> Bo
     WatchedLog.retire_live,
     WatchedLog.open_successor,
   ]
-  claim never uses state.Episode.note_log_write except [
-    WatchedLog.follow_live,
-    WatchedLog.retire_live,
-  ]
+  claim never uses WatchedLog.note_write except [WatchedLog.follow_live, WatchedLog.retire_live]
 
-  // Nor that the service is back on one.
-  claim never uses state.Episode.note_reopened except [WatchedLog.end_alarms_if_reopened]
+  // News that ends an alarm only comes from such a write, or from the service's return to the log.
+  claim never uses silence.note_log_write except [WatchedLog.note]
+  claim never uses silence.note_reopened except [WatchedLog.note]
+  claim never uses WatchedLog.note except [
+    WatchedLog.note_write,
+    WatchedLog.end_alarms_if_reopened,
+    WatchedService.tell_logs,
+  ]
 
   services = config.services.map(service => WatchedService.new(service, config.hold.length))
   var watcher = Watcher { poll: config.poll.length, folder, services }
