@@ -6,6 +6,7 @@ import ./config { ByteCount, Remedy }
 import ./events
 import ./held { Extent, Held, Identity }
 import ./ladder { Ladder, Look }
+import ./replay
 import ./rescue { Rescue }
 import ./sighting { Whereabouts }
 import ./silence
@@ -288,10 +289,11 @@ pub fn Retired.note(edit self, news: News) {
 }
 
 // Puts a resumed file back on the step that it had reached, apart from remedies that the config has
-// changed. How much of its time a remedy has had isn't known, so it gets all of it again. Returns
-// when that's up.
+// changed. Returns when their time is up.
 pub fn Retired.replay_attempts(edit self, remedies: [Remedy], now: MonotonicTime) -> MonotonicTime {
-  claim every attempt in old @episode.attempts { has_time_again(attempt, remedies, now, result) }
+  claim every attempt in old @episode.attempts {
+    replay.has_time_again(attempt, remedies, now, result)
+  }
 
   // The next restart will find as much to give back.
   claim @episode.attempts.size == old @episode.attempts.size
@@ -306,44 +308,21 @@ pub fn Retired.replay_attempts(edit self, remedies: [Remedy], now: MonotonicTime
   // No remedy is passed over unless it's on record.
   claim every step in old @ladder.next_step..@ladder.next_step {
     any attempt in old @episode.attempts {
-      attempt.step == step and is_in_config(attempt, remedies)
+      attempt.step == step and replay.is_in_config(attempt, remedies)
     }
   }
 
   var until = now
   for edit attempt in @episode.attempts {
     if attempt.is_running { (attempt.is_running, attempt.is_end_unseen) = (false, true) }
-    if remedies.get(attempt.step) is some(remedy) and remedy.name() == attempt.remedy {
-      may_be_running = attempt.is_end_unseen and not attempt.was_outlasted
-      time_to_end = if may_be_running { remedy.timeout.length } else { 0s }
-      @wait_end = now + time_to_end + remedy.wait.length
+    if replay.wait_end(attempt, remedies, now) is some(end) {
+      @wait_end = end
       until = max(until, @wait_end)
       @ladder.note_remedy(attempt.step, until)
     }
   }
 
   until
-}
-
-spec fn is_in_config(attempt: Attempt, remedies: [Remedy]) -> Bool {
-  attempt.step < remedies.size and remedies[attempt.step].name() == attempt.remedy
-}
-
-// Whether `until` leaves the remedy all of its wait, and before that all of its timeout if its
-// command may be running.
-pub spec fn has_time_again(
-  attempt: Attempt,
-  remedies: [Remedy],
-  now: MonotonicTime,
-  until: MonotonicTime,
-) -> Bool {
-  if is_in_config(attempt, remedies) {
-    remedy = remedies[attempt.step]
-    until >= now + remedy.wait.length
-      and if (attempt.is_running or attempt.is_end_unseen) and not attempt.was_outlasted {
-        until >= now + remedy.timeout.length + remedy.wait.length
-      }
-  }
 }
 
 pub fn Retired.set_new_grown(edit self, has_grown: Bool) { @episode.has_new_grown = has_grown }

@@ -7,6 +7,7 @@ import ./held { Identity }
 import ./ladder
 import ./recovery { Recovered }
 import ./remedy { Job, Outcome }
+import ./replay
 import ./retired { Retired, Timing }
 import ./silence { Vigil, Write }
 import ./state { Attempt, News, State, StateFolder }
@@ -71,13 +72,8 @@ fn WatchedService.needs_vigil(self, step: Size) -> Bool {
 fn WatchedService.resume_vigil(edit self) {
   attempts = @logs.flat_map(log => log.episodes().flat_map(episode => copy episode.attempts))
   attempt = attempts.filter(each => each.is_under_vigil).max_by(each => each.at) else return
-  if @config.remedies.get(attempt.step) is some(chosen) and chosen.name() == attempt.remedy {
-    may_be_running = attempt.is_running or attempt.is_end_unseen
-    from = Clock.monotonic() + if may_be_running { chosen.timeout.length } else { 0s }
-    @vigil = Vigil { from, until: from + chosen.wait.length }
-  } else {
-    @end_vigil(has_died: false)
-  }
+  @vigil = replay.vigil(attempt, @config.remedies, Clock.monotonic())
+  if @vigil is none { @end_vigil(has_died: false) }
 }
 
 // Call this before the files are judged.
@@ -132,7 +128,7 @@ fn WatchedService.replay_attempts(edit self, now: MonotonicTime) {
 
 spec fn WatchedService.has_time_again(self, file: Retired, now: MonotonicTime) -> Bool {
   every attempt in file.episode.attempts {
-    retired.has_time_again(attempt, @config.remedies, now, @busy_until)
+    replay.has_time_again(attempt, @config.remedies, now, @busy_until)
   }
 }
 
