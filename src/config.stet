@@ -41,7 +41,7 @@ pub data Remedy is Json {
   timeout: Period = Period { length: 5m },
 } where (signal is none) != (run is none), "needs either signal or run"
 
-// A service's name is also the name of its folder of rescued lines.
+// A service's name begins the names of its rescue files.
 pub type Name = Text where is_name(it), "must be letters, digits and . _ - @, and not start with ."
 pub type ByteCount = Int where it >= 0, "must be a whole number of bytes, from 0"
 pub type CommandLine = List<Text> where not it.is_empty(), "needs a program"

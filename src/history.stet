@@ -36,12 +36,12 @@ pub fn History.begin_rescue(
   claim if succeeds {
     any Held.extent returned extent {
       (every episode in @listed {
-        if is_about(episode, file, extent) { result.passed_over == 0 }
+        if may_be_about(episode, file, extent) { result.passed_over == 0 }
       })
         and every episode in @listed + @unlisted {
-          if is_about(episode, file, extent) {
+          if may_be_about(episode, file, extent) {
             any latest in @listed + @unlisted {
-              is_about(latest, file, extent)
+              may_be_about(latest, file, extent)
                 and latest.retired_at >= episode.retired_at
                 and goes_on_from(latest, extent, result)
             }
@@ -54,15 +54,15 @@ pub fn History.begin_rescue(
   claim if succeeds and backlog is none { result.passed_over == 0 }
   claim if succeeds {
     any Held.extent returned extent {
-      if not any episode in @listed + @unlisted { is_about(episode, file, extent) } {
+      if not any episode in @listed + @unlisted { may_be_about(episode, file, extent) } {
         result.rescue.progress.offset == result.passed_over
       }
     }
   }
 
   extent = file.extent()
-  listed = @listed.filter(episode => is_about(episode, file, extent))
-  episodes = listed + @unlisted.filter(episode => is_about(episode, file, extent))
+  listed = @listed.filter(episode => may_be_about(episode, file, extent))
+  episodes = listed + @unlisted.filter(episode => may_be_about(episode, file, extent))
   earlier = episodes.max_by(episode => episode.retired_at)
   rescue_name: Text = earlier?.rescue_name else new_name
   var rescue = go_on(earlier, file, extent, folder.rescue_file(rescue_name))
@@ -84,9 +84,10 @@ spec fn goes_on_from(episode: Episode, extent: Extent, beginning: Beginning) -> 
   }
 }
 
-// The device isn't compared, since a reboot can renumber it. Without a time of creation, only its
-// first bytes tell a file from a newer one in the same inode.
-fn is_about(episode: Episode, file: Held, extent: Extent) -> Bool {
+// The device isn't compared, since a reboot can renumber it. Without a time of creation, a newer
+// file may have the same inode, so some of the old bytes have to be there. A file that has been cut
+// short or has gained a hole passes, since taking it for a new one would rescue its lines twice.
+fn may_be_about(episode: Episode, file: Held, extent: Extent) -> Bool {
   episode.file.inode == file.identity.inode
     and episode.file.created == file.identity.created
     and (file.identity.created is not none or extent.kept_from(episode.progress.extent) > 0)

@@ -38,7 +38,7 @@ fn find_in_use(wanted: Wanted, census: Census) -> Held? {
   if open_if_same(log, file) is some(found) { return found }
 
   for path in census.writers_of(file).map(writer => writer.descriptor) {
-    if open_if_same(path, file) is some(found) and is_certain(found, extent) { return found }
+    if open_if_same(path, file) is some(found) and is_surely_same(found, extent) { return found }
   }
 
   none
@@ -80,7 +80,8 @@ fn Listings.find(edit self, wanted: Wanted) -> Held? {
   Wanted { log, file, extent } = wanted
   for folder in names_of(log).filter_map(name => name.parent()) {
     for entry in @entries_of(folder).filter(entry => entry.stat.inode == file.inode) {
-      if open_if_same("{folder}/{entry.name}", file) is some(found) and is_certain(found, extent) {
+      if open_if_same("{folder}/{entry.name}", file) is some(found)
+          and is_surely_same(found, extent) {
         return found
       }
     }
@@ -116,8 +117,10 @@ fn open_if_same(path: Path, file: Identity) -> Held? {
   }
 }
 
-// Without a time of creation, only its first bytes tell a file from a newer one in the same inode.
-fn is_certain(found: Held, extent: Extent) -> Bool {
+// Without a time of creation, a newer file may have the same inode, so all of the saved first bytes
+// have to be there. That's stricter than `history.may_be_about`, since this file needn't have an
+// old file's name, and a wrong match would rescue another file's lines.
+fn is_surely_same(found: Held, extent: Extent) -> Bool {
   found.identity.created is not none
     or (not extent.head.is_empty() and found.extent().head.starts_with(extent.head))
 }

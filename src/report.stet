@@ -1,7 +1,7 @@
 // Turns the saved state, and what a scan finds, into reports for the operator.
 import printf
 import time
-import ./search { OldFile }
+import ./search { FoundFile }
 import ./state { Attempt, Episode, LogRecord, State }
 
 // The worst comes first.
@@ -123,13 +123,13 @@ fn is_silent_since_remedy(log: LogRecord) -> Bool {
 
 fn is_stuck_over_limit(log: LogRecord) -> Bool {
   claim result == any episode in log.retired {
-    episode.is_over(log.deleted_limit)
+    episode.is_over_limit(log.deleted_limit)
       and episode.standing is not :switched
       and episode.standing is not :stopped
   }
 
   log.retired.any(
-    old => old.is_over(log.deleted_limit) and old.standing is not :switched | :stopped
+    old => old.is_over_limit(log.deleted_limit) and old.standing is not :switched | :stopped
   )
 }
 
@@ -208,7 +208,7 @@ fn Report.add_episode(edit self, episode: Episode, is_held: Bool, limit: Int?) {
   }
 
   if is_held and episode.is_deleted {
-    excess = if limit is some(size) and episode.is_over(size) {
+    excess = if limit is some(size) and episode.is_over_limit(size) {
       ", over the limit of {size}"
     } else {
       ""
@@ -244,7 +244,7 @@ fn describe_attempt(attempt: Attempt, outcome: Verdict) -> Text {
 }
 
 // Returns the file's line in a scan.
-pub fn describe_old_file(file: OldFile) -> Text {
+pub fn describe_old_file(file: FoundFile) -> Text {
   size = plain_count(file.size, "byte")
   printf.replace_control_chars(
     "{file.service}: {file.description()}: {size}, {describe_writers(file.pids)}"

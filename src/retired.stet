@@ -10,7 +10,7 @@ import ./replay
 import ./rescue { Rescue }
 import ./sighting { Whereabouts }
 import ./silence
-import ./standing { OldFile, Standing }
+import ./standing { Openness, Standing }
 import ./state { Attempt, Episode, News, StateFolder }
 
 // A longer backlog takes several rounds, so that it doesn't hold up the other logs.
@@ -203,7 +203,7 @@ pub fn Retired.is_over_limit(self) -> Bool {
       and @timing.deleted_limit is some(limit)
       and @rescue.progress.extent.size > limit)
 
-  @record().is_over(@timing.deleted_limit)
+  @record().is_over_limit(@timing.deleted_limit)
 }
 
 // If the file is over the limit, its grace ends at `end`. Not if the service has left it, though,
@@ -404,7 +404,7 @@ pub fn Retired.note_whereabouts(edit self, whereabouts: Whereabouts) {
 
 // One census can miss a process that forks and exits while it's being taken, or that writes a last
 // line after the latest look. So it takes two, with no growth between them.
-fn Retired.old_file(self) -> OldFile {
+fn Retired.openness(self) -> Openness {
   if not @has_had_census { return :unknown }
   if not @episode.old_writers.is_empty() { return :open }
   if @empty_censuses < 2 { return :unknown }
@@ -419,7 +419,7 @@ fn Retired.standing(self) -> Standing {
   has_just_grown = @grew_at is some(at) and Clock.monotonic() - at < @timing.grace
   is_new_in_use = @episode.has_new_grown or not @episode.new_writers.is_empty()
   is_growing = @ladder.is_overdue or @has_stray_growth or has_just_grown
-  compared = standing.compare(@old_file(), is_growing, is_new_in_use)
+  compared = standing.compare(@openness(), is_growing, is_new_in_use)
   if @episode.attempts.is_empty() {
     compared
   } else {

@@ -26,7 +26,7 @@ data Place {
 // A file whose folder and name fit a place, or did when it was deleted.
 data Candidate { place: Place, path: Text, is_deleted: Bool, file: Identity, size: Int }
 
-pub type OldFile {
+pub type FoundFile {
   pub readonly service: Text,
   pub readonly log: Text,
   pub readonly path: Text,
@@ -48,7 +48,7 @@ fn warning(take message: Text) -> Problem { Problem { message, is_gap: false } }
 
 pub type Search {
   // These are in the config's order of logs, then by path, then largest first.
-  pub readonly found: List<OldFile>,
+  pub readonly found: List<FoundFile>,
   pub readonly census: Census,
   pub readonly problems: List<Problem>,
   // The inodes of all that have an old file's name, or that the census shows a writer of.
@@ -77,7 +77,7 @@ pub fn Search.run(services: [Service], remembered: [Identity] = []) -> Search {
     []
   }
 
-  found = choose(deleted + eligible).map(chosen => OldFile.of(chosen, census))
+  found = choose(deleted + eligible).map(chosen => FoundFile.of(chosen, census))
   in_sight = named_files + census.writers.map(writer => writer.file)
   Search { found, census, problems, inodes_in_sight: Set.of(in_sight.map(file => file.inode)) }
 }
@@ -236,9 +236,9 @@ fn choose(candidates: [Candidate]) -> List<Candidate> {
   chosen.sorted_by(each => (each.place.rank, each.path[..], -each.size))
 }
 
-fn OldFile.of(candidate: Candidate, census: Census) -> OldFile {
+fn FoundFile.of(candidate: Candidate, census: Census) -> FoundFile {
   Candidate { place, path, is_deleted, file, size } = candidate
-  OldFile {
+  FoundFile {
     service: place.service,
     log: place.log,
     path,
@@ -252,13 +252,13 @@ fn OldFile.of(candidate: Candidate, census: Census) -> OldFile {
   }
 }
 
-pub fn OldFile.description(self) -> Text {
+pub fn FoundFile.description(self) -> Text {
   if @is_deleted { "{@path} (deleted)" } else { @path }
 }
 
 // Returns none if the file has been closed or renamed since the search. Its descriptor and its
 // inode may both have gone to another file by now, so it's looked at again once it's held.
-pub fn OldFile.open(self) -> Held? {
+pub fn FoundFile.open(self) -> Held? {
   for writer in @writers {
     file = Held.open(writer.descriptor) catch io.Error {
       reason: :missing | :not_file | :is_folder,
@@ -273,7 +273,7 @@ pub fn OldFile.open(self) -> Held? {
   none
 }
 
-fn OldFile.is_still_old(self, writer: Writer) -> Bool {
+fn FoundFile.is_still_old(self, writer: Writer) -> Bool {
   if @is_deleted {
     link = descriptor_names.read([writer.descriptor])[0]
     return not candidates_behind(writer, link, [@place]).is_empty()

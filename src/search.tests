@@ -167,7 +167,7 @@ table Opener | pid: Int {
 data Drawn { stem: Stem, ending: Ending, opener: Opener }
 type Files = List<Drawn> where it.size <= 6
 
-// The ticket's rule, as a person would apply it to these few names.
+// README.md's rule for an old file's name, as a person would apply it to these few names.
 fn is_named_for(name: Str, log: Stem) -> Bool {
   rest = name.strip_prefix(log.text) else return false
   rest.size >= 2 and not rest[0].is_digit() and not rest.contains("gz")

@@ -1,7 +1,7 @@
 // Tells a service's own use of its log from other programs'. A service that has been seen on an old
 // file keeps its log open and can be inspected. So if it's then on no file of that log, it's gone.
 import json { Json }
-import ./standing { OldFile, Standing }
+import ./standing { Openness, Standing }
 
 // Where one census shows the pid file's process and its descendants, for one retired file.
 pub type Whereabouts = on_file | on_newer_file | on_neither | unknown
@@ -35,7 +35,7 @@ pub table correct(standing: Standing, sighting: Sighting) -> Standing {
 }
 
 // Whoever else has its files open, a service that's gone never passes for a healthy one.
-claim every old_file: OldFile, is_growing: Bool, is_new_in_use: Bool {
+claim every old_file: Openness, is_growing: Bool, is_new_in_use: Bool {
   correct(standing.compare(old_file, is_growing, is_new_in_use), :gone) is :stopped | :left_behind
     | :partly_switched
 }

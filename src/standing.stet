@@ -15,10 +15,10 @@ pub table Standing | label: Str {
 pub Standing is Json
 
 // Whether any process has the old file open for writing.
-pub type OldFile = open | closed | unknown
+pub type Openness = open | closed | unknown
 
 // The new file is in use if it has grown, or if a process has it open for writing.
-pub table compare(old_file: OldFile, is_old_growing: Bool, is_new_in_use: Bool) -> Standing {
+pub table compare(old_file: Openness, is_old_growing: Bool, is_new_in_use: Bool) -> Standing {
   :closed  | _     | true  => :switched
   :closed  | _     | false => :stopped
   :unknown | false | true  => :switched
@@ -29,13 +29,13 @@ pub table compare(old_file: OldFile, is_old_growing: Bool, is_new_in_use: Bool) 
 
 // A service has only switched if it uses the new file, and nothing shows that it's still on the
 // old.
-claim every old_file: OldFile, is_growing: Bool, is_new_in_use: Bool {
+claim every old_file: Openness, is_growing: Bool, is_new_in_use: Bool {
   if compare(old_file, is_growing, is_new_in_use) is :switched {
     is_new_in_use and old_file is not :open and (old_file is :closed or not is_growing)
   }
 }
 
 // A service that writes to both files is always shown as partly switched.
-claim every old_file: OldFile {
+claim every old_file: Openness {
   old_file is :closed or compare(old_file, true, true) is :partly_switched
 }

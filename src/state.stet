@@ -128,7 +128,7 @@ pub fn Episode.is_settled(self) -> Bool {
 pub fn Episode.is_held_in_case(self) -> Bool { @is_vacated and @ended_at is not none }
 
 // This only has a meaning for a file that's still held.
-pub fn Episode.is_over(self, limit: Int?) -> Bool {
+pub fn Episode.is_over_limit(self, limit: Int?) -> Bool {
   claim result == (@is_deleted and limit is some(size) and @progress.extent.size > size)
 
   @is_deleted and @progress.extent.size > (limit else return false)

@@ -9,7 +9,7 @@ import ./history { Beginning, History }
 import ./recovery { Recovered, Wanted }
 import ./rescue { Progress, Rescue }
 import ./retired { Retired, Timing }
-import ./search { OldFile }
+import ./search { FoundFile }
 import ./sighting { Whereabouts }
 import ./silence { Write }
 import ./state { Episode, LiveRecord, LogRecord, News, State, StateFolder }
@@ -327,7 +327,7 @@ pub fn WatchedLog.open_successor(edit self, edit live_files: Set<Identity>) {
 // Takes up the files that a search has found, and that no log holds.
 pub fn WatchedLog.take_up(
   edit self,
-  found: [OldFile],
+  found: [FoundFile],
   backlog: ByteCount?,
   history: History,
   folder: StateFolder,
@@ -346,7 +346,7 @@ pub fn WatchedLog.take_up(
 
 fn WatchedLog.retire_found(
   edit self,
-  found: OldFile,
+  found: FoundFile,
   backlog: ByteCount?,
   history: History,
   folder: StateFolder,
@@ -383,8 +383,8 @@ pub fn WatchedLog.holds(self, file: Identity) -> Bool {
     or @retired.any(old => old.held.identity.has_inode_of(file))
 }
 
-// Returns the files whose writers have to be known, oldest first.
-pub fn WatchedLog.files_to_count(self) -> List<Identity> {
+// Returns the retired files, oldest first, and then the live one if there are any.
+pub fn WatchedLog.retired_and_successor(self) -> List<Identity> {
   claim every index, file in @retired {
     index < result.size and result[index] == file.held.identity
   }
@@ -418,7 +418,7 @@ pub fn WatchedLog.files_left(self, in_use: [Identity]) -> List<Identity> {
     any index, file in @retired { file.held.identity == left and @has_left(index, in_use) }
   }
 
-  oldest_first = @files_to_count()
+  oldest_first = @retired_and_successor()
   newest_in_use = oldest_first.find_last_where(file => in_use.has(file)) else return []
   oldest_first[..newest_in_use].filter(file => not in_use.has(file))
 }

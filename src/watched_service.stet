@@ -193,18 +193,20 @@ pub fn WatchedService.may_need_remedy(self) -> Bool {
   @running is none and due_step(@config, @logs, []) is not none
 }
 
-pub fn WatchedService.files_to_count(self) -> List<Identity> {
+// Returns the files whose writers decide on a remedy.
+pub fn WatchedService.retired_and_successors(self) -> List<Identity> {
   claim every log in @logs {
     every file in log.retired {
       result.has(file.held.identity) and if log.live_file() is some(live) { result.has(live) }
     }
   }
 
-  @logs.flat_map(log => log.files_to_count())
+  @logs.flat_map(log => log.retired_and_successor())
 }
 
+// The regular census also looks at each log whose alarm ends once the service is back on it.
 pub fn WatchedService.files_for_census(self) -> List<Identity> {
-  @files_to_count() + @logs.filter_map(log => log.file_to_reopen())
+  @retired_and_successors() + @logs.filter_map(log => log.file_to_reopen())
 }
 
 pub fn WatchedService.note_census(edit self, census: Census) {
@@ -257,7 +259,7 @@ pub fn WatchedService.escalate(edit self, census: Census) {
   claim before remedy.files_in_use(pid_file, files, asked) {
     identical(pid_file, old @config.pid_file)
       and identical(asked, census)
-      and files == (old self).files_to_count()
+      and files == (old self).retired_and_successors()
   }
 
   // So a service that's on its new files alone gets no remedy, whatever is written to the old ones.
@@ -303,7 +305,7 @@ pub fn WatchedService.escalate(edit self, census: Census) {
   }
 
   if not @may_need_remedy() { return }
-  in_use = remedy.files_in_use(@config.pid_file, @files_to_count(), census)
+  in_use = remedy.files_in_use(@config.pid_file, @retired_and_successors(), census)
   left = @logs.flat_map(log => log.files_left(in_use))
   prove every log in @logs { covers(left, log, in_use) }
   @excuse_growth(left)

@@ -19,7 +19,7 @@ import ./watched_service { WatchedService }
 // A census reads all of /proc, so it's taken less often than a look.
 const polls_per_census = 5
 
-// A search also reads the logs' folders. This leaves some room below the 30 that's promised.
+// A search also reads the logs' folders. README.md gives this number.
 const polls_per_search = 25
 
 type Watcher {
@@ -195,7 +195,7 @@ fn Watcher.escalate(edit self) {
   }
 
   files = @services.flat_map(service => if service.may_need_remedy() {
-    service.files_to_count()
+    service.retired_and_successors()
   } else {
     []
   })
