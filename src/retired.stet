@@ -1,6 +1,7 @@
 // A file that has lost its log's name, and that the watcher still holds.
 import io
 import time
+import ./activity { Activity }
 import ./census { Census }
 import ./config { ByteCount, Remedy }
 import ./events
@@ -10,7 +11,7 @@ import ./replay
 import ./rescue { Rescue }
 import ./sighting { Whereabouts }
 import ./silence
-import ./standing { Openness, Standing }
+import ./standing { Standing }
 import ./state { Attempt, Episode, News, StateFolder }
 
 // A longer backlog takes several rounds, so that it doesn't hold up the other logs.
@@ -28,10 +29,7 @@ pub type Retired {
   // Names the service and the log, in messages.
   subject: Text,
   pub readonly timing: Timing,
-  held_since: MonotonicTime,
-  grew_at: MonotonicTime? = none,
-  // Whether it has had late growth that the ladder has forgotten, since it wasn't the service's.
-  has_stray_growth: Bool = false,
+  pub readonly activity: Activity,
   // Whether the service was on a newer file alone when it was last looked for.
   pub readonly is_left: Bool = false,
   // When its grace would have ended, if that was cut short.
@@ -39,13 +37,8 @@ pub type Retired {
   // When the wait of its own latest remedy ends. The ladder's deadline may be later.
   wait_end: MonotonicTime = MonotonicTime.distant_past(),
   was_readable: Bool = true,
-  pub readonly has_had_census: Bool = false,
-  // How many censuses in a row have found no writer since the file last grew, and how many in a row
-  // have been complete.
-  empty_censuses: Int = 0,
-  complete_censuses: Int = 0,
 }
-  claim if @empty_censuses > 0 { @episode.old_writers.is_empty() }
+  claim if @activity.empty_censuses > 0 { @episode.old_writers.is_empty() }
   claim every method { @timing == old @timing }
   // Time that a service has been given is only taken back for a file that's over the limit.
   claim every method except [cut_grace] { @ladder.deadline >= old @ladder.deadline }
@@ -54,8 +47,9 @@ pub type Retired {
   claim every method {
     if @episode.standing is :switched and old @episode.standing is not :switched {
       (@episode.has_new_grown or not @episode.new_writers.is_empty())
-        and (@episode.old_writers.is_empty() or not @has_had_census)
-        and (@empty_censuses >= 2 or not (@ladder.is_overdue or @has_stray_growth))
+        and (@episode.old_writers.is_empty() or not @activity.has_had_census)
+        and (@activity.empty_censuses >= 2
+          or not (@ladder.is_overdue or @activity.has_stray_growth))
     }
   }
   // After a remedy, it never becomes switched while the service itself is missing.
@@ -106,8 +100,8 @@ pub fn Retired.new(
 
   // A restart mustn't make a growing file pass for one that the service has left.
   has_just_grown = episode.last_growth is some(at) and Clock.now() - at < timing.grace
-  grew_at = if has_just_grown { some(now) } else { none }
-  Retired { held: file, rescue, ladder, episode, subject, timing, held_since: now, grew_at }
+  activity = Activity.new(now, has_just_grown)
+  Retired { held: file, rescue, ladder, episode, subject, timing, activity }
 }
 
 pub fn Retired.record(self) -> Episode {
@@ -167,8 +161,8 @@ pub fn Retired.look(edit self) {
 
   has_grown = extent.size > extent.kept_from(@rescue.progress.extent)
   if has_grown {
-    (@grew_at, @episode.last_growth) = (now, Clock.now())
-    @empty_censuses = 0
+    @activity.note_growth(now)
+    @episode.last_growth = Clock.now()
     @unsettle()
   }
 
@@ -181,7 +175,7 @@ pub fn Retired.look(edit self) {
   was_overdue = @ladder.is_overdue
   @ladder.observe(Look { at: now, size: extent.size })
   @rescue.follow(extent)
-  if @ladder.is_overdue and not was_overdue and not @has_stray_growth {
+  if @ladder.is_overdue and not was_overdue and not @activity.has_stray_growth {
     events.announce(@subject, "the old file is still growing")
   }
 }
@@ -236,7 +230,8 @@ pub fn Retired.cut_grace(edit self, end: MonotonicTime) {
 // starts over, which keeps a busy stranger from costing a census at every poll.
 pub fn Retired.excuse_growth(edit self) {
   if not @ladder.is_overdue { return }
-  (@has_stray_growth, @is_left) = (true, true)
+  @activity.note_stray_growth()
+  @is_left = true
   @ladder.give_time(Clock.monotonic() + @timing.grace)
 }
 
@@ -260,7 +255,8 @@ pub fn Retired.note_attempt(edit self, attempt: Attempt, until: MonotonicTime) {
   // A remedy can't take the credit for a file that the service had already left.
   if @ladder.is_overdue or not @episode.old_writers.is_empty() {
     @episode.attempts.push(attempt)
-    (@has_stray_growth, @episode.was_left_stopped) = (false, false)
+    @activity.forget_stray_growth()
+    @episode.was_left_stopped = false
 
     // The remedy may kill the service.
     @await_sign_of_life()
@@ -350,7 +346,7 @@ fn Retired.await_sign_of_life(edit self) {
 }
 
 pub fn Retired.note_census(edit self, census: Census, successor: Identity?) {
-  claim @has_had_census
+  claim @activity.has_had_census
   claim every pid: Int {
     @episode.old_writers.has(pid) == census.shows_writer(pid, @held.identity)
   }
@@ -361,7 +357,6 @@ pub fn Retired.note_census(edit self, census: Census, successor: Identity?) {
 
   claim if not @episode.old_writers.is_empty() { not @episode.is_settled() }
 
-  @has_had_census = true
   earlier = @episode.old_writers + @episode.hidden_writers
   writers = census.pids_of(@held.identity)
   hidden = earlier.filter(pid => not writers.has(pid) and census.may_have_missed(pid))
@@ -375,8 +370,10 @@ pub fn Retired.note_census(edit self, census: Census, successor: Identity?) {
 
   (@episode.old_writers, @episode.hidden_writers) = (writers, hidden)
   @episode.new_writers = if successor is some(file) { census.pids_of(file) } else { [] }
-  @empty_censuses = if @episode.old_writers.is_empty() { @empty_censuses + 1 } else { 0 }
-  @complete_censuses = if census.is_complete { @complete_censuses + 1 } else { 0 }
+  @activity.note_census(
+    has_writer: not @episode.old_writers.is_empty(),
+    is_complete: census.is_complete,
+  )
 }
 
 // Call this after `note_census`.
@@ -402,24 +399,11 @@ pub fn Retired.note_whereabouts(edit self, whereabouts: Whereabouts) {
     sighting.after_census(@episode.sighting, if may_be_hidden { :unknown } else { whereabouts })
 }
 
-// One census can miss a process that forks and exits while it's being taken, or that writes a last
-// line after the latest look. So it takes two, with no growth between them.
-fn Retired.openness(self) -> Openness {
-  if not @has_had_census { return :unknown }
-  if not @episode.old_writers.is_empty() { return :open }
-  if @empty_censuses < 2 { return :unknown }
-  if @episode.is_vacated or @has_no_hidden_writer() { :closed } else { :unknown }
-}
-
-fn Retired.has_no_hidden_writer(self) -> Bool {
-  @complete_censuses >= 2 or Clock.monotonic() - (@grew_at else @held_since) >= @timing.hold
-}
-
 fn Retired.standing(self) -> Standing {
-  has_just_grown = @grew_at is some(at) and Clock.monotonic() - at < @timing.grace
+  has_just_grown = @activity.has_grown_within(@timing.grace)
   is_new_in_use = @episode.has_new_grown or not @episode.new_writers.is_empty()
-  is_growing = @ladder.is_overdue or @has_stray_growth or has_just_grown
-  compared = standing.compare(@openness(), is_growing, is_new_in_use)
+  is_growing = @ladder.is_overdue or @activity.has_stray_growth or has_just_grown
+  compared = standing.compare(@activity.openness(@episode, @timing.hold), is_growing, is_new_in_use)
   if @episode.attempts.is_empty() {
     compared
   } else {
@@ -473,19 +457,19 @@ fn Retired.time_to_reopen(self) -> MonotonicTime {
 
 // Whether no writer is in sight, and every line has been rescued.
 fn Retired.is_drained(self) -> Bool {
-  @empty_censuses >= 2 and @was_readable and @rescue.is_caught_up()
+  @activity.has_no_writer_in_sight() and @was_readable and @rescue.is_caught_up()
 }
 
 // Whether to let go of the file, which frees a deleted one's space.
 pub fn Retired.is_finished(self) -> Bool {
   claim if result { @rescue.searched >= @rescue.progress.extent.size }
   claim if result {
-    @episode.old_writers.is_empty() and @empty_censuses >= 2 and @was_readable
+    @episode.old_writers.is_empty() and @activity.empty_censuses >= 2 and @was_readable
   }
 
   @episode.ended_at is not none
     and @is_drained()
-    and @has_no_hidden_writer()
+    and @activity.has_no_hidden_writer(@timing.hold)
     and not @is_owed_grace()
 }
 

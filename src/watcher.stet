@@ -168,7 +168,7 @@ fn Watcher.collect_dropped(edit self) {
 
 fn Watcher.take_census(edit self) {
   files = @services.flat_map(service => service.files_for_census())
-  has_newcomer = @any_retired(file => not file.has_had_census)
+  has_newcomer = @any_retired(file => not file.activity.has_had_census)
   if files.is_empty() or not (has_newcomer or Clock.monotonic() >= @next_census) { return }
 
   census = Census.of(files)
