@@ -4,6 +4,7 @@ import time
 import ./activity { Activity }
 import ./census { Census }
 import ./config { ByteCount, Remedy }
+import ./credit
 import ./events
 import ./held { Extent, Held, Identity }
 import ./ladder { Ladder, Look }
@@ -166,12 +167,7 @@ pub fn Retired.look(edit self) {
     @unsettle()
   }
 
-  // As for the ladder, it takes two late looks to show late growth.
-  if edit @episode.attempts.last() is some(attempt) {
-    if has_grown and attempt.is_wait_over { attempt.was_outlasted = true }
-    if not attempt.is_running and now >= @wait_end { attempt.is_wait_over = true }
-  }
-
+  credit.note_look(edit @episode, has_grown, is_late: now >= @wait_end)
   was_overdue = @ladder.is_overdue
   @ladder.observe(Look { at: now, size: extent.size })
   @rescue.follow(extent)
@@ -256,7 +252,7 @@ pub fn Retired.note_attempt(edit self, attempt: Attempt, until: MonotonicTime) {
   if @ladder.is_overdue or not @episode.old_writers.is_empty() {
     @episode.attempts.push(attempt)
     @activity.forget_stray_growth()
-    @episode.was_left_stopped = false
+    credit.note_remedy(edit @episode)
 
     // The remedy may kill the service.
     @await_sign_of_life()
@@ -411,13 +407,15 @@ fn Retired.standing(self) -> Standing {
   }
 }
 
-// Brings the standing up to date. A service that has closed the file gets the rest of its time to
-// open the new one, before the rotation ends as stopped.
+// Brings the standing up to date, and then what follows from it: the credit, the rotation's end and
+// the alarm.
 pub fn Retired.judge(edit self) {
   claim if old @episode.is_settled() { @episode.standing == old @episode.standing }
   claim @episode.attempts == old @episode.attempts
   claim @episode.was_left_stopped == old @episode.was_left_stopped
-    or (@episode.was_left_stopped and @is_without_service() and not old @episode.is_settled())
+    or (@episode.was_left_stopped
+      and credit.is_without_service(@episode)
+      and not old @episode.is_settled())
 
   // A service that's missing after the wait costs the remedy its credit, even within the grace.
   claim if old @episode.ended_at is none and @episode.attempts.last()?.is_wait_over == true {
@@ -430,20 +428,22 @@ pub fn Retired.judge(edit self) {
   }
 
   if @episode.ended_at is not none { return }
-  if @episode.standing is not :switched { @episode.standing = @standing() }
-  if @episode.standing is :switched { @episode.switched_at = @episode.switched_at else Clock.now() }
+  @update_standing()
+
+  // A service that has closed the file gets the rest of its time to open the new one.
   has_stopped = @episode.standing is :stopped and Clock.monotonic() >= @time_to_reopen()
-  is_wait_over = @episode.attempts.last()?.is_wait_over == true
-  if has_stopped or (is_wait_over and @is_without_service()) { @episode.was_left_stopped = true }
+  credit.note_judgment(edit @episode, has_stopped)
+
   is_decided = has_stopped or @episode.standing is :switched
   if is_decided and @is_drained() { @episode.ended_at = Clock.now() }
+
+  // This comes last, since an alarm is only confirmed once the rotation has ended.
   silence.note_judgment(edit @episode)
 }
 
-// Strangers can keep a rotation from reading as stopped.
-fn Retired.is_without_service(self) -> Bool {
-  @episode.standing is :stopped
-    or (@episode.standing is not :switched and @episode.sighting is :gone)
+fn Retired.update_standing(edit self) {
+  if @episode.standing is not :switched { @episode.standing = @standing() }
+  if @episode.standing is :switched { @episode.switched_at = @episode.switched_at else Clock.now() }
 }
 
 // The limit only hurries the remedies, so a service that has had none keeps its whole grace.

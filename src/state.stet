@@ -3,6 +3,7 @@ import error
 import io
 import json { Json }
 import time
+import ./credit
 import ./held { Extent, Identity }
 import ./rescue { Progress }
 import ./sighting { Sighting }
@@ -162,19 +163,23 @@ pub fn Episode.note(edit self, news: News) {
 
   claim if old @is_settled() { @was_left_stopped == old @was_left_stopped }
 
-  is_settled = @is_settled()
   match news {
     :log_write(write) => silence.note_log_write(edit self, write)
     :service_write(write) => silence.note_service_write(edit self, write)
     :reopened => silence.note_reopened(edit self)
-    :remedy_ended(failure, _) => if edit @attempts.last() is some(attempt) and attempt.is_running {
-      attempt.is_running = false
-      if not is_settled { attempt.failure = failure }
-    }
+    :remedy_ended(failure, _) => @note_outcome(failure)
     :vigil_ended(has_died) => {
       was_killed = silence.end_vigil(edit self, has_died)
-      if was_killed and not is_settled { @was_left_stopped = true }
+      if was_killed { credit.note_death(edit self) }
     }
+  }
+}
+
+fn Episode.note_outcome(edit self, failure: Text?) {
+  is_settled = @is_settled()
+  if edit @attempts.last() is some(attempt) and attempt.is_running {
+    attempt.is_running = false
+    if not is_settled { attempt.failure = failure }
   }
 }
 
