@@ -6,6 +6,7 @@ import ./census { Census }
 import ./config { ByteCount, Remedy }
 import ./credit
 import ./events
+import ./grace_cut { GraceCut }
 import ./held { Extent, Held, Identity }
 import ./ladder { Ladder, Look }
 import ./replay
@@ -21,23 +22,34 @@ const batch_size = 16 << 20
 // The config has the meaning of these.
 pub data Timing { grace: Duration, hold: Duration, deleted_limit: ByteCount? }
 
+// It has three deadlines:
+// - `ladder.deadline` is the end of the grace, or of the wait of any of the service's remedies. It
+//   decides when a remedy is due, and how long the service has to open the new file.
+// - `wait_end` is the end of its own latest remedy's wait, which may be earlier. It only decides
+//   that remedy's credit.
+// - `grace_cut` keeps the end of a grace that the limit has cut short. That only decides when the
+//   rotation can end as stopped, and the file be let go.
+//
+// And it has three records of late growth:
+// - `ladder.is_overdue` is growth after the ladder's deadline. It alone calls for a remedy, and is
+//   forgotten whenever that deadline is set.
+// - `activity.has_stray_growth` is such growth that was put down to a stranger. It calls for no
+//   remedy, but the file still counts as growing for its standing.
+// - `Attempt.was_outlasted` is growth after `wait_end`. It costs that remedy its credit for good,
+//   and is the only one that's saved.
 pub type Retired {
   pub readonly held: Held,
+  was_readable: Bool = true,
   pub readonly rescue: Rescue,
-  pub readonly ladder: Ladder,
   // Its progress is filled in by `record`.
   pub readonly episode: Episode,
   // Names the service and the log, in messages.
   subject: Text,
   pub readonly timing: Timing,
   pub readonly activity: Activity,
-  // Whether the service was on a newer file alone when it was last looked for.
-  pub readonly is_left: Bool = false,
-  // When its grace would have ended, if that was cut short.
-  full_grace_end: MonotonicTime = MonotonicTime.distant_past(),
-  // When the wait of its own latest remedy ends. The ladder's deadline may be later.
+  pub readonly ladder: Ladder,
+  pub readonly grace_cut: GraceCut = GraceCut.new(),
   wait_end: MonotonicTime = MonotonicTime.distant_past(),
-  was_readable: Bool = true,
 }
   claim if @activity.empty_censuses > 0 { @episode.old_writers.is_empty() }
   claim every method { @timing == old @timing }
@@ -196,11 +208,10 @@ pub fn Retired.is_over_limit(self) -> Bool {
   @record().is_over_limit(@timing.deleted_limit)
 }
 
-// If the file is over the limit, its grace ends at `end`. Not if the service has left it, though,
-// since no remedy could follow, and `excuse_growth` would start the grace over at every poll.
+// If the file is over the limit, and the service hasn't left it, its grace ends at `end`.
 pub fn Retired.cut_grace(edit self, end: MonotonicTime) {
   claim @ladder.deadline
-    == if @is_over_limit() and not @is_left {
+    == if @is_over_limit() and not @grace_cut.is_left {
       min(old @ladder.deadline, end)
     } else {
       old @ladder.deadline
@@ -217,9 +228,7 @@ pub fn Retired.cut_grace(edit self, end: MonotonicTime) {
   claim @ladder.next_step == old @ladder.next_step
   claim identical(@rescue, old @rescue) and @episode == old @episode
 
-  if @ladder.deadline <= end or @is_left or not @is_over_limit() { return }
-  @full_grace_end = @ladder.deadline
-  @ladder.bring_forward(end)
+  if @grace_cut.can_cut(@ladder, end) and @is_over_limit() { @grace_cut.cut(edit @ladder, end) }
 }
 
 // The service has left this file, so its growth mustn't call for a remedy, now or later. The grace
@@ -227,7 +236,7 @@ pub fn Retired.cut_grace(edit self, end: MonotonicTime) {
 pub fn Retired.excuse_growth(edit self) {
   if not @ladder.is_overdue { return }
   @activity.note_stray_growth()
-  @is_left = true
+  @grace_cut.set_left(true)
   @ladder.give_time(Clock.monotonic() + @timing.grace)
 }
 
@@ -385,7 +394,7 @@ pub fn Retired.note_whereabouts(edit self, whereabouts: Whereabouts) {
     @episode.sighting.is_missing == (old @episode.sighting is not :unseen)
   }
 
-  @is_left = whereabouts is :on_newer_file
+  @grace_cut.set_left(whereabouts is :on_newer_file)
   @episode.is_open_in_service = whereabouts is :on_file
   if whereabouts is :on_file { @episode.switched_at = none }
 
@@ -431,7 +440,8 @@ pub fn Retired.judge(edit self) {
   @update_standing()
 
   // A service that has closed the file gets the rest of its time to open the new one.
-  has_stopped = @episode.standing is :stopped and Clock.monotonic() >= @time_to_reopen()
+  has_stopped = @episode.standing is :stopped
+    and Clock.monotonic() >= @grace_cut.time_to_reopen(@ladder, @episode)
   credit.note_judgment(edit @episode, has_stopped)
 
   is_decided = has_stopped or @episode.standing is :switched
@@ -444,15 +454,6 @@ pub fn Retired.judge(edit self) {
 fn Retired.update_standing(edit self) {
   if @episode.standing is not :switched { @episode.standing = @standing() }
   if @episode.standing is :switched { @episode.switched_at = @episode.switched_at else Clock.now() }
-}
-
-// The limit only hurries the remedies, so a service that has had none keeps its whole grace.
-fn Retired.time_to_reopen(self) -> MonotonicTime {
-  if @episode.attempts.is_empty() {
-    max(@ladder.deadline, @full_grace_end)
-  } else {
-    @ladder.deadline
-  }
 }
 
 // Whether no writer is in sight, and every line has been rescued.
@@ -470,13 +471,7 @@ pub fn Retired.is_finished(self) -> Bool {
   @episode.ended_at is not none
     and @is_drained()
     and @activity.has_no_hidden_writer(@timing.hold)
-    and not @is_owed_grace()
-}
-
-// A writer that no census can show, as on another machine, has its lines rescued until the grace
-// ends. Cutting that short mustn't lose them.
-fn Retired.is_owed_grace(self) -> Bool {
-  @episode.standing is :stopped and not @episode.is_vacated and Clock.monotonic() < @full_grace_end
+    and not @grace_cut.is_owed_grace(@episode)
 }
 
 pub fn Retired.rescue_lines(edit self, folder: StateFolder) {

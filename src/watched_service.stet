@@ -174,7 +174,7 @@ pub fn WatchedService.cut_graces(edit self) {
     any Clock.monotonic returned now {
       every log in @logs {
         every file in log.retired {
-          if file.is_over_limit() and not file.is_left {
+          if file.is_over_limit() and not file.grace_cut.is_left {
             file.ladder.deadline <= max(now, @busy_until)
           }
         }
