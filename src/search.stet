@@ -8,8 +8,8 @@ import ./config { Service }
 import ./descriptor_names
 import ./held { Held, Identity }
 import ./old_name
+import ./processes { MainProcess }
 import ./recovery
-import ./remedy
 
 // A folder and a name that a log goes by. A log that's named by a link has several.
 data Place {
@@ -218,7 +218,7 @@ fn Place.is_folder_of(self, pid: Int, path: Str) -> Bool {
 
 fn Candidate.is_open_in_service(self, census: Census) -> Bool {
   not census.writers_of(@file).is_empty()
-    and not remedy.files_in_use(@place.pid_file, [@file], census).is_empty()
+    and not MainProcess.read(@place.pid_file).files_in_use([@file], census).is_empty()
 }
 
 fn without_live_files(candidates: [Candidate], services: [Service]) -> List<Candidate> {

@@ -5,6 +5,7 @@ import ./config { Service }
 import ./events
 import ./held { Identity }
 import ./ladder
+import ./processes { MainProcess }
 import ./recovery { Recovered }
 import ./remedy { Job, Outcome }
 import ./replay
@@ -54,7 +55,7 @@ pub fn WatchedService.resume(
   }
 
   own_files = @logs.flat_map(log => log.wanted_files(state).map(wanted => wanted.file))
-  in_use = remedy.locate(@config.pid_file, own_files, census)
+  in_use = @files_in_use_if_in_sight(own_files, census)
   for edit log in @logs {
     record = state.record_of(log.path) else continue
     log.resume(record, edit recovered, census, in_use, folder)
@@ -62,6 +63,18 @@ pub fn WatchedService.resume(
 
   @resume_vigil()
   @replay_attempts(Clock.monotonic())
+}
+
+fn WatchedService.main_process(self) -> MainProcess { MainProcess.read(@config.pid_file) }
+
+// Returns none for a service that's out of sight, since it mustn't pass for one that's missing.
+fn WatchedService.files_in_use_if_in_sight(
+  self,
+  files: [Identity],
+  census: Census,
+) -> List<Identity>? {
+  main = @main_process()
+  if main.is_out_of_sight(census) { none } else { main.files_in_use(files, census) }
 }
 
 fn WatchedService.needs_vigil(self, step: Size) -> Bool {
@@ -97,7 +110,7 @@ fn WatchedService.catch_up(edit self) {
 pub fn WatchedService.keep_vigil(edit self) {
   if not (@vigil is some(vigil) and Clock.monotonic() >= vigil.until) { return }
   @catch_up()
-  if @vigil is not none { @end_vigil(has_died: remedy.has_ended(@config.pid_file)) }
+  if @vigil is not none { @end_vigil(has_died: @main_process().has_ended()) }
 }
 
 fn WatchedService.end_vigil(edit self, has_died: Bool) {
@@ -212,7 +225,7 @@ pub fn WatchedService.files_for_census(self) -> List<Identity> {
 pub fn WatchedService.note_census(edit self, census: Census) {
   files = @files_for_census()
   if files.is_empty() { return }
-  in_use = remedy.locate(@config.pid_file, files, census)
+  in_use = @files_in_use_if_in_sight(files, census)
   for edit log in @logs {
     log.note_census(census, in_use)
     log.end_alarms_if_reopened(in_use else [])
@@ -249,22 +262,24 @@ pub fn WatchedService.escalate(edit self, census: Census) {
 
   // The file that calls for it isn't one that the service has left, by the census that's given.
   claim before carry_out(_, step, logs, _, _) {
-    last remedy.files_in_use returned in_use and any log in logs {
+    last MainProcess.files_in_use returned in_use and any log in logs {
       any index, file in log.retired {
         ladder.calls_for(file.ladder, step) and not log.has_left(index, in_use)
       }
     }
   }
 
-  claim before remedy.files_in_use(pid_file, files, asked) {
-    identical(pid_file, old @config.pid_file)
+  claim before MainProcess.files_in_use(main, files, asked) {
+    last MainProcess.read(pid_file) returned named
+      and identical(pid_file, old @config.pid_file)
+      and main == named
       and identical(asked, census)
       and files == (old self).retired_and_successors()
   }
 
   // So a service that's on its new files alone gets no remedy, whatever is written to the old ones.
   claim before carry_out(_, _, logs, _, _) {
-    last remedy.files_in_use returned in_use
+    last MainProcess.files_in_use returned in_use
       and not every log in logs { is_on_new_file_alone(log, in_use) }
   }
 
@@ -295,7 +310,7 @@ pub fn WatchedService.escalate(edit self, census: Census) {
   }
 
   claim before WatchedService.excuse_growth(service, left) {
-    last remedy.files_in_use returned in_use and every excused in left {
+    last MainProcess.files_in_use returned in_use and every excused in left {
       any log in service.logs {
         any index, file in log.retired {
           file.held.identity == excused and log.has_left(index, in_use)
@@ -305,7 +320,7 @@ pub fn WatchedService.escalate(edit self, census: Census) {
   }
 
   if not @may_need_remedy() { return }
-  in_use = remedy.files_in_use(@config.pid_file, @retired_and_successors(), census)
+  in_use = @main_process().files_in_use(@retired_and_successors(), census)
   left = @logs.flat_map(log => log.files_left(in_use))
   prove every log in @logs { covers(left, log, in_use) }
   @excuse_growth(left)
