@@ -7,5 +7,6 @@ limits src/main.stet
   may edit $--state
   // The operator's config names the remedies' commands. The only other program is readlink.
   may run anything
-  only src/remedy, src/descriptor_names may use programs
+  only src/signals, src/commands, src/descriptor_names may use programs
+  only src/remedy may use src/signals.send, src/commands.start
   only src/watched_service may use src/remedy.start

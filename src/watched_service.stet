@@ -1,13 +1,14 @@
 // One service and its logs. It gets its remedies one at a time, when its retired files call for
 // them.
 import ./census { Census }
+import ./commands { Job }
 import ./config { Service }
 import ./events
 import ./held { Identity }
 import ./ladder
 import ./processes { MainProcess }
 import ./recovery { Recovered }
-import ./remedy { Job, Outcome }
+import ./remedy { Outcome }
 import ./replay
 import ./retired { Retired, Timing }
 import ./silence { Vigil, Write }

@@ -2,12 +2,12 @@
 // and saves what has changed.
 import sockets
 import ./census { Census }
+import ./commands
 import ./config { Config }
 import ./descriptor_names
 import ./events
 import ./history { History }
 import ./recovery
-import ./remedy
 import ./rescue
 import ./retired { Retired }
 import ./search { Search }
@@ -44,8 +44,8 @@ pub fn run(config: Config, folder: StateFolder, stop: sockets.SignalQueue) -> Bo
   // only other program is a search's readlink.
   claim never uses programs except [
     watched_service.carry_out,
-    remedy.Job.poll,
-    remedy.Job.collect,
+    commands.Job.poll,
+    commands.Job.collect,
     descriptor_names.read,
   ]
 
