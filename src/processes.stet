@@ -77,13 +77,13 @@ spec fn is_ruled_out(pid: Int, file: Identity, census: Census) -> Bool {
   }
 }
 
-spec fn are_written_by(found: [Identity], pid: Int, files: [Identity], census: Census) -> Bool {
+pub spec fn are_written_by(found: [Identity], pid: Int, files: [Identity], census: Census) -> Bool {
   (every file in found { files.has(file) and is_seen_writing(pid, file, census) })
     and every file in files { found.has(file) or is_ruled_out(pid, file, census) }
 }
 
 // A descendant counts, since a server's main process often passes a signal on to its workers.
-fn is_writing(pid: Int, file: Identity, census: Census) -> Bool {
+pub fn is_writing(pid: Int, file: Identity, census: Census) -> Bool {
   claim if result { is_seen_writing(pid, file, census) } else { is_ruled_out(pid, file, census) }
 
   census.pids_of(file).any(writer => lineage(writer).has(pid))

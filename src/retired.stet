@@ -26,7 +26,7 @@ pub data Timing { grace: Duration, hold: Duration, deleted_limit: ByteCount? }
 // - `ladder.deadline` is the end of the grace, or of the wait of any of the service's remedies. It
 //   decides when a remedy is due, and how long the service has to open the new file.
 // - `wait_end` is the end of its own latest remedy's wait, which may be earlier. It only decides
-//   that remedy's credit.
+//   what's held against that remedy.
 // - `grace_cut` keeps the end of a grace that the limit has cut short. That only decides when the
 //   rotation can end as stopped, and the file be let go.
 //
@@ -36,7 +36,8 @@ pub data Timing { grace: Duration, hold: Duration, deleted_limit: ByteCount? }
 // - `activity.has_stray_growth` is such growth that was put down to a stranger. It calls for no
 //   remedy, but the file still counts as growing for its standing.
 // - `Attempt.was_outlasted` is growth after `wait_end`. It costs that remedy its credit for good,
-//   and is the only one that's saved.
+//   and shows that the service outlived it. It's the only one that's saved, and replay.stet reads
+//   it.
 pub type Retired {
   pub readonly held: Held,
   was_readable: Bool = true,

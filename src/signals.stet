@@ -38,10 +38,11 @@ pub fn send(signal: Signal, pid_file: Path?, old_files: [Identity], census: Cens
 // Since the census, a writer may have closed the file, or its pid gone to another process.
 fn is_behind_a_writer(pid: Int, files: [Identity], census: Census) -> Bool {
   claim if result {
-    any Census.recheck(_, _) returned fresh {
-      any file in files { processes.is_seen_writing(pid, file, fresh) }
+    any Census.recheck(_, _) returned rechecked {
+      any file in files { processes.is_seen_writing(pid, file, rechecked) }
     }
   }
 
-  not MainProcess.named(pid).files_in_use(files, census.recheck(files)).is_empty()
+  fresh = census.recheck(files)
+  files.any(file => processes.is_writing(pid, file, fresh))
 }

@@ -150,6 +150,7 @@ pub spec fn News.may_end_alarm(self) -> Bool { self is :log_write(_) | :reopened
 pub fn Episode.note(edit self, news: News) {
   claim before silence.note_log_write(_, _) { news is :log_write(_) }
   claim before silence.note_reopened(_) { news is :reopened }
+  claim if news is :reopened and not old @has_written_elsewhere { self == old self }
 
   // A command that has killed the service raises the alarm, even if the rotation had switched.
   claim if news is :vigil_ended(has_died) {

@@ -74,6 +74,10 @@ fn WatchedService.files_in_use_if_in_sight(
   files: [Identity],
   census: Census,
 ) -> List<Identity>? {
+  claim after MainProcess.read(_) returned :named(pid) {
+    if result is some(found) { processes.are_written_by(found, pid, files, census) }
+  }
+
   main = @main_process()
   if main.is_out_of_sight(census) { none } else { main.files_in_use(files, census) }
 }
