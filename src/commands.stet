@@ -45,7 +45,7 @@ pub fn Job.poll(edit self) -> Outcome? {
     last MainProcess.read returned service
       and last Exec.pid(asked) returned own
       and identical(asked, child)
-      and service != :named(own)
+      and service.pid() != own
   }
 
   stopped = Outcome.failed("it took too long, and was stopped")

@@ -4,8 +4,10 @@ import unix { Machine }
 import ./census { Census }
 import ./held { Identity }
 
+pub type Pid = Int where 1 < it <= i32.max_value()
+
 // What a service's pid file says. One that can't be read counts as that of a service that's gone.
-pub type MainProcess = no_pid_file | unreadable(reason: Text) | named(pid: Int)
+pub type MainProcess = no_pid_file | unreadable(reason: Text) | named(pid: Pid)
 
 pub fn MainProcess.read(pid_file: Path?) -> MainProcess {
   claim if pid_file is not none { read_pid called }
@@ -18,7 +20,7 @@ pub fn MainProcess.read(pid_file: Path?) -> MainProcess {
 
 type Unreadable { reason: Text }
 
-fn read_pid(pid_file: Path) -> Int {
+fn read_pid(pid_file: Path) -> Pid {
   claim if succeeds { result > 1 }
 
   // Opening it as a regular file keeps a named pipe from blocking the watcher.
@@ -27,11 +29,13 @@ fn read_pid(pid_file: Path) -> Int {
   }
 
   (first_line, _) = contents.cut('\n')
-  if first_line.trim().to_int() is some(pid) and 1 < pid <= i32.max_value() { return pid }
+  if first_line.trim().to_int() is some(number) and Pid.of(number) is some(pid) { return pid }
   fail Unreadable { reason: "{pid_file.display()} doesn't hold a service's pid" }
 }
 
 pub fn MainProcess.pid(self) -> Int? {
+  claim if self is :named(pid) { result == pid } else { result is none }
+
   if self is :named(pid) { pid } else { none }
 }
 
