@@ -21,8 +21,6 @@ pub fn MainProcess.read(pid_file: Path?) -> MainProcess {
 type Unreadable { reason: Text }
 
 fn read_pid(pid_file: Path) -> Pid {
-  claim if succeeds { result > 1 }
-
   // Opening it as a regular file keeps a named pipe from blocking the watcher.
   contents = file_details.open_regular_file(pid_file).read_all(4096) catch e {
     fail Unreadable { reason: "{e.unquoted()}" }
